@@ -1,0 +1,18 @@
+# Notes
+
+## Open questions
+SPEC.md is a short brief. These are the readings that the owner is likeliest to want changed.
+
+- **Does a query's date hide later labels?** Here it doesn't. The date picks only the classification, and every label on file counts. So once a specimen is identified again, it's settled even at the dates between the split and the new label.
+- **Does a merger end an ambiguity?** Here it does, if it unites everything that the specimen could be, since only one name is then possible. Restoring that merger makes the specimen ambiguous again.
+- **What if a label uses a name that was out of use on its day?** It's refused, since the classification of its day gives it no meaning. So is a backdated decision, or a withdrawal, that would leave a label like that.
+- **Can part of a merger be reversed?** Only by restoring all of it and merging the rest again, which can be done on one day. If the merged species has been merged again, that has to be restored first. If it has been split, the merger can no longer be restored.
+
+## Rules that must always hold
+1. A label means what its name meant on the day that it was written.
+2. A specimen is never shown as settled while its labels allow another species. One that was labeled before a split stays ambiguous until someone identifies it again.
+3. Reversing a merger gives a specimen its earlier species back if its labels support that, and never guesses if they don't.
+4. Changing the classification date never changes the number of specimens.
+5. The explanation of a species list accounts for the whole change in its length.
+6. No decision leaves a label or a later decision without a meaning, even when several people write at once.
+7. Only curators change the classification.
