@@ -1,0 +1,33 @@
+// The rock layers that specimens come from.
+import error
+import json { Json }
+import sql { Row }
+import server/db { Page, Tx }
+import server/http { Created, SignedIn, Staff }
+import server/row_ids { Id }
+import server/verbs { Verbs }
+import ./access { Layers }
+import ./fields { Name, Paging }
+
+pub fn add_routes(edit router: http.Router<Text>) {
+  router.read("GET /layers", list_layers)
+  router.change("POST /layers", add_layer)
+}
+
+pub data Layer is Json, Row { id: Id<Layers>, name: Text }
+
+fn list_layers(_: SignedIn<Text>, paging: Paging) -> Page<Layer> {
+  db.page<Layer>(access.layers(), "id", paging.page())
+}
+
+data NewLayer is Json { name: Name }
+
+fn add_layer(curator: Staff<Text>, edit tx: Tx, new: NewLayer) -> Created<Layer> {
+  added = tx.execute_one<Layer>("""
+    insert into {access.layers_to_change(curator)} (name) values ({new.name})
+    on conflict (name) do nothing returning *
+    """)
+    else fail error.conflict("a layer already has that name", code: "layer_exists")
+
+  Created(added)
+}
