@@ -5,9 +5,12 @@ import json { Json }
 import keys
 import sql { Row }
 import server/auth
+import server/db { Tx }
 import server/http { SignedIn, Staff }
+import server/row
 import server/row_ids
 import server/tables
+import server/verbs
 
 // ## Callers
 
@@ -37,6 +40,29 @@ pub fn sign_in(request: http.SignInRequest, admin_token: keys.Key) -> auth.SignI
   })
 }
 
+// A curator who holds the catalog's lock until the transaction ends. Whether a write is allowed
+// depends on other rows, so writers take turns, and each sees all that the last one saved.
+pub check Curator { pub readonly account_id: Int }
+
+pub Curator is verbs.Caller<Text> {
+  checks = ["curator"]
+  fn admit(take by: Staff<Text>, _given: (), edit tx: Tx) -> Curator {
+    lock_catalog(edit tx)
+    Curator { account_id: account_id_of(by.id) }
+  }
+}
+
+fn account_id_of(caller_id: Str) -> Int {
+  caller_id.to_int() else panic("sign_in gives each caller their account's id")
+}
+
+type CatalogLock {}
+CatalogLock is tables.Shared { name = "catalog_lock" }
+
+fn lock_catalog(edit tx: Tx) {
+  _ = row.required(tx.one<Int>("select id from {CatalogLock.rows()} for update"))
+}
+
 // ## Tables
 
 pub type Accounts {}
@@ -60,3 +86,14 @@ pub Layers is row_ids.Table {
 
 pub fn layers() -> sql.Rows<Layers> { Layers.rows().read_only() }
 pub fn layers_to_change(_: Staff<Text>) -> sql.Writable<Layers, sql.Everyone> { Layers.rows() }
+
+pub type Decisions {}
+Decisions is tables.Shared { name = "decision" }
+
+pub Decisions is row_ids.Table {
+  Key = Int
+  fn column() -> row_ids.Column { Decisions.whole().ids_in("id") }
+}
+
+pub fn decisions() -> sql.Rows<Decisions> { Decisions.rows().read_only() }
+pub fn decisions_to_change(_: Curator) -> sql.Writable<Decisions, sql.Everyone> { Decisions.rows() }

@@ -25,5 +25,20 @@ pub Migrations is db.Schema {
       "create_layer",
       "create table layer (id bigserial primary key, name text not null unique)",
     ),
+    db.step(
+      "create_decision",
+      """
+        create table catalog_lock (id integer primary key check (id = 1));
+        insert into catalog_lock values (1);
+        create table decision (
+          id bigserial primary key,
+          date date not null,
+          kind text not null,
+          from_names text[] not null,
+          to_names text[] not null,
+          citation text,
+          recorded_by bigint not null references account)
+        """,
+    ),
   ]
 }

@@ -1,5 +1,8 @@
 // The kinds of value that requests share, each with the limits that are checked as it's read.
+import error
+import time { Date }
 import unicode
+import server/http
 import server/owned
 
 // Names are compared exactly, so stray spaces would make two that look alike.
@@ -13,6 +16,25 @@ fn is_tidy(text: Str, max_chars: Int) -> Bool {
 
 expect Name.of("Nimbadon inventus") is not none and Name.of("n".repeat(200)) is not none
 expect Name.of(each("", " Nimbadon", "Nimbadon ", "Nimba\ndon", "n".repeat(201))) is none
+
+pub type Citation = Text where is_tidy(it, 1000), "must be 1 to 1000 printable characters, unpadded"
+
+// The date of a record. Postgres has no year 0.
+pub type RecordDate = Date where it.year >= 1, "must be in the year 1 or later"
+
+// The site is in Australia, where a day begins up to 11 hours before it does in UTC.
+pub fn today() -> Date { time.date(Clock.now() + 11h) }
+
+pub fn refuse_future(date: Date) {
+  if date > today() {
+    fail error.new(422, "the date hasn't come yet", code: "future_date")
+  }
+}
+
+// The date of the classification that a caller asks for.
+pub data AsOf is http.Query { on: Date? = none }
+
+pub fn AsOf.date(self) -> Date { @on else today() }
 
 // Reads a list's `after` and `limit` from the query string.
 pub type Paging = owned.Wanted<100>

@@ -11,10 +11,13 @@ import server/http
 import ./access { Role }
 import ./accounts
 import ./database
+import ./decisions
 import ./layers
+import ./refusals
 
 fn add_routes(edit router: http.Router<Text>) {
   accounts.add_routes(edit router)
+  decisions.add_routes(edit router)
   layers.add_routes(edit router)
   router.health("/healthz", () => true)
 }
@@ -34,9 +37,8 @@ fn main() {
   // Check the settings first, since a migration can't be undone.
   http_config.validate(host)
 
-  // Transactions behave as if they ran one at a time, across all copies of the server. So what a
-  // handler has checked is still true when it commits.
-  var opened = db.open_from_settings(db.all_serializable())
+  // A writer has to see what was saved while it waited for the catalog's lock (access.stet).
+  var opened = db.open_from_settings(db.all_read_committed())
   opened.migrate<database.Migrations>()
 
   // Up to four cores serve requests. They share the database's connections.
@@ -47,7 +49,7 @@ fn main() {
         port,
         http_config,
         request => access.sign_in(request, admin_token),
-        http.json_errors,
+        refusals.respond,
         add_routes,
       )
     }

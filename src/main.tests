@@ -1,9 +1,11 @@
 // These tests run the real server beside an empty database, on a simulated network and clock.
 import json
 import keys { FakeKeys }
+import tasks
 import server/db { Schema }
-import server/scenarios { Reply, TestClient, anonymous, as_user }
+import server/scenarios { Reply, TestClient, anonymous, as_user, wait }
 import server/test_db
+import ./helpers
 
 with scenarios
 
@@ -56,5 +58,81 @@ test "curators add layers, each with a name of its own" {
     expect curator().post("/layers", `{"name":" "}`).status() == 400
     expect ann.post("/layers", `{"name":"Low Lime"}`).status() == 403
     expect ann.get("/layers").json_at("items") == "[\{\"id\":{id},\"name\":\"Bat Ledge\"}]"
+  })
+}
+
+// ## Decisions
+
+// Sends a line such as "1980 merge A B > M".
+fn decide(line: Str, client: TestClient = curator()) -> Reply {
+  decision = helpers.decision(line)
+  body = json.object().put("date", decision.date).put("kind", decision.kind)
+  client.post("/decisions", body.put("from", decision.from).put("to", decision.to).finish())
+}
+
+fn decide_all(lines: [Str]) {
+  for line in lines { expect decide(line).status() == 201 }
+}
+
+fn names_on(date: Str) -> Text { curator().get("/species?on={date}").json_at("species") }
+
+test "curators record decisions, which take effect on their dates" {
+  with_server(() => {
+    decide_all(["1950 describe > A B C", "1980 merge A B > A", "1960 rename C > D"])
+    expect names_on("1949-12-31") == `[]` and names_on("1950-01-01") == `["A","B","C"]`
+    expect names_on("1979-12-31") == `["A","B","D"]` and names_on("1980-01-01") == `["A","D"]`
+    expect curator().get("/species").body == `{"on":"2027-03-01","species":["A","D"]}`
+
+    ann = add_researcher("ann")
+    expect ann.get("/decisions").text_at("items.1.kind") == "rename"
+    expect decide("1990 rename D > E", ann).status() == 403
+    expect ann.delete("/decisions/2").status() == 403
+    expect ann.get("/decisions").int_at("items.size") == 3
+  })
+}
+
+test "a decision that makes no sense on its day is refused, with the reason" {
+  with_server(() => {
+    decide_all(["1950 describe > A B"])
+    refused = decide("1940 rename A > X")
+    expect is_refused(refused, 422, "unknown_name")
+    expect refused.text_at("error") == "A isn't a name in use on 1940-01-01"
+    expect is_refused(decide("1960 rename A > B"), 422, "name_in_use")
+    expect is_refused(decide("1960 merge A > X"), 422, "wrong_shape")
+    expect is_refused(decide("1960 restore A > X Y"), 422, "not_a_merger")
+    expect is_refused(decide("2028 rename A > X"), 422, "future_date")
+    expect decide("0 describe > X").status() == 400
+    expect curator().get("/decisions").int_at("items.size") == 1
+  })
+}
+
+test "today is the site's, which is ahead of UTC" {
+  with_server(() => {
+    body = `{"date":"2027-03-02","kind":"describe","to":["A"],"citation":"Quill 2027"}`
+    expect is_refused(curator().post("/decisions", body), 422, "future_date")
+    wait(4h)
+    expect curator().post("/decisions", body).text_at("citation") == "Quill 2027"
+    expect curator().get("/species").json_at("species") == `["A"]`
+  })
+}
+
+test "a decision can't be backdated or withdrawn if that would break a later one" {
+  with_server(() => {
+    decide_all(["1950 describe > A B", "1980 merge A B > M"])
+    expect is_refused(decide("1960 rename A > X"), 409, "breaks_decision")
+    expect is_refused(curator().delete("/decisions/1"), 409, "breaks_decision")
+    expect names_on("1970-01-01") == `["A","B"]`
+    expect curator().delete("/decisions/2").status() == 204
+    expect curator().delete("/decisions/2").status() == 404
+    expect decide("1960 rename A > X").status() == 201
+    expect names_on("1990-01-01") == `["B","X"]`
+  })
+}
+
+test "of several decisions that retire one species at once, only one is recorded" {
+  with_server(() => {
+    decide_all(["1950 describe > A"])
+    statuses = tasks.map_index(4, i => decide("1960 rename A > X{i}").status())
+    expect statuses.sorted() == [201, 422, 422, 422]
   })
 }

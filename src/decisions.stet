@@ -1,0 +1,134 @@
+// Curators' dated decisions, and the classification that they make.
+import error
+import json { Json }
+import sql { Row }
+import time { Date }
+import server/db { Page, Tx }
+import server/http { Created, SignedIn }
+import server/row
+import server/row_ids { Id }
+import server/verbs { Verbs }
+import ./access { Curator, Decisions }
+import ./catalog
+import ./fields { AsOf, Citation, Name, Paging, RecordDate }
+import ./refusals
+import ./taxonomy { Kind, Refused }
+
+pub fn add_routes(edit router: http.Router<Text>) {
+  router.read("GET /decisions", list_decisions)
+  router.change("POST /decisions", add_decision)
+  router.change("DELETE /decisions/:id", withdraw_decision)
+  router.query("GET /species", show_classification)
+}
+
+// Most requests replay every decision.
+const max_decisions = 5_000
+
+data Recorded is Json {
+  id: Id<Decisions>,
+  date: Date,
+  kind: Kind,
+  from: List<Text>,
+  to: List<Text>,
+  citation: Text?,
+  recorded_by: Int,
+}
+
+Recorded is Row {
+  from as "from_names"
+  to as "to_names"
+}
+
+fn list_decisions(_: SignedIn<Text>, paging: Paging) -> Page<Recorded> {
+  db.page<Recorded>(access.decisions(), "date, id", paging.page())
+}
+
+type Names = List<Name> where it.size <= 20, "can't have more than 20 names"
+
+data NewDecision is Json {
+  date: RecordDate,
+  kind: Kind,
+  from: Names = [],
+  to: Names,
+  citation: Citation? = none,
+}
+
+fn add_decision(curator: Curator, edit tx: Tx, new: NewDecision) -> Created<Recorded> {
+  fields.refuse_future(new.date)
+  if row.required(tx.one<Int>("select count(*) from {access.decisions()}")) >= max_decisions {
+    fail error.conflict("the catalog can hold only {max_decisions} decisions", code: "over_quota")
+  }
+
+  added = row.required(tx.execute_one<Recorded>("""
+    insert into {access.decisions_to_change(curator)}
+      (date, kind, from_names, to_names, citation, recorded_by)
+    values ({new.date}, {new.kind}, {new.from}::text[], {new.to}::text[], {new.citation},
+      {curator.account_id})
+    returning *
+    """))
+
+  check_history(edit tx, added)
+  Created(added)
+}
+
+// This is for a decision that was recorded by mistake. A change of mind is another decision.
+fn withdraw_decision(curator: Curator, edit tx: Tx, id: Int) {
+  removed = error.found(
+    tx.execute_one<Recorded>(
+      "delete from {access.decisions_to_change(curator)} where id = {id} returning *"
+    )
+  )
+
+  check_history(edit tx, removed)
+}
+
+// Fails, which undoes the change, unless all that's on file still makes sense now that `changed`
+// has been added or removed.
+fn check_history(edit tx: Tx, changed: Recorded) {
+  decisions = catalog.decisions(edit tx)
+  _ = taxonomy.replay(decisions) catch refused {
+    (refusal, why) = explain(refused)
+    if Id<Decisions>(refused.decision.id) == changed.id { fail refusals.explained(refusal, why) }
+    fail refusals.explained(
+      error.conflict(code: "breaks_decision"),
+      "that would break decision {refused.decision.id}: {why}",
+    )
+  }
+}
+
+fn explain(refused: Refused) -> (error.Error, Text) {
+  date = refused.decision.date
+  match refused.problem {
+    :wrong_shape => (error.new(422, code: "wrong_shape"), copy shape_of(refused.decision.kind))
+    :unknown_name(name) =>
+      (error.new(422, code: "unknown_name"), "{name} isn't a name in use on {date}")
+    :name_in_use(name) =>
+      (error.new(422, code: "name_in_use"), "{name} is already in use on {date}")
+    :not_a_merger(name) =>
+      (error.new(422, code: "not_a_merger"), "on {date}, {name} has no merger to reverse")
+    :other_parts(names) => (
+      error.new(422, code: "other_parts"),
+      "the latest merger by {date} united exactly these: {names.join(", ")}",
+    )
+    :too_many_lineages => (
+      error.new(422, code: "merger_too_large"),
+      "one species can't unite more than {taxonomy.max_lineages_per_species} others",
+    )
+  }
+}
+
+table shape_of(kind: Kind) -> Str {
+  :describe => "a description goes from no names to one or more different ones"
+  :rename   => "a renaming goes from one name to another"
+  :merge    => "a merger goes from two or more different names to one"
+  :split    => "a split goes from one name to two or more different ones"
+  :restore  => "a restoration goes from one name to the names that were merged into it"
+}
+
+data Classification is Json { on: Date, species: List<Text> }
+
+fn show_classification(_: SignedIn<Text>, edit tx: Tx, as_of: AsOf) -> Classification {
+  history = catalog.history(edit tx)
+  on = as_of.date()
+  Classification { on, species: history.names_at(history.stage_on(on)) }
+}
