@@ -1,5 +1,7 @@
 // Short ways to write histories in tests.
 import time { Date }
+import ./evidence { Evidence }
+import ./model
 import ./taxonomy { Decision, History, Kind }
 
 pub fn new_year(year: Int) -> Date { Date.of(year, 1, 1) else panic("a test's year is in range") }
@@ -19,4 +21,22 @@ pub fn decision(line: Str, id: Int = 1) -> Decision {
 
 pub fn history_of(lines: [Str]) -> History {
   taxonomy.replay(List.filled_by(lines.size, at => decision(lines[at], at + 1)))
+}
+
+// Reads labels such as "1960 A", from the oldest.
+pub fn evidence_of(history: History, labels: [Str]) -> Evidence {
+  meanings = labels.map(label => {
+    [year, name] = label.words().list() else panic("a label has a year and a name")
+    stage = history.stage_on(new_year(year.to_int() else panic("a label starts with a year")))
+    history.meaning(name, stage) else panic("a test's label has a name of its day")
+  })
+
+  evidence.weigh(history, meanings.reversed())
+}
+
+pub fn history_in(world: model.World) -> History { history_of(world.lines.map(line => line[..])) }
+
+pub fn evidence_in(history: History, labels: [model.Label]) -> Evidence {
+  lines = labels.map(label => "{1900 + label.stage} {label.name}")
+  evidence_of(history, lines.map(line => line[..]))
 }

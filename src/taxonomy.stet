@@ -39,7 +39,8 @@ pub type History {
   pub readonly decisions: List<Decision> = [],
   pub readonly species: List<Species> = [],
   pub readonly graph: lineages.Graph = lineages.Graph.new(),
-  meanings: Map<Text, List<SpeciesId>> = Map(),  // Each name's, from the oldest.
+  meanings: Map<Text, List<SpeciesId>> = Map(),        // Each name's, from the oldest.
+  holders: Map<lineages.Id, List<SpeciesId>> = Map(),  // The species that each lineage has been in.
 }
 
 pub type Problem =
@@ -100,6 +101,16 @@ pub fn History.names_at(self, stage: Stage) -> List<Text> {
   @species.filter_map(each => if each.is_valid_at(stage) { copy each.name } else { none }).sorted()
 }
 
+// Every species, of any date, that includes one of these lineages.
+pub fn History.species_with(self, possible: Set<lineages.Id>) -> List<SpeciesId> {
+  var found = Set<SpeciesId>()
+  for lineage in possible { found.extend(@holders[lineage]) }
+  found.into_list()
+}
+
+// The decision that led to `stage`.
+pub fn History.decision_into(self, stage: Stage) -> read Decision { @decisions[stage - 1] }
+
 // A failure leaves the history half changed, so `replay` drops it.
 fn History.apply(edit self, decision: Decision) {
   if not decision.is_well_formed() { fail Problem.wrong_shape }
@@ -142,5 +153,7 @@ fn History.parts_to_restore(self, merged: SpeciesId, names: [Text]) -> List<Spec
 
 fn History.bring_in(edit self, name: Str, covered: [lineages.Id], merged_from: [SpeciesId]) {
   @species.push(Species { name, lineages: covered, merged_from, since: @decisions.size })
-  @meanings.get_or_insert(name, []).push(SpeciesId.at(@species, @species.size - 1))
+  added = SpeciesId.at(@species, @species.size - 1)
+  @meanings.get_or_insert(name, []).push(added)
+  for lineage in covered { @holders.get_or_insert(lineage, []).push(added) }
 }

@@ -1,0 +1,55 @@
+// What a specimen's labels say about its species, under the classification of any date.
+import json { Json }
+import ./lineages
+import ./taxonomy { History, Species, SpeciesId, Stage }
+
+// This doesn't depend on the date that's asked about.
+pub data Evidence {
+  possible: List<read Species>,  // Every species, of any date, that the specimen could belong to.
+  named_from: Stage,             // Before this, its species might not have been described yet.
+  labels_used: Int,              // The labels older than these were overruled.
+}
+
+// `labels` has what each label meant on its day, newest first. The newest always stands. Older ones
+// narrow it down, as when a specimen was A before it was relabeled as the merger of A and B. But
+// one that contradicts the newer ones was a mistake, and it had already replaced those before it.
+pub fn weigh(history: History, labels: [SpeciesId]) -> Evidence {
+  require not labels.is_empty()
+
+  var within: Set<lineages.Id>? = none, labels_used = 0
+  for label in labels {
+    agreed = history.species[label].lineages.filter(id => lineages.is_within(id, within))
+    if agreed.is_empty() { break }
+    within = history.graph.through(agreed, within)
+    labels_used += 1
+  }
+
+  traced = within else panic("every species has a lineage")
+  possible: List<read Species> = history.species_with(traced).map(id => history.species[id])
+  var named_from = 0
+  for species in possible {
+    if history.decision_into(species.since).kind is :describe {
+      named_from = max(named_from, species.since)
+    }
+  }
+
+  Evidence { possible, named_from, labels_used }
+}
+
+pub type Status = settled | ambiguous | undescribed
+
+// What a specimen is called in one classification.
+pub data Verdict is Json { status: Status, candidates: List<Text>, may_be_undescribed: Bool }
+
+pub fn Evidence.verdict_at(self, stage: Stage) -> Verdict {
+  candidates =
+    @possible.filter(each => each.is_valid_at(stage)).map(each => copy each.name).sorted()
+  may_be_undescribed = stage < @named_from
+  Verdict { status: status_of(candidates.size, may_be_undescribed), candidates, may_be_undescribed }
+}
+
+table status_of(candidates: Size, may_be_undescribed: Bool) -> Status {
+  0 | _     => :undescribed
+  1 | false => :settled
+  _ | _     => :ambiguous
+}

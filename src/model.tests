@@ -1,0 +1,113 @@
+// A slow, plain model, which calls nothing of the program's. It lists every animal that the
+// decisions can tell apart, with the name that it has after each of them.
+import random
+
+const pool: List<Text> = ["A", "B", "C", "D", "E", "F"]
+
+pub data Animal {
+  names: List<Text>,           // One for each stage. It's "?" until the species is described.
+  before_mergers: List<Text>,  // The names that restorations would give back, the next one last.
+}
+
+// `lines` has the decisions, as in "1901 merge A B > C". Stage n begins in the year 1900 + n.
+pub data World { lines: List<Text>, animals: List<Animal> }
+
+pub data Label { stage: Int, name: Text }
+
+pub fn World.names_at(self, stage: Int) -> List<Text> {
+  Set.of(@animals.map(animal => copy animal.names[stage])).keys().filter(n => n != "?").sorted()
+}
+
+fn World.decide(edit self, kind: Str, from: [Text], to: [Text]) {
+  stage = @lines.size
+  @lines.push("{1901 + stage} {kind} {from.join(" ")} > {to.join(" ")}")
+  var next = List<Animal>()
+  for animal in @animals {
+    name = animal.names[stage]
+    stack = animal.before_mergers
+    if not from.has(name) {
+      next.push(Animal { names: animal.names + [copy name], before_mergers: stack })
+    } else if kind == "restore" {
+      top = stack.size - 1
+      next.push(Animal { names: animal.names + [copy stack[top]], before_mergers: stack[..top] })
+    } else {
+      before_mergers: List<Text> = match kind {
+        "merge" => stack + [copy name]
+        "rename" => copy stack
+        else => []
+      }
+
+      for new in to {
+        next.push(Animal { names: animal.names + [copy new], before_mergers })
+      }
+    }
+  }
+
+  if kind == "describe" {
+    for new in to {
+      next.push(Animal {
+        names: List.filled(stage + 1, Text("?")) + [copy new],
+        before_mergers: [],
+      })
+    }
+  }
+
+  @animals = next
+}
+
+// Takes a random decision, unless the one that it picks isn't possible.
+fn World.try_decision(edit self, edit rng: random.Rng) {
+  stage = @lines.size
+  var used = @names_at(stage)
+  rng.shuffle(edit used)
+  choice = rng.below(10)
+  from =
+    used.first_items(if choice == 0 { 0 } else if choice >= 7 { 2 + rng.below(4) / 3 } else { 1 })
+  var free = pool.filter(name => from.has(name) or not used.has(name))
+  rng.shuffle(edit free)
+  members = @animals.filter(animal => from.has(animal.names[stage]))
+  parts = Set.of(members.filter_map(animal => copy animal.before_mergers.last())).keys()
+  match choice {
+    0 => if free.size >= 1 { @decide("describe", from, free[..1]) }
+    1 => if free[0] != from[0] { @decide("rename", from, free[..1]) }
+    2 | 3 => if free.size >= 2 { @decide("split", from, free[..2]) }
+    4..=6 => if parts.size > 0 and parts.all(part => free.has(part)) {
+      @decide("restore", from, parts)
+    }
+    else => if from.size >= 2 { @decide("merge", from, free[..1]) }
+  }
+}
+
+pub fn random_world(edit rng: random.Rng, decisions: Int) -> World {
+  var world = World { lines: [], animals: [] }
+  world.decide("describe", [], pool[..3])
+  while world.lines.size < decisions { world.try_decision(edit rng) }
+  world
+}
+
+// From the oldest. Most are right about one animal, and the others are guesses.
+pub fn World.random_labels(self, edit rng: random.Rng) -> List<Label> {
+  animal = @animals[rng.below(@animals.size)]
+  var labels = List<Label>()
+  for _ in 0..=rng.below(4) {
+    stage = 1 + rng.below(@lines.size)
+    names = @names_at(stage)
+    is_guess = rng.below(5) == 0 or animal.names[stage] == "?"
+    name = if is_guess { names[rng.below(names.size)] } else { animal.names[stage] }
+    labels.push(Label { stage, name })
+  }
+
+  labels.sorted_by(label => label.stage)
+}
+
+// The names at `stage` of the animals that fit the longest run of the newest labels.
+pub fn World.translate(self, labels: [Label], stage: Int) -> List<Text> {
+  for first in 0..labels.size {
+    fitting = @animals.filter(each => labels[first..].all(l => each.names[l.stage] == l.name))
+    if fitting.size > 0 {
+      return Set.of(fitting.map(each => copy each.names[stage])).keys().sorted()
+    }
+  }
+
+  panic("the newest label names some animal")
+}
