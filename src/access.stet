@@ -52,6 +52,17 @@ pub Curator is verbs.Caller<Text> {
   }
 }
 
+// Anyone who is signed in, holding the same lock.
+pub check Researcher { pub readonly account_id: Int }
+
+pub Researcher is verbs.Caller<Text> {
+  checks = ["signed in"]
+  fn admit(take by: SignedIn<Text>, _given: (), edit tx: Tx) -> Researcher {
+    lock_catalog(edit tx)
+    Researcher { account_id: account_id_of(by.id) }
+  }
+}
+
 fn account_id_of(caller_id: Str) -> Int {
   caller_id.to_int() else panic("sign_in gives each caller their account's id")
 }
@@ -97,3 +108,25 @@ pub Decisions is row_ids.Table {
 
 pub fn decisions() -> sql.Rows<Decisions> { Decisions.rows().read_only() }
 pub fn decisions_to_change(_: Curator) -> sql.Writable<Decisions, sql.Everyone> { Decisions.rows() }
+
+pub type Specimens {}
+Specimens is tables.Shared { name = "specimen" }
+
+pub Specimens is row_ids.Table {
+  Key = Int
+  fn column() -> row_ids.Column { Specimens.whole().ids_in("id") }
+}
+
+pub fn specimens() -> sql.Rows<Specimens> { Specimens.rows().read_only() }
+pub fn specimens_to_add(_: Researcher) -> sql.Writable<Specimens, sql.Everyone> { Specimens.rows() }
+
+pub type Labels {}
+Labels is tables.Shared { name = "label" }
+
+pub Labels is row_ids.Table {
+  Key = Int
+  fn column() -> row_ids.Column { Labels.whole().ids_in("id") }
+}
+
+pub fn labels() -> sql.Rows<Labels> { Labels.rows().read_only() }
+pub fn labels_to_add(_: Researcher) -> sql.Writable<Labels, sql.Everyone> { Labels.rows() }

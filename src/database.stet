@@ -40,5 +40,25 @@ pub Migrations is db.Schema {
           recorded_by bigint not null references account)
         """,
     ),
+    db.step(
+      "create_specimen",
+      """
+        create table specimen (
+          id bigserial primary key,
+          number text not null unique,
+          layer_id bigint not null references layer);
+        create index specimen_by_layer on specimen (layer_id, id);
+        create table label (
+          id bigserial primary key,
+          specimen_id bigint not null references specimen on delete cascade,
+          name text not null,
+          date date not null,
+          last_decision_id bigint not null,
+          identified_by text,
+          recorded_by bigint not null references account);
+        create index label_by_specimen on label (specimen_id);
+        create index label_by_name on label (name, date, last_decision_id)
+        """,
+    ),
   ]
 }

@@ -12,7 +12,7 @@ import ./access { Curator, Decisions }
 import ./catalog
 import ./fields { AsOf, Citation, Name, Paging, RecordDate }
 import ./refusals
-import ./taxonomy { Kind, Refused }
+import ./taxonomy { History, Kind, Refused, Usage }
 
 pub fn add_routes(edit router: http.Router<Text>) {
   router.read("GET /decisions", list_decisions)
@@ -86,12 +86,30 @@ fn withdraw_decision(curator: Curator, edit tx: Tx, id: Int) {
 // has been added or removed.
 fn check_history(edit tx: Tx, changed: Recorded) {
   decisions = catalog.decisions(edit tx)
-  _ = taxonomy.replay(decisions) catch refused {
+  history = taxonomy.replay(decisions) catch refused {
     (refusal, why) = explain(refused)
     if Id<Decisions>(refused.decision.id) == changed.id { fail refusals.explained(refusal, why) }
     fail refusals.explained(
       error.conflict(code: "breaks_decision"),
       "that would break decision {refused.decision.id}: {why}",
+    )
+  }
+
+  check_labels(edit tx, history, changed)
+}
+
+// A decision affects only whether its own names are in use, and only from its date on.
+fn check_labels(edit tx: Tx, history: History, changed: Recorded) {
+  usages = tx.all<Usage>("""
+    select distinct name, date, last_decision_id from {access.labels()}
+    where name = any({changed.from + changed.to}) and date >= {changed.date}
+    order by date, name
+    """)
+
+  if usages.first_where(usage => history.interpret(usage) is none) is some(orphan) {
+    fail refusals.explained(
+      error.conflict(code: "breaks_label"),
+      "a label of {orphan.date} says {orphan.name}, which would no longer be a name in use then",
     )
   }
 }

@@ -16,6 +16,8 @@ pub fn add_routes(edit router: http.Router<Text>) {
 
 pub data Layer is Json, Row { id: Id<Layers>, name: Text }
 
+pub fn find(edit tx: Tx, id: Int) -> Layer { error.found(tx.find<Layer>(access.layers(), id)) }
+
 fn list_layers(_: SignedIn<Text>, paging: Paging) -> Page<Layer> {
   db.page<Layer>(access.layers(), "id", paging.page())
 }

@@ -3,7 +3,7 @@ import json
 import keys { FakeKeys }
 import tasks
 import server/db { Schema }
-import server/scenarios { Reply, TestClient, anonymous, as_user, wait }
+import server/scenarios { Reply, TestClient, anonymous, as_user, kill, start, wait }
 import server/test_db
 import ./helpers
 
@@ -134,5 +134,128 @@ test "of several decisions that retire one species at once, only one is recorded
     decide_all(["1950 describe > A"])
     statuses = tasks.map_index(4, i => decide("1960 rename A > X{i}").status())
     expect statuses.sorted() == [201, 422, 422, 422]
+  })
+}
+
+// ## Specimens
+
+// Makes the JSON for a label such as "1960 A".
+fn label_json(label: Str) -> Text {
+  (year, name) = label.cut(' ')
+  json.object().put("name", name else "").put("date", "{year}-01-01").finish()
+}
+
+fn register(layer_id: Int, number: Str, label: Str, client: TestClient = curator()) -> Reply {
+  client.post(
+    "/specimens",
+    "\{\"number\":\"{number}\",\"layer_id\":{layer_id},\"label\":{label_json(label)}}",
+  )
+}
+
+fn relabel(specimen_id: Int, label: Str, client: TestClient = curator()) -> Reply {
+  client.post("/specimens/{specimen_id}/labels", label_json(label))
+}
+
+fn candidates(specimen_id: Int, year: Int) -> Text {
+  curator().get("/specimens/{specimen_id}?on={year}-01-01").json_at("translation.candidates")
+}
+
+test "a specimen is ambiguous after a split, until a researcher identifies it again" {
+  with_server(() => {
+    ann = add_researcher("ann")
+    decide_all(["1950 describe > A", "1970 split A > A B"])
+    id = register(add_layer("Ledge"), "F1", "1960 A", ann).int_at("id")
+    expect candidates(id, 1965) == `["A"]` and candidates(id, 1980) == `["A","B"]`
+    expect ann.get("/specimens/{id}").text_at("translation.status") == "ambiguous"
+
+    expect relabel(id, "1990 B", ann).status() == 201
+    kill()
+    start([])
+    expect candidates(id, 1965) == `["A"]` and candidates(id, 1995) == `["B"]`
+    shown = ann.get("/specimens/{id}")
+    expect shown.text_at("translation.status") == "settled" and shown.int_at("labels.size") == 2
+    expect shown.text_at("labels.1.name") == "A" and shown.int_at("labels.1.recorded_by") == 2
+  })
+}
+
+test "the label with the latest date overrules others, whenever it was recorded" {
+  with_server(() => {
+    decide_all(["1950 describe > A B C"])
+    id = register(add_layer("Ledge"), "F1", "1980 A").int_at("id")
+    expect relabel(id, "1960 B").status() == 201 and candidates(id, 1970) == `["A"]`
+    expect relabel(id, "1980 C").status() == 201 and candidates(id, 1970) == `["C"]`
+    shown = curator().get("/specimens/{id}")
+    expect [0, 1, 2].map(at => shown.json_at("labels.{at}.is_overruled"))
+      == ["false", "true", "true"]
+  })
+}
+
+test "a split later on a label's own day leaves it ambiguous" {
+  with_server(() => {
+    layer = add_layer("Ledge")
+    decide_all(["1950 describe > A"])
+    earlier = register(layer, "F1", "1970 A").int_at("id")
+    decide_all(["1970 split A > A B"])
+    later = register(layer, "F2", "1970 A").int_at("id")
+    expect candidates(earlier, 1970) == `["A","B"]` and candidates(later, 1970) == `["A"]`
+  })
+}
+
+test "a specimen needs a layer, a number of its own and a name of its label's day" {
+  with_server(() => {
+    layer = add_layer("Ledge")
+    decide_all(["1950 describe > A", "1970 rename A > B"])
+    expect is_refused(register(layer, "F1", "1980 A"), 422, "unknown_name")
+    expect is_refused(register(layer, "F1", "1960 B"), 422, "unknown_name")
+    expect is_refused(register(layer, "F1", "2028 B"), 422, "future_date")
+    expect is_refused(register(layer + 1, "F1", "1980 B"), 422, "unknown_layer")
+    id = register(layer, "F1", "1980 B").int_at("id")
+    expect is_refused(register(layer, "F1", "1980 B"), 409, "specimen_exists")
+    expect relabel(id + 1, "1980 B").status() == 404
+    expect curator().get("/specimens/{id + 1}").status() == 404
+    for _ in 1..20 { expect relabel(id, "1980 B").status() == 201 }
+    expect is_refused(relabel(id, "1980 B"), 409, "over_quota")
+  })
+}
+
+test "a decision can't be backdated or withdrawn if a label would lose its meaning" {
+  with_server(() => {
+    decide_all(["1950 describe > A", "1955 describe > B"])
+    id = register(add_layer("Ledge"), "F1", "1980 B").int_at("id")
+    expect is_refused(decide("1970 merge A B > A"), 409, "breaks_label")
+    expect is_refused(curator().delete("/decisions/2"), 409, "breaks_label")
+
+    // This keeps the name, so the label is read in the sense that it had in 1980.
+    decide_all(["1970 split B > B C"])
+    expect candidates(id, 1990) == `["B"]`
+  })
+}
+
+test "when a label races a decision that retires its name, just one of them is recorded" {
+  with_server(() => {
+    (layer, ann) = (add_layer("Ledge"), add_researcher("ann"))
+    decide_all(["1950 describe > A"])
+    label_turn = each(0, 1)
+    replies = tasks.map_index(2, i => {
+      if i == label_turn {
+        register(layer, "F1", "1980 A", ann)
+      } else {
+        decide("1970 rename A > B")
+      }
+    })
+
+    statuses = (replies[label_turn].status(), replies[1 - label_turn].status())
+    expect statuses == (201, 409) or statuses == (422, 201)
+  })
+}
+
+test "a retry doesn't add a label twice, even if a reply is lost" {
+  with_server(() => {
+    decide_all(["1950 describe > A"])
+    id = register(add_layer("Ledge"), "F1", "1960 A").int_at("id")
+    ann = add_researcher("ann").with_header("idempotency-key", "k")
+    _ = simulate(only: [:lost_reply], () => relabel(id, "1970 A", ann))
+    expect relabel(id, "1970 A", ann).status() == 201
+    expect curator().get("/specimens/{id}").int_at("labels.size") == 2
   })
 }

@@ -89,6 +89,18 @@ pub fn History.stage_on(self, date: Date) -> Stage {
   @decisions.partition_point(decision => decision.date <= date)
 }
 
+// A name as it was written on a label. `last_decision_id` is the newest decision that was on file
+// when the label was recorded, which places it among the decisions of its own date.
+pub data Usage is Row { name: Text, date: Date, last_decision_id: Int }
+
+pub fn History.stage_of(self, usage: Usage) -> Stage {
+  @decisions.partition_point(each => (each.date, each.id) <= (usage.date, usage.last_decision_id))
+}
+
+pub fn History.interpret(self, usage: Usage) -> SpeciesId? {
+  @meaning(usage.name, @stage_of(usage))
+}
+
 // What `name` meant at `stage`, or none if it wasn't in use.
 pub fn History.meaning(self, name: Str, stage: Stage) -> SpeciesId? {
   meanings = try @meanings.get(name)

@@ -1,0 +1,133 @@
+// Specimens, and the labels that researchers give them. Every specimen has at least one label.
+import error
+import format { Flat }
+import json { Json }
+import sql { Row }
+import time { Date }
+import server/db { Tx }
+import server/http { Created, SignedIn }
+import server/row
+import server/row_ids { Id }
+import server/verbs { Verbs }
+import ./access { Labels, Researcher, Specimens }
+import ./catalog
+import ./evidence { Verdict }
+import ./fields { AsOf, Name, RecordDate }
+import ./refusals
+import ./taxonomy { Usage }
+
+pub fn add_routes(edit router: http.Router<Text>) {
+  router.change("POST /specimens", add_specimen)
+  router.change("POST /specimens/:id/labels", add_label)
+  router.query("GET /specimens/:id", show_specimen)
+}
+
+// A species list reads every label in its layer.
+const max_specimens_per_layer = 50_000
+const max_labels_per_specimen = 20
+
+data Specimen is Json, Row { id: Id<Specimens>, number: Text, layer_id: Int }
+
+data Label is Json, Row {
+  id: Id<Labels>,
+  name: Text,
+  date: Date,
+  identified_by: Text?,
+  recorded_by: Int,
+}
+
+data NewLabel is Json { name: Name, date: RecordDate, identified_by: Name? = none }
+data NewSpecimen is Json { number: Name, layer_id: Int, label: NewLabel }
+
+fn add_specimen(researcher: Researcher, edit tx: Tx, new: NewSpecimen) -> Created<Specimen> {
+  held = tx.one<Int>("""
+    select (select count(*) from {access.specimens()} where layer_id = layer.id)
+    from {access.layers()} where id = {new.layer_id}
+    """)
+    else fail error.new(422, "there's no layer {new.layer_id}", code: "unknown_layer")
+
+  if held >= max_specimens_per_layer {
+    fail error.conflict(
+      "a layer can hold only {max_specimens_per_layer} specimens",
+      code: "over_quota",
+    )
+  }
+
+  added = tx.execute_one<Specimen>("""
+    insert into {access.specimens_to_add(researcher)} (number, layer_id)
+    values ({new.number}, {new.layer_id})
+    on conflict (number) do nothing returning *
+    """)
+    else fail error.conflict("a specimen already has that number", code: "specimen_exists")
+
+  _ = save_label(researcher, edit tx, added, new.label)
+  Created(added)
+}
+
+fn add_label(researcher: Researcher, edit tx: Tx, id: Int, new: NewLabel) -> Created<Label> {
+  specimen = error.found(tx.find<Specimen>(access.specimens(), id))
+  if count_labels(edit tx, id) >= max_labels_per_specimen {
+    fail error.conflict(
+      "a specimen can have only {max_labels_per_specimen} labels",
+      code: "over_quota",
+    )
+  }
+
+  Created(save_label(researcher, edit tx, specimen, new))
+}
+
+fn count_labels(edit tx: Tx, specimen_id: Int) -> Int {
+  row.required(
+    tx.one<Int>("select count(*) from {access.labels()} where specimen_id = {specimen_id}")
+  )
+}
+
+// The name is kept as it was written, since a backdated decision can change what it meant.
+fn save_label(researcher: Researcher, edit tx: Tx, specimen: Specimen, new: NewLabel) -> Label {
+  fields.refuse_future(new.date)
+  history = catalog.history(edit tx)
+  unknown = refusals.unknown_name(new.name, new.date)
+  last_decision_id = history.decisions.map(decision => decision.id).max() else fail unknown
+  if history.interpret(Usage { name: new.name, date: new.date, last_decision_id }) is none {
+    fail unknown
+  }
+
+  row.required(tx.execute_one<Label>("""
+    insert into {access.labels_to_add(researcher)}
+      (specimen_id, name, date, last_decision_id, identified_by, recorded_by)
+    values ({specimen.id}, {new.name}, {new.date}, {last_decision_id}, {new.identified_by},
+      {researcher.account_id})
+    returning *
+    """))
+}
+
+data StoredLabel is Row { label: Label, last_decision_id: Int }
+data LabelView is Json { label: Flat<Label>, is_overruled: Bool }
+
+data SpecimenView is Json {
+  specimen: Flat<Specimen>,
+  on: Date,
+  translation: Verdict,
+  labels: List<LabelView>,
+}
+
+fn show_specimen(_: SignedIn<Text>, edit tx: Tx, id: Int, as_of: AsOf) -> SpecimenView {
+  specimen = error.found(tx.find<Specimen>(access.specimens(), id))
+  labels = tx.all<StoredLabel>(
+    "select * from {access.labels()} where specimen_id = {id} order by date desc, id desc"
+  )
+
+  (history, on) = (catalog.history(edit tx), as_of.date())
+  weighed = catalog.weigh(history, labels.map(each => {
+    Usage { name: each.label.name, date: each.label.date, last_decision_id: each.last_decision_id }
+  }))
+
+  SpecimenView {
+    specimen: Flat(specimen),
+    on,
+    translation: weighed.verdict_at(history.stage_on(on)),
+    labels: List.filled_by(labels.size, at => {
+      LabelView { label: Flat(labels[at].label), is_overruled: at >= weighed.labels_used }
+    }),
+  }
+}
