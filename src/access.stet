@@ -119,6 +119,7 @@ pub Specimens is row_ids.Table {
 
 pub fn specimens() -> sql.Rows<Specimens> { Specimens.rows().read_only() }
 pub fn specimens_to_add(_: Researcher) -> sql.Writable<Specimens, sql.Everyone> { Specimens.rows() }
+pub fn specimens_to_remove(_: Curator) -> sql.Writable<Specimens, sql.Everyone> { Specimens.rows() }
 
 pub type Labels {}
 Labels is tables.Shared { name = "label" }
@@ -130,3 +131,4 @@ pub Labels is row_ids.Table {
 
 pub fn labels() -> sql.Rows<Labels> { Labels.rows().read_only() }
 pub fn labels_to_add(_: Researcher) -> sql.Writable<Labels, sql.Everyone> { Labels.rows() }
+pub fn labels_to_remove(_: Curator) -> sql.Writable<Labels, sql.Everyone> { Labels.rows() }

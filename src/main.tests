@@ -259,3 +259,33 @@ test "a retry doesn't add a label twice, even if a reply is lost" {
     expect curator().get("/specimens/{id}").int_at("labels.size") == 2
   })
 }
+
+test "only curators withdraw labels and specimens, and a specimen always keeps a label" {
+  with_server(() => {
+    (layer, ann) = (add_layer("Ledge"), add_researcher("ann"))
+    decide_all(["1950 describe > A B"])
+    id = register(layer, "F1", "1960 A", ann).int_at("id")
+    other = register(layer, "F2", "1960 A", ann).int_at("id")
+    mistake = relabel(id, "1990 B", ann).int_at("id")
+    expect ann.delete("/specimens/{id}/labels/{mistake}").status() == 403
+    expect curator().delete("/specimens/{other}/labels/{mistake}").status() == 404
+    expect curator().delete("/specimens/{id}/labels/{mistake}").status() == 204
+    expect candidates(id, 2000) == `["A"]`
+
+    only = ann.get("/specimens/{id}").int_at("labels.0.id")
+    expect is_refused(curator().delete("/specimens/{id}/labels/{only}"), 409, "last_label")
+    expect ann.delete("/specimens/{id}").status() == 403
+    expect curator().delete("/specimens/{id}").status() == 204
+    expect ann.get("/specimens/{id}").status() == 404 and candidates(other, 2000) == `["A"]`
+  })
+}
+
+test "when both of a specimen's labels are withdrawn at once, one stays" {
+  with_server(() => {
+    decide_all(["1950 describe > A"])
+    id = register(add_layer("Ledge"), "F1", "1960 A").int_at("id")
+    _ = relabel(id, "1970 A")
+    statuses = tasks.map_index(2, i => curator().delete("/specimens/{id}/labels/{i + 1}").status())
+    expect statuses.sorted() == [204, 409] and candidates(id, 2000) == `["A"]`
+  })
+}

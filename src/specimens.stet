@@ -9,7 +9,7 @@ import server/http { Created, SignedIn }
 import server/row
 import server/row_ids { Id }
 import server/verbs { Verbs }
-import ./access { Labels, Researcher, Specimens }
+import ./access { Curator, Labels, Researcher, Specimens }
 import ./catalog
 import ./evidence { Verdict }
 import ./fields { AsOf, Name, RecordDate }
@@ -20,6 +20,8 @@ pub fn add_routes(edit router: http.Router<Text>) {
   router.change("POST /specimens", add_specimen)
   router.change("POST /specimens/:id/labels", add_label)
   router.query("GET /specimens/:id", show_specimen)
+  router.change("DELETE /specimens/:id", withdraw_specimen)
+  router.change("DELETE /specimens/:id/labels/:label_id", withdraw_label)
 }
 
 // A species list reads every label in its layer.
@@ -99,6 +101,21 @@ fn save_label(researcher: Researcher, edit tx: Tx, specimen: Specimen, new: NewL
       {researcher.account_id})
     returning *
     """))
+}
+
+// These two are for records that were entered by mistake. A change of mind is another label.
+fn withdraw_specimen(curator: Curator, edit tx: Tx, id: Int) {
+  tx.must_change("delete from {access.specimens_to_remove(curator)} where id = {id}")
+}
+
+fn withdraw_label(curator: Curator, edit tx: Tx, id: Int, label_id: Int) {
+  tx.must_change(
+    "delete from {access.labels_to_remove(curator)} where id = {label_id} and specimen_id = {id}"
+  )
+
+  if count_labels(edit tx, id) == 0 {
+    fail error.conflict("a specimen has to keep at least one label", code: "last_label")
+  }
 }
 
 data StoredLabel is Row { label: Label, last_decision_id: Int }
