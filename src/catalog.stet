@@ -1,8 +1,10 @@
 // Reads what's on file into the forms that the rules work with.
+import sql { Row }
 import server/db { Tx }
 import ./access
-import ./evidence { Evidence }
-import ./taxonomy { Decision, History, Refused, Usage }
+import ./evidence
+import ./fauna { Group }
+import ./taxonomy { Decision, History, Refused, SpeciesId, Usage }
 
 pub fn decisions(edit tx: Tx) -> List<Decision> {
   tx.all<Decision>("select id, date, kind, from_names, to_names from {access.decisions()}")
@@ -15,9 +17,57 @@ pub fn history(edit tx: Tx) -> History {
   }
 }
 
-// `labels` are a specimen's, as they're on file, newest first.
-pub fn weigh(history: History, labels: [Usage]) -> Evidence {
-  evidence.weigh(history, labels.map(label => {
-    history.interpret(label) else panic("no change that leaves a label without a meaning is saved")
-  }))
+// What a label that's on file meant on its day.
+pub fn meaning_of(history: History, label: Usage) -> SpeciesId {
+  history.interpret(label) else panic("no change that leaves a label without a meaning is saved")
+}
+
+data SpecimenRow is Row { id: Int, number: Text }
+data LabelRow is Row { specimen_id: Int, usage: Usage }
+
+// `labels` is newest first.
+pub data Labeled { id: Int, number: Text, labels: List<Usage> }
+
+// Visits a layer's specimens in order of id, from the one after `after_id`, until `visit` returns
+// false. They're read in batches, to bound the memory that a large layer takes.
+pub fn scan_layer(edit tx: Tx, layer_id: Int, after_id: Int, visit: fn(Labeled) -> Bool) {
+  var last_id = after_id
+  loop {
+    batch = tx.all<SpecimenRow>("""
+      select id, number from {access.specimens()}
+      where layer_id = {layer_id} and id > {last_id} order by id limit 500
+      """)
+
+    last_id = (batch.last() else return).id
+    rows = tx.all<LabelRow>("""
+      select specimen_id, name, date, last_decision_id from {access.labels()}
+      where specimen_id = any({batch.map(specimen => specimen.id)}) order by date desc, id desc
+      """)
+
+    var labels_of = Map<Int, List<Usage>>()
+    for row in take rows { labels_of.get_or_insert(row.specimen_id, []).push(row.usage) }
+    for specimen in batch {
+      labels = labels_of.swap_remove(specimen.id) else panic("every specimen has a label")
+      if not visit(Labeled { id: specimen.id, number: specimen.number, labels }) { return }
+    }
+  }
+}
+
+pub fn groups_in(edit tx: Tx, history: History, layer_id: Int) -> List<Group> {
+  from history
+
+  var positions = Map<List<SpeciesId>, Int>(), groups = List<Group>()
+  scan_layer(edit tx, layer_id, 0, specimen => {
+    meanings = specimen.labels.map(label => meaning_of(history, label))
+    if positions.get(meanings) is some(at) {
+      groups[at].specimens += 1
+    } else {
+      groups.push(Group { evidence: evidence.weigh(history, meanings), specimens: 1 })
+      positions[meanings] = groups.size - 1
+    }
+
+    true
+  })
+
+  groups
 }

@@ -14,12 +14,14 @@ import ./database
 import ./decisions
 import ./layers
 import ./refusals
+import ./reports
 import ./specimens
 
 fn add_routes(edit router: http.Router<Text>) {
   accounts.add_routes(edit router)
   decisions.add_routes(edit router)
   layers.add_routes(edit router)
+  reports.add_routes(edit router)
   specimens.add_routes(edit router)
   router.health("/healthz", () => true)
 }

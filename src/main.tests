@@ -289,3 +289,56 @@ test "when both of a specimen's labels are withdrawn at once, one stays" {
     expect statuses.sorted() == [204, 409] and candidates(id, 2000) == `["A"]`
   })
 }
+
+// ## Reports
+
+// Returns the id of a layer with four specimens. Another layer has a fifth.
+fn set_up_site() -> Int {
+  (layer, other) = (add_layer("Ledge"), add_layer("Lime"))
+  decide_all([
+    "1950 describe > A B C D",
+    "1970 merge A B > A",
+    "1975 rename D > E",
+    "1980 split C > C F",
+    "1990 restore A > A B",
+  ])
+
+  for at, label in ["1960 A", "1960 B", "1960 C", "1975 A"] {
+    expect register(layer, "F{at + 1}", label).status() == 201
+  }
+
+  expect register(other, "F5", "1960 D").status() == 201
+  layer
+}
+
+test "a layer's list has only the species that are certain, and counts every specimen" {
+  with_server(() => {
+    layer = set_up_site()
+    lists = [1940, 1965, 1975, 1985, 1995].map(
+      year => curator().get("/layers/{layer}/species?on={year}-01-01")
+    )
+
+    expect lists.map(list => list.int_at("length")) == [0, 3, 2, 1, 2]
+    expect lists.all(list => list.int_at("specimens") == 4) and lists[0].int_at("undescribed") == 4
+    expect lists[3].json_at("species") == `[{"name":"A","specimens":3}]`
+    expect lists[4].json_at("species") == `[{"name":"A","specimens":1},{"name":"B","specimens":1}]`
+    expect lists[4].json_at("possible") == `["C","F"]`
+    expect lists[4].json_at("ambiguous.0")
+      == `{"candidates":["A","B"],"may_be_undescribed":false,"specimens":1}`
+
+    expect curator().get("/layers/{add_layer("Bare")}/species").int_at("specimens") == 0
+    expect curator().get("/layers/99/species").status() == 404
+    expect curator().get("/layers/{layer}/species?on=1990-02-30").status() == 400
+  })
+}
+
+test "specimens with the same labels are each counted" {
+  with_server(() => {
+    layer = add_layer("Ledge")
+    decide_all(["1950 describe > A B"])
+    ids = tasks.map_index(3, i => register(layer, "F{i}", "196{i} A").int_at("id"))
+    expect relabel(ids[0], "1955 B").status() == 201
+    expect curator().get("/layers/{layer}/species").json_at("species")
+      == `[{"name":"A","specimens":3}]`
+  })
+}

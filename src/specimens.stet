@@ -119,6 +119,11 @@ fn withdraw_label(curator: Curator, edit tx: Tx, id: Int, label_id: Int) {
 }
 
 data StoredLabel is Row { label: Label, last_decision_id: Int }
+
+fn StoredLabel.usage(self) -> Usage {
+  Usage { name: @label.name, date: @label.date, last_decision_id: @last_decision_id }
+}
+
 data LabelView is Json { label: Flat<Label>, is_overruled: Bool }
 
 data SpecimenView is Json {
@@ -135,9 +140,8 @@ fn show_specimen(_: SignedIn<Text>, edit tx: Tx, id: Int, as_of: AsOf) -> Specim
   )
 
   (history, on) = (catalog.history(edit tx), as_of.date())
-  weighed = catalog.weigh(history, labels.map(each => {
-    Usage { name: each.label.name, date: each.label.date, last_decision_id: each.last_decision_id }
-  }))
+  weighed =
+    evidence.weigh(history, labels.map(each => { catalog.meaning_of(history, each.usage()) }))
 
   SpecimenView {
     specimen: Flat(specimen),

@@ -1,0 +1,58 @@
+// The species list of a collection of specimens.
+import json { Json }
+import ./evidence { Evidence, Verdict }
+import ./taxonomy { Stage }
+
+// Specimens whose labels mean the same.
+pub data Group { evidence: Evidence, specimens: Size }
+
+pub data Listed is Json { name: Text, specimens: Int }
+pub data Unresolved is Json { candidates: List<Text>, may_be_undescribed: Bool, specimens: Int }
+
+// Each specimen is counted in exactly one of `species`, `ambiguous` and `undescribed`.
+pub data SpeciesList is Json {
+  specimens: Int,
+  length: Int,
+  species: List<Listed>,  // Those that at least one specimen certainly belongs to.
+  possible: List<Text>,   // Those that only ambiguous specimens might belong to.
+  ambiguous: List<Unresolved>,
+  undescribed: Int,
+}
+
+data Tally { settled: Map<Text, Int>, ambiguous: Map<Verdict, Int>, undescribed: Int }
+
+fn tally(groups: [Group], stage: Stage) -> Tally {
+  var settled = Map<Text, Int>(), ambiguous = Map<Verdict, Int>(), undescribed = 0
+  for group in groups {
+    verdict = group.evidence.verdict_at(stage)
+    match verdict.status {
+      :settled => settled.get_or_insert(verdict.candidates[0], 0) += group.specimens
+      :ambiguous => ambiguous.get_or_insert(verdict, 0) += group.specimens
+      :undescribed => undescribed += group.specimens
+    }
+  }
+
+  Tally { settled, ambiguous, undescribed }
+}
+
+pub fn species_list(groups: [Group], stage: Stage) -> SpeciesList {
+  counts = tally(groups, stage)
+  species = counts.settled.map((name, specimens) => Listed { name, specimens })
+  ambiguous = counts.ambiguous.map((verdict, specimens) => {
+    Unresolved {
+      candidates: verdict.candidates,
+      may_be_undescribed: verdict.may_be_undescribed,
+      specimens,
+    }
+  })
+
+  candidates = Set.of(ambiguous.flat_map(each => copy each.candidates))
+  SpeciesList {
+    specimens: groups.sum(group => Int(group.specimens)),
+    length: species.size,
+    species: species.sorted_by(each => each.name[..]),
+    possible: candidates.keys().filter(name => not counts.settled.has(name)).sorted(),
+    ambiguous: ambiguous.sorted_by(each => (each.candidates[..], each.may_be_undescribed)),
+    undescribed: counts.undescribed,
+  }
+}
