@@ -6,8 +6,9 @@ import ./taxonomy { History, Species, SpeciesId, Stage }
 // This doesn't depend on the date that's asked about.
 pub data Evidence {
   possible: List<read Species>,  // Every species, of any date, that the specimen could belong to.
-  named_from: Stage,             // Before this, its species might not have been described yet.
-  labels_used: Int,              // The labels older than these were overruled.
+  named_from: Stage,  // Before this, its species might not have been described yet.
+  settled_at: Stage,  // When the newest label's name took on the meaning that it has there.
+  labels_used: Int,  // The labels older than these were overruled.
 }
 
 // `labels` has what each label meant on its day, newest first. The newest always stands. Older ones
@@ -33,7 +34,7 @@ pub fn weigh(history: History, labels: [SpeciesId]) -> Evidence {
     }
   }
 
-  Evidence { possible, named_from, labels_used }
+  Evidence { possible, named_from, settled_at: history.species[labels[0]].since, labels_used }
 }
 
 pub type Status = settled | ambiguous | undescribed
@@ -46,6 +47,25 @@ pub fn Evidence.verdict_at(self, stage: Stage) -> Verdict {
     @possible.filter(each => each.is_valid_at(stage)).map(each => copy each.name).sorted()
   may_be_undescribed = stage < @named_from
   Verdict { status: status_of(candidates.size, may_be_undescribed), candidates, may_be_undescribed }
+}
+
+// The only stages whose verdict can differ from the one before, in order.
+pub fn Evidence.turning_points(self) -> List<Stage> {
+  Set.of(@possible.map(species => species.since)).keys().sorted()
+}
+
+// If the specimen is ambiguous at `stage`, returns the stage of the decision that's to blame: the
+// last one to unsettle it on the way there from its newest label, which may be a way back in time.
+pub fn Evidence.unsettled_by(self, stage: Stage) -> Stage? {
+  if @verdict_at(stage).status is not :ambiguous { return none }
+  points = @turning_points()
+  cause = if stage > @settled_at {
+    points.last_where(point => point <= stage and @verdict_at(point - 1).status is :settled)
+  } else {
+    points.first_where(point => point > stage and @verdict_at(point).status is :settled)
+  }
+
+  cause else panic("a specimen is settled on the day of its newest label")
 }
 
 table status_of(candidates: Size, may_be_undescribed: Bool) -> Status {

@@ -78,6 +78,7 @@ test "translations agree with a list of every possible animal" {
         expect verdict.names() == expected
         expect (verdict.status is :ambiguous) == (expected.size > 1)
         expect (verdict.status is :undescribed) == (expected == ["?"])
+        expect weighed.unsettled_by(stage) == world.blame(labels, stage)
       }
     }
   }

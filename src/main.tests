@@ -342,3 +342,20 @@ test "specimens with the same labels are each counted" {
       == `[{"name":"A","specimens":3}]`
   })
 }
+
+test "a name is translated forward or back, with the decision that makes it ambiguous" {
+  with_server(() => {
+    _ = set_up_site()
+    forward = curator().get("/translation?name=C&from=1960-01-01")
+    expect forward.json_at("translation.candidates") == `["C","F"]`
+    expect forward.text_at("translation.ambiguous_because.summary") == "C was split into C and F."
+
+    back = curator().get("/translation?name=A&from=1975-01-01&to=1960-01-01")
+    expect back.json_at("translation.candidates") == `["A","B"]`
+    expect back.text_at("translation.ambiguous_because.summary") == "A and B were merged as A."
+
+    expect curator().get("/translation?name=D&from=1960-01-01").json_at("translation")
+      == `{"status":"settled","candidates":["E"],"may_be_undescribed":false}`
+    expect is_refused(curator().get("/translation?name=E&from=1960-01-01"), 422, "unknown_name")
+  })
+}

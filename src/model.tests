@@ -111,3 +111,21 @@ pub fn World.translate(self, labels: [Label], stage: Int) -> List<Text> {
 
   panic("the newest label names some animal")
 }
+
+// Walks from the newest label to `stage`, and returns the last decision that made the specimen
+// ambiguous, if it still is.
+pub fn World.blame(self, labels: [Label], stage: Int) -> Int? {
+  var at = labels[labels.size - 1].stage, cause: Int? = none
+  while at != stage {
+    next = at + (stage - at).sign()
+    if @translate(labels, next).size == 1 {
+      cause = none
+    } else if cause is none {
+      cause = max(at, next)
+    }
+
+    at = next
+  }
+
+  cause
+}

@@ -11,10 +11,11 @@ import server/row_ids { Id }
 import server/verbs { Verbs }
 import ./access { Curator, Labels, Researcher, Specimens }
 import ./catalog
-import ./evidence { Verdict }
+import ./evidence
 import ./fields { AsOf, Name, RecordDate }
 import ./refusals
 import ./taxonomy { Usage }
+import ./translation { Translation, translate }
 
 pub fn add_routes(edit router: http.Router<Text>) {
   router.change("POST /specimens", add_specimen)
@@ -129,7 +130,7 @@ data LabelView is Json { label: Flat<Label>, is_overruled: Bool }
 data SpecimenView is Json {
   specimen: Flat<Specimen>,
   on: Date,
-  translation: Verdict,
+  translation: Translation,
   labels: List<LabelView>,
 }
 
@@ -146,7 +147,7 @@ fn show_specimen(_: SignedIn<Text>, edit tx: Tx, id: Int, as_of: AsOf) -> Specim
   SpecimenView {
     specimen: Flat(specimen),
     on,
-    translation: weighed.verdict_at(history.stage_on(on)),
+    translation: translate(history, weighed, history.stage_on(on)),
     labels: List.filled_by(labels.size, at => {
       LabelView { label: Flat(labels[at].label), is_overruled: at >= weighed.labels_used }
     }),
