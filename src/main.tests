@@ -359,3 +359,30 @@ test "a name is translated forward or back, with the decision that makes it ambi
     expect is_refused(curator().get("/translation?name=E&from=1960-01-01"), 422, "unknown_name")
   })
 }
+
+fn numbers_in(page: Reply) -> Text {
+  List.filled_by(page.int_at("items.size"), at => page.text_at("items.{at}.number")).join(" ")
+}
+
+test "the ambiguous specimens are listed for another look, until they're identified again" {
+  with_server(() => {
+    layer = set_up_site()
+    review = "/layers/{layer}/review"
+    expect [1940, 1960, 1975, 1985, 1995].map(
+      year => numbers_in(curator().get("{review}?on={year}-01-01"))
+    ) == ["", "F4", "", "F3", "F3 F4"]
+
+    first = curator().get("{review}?limit=1")
+    expect first.json_at("items.0.label") == `{"name":"C","date":"1960-01-01"}`
+    second = curator().get("{review}?limit=1&after={first.text_at("next")}")
+    expect numbers_in(second) == "F4" and not second.body.contains(`"next":"`)
+    expect second.text_at("items.0.translation.ambiguous_because.summary")
+      == "A and B were restored from A."
+
+    expect relabel(first.int_at("items.0.id"), "2000 F").status() == 201
+    expect numbers_in(curator().get(review)) == "F4"
+    expect numbers_in(curator().get("/layers/{layer}/specimens?on={each(1940, 1995)}-01-01"))
+      == "F1 F2 F3 F4"
+    expect curator().get("/layers/99/review").status() == 404
+  })
+}

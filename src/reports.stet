@@ -2,11 +2,11 @@
 import format { Flat }
 import json { Json }
 import time { Date }
-import server/db { Tx }
+import server/db { Page, Tx }
 import server/http { SignedIn }
 import server/verbs { Verbs }
 import ./catalog
-import ./evidence
+import ./evidence { Status }
 import ./fauna { SpeciesList }
 import ./fields { AsOf, Name }
 import ./layers { Layer }
@@ -19,6 +19,8 @@ pub fn add_routes(edit router: http.Router<Text>) {
   // These go through every label in a layer.
   router.with(http.Options { cpu: 20s }, group => {
     group.query("GET /layers/:id/species", list_species)
+    group.query("GET /layers/:id/specimens", list_specimens)
+    group.query("GET /layers/:id/review", list_for_review)
   })
 }
 
@@ -43,4 +45,67 @@ fn list_species(_: SignedIn<Text>, edit tx: Tx, id: Int, as_of: AsOf) -> LayerLi
   (history, on) = (catalog.history(edit tx), as_of.date())
   groups = catalog.groups_in(edit tx, history, id)
   LayerList { layer, on, list: Flat(fauna.species_list(groups, history.stage_on(on))) }
+}
+
+type PageSize = Int where 1 <= it <= 100
+
+// These lists are filtered after they're read, so the database can't page them.
+data Window is http.Query { after: Int = 0, limit: PageSize = 100 }
+
+data NewestLabel is Json { name: Text, date: Date }
+data Entry is Json { id: Int, number: Text, label: NewestLabel, translation: Translation }
+
+fn list_specimens(
+  _: SignedIn<Text>,
+  edit tx: Tx,
+  id: Int,
+  as_of: AsOf,
+  window: Window,
+) -> Page<Entry> {
+  page_of_specimens(edit tx, id, as_of.date(), window, _ => true)
+}
+
+// The specimens that need another look.
+fn list_for_review(
+  _: SignedIn<Text>,
+  edit tx: Tx,
+  id: Int,
+  as_of: AsOf,
+  window: Window,
+) -> Page<Entry> {
+  page_of_specimens(edit tx, id, as_of.date(), window, status => status is :ambiguous)
+}
+
+fn page_of_specimens(
+  edit tx: Tx,
+  layer_id: Int,
+  on: Date,
+  window: Window,
+  is_wanted: fn(Status) -> Bool,
+) -> Page<Entry> {
+  _ = layers.find(edit tx, layer_id)
+  history = catalog.history(edit tx)
+  stage = history.stage_on(on)
+  var items = List<Entry>(), next: Text? = none
+  catalog.scan_layer(edit tx, layer_id, window.after, specimen => {
+    weighed =
+      evidence.weigh(history, specimen.labels.map(each => catalog.meaning_of(history, each)))
+    if not is_wanted(weighed.verdict_at(stage).status) { return true }
+    if items.size == window.limit {
+      next = "{items[items.size - 1].id}"
+      return false
+    }
+
+    newest = specimen.labels[0]
+    items.push(Entry {
+      id: specimen.id,
+      number: specimen.number,
+      label: NewestLabel { name: newest.name, date: newest.date },
+      translation: translate(history, weighed, stage),
+    })
+
+    true
+  })
+
+  Page { items, next }
 }
