@@ -1,5 +1,5 @@
 import random
-import ./helpers { evidence_in, history_in }
+import ./helpers { certain_names, evidence_in, history_in }
 import ./model
 
 // The model's translations of these specimens, each of which stands for `at + 1` alike.
@@ -7,12 +7,6 @@ fn expected_at(world: model.World, specimens: [List<model.Label>], stage: Int) -
   var expected = List<List<Text>>()
   for at, labels in specimens { expected.grow_by(at + 1, world.translate(labels, stage)) }
   expected
-}
-
-fn certain_names(expected: [List<Text>]) -> List<Text> {
-  Set.of(expected.filter(names => names.size == 1 and names != ["?"]).flat_map(names => copy names))
-    .keys()
-    .sorted()
 }
 
 test "species lists agree with the model, and count every specimen at every date" {

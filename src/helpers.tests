@@ -40,3 +40,10 @@ pub fn evidence_in(history: History, labels: [model.Label]) -> Evidence {
   lines = labels.map(label => "{1900 + label.stage} {label.name}")
   evidence_of(history, lines.map(line => line[..]))
 }
+
+// The species list that the model's translations make.
+pub fn certain_names(expected: [List<Text>]) -> List<Text> {
+  Set.of(expected.filter(names => names.size == 1 and names != ["?"]).flat_map(names => copy names))
+    .keys()
+    .sorted()
+}

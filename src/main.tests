@@ -386,3 +386,28 @@ test "the ambiguous specimens are listed for another look, until they're identif
     expect curator().get("/layers/99/review").status() == 404
   })
 }
+
+fn explanations_in(reply: Reply) -> List<Text> {
+  List.filled_by(reply.int_at("steps.size"), at => reply.text_at("steps.{at}.explanation"))
+}
+
+test "a change in a list's length is explained by the decisions that touch its layer" {
+  with_server(() => {
+    layer = set_up_site()
+    forward = curator().get("/layers/{layer}/changes?from=1965-01-01")
+    expect forward.int_at("from_length") == 3 and forward.int_at("to_length") == 2
+    expect explanations_in(forward) == [
+      "A and B were merged as A. As a result, the list loses B; 1 specimen becomes settled.",
+      "C was split into C and F. As a result, the list loses C; 1 specimen becomes ambiguous.",
+      "A and B were restored from A. As a result, the list gains B; 1 specimen becomes ambiguous.",
+    ]
+
+    back = curator().get("/layers/{layer}/changes?from=1985-01-01&to=1970-01-01")
+    expect explanations_in(back) == [
+      "C was split into C and F. With that undone, the list gains C; 1 specimen becomes settled.",
+    ]
+
+    expect curator().get("/layers/{layer}/changes?from=1990-01-01").int_at("steps.size") == 0
+    expect curator().get("/layers/{layer}/changes").status() == 400
+  })
+}

@@ -6,6 +6,7 @@ import server/db { Page, Tx }
 import server/http { SignedIn }
 import server/verbs { Verbs }
 import ./catalog
+import ./changes { Explanation }
 import ./evidence { Status }
 import ./fauna { SpeciesList }
 import ./fields { AsOf, Name }
@@ -19,6 +20,7 @@ pub fn add_routes(edit router: http.Router<Text>) {
   // These go through every label in a layer.
   router.with(http.Options { cpu: 20s }, group => {
     group.query("GET /layers/:id/species", list_species)
+    group.query("GET /layers/:id/changes", explain_changes)
     group.query("GET /layers/:id/specimens", list_specimens)
     group.query("GET /layers/:id/review", list_for_review)
   })
@@ -45,6 +47,17 @@ fn list_species(_: SignedIn<Text>, edit tx: Tx, id: Int, as_of: AsOf) -> LayerLi
   (history, on) = (catalog.history(edit tx), as_of.date())
   groups = catalog.groups_in(edit tx, history, id)
   LayerList { layer, on, list: Flat(fauna.species_list(groups, history.stage_on(on))) }
+}
+
+data Period is http.Query { from: Date, to: Date? = none }
+data LayerChanges is Json { layer: Layer, from: Date, to: Date, explanation: Flat<Explanation> }
+
+fn explain_changes(_: SignedIn<Text>, edit tx: Tx, id: Int, period: Period) -> LayerChanges {
+  layer = layers.find(edit tx, id)
+  (history, from, to) = (catalog.history(edit tx), period.from, period.to else fields.today())
+  groups = catalog.groups_in(edit tx, history, id)
+  explanation = changes.explain(history, groups, history.stage_on(from), history.stage_on(to))
+  LayerChanges { layer, from, to, explanation: Flat(explanation) }
 }
 
 type PageSize = Int where 1 <= it <= 100
