@@ -1,6 +1,6 @@
 // Explains, decision by decision, how a species list differs between two classifications.
 import json { Json }
-import ./evidence { Verdict }
+import ./evidence { Turn }
 import ./fauna { Group }
 import ./taxonomy { History, Stage }
 import ./translation { Cited, in_words }
@@ -52,23 +52,21 @@ data Effect {
 fn effects_between(groups: [Group], from: Stage, to: Stage) -> Map<Stage, Effect> {
   var effects = Map<Stage, Effect>()
   for group in groups {
-    var points = group.evidence.turning_points().filter(at => min(from, to) < at <= max(from, to))
-    if to < from { points.reverse() }
-    var current = group.evidence.verdict_at(from)
-    for point in points {
-      next = group.evidence.verdict_at(if to < from { point - 1 } else { point })
-      effects.get_or_insert(point, Effect {}).add(current, next, group.specimens)
-      current = next
+    for turn in group.evidence.turns() {
+      if min(from, to) < turn.stage <= max(from, to) {
+        effects.get_or_insert_by(turn.stage, () => Effect {}).add(turn, to < from, group.specimens)
+      }
     }
   }
 
   effects
 }
 
-fn Effect.add(edit self, before: Verdict, after: Verdict, specimens: Int) {
-  if before.status is :settled { @listed_before.extend(before.candidates) }
-  if after.status is :settled { @listed_after.extend(after.candidates) }
-  if before != after { @specimens += specimens }
+fn Effect.add(edit self, turn: Turn, is_undone: Bool, specimens: Int) {
+  (before, after) = if is_undone { (turn.after, turn.before) } else { (turn.before, turn.after) }
+  if before.settled_name is some(name) { @listed_before.add(name) }
+  if after.settled_name is some(name) { @listed_after.add(name) }
+  if turn.changes_verdict { @specimens += specimens }
   if before.status == after.status { return }
   if after.status is :ambiguous { @became_ambiguous += specimens }
   if after.status is :settled { @became_settled += specimens }

@@ -49,23 +49,50 @@ pub fn Evidence.verdict_at(self, stage: Stage) -> Verdict {
   Verdict { status: status_of(candidates.size, may_be_undescribed), candidates, may_be_undescribed }
 }
 
-// The only stages whose verdict can differ from the one before, in order.
-pub fn Evidence.turning_points(self) -> List<Stage> {
-  Set.of(@possible.map(species => species.since)).keys().sorted()
+// A verdict without its list of candidates, which can be long.
+pub data Standing { status: Status, settled_name: Str? }
+
+// A decision that involves a species which the specimen could belong to. No other can change its
+// verdict, and this one doesn't if it keeps the names.
+pub data Turn { stage: Stage, before: Standing, after: Standing, changes_verdict: Bool }
+
+// In order of stage. This takes one pass, where asking for each verdict would take quadratic time.
+pub fn Evidence.turns(self) -> List<Turn> {
+  begun = @possible.map(species => (species.since, species.name[..])).sorted()
+  ended = @possible.filter_map(species => (try species.until, species.name[..])).sorted()
+  var turns = List<Turn>(), names = Set<Str>(), passed = 0
+  for arriving in begun.chunks_by(((stage, _)) => stage) {
+    stage = arriving[0].0
+    leaving = ended[passed..ended.partition_point(((until, _)) => until <= stage)]
+    passed += leaving.size
+
+    before = standing(names, stage - 1 < @named_from)
+    for (_, name) in leaving { names.swap_remove(name) }
+    for (_, name) in arriving { names.add(name) }
+    after = standing(names, stage < @named_from)
+    turns.push(Turn { stage, before, after, changes_verdict: arriving != leaving })
+  }
+
+  turns
+}
+
+fn standing(names: Set<Str>, may_be_undescribed: Bool) -> Standing {
+  status = status_of(names.size, may_be_undescribed)
+  Standing { status, settled_name: if status is :settled { names.key_at(0) } else { none } }
 }
 
 // If the specimen is ambiguous at `stage`, returns the stage of the decision that's to blame: the
 // last one to unsettle it on the way there from its newest label, which may be a way back in time.
 pub fn Evidence.unsettled_by(self, stage: Stage) -> Stage? {
   if @verdict_at(stage).status is not :ambiguous { return none }
-  points = @turning_points()
+  turns = @turns()
   cause = if stage > @settled_at {
-    points.last_where(point => point <= stage and @verdict_at(point - 1).status is :settled)
+    turns.last_where(turn => turn.stage <= stage and turn.before.status is :settled)
   } else {
-    points.first_where(point => point > stage and @verdict_at(point).status is :settled)
+    turns.first_where(turn => turn.stage > stage and turn.after.status is :settled)
   }
 
-  cause else panic("a specimen is settled on the day of its newest label")
+  cause?.stage else panic("a specimen is settled on the day of its newest label")
 }
 
 table status_of(candidates: Size, may_be_undescribed: Bool) -> Status {

@@ -42,21 +42,37 @@ fn translate_name(_: SignedIn<Text>, edit tx: Tx, asked: Question) -> Answer {
 
 data LayerList is Json { layer: Layer, on: Date, list: Flat<SpeciesList> }
 
-fn list_species(_: SignedIn<Text>, edit tx: Tx, id: Int, as_of: AsOf) -> LayerList {
+fn list_species(
+  _: SignedIn<Text>,
+  edit tx: Tx,
+  request: http.Request,
+  id: Int,
+  as_of: AsOf,
+) -> LayerList {
   layer = layers.find(edit tx, id)
   (history, on) = (catalog.history(edit tx), as_of.date())
   groups = catalog.groups_in(edit tx, history, id)
-  LayerList { layer, on, list: Flat(fauna.species_list(groups, history.stage_on(on))) }
+  list = request.compute(() => fauna.species_list(groups, history.stage_on(on)))
+  LayerList { layer, on, list: Flat(list) }
 }
 
 data Period is http.Query { from: Date, to: Date? = none }
 data LayerChanges is Json { layer: Layer, from: Date, to: Date, explanation: Flat<Explanation> }
 
-fn explain_changes(_: SignedIn<Text>, edit tx: Tx, id: Int, period: Period) -> LayerChanges {
+fn explain_changes(
+  _: SignedIn<Text>,
+  edit tx: Tx,
+  request: http.Request,
+  id: Int,
+  period: Period,
+) -> LayerChanges {
   layer = layers.find(edit tx, id)
   (history, from, to) = (catalog.history(edit tx), period.from, period.to else fields.today())
   groups = catalog.groups_in(edit tx, history, id)
-  explanation = changes.explain(history, groups, history.stage_on(from), history.stage_on(to))
+  explanation = request.compute(() => {
+    changes.explain(history, groups, history.stage_on(from), history.stage_on(to))
+  })
+
   LayerChanges { layer, from, to, explanation: Flat(explanation) }
 }
 
