@@ -2,8 +2,6 @@
 import sql { Row }
 import server/db { Tx }
 import ./access
-import ./evidence
-import ./fauna { Group }
 import ./taxonomy { Decision, History, Refused, SpeciesId, Usage }
 
 pub fn decisions(edit tx: Tx) -> List<Decision> {
@@ -53,21 +51,13 @@ pub fn scan_layer(edit tx: Tx, layer_id: Int, after_id: Int, visit: fn(Labeled) 
   }
 }
 
-pub fn groups_in(edit tx: Tx, history: History, layer_id: Int) -> List<Group> {
-  from history
-
-  var positions = Map<List<SpeciesId>, Int>(), groups = List<Group>()
+// Counts a layer's specimens by what their labels meant.
+pub fn count_by_labels(edit tx: Tx, history: History, layer_id: Int) -> Map<List<SpeciesId>, Int> {
+  var counts = Map<List<SpeciesId>, Int>()
   scan_layer(edit tx, layer_id, 0, specimen => {
-    meanings = specimen.labels.map(label => meaning_of(history, label))
-    if positions.get(meanings) is some(at) {
-      groups[at].specimens += 1
-    } else {
-      groups.push(Group { evidence: evidence.weigh(history, meanings), specimens: 1 })
-      positions[meanings] = groups.size - 1
-    }
-
+    counts.increment(specimen.labels.map(label => meaning_of(history, label)))
     true
   })
 
-  groups
+  counts
 }

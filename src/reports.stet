@@ -8,10 +8,11 @@ import server/verbs { Verbs }
 import ./catalog
 import ./changes { Explanation }
 import ./evidence { Status }
-import ./fauna { SpeciesList }
+import ./fauna { Group, SpeciesList }
 import ./fields { AsOf, Name }
 import ./layers { Layer }
 import ./refusals
+import ./taxonomy { History, SpeciesId }
 import ./translation { Translation, translate }
 
 pub fn add_routes(edit router: http.Router<Text>) {
@@ -19,8 +20,8 @@ pub fn add_routes(edit router: http.Router<Text>) {
 
   // These go through every label in a layer.
   router.with(http.Options { cpu: 20s }, group => {
-    group.query("GET /layers/:id/species", list_species)
-    group.query("GET /layers/:id/changes", explain_changes)
+    group.read("GET /layers/:id/species", list_species)
+    group.read("GET /layers/:id/changes", explain_changes)
     group.query("GET /layers/:id/specimens", list_specimens)
     group.query("GET /layers/:id/review", list_for_review)
   })
@@ -40,20 +41,32 @@ fn translate_name(_: SignedIn<Text>, edit tx: Tx, asked: Question) -> Answer {
   Answer { name: asked.name, from: asked.from, to, translation: translated }
 }
 
+// What a report on a whole layer needs. It's read first, so that no transaction stays open during
+// the work.
+data Collection { layer: Layer, history: History, counts: Map<List<SpeciesId>, Int> }
+
+fn read_collection(layer_id: Int) -> Collection {
+  db.snapshot(tx => {
+    layer = layers.find(edit tx, layer_id)
+    history = catalog.history(edit tx)
+    counts = catalog.count_by_labels(edit tx, history, layer_id)
+    Collection { layer, history, counts }
+  })
+}
+
+fn Collection.groups(self) -> List<Group> {
+  @counts.map((labels, specimens) => Group {
+    evidence: evidence.weigh(@history, labels),
+    specimens,
+  })
+}
+
 data LayerList is Json { layer: Layer, on: Date, list: Flat<SpeciesList> }
 
-fn list_species(
-  _: SignedIn<Text>,
-  edit tx: Tx,
-  request: http.Request,
-  id: Int,
-  as_of: AsOf,
-) -> LayerList {
-  layer = layers.find(edit tx, id)
-  (history, on) = (catalog.history(edit tx), as_of.date())
-  groups = catalog.groups_in(edit tx, history, id)
-  list = request.compute(() => fauna.species_list(groups, history.stage_on(on)))
-  LayerList { layer, on, list: Flat(list) }
+fn list_species(_: SignedIn<Text>, request: http.Request, id: Int, as_of: AsOf) -> LayerList {
+  (found, on) = (read_collection(id), as_of.date())
+  list = request.compute(() => fauna.species_list(found.groups(), found.history.stage_on(on)))
+  LayerList { layer: found.layer, on, list: Flat(list) }
 }
 
 data Period is http.Query { from: Date, to: Date? = none }
@@ -61,19 +74,17 @@ data LayerChanges is Json { layer: Layer, from: Date, to: Date, explanation: Fla
 
 fn explain_changes(
   _: SignedIn<Text>,
-  edit tx: Tx,
   request: http.Request,
   id: Int,
   period: Period,
 ) -> LayerChanges {
-  layer = layers.find(edit tx, id)
-  (history, from, to) = (catalog.history(edit tx), period.from, period.to else fields.today())
-  groups = catalog.groups_in(edit tx, history, id)
+  (found, from, to) = (read_collection(id), period.from, period.to else fields.today())
+  history = found.history
   explanation = request.compute(() => {
-    changes.explain(history, groups, history.stage_on(from), history.stage_on(to))
+    changes.explain(history, found.groups(), history.stage_on(from), history.stage_on(to))
   })
 
-  LayerChanges { layer, from, to, explanation: Flat(explanation) }
+  LayerChanges { layer: found.layer, from, to, explanation: Flat(explanation) }
 }
 
 type PageSize = Int where 1 <= it <= 100
