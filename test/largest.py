@@ -1,0 +1,113 @@
+#!/usr/bin/env python3
+"""Fills the built server to its quotas, and calls each route that has to read that much."""
+import datetime, json, os, random, subprocess, time, urllib.error, urllib.request
+
+DECISIONS, SPECIMENS, LABELS = 5000, 50000, 20
+# Decisions stay within a genus, so fewer genera make a more tangled history.
+GENERA = int(os.environ.get("GENERA", 250))
+TOKEN = "a token for this script alone"
+
+
+def call(method, path, body=None, status=200):
+    headers = {"authorization": f"Bearer {TOKEN}", "content-type": "application/json"}
+    data = json.dumps(body).encode() if body else None
+    began = time.time()
+    try:
+        reply = urllib.request.urlopen(urllib.request.Request(os.environ["URL"] + path, data, headers, method=method))
+    except urllib.error.HTTPError as refusal:
+        reply = refusal
+    text = reply.read()
+    print(f"{time.time() - began:5.2f} s {len(text):9} bytes  {reply.status} {method} {path}", flush=True)
+    assert reply.status == status, text
+    return json.loads(text) if text else None
+
+
+def sql(statement, rows=()):
+    lines = "".join("\t".join(map(str, row)) + "\n" for row in rows)
+    command = ["psql", os.environ["DATABASE_URL"], "-q", "-v", "ON_ERROR_STOP=1", "-c", statement]
+    subprocess.run(command, input=lines, text=True, check=True)
+
+
+def day(number):
+    return datetime.date(1950, 1, 1) + datetime.timedelta(days=4 * number)
+
+
+def make_history(rng):
+    """Returns the decisions, and for each genus the names that were in use after each of its own."""
+    decisions, periods = [], [[] for _ in range(GENERA)]
+    in_use = [{} for _ in range(GENERA)]  # Each name has the species that were merged into it.
+    for number in range(DECISIONS - 1):
+        genus = number % GENERA
+        names = in_use[genus]
+        fresh = [f"Genus{genus} species{number}{letter}" for letter in "abc"]
+        kind, old = rng.choice(["rename", "merge", "merge", "split", "restore"]), rng.sample(list(names), min(2, len(names)))
+        if not names:
+            kind, new = "describe", dict.fromkeys(fresh)
+        elif kind == "restore" and names[old[0]]:
+            old, new = old[:1], names[old[0]]
+        elif kind == "merge" and len(old) == 2:
+            new = {fresh[0]: {name: names[name] for name in old}}
+        elif kind == "rename":
+            old, new = old[:1], {fresh[0]: names[old[0]]}
+        else:
+            kind, old, new = "split", old[:1], dict.fromkeys(fresh[:2])
+        for name in old:
+            del names[name]
+        names.update(new)
+        decisions.append((day(number), kind, "{%s}" % ",".join(old), "{%s}" % ",".join(new), 1))
+        periods[genus].append((day(number), list(names)))
+    return decisions, periods
+
+
+def fill(layer):
+    rng = random.Random(1)
+    decisions, periods = make_history(rng)
+    sql("copy decision (date, kind, from_names, to_names, recorded_by) from stdin", decisions)
+    sql("copy specimen (number, layer_id) from stdin", ((f"F{n}", layer) for n in range(SPECIMENS - 1)))
+    labels = ((specimen, rng.choice(names), date, len(decisions), 1)
+              for specimen in range(1, SPECIMENS)
+              for date, names in rng.choices(periods[specimen % GENERA][:rng.randint(1, DECISIONS // GENERA)], k=LABELS))
+    sql("copy label (specimen_id, name, date, last_decision_id, recorded_by) from stdin", labels)
+    sql("analyze decision, specimen, label")
+
+
+def check():
+    layer = call("POST", "/layers", {"name": "Deep"}, 201)["id"]
+    fill(layer)
+    today = call("GET", "/species")["species"]
+    split = {"date": "2020-01-01", "kind": "split", "from": today[:1], "to": [f"{n:0200}" for n in range(20)]}
+    last = call("POST", "/decisions", split, 201)["id"]
+    assert call("POST", "/decisions", split, 409)["code"] == "over_quota"
+    specimen = {"number": "Last", "layer_id": layer, "label": {"name": today[0], "date": "2019-01-01"}}
+    added = call("POST", "/specimens", specimen, 201)["id"]
+    assert call("POST", "/specimens", specimen, 409)["code"] == "over_quota"
+    assert call("GET", f"/specimens/{added}")["translation"]["candidates"] == split["to"]
+    assert len(call("GET", "/specimens/1")["labels"]) == LABELS
+
+    lengths = []
+    for date in ["1955-01-01", "2021-01-01"]:
+        listed = call("GET", f"/layers/{layer}/species?on={date}")
+        counted = sum(each["specimens"] for each in listed["species"] + listed["ambiguous"])
+        assert listed["specimens"] == counted + listed["undescribed"] == SPECIMENS
+        lengths.append(listed["length"])
+
+    steps = call("GET", f"/layers/{layer}/changes?from=1955-01-01&to=2021-01-01")["steps"]
+    assert lengths[0] + sum(len(step["gained"]) - len(step["lost"]) for step in steps) == lengths[1]
+    assert len(call("GET", f"/layers/{layer}/review")["items"]) == 100
+    assert call("GET", f"/layers/{layer}/review?on=1900-01-01")["items"] == []  # This reads them all.
+    assert len(call("GET", f"/layers/{layer}/specimens")["items"]) == 100
+    call("DELETE", f"/decisions/{last}", status=204)
+
+
+server = subprocess.Popen([os.environ["PROGRAM"]], env={**os.environ, "ADMIN_TOKEN": TOKEN})
+try:
+    for _ in range(300):
+        try:
+            urllib.request.urlopen(os.environ["URL"] + "/healthz")
+            break
+        except OSError:
+            time.sleep(0.1)
+    check()
+finally:
+    server.terminate()
+    server.wait()
