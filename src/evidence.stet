@@ -43,10 +43,35 @@ pub type Status = settled | ambiguous | undescribed
 pub data Verdict is Json { status: Status, candidates: List<Text>, may_be_undescribed: Bool }
 
 pub fn Evidence.verdict_at(self, stage: Stage) -> Verdict {
+  claim every name: Text {
+    result.candidates.has(name)
+      == @possible.any(each => each.is_valid_at(stage) and each.name == name)
+  }
+
+  claim (result.status is :settled)
+    == (@possible.count(each => each.is_valid_at(stage)) == 1 and stage >= @named_from)
+
+  claim every name: Text {
+    @settles_as(name, stage) == (result.status is :settled and result.candidates[0] == name)
+  }
+
+  // A specimen is never settled as one species while it could be another.
+  claim if result.status is :settled {
+    every each in @possible {
+      if each.is_valid_at(stage) { result.candidates == [each.name] }
+    }
+  }
+
   candidates =
     @possible.filter(each => each.is_valid_at(stage)).map(each => copy each.name).sorted()
   may_be_undescribed = stage < @named_from
   Verdict { status: status_of(candidates.size, may_be_undescribed), candidates, may_be_undescribed }
+}
+
+pub spec fn Evidence.settles_as(self, name: Str, stage: Stage) -> Bool {
+  stage >= @named_from
+    and @possible.count(each => each.is_valid_at(stage)) == 1
+    and @possible.any(each => each.is_valid_at(stage) and each.name == name)
 }
 
 // A verdict without its list of candidates, which can be long.

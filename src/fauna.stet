@@ -22,8 +22,20 @@ pub data SpeciesList is Json {
 data Tally { settled: Map<Text, Int>, ambiguous: Map<Verdict, Int>, undescribed: Int }
 
 fn tally(groups: [Group], stage: Stage) -> Tally {
+  claim result.settled.values().sum() + result.ambiguous.values().sum() + result.undescribed
+    == groups.sum(group => group.specimens)
+  claim every name: Text {
+    result.settled.has(name) == any each in groups { each.evidence.settles_as(name, stage) }
+  }
+
   var settled = Map<Text, Int>(), ambiguous = Map<Verdict, Int>(), undescribed = 0
-  for group in groups {
+  for at, group in groups {
+    invariant settled.values().sum() + ambiguous.values().sum() + undescribed
+      == groups[..at].sum(each => each.specimens)
+    invariant every name: Text {
+      settled.has(name) == any each in groups[..at] { each.evidence.settles_as(name, stage) }
+    }
+
     verdict = group.evidence.verdict_at(stage)
     match verdict.status {
       :settled => settled.get_or_insert(verdict.candidates[0], 0) += group.specimens
@@ -36,6 +48,20 @@ fn tally(groups: [Group], stage: Stage) -> Tally {
 }
 
 pub fn species_list(groups: [Group], stage: Stage) -> SpeciesList {
+  // Whatever the classification, every specimen is counted once.
+  claim result.specimens == groups.sum(group => group.specimens)
+  claim result.specimens
+    == result.species.sum(each => each.specimens)
+      + result.ambiguous.sum(each => each.specimens)
+      + result.undescribed
+
+  // The list has a species if some specimen is settled as that, and never on a mere possibility.
+  claim result.length == result.species.size
+  claim every name: Text {
+    result.species.any(each => each.name == name)
+      == any group in groups { group.evidence.settles_as(name, stage) }
+  }
+
   counts = tally(groups, stage)
   species = counts.settled.map((name, specimens) => Listed { name, specimens })
   ambiguous = counts.ambiguous.map((verdict, specimens) => {

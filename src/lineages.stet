@@ -18,10 +18,36 @@ pub fn Graph.add(edit self, parents: [Id]) -> Id {
   added
 }
 
+// Whether one animal could be in each of these lineages in turn.
+pub spec fn Graph.is_path(self, path: [Id]) -> Bool {
+  (every id in path { Int(id) < @lineages.size }) and every i in 1..path.size {
+    @lineages[path[i]].parents.has(path[i - 1]) and @lineages[path[i - 1]].children.has(path[i])
+  }
+}
+
 // Every lineage that an animal in one of `seeds` could belong to, earlier or later. If `within` is
 // given, the animal is known never to leave those.
 pub fn Graph.through(self, seeds: [Id], within: Set<Id>?) -> Set<Id> {
-  @reach(seeds, :earlier, within).union(@reach(seeds, :later, within))
+  claim every path: List<Id> {
+    if @is_path(path) and stays_within(path, within) and any id in path { seeds.has(id) } {
+      every id in path { result.has(id) }
+    }
+  }
+
+  (earlier, later) = (@reach(seeds, :earlier, within), @reach(seeds, :later, within))
+  prove every path: List<Id> {
+    every seed_at in 0..path.size {
+      every at in 0..path.size {
+        if @is_path(path) and stays_within(path, within) and seeds.has(path[seed_at]) {
+          earlier.has(path[at]) or later.has(path[at])
+        }
+      }
+    }
+  } by {
+    follow_path(self, path, within, earlier, later, seed_at, at)
+  }
+
+  earlier.union(later)
 }
 
 type Direction = earlier | later
@@ -34,13 +60,33 @@ fn Graph.next(self, id: Id, direction: Direction) -> [Id] {
 }
 
 fn Graph.reach(self, seeds: [Id], direction: Direction, within: Set<Id>?) -> Set<Id> {
-  var found = Set.of(seeds), visited = 0
-  while visited < found.size {
-    for next in @next(found.key_at(visited), direction) {
-      if is_within(next, within) { found.add(next) }
+  claim every seed in seeds { result.has(seed) }
+  claim every id: Id {
+    if result.has(id) { @leads_into(id, direction, within, result) }
+  }
+
+  var found = Set.of(seeds), pending = copy seeds
+  while pending.pop() is some(current) {
+    invariant every seed in seeds { found.has(seed) }
+    invariant every id: Id {
+      if found.has(id) and not pending.has(id) { @leads_into(id, direction, within, found) }
     }
 
-    visited += 1
+    neighbors = @next(current, direction)
+    for at, next in neighbors {
+      invariant every seed in seeds { found.has(seed) }
+      invariant every id: Id {
+        if found.has(id) and not pending.has(id) and id != current {
+          @leads_into(id, direction, within, found)
+        }
+      }
+
+      invariant every done in neighbors[..at] {
+        if is_within(done, within) { found.has(done) }
+      }
+
+      if is_within(next, within) and found.add(next) { pending.push(next) }
+    }
   }
 
   found
@@ -48,4 +94,56 @@ fn Graph.reach(self, seeds: [Id], direction: Direction, within: Set<Id>?) -> Set
 
 pub fn is_within(id: Id, within: Set<Id>?) -> Bool {
   if within is some(allowed) { allowed.has(id) } else { true }
+}
+
+pub spec fn stays_within(path: [Id], within: Set<Id>?) -> Bool {
+  every id in path { is_within(id, within) }
+}
+
+// Whether `found` has every allowed lineage that's one step from `id`.
+spec fn Graph.leads_into(
+  self,
+  id: Id,
+  direction: Direction,
+  within: Set<Id>?,
+  found: Set<Id>,
+) -> Bool {
+  links = @lineages.get(Int(id)) else return true
+  every next in if direction is :earlier { links.parents } else { links.children } {
+    if is_within(next, within) { found.has(next) }
+  }
+}
+
+// Sets that no step leads out of have all of a path, on their side of its seed.
+proof fn follow_path(
+  graph: Graph,
+  path: [Id],
+  within: Set<Id>?,
+  earlier: Set<Id>,
+  later: Set<Id>,
+  seed_at: Int,
+  at: Int,
+) {
+  require graph.is_path(path), stays_within(path, within)
+  require 0 <= seed_at < path.size, 0 <= at < path.size
+  require earlier.has(path[seed_at]), later.has(path[seed_at])
+  require every id: Id {
+    if earlier.has(id) { graph.leads_into(id, :earlier, within, earlier) }
+  }
+
+  require every id: Id {
+    if later.has(id) { graph.leads_into(id, :later, within, later) }
+  }
+
+  claim if at <= seed_at { earlier.has(path[at]) }
+  claim if at >= seed_at { later.has(path[at]) }
+  decreases (at - seed_at).abs()
+
+  if at < seed_at {
+    follow_path(graph, path, within, earlier, later, seed_at, at + 1)
+  }
+
+  if at > seed_at {
+    follow_path(graph, path, within, earlier, later, seed_at, at - 1)
+  }
 }
