@@ -17,8 +17,33 @@ pub data Evidence {
 pub fn weigh(history: History, labels: [SpeciesId]) -> Evidence {
   require not labels.is_empty()
 
+  // Take any animal that the labels could all be right about. None of them is then overruled, and
+  // every species that the animal ever belongs to is among the possible ones.
+  claim every path: List<lineages.Id> {
+    if could_be(history, path, labels) {
+      result.labels_used == labels.size and every species in history.species {
+        if passes_through(path, species) { result.possible.has(species) }
+      }
+    }
+  }
+
+  // The same goes for the labels that are left, if some were overruled.
+  claim 1 <= result.labels_used <= labels.size
+  claim every path: List<lineages.Id> {
+    if could_be(history, path, labels[..result.labels_used]) {
+      every species in history.species {
+        if passes_through(path, species) { result.possible.has(species) }
+      }
+    }
+  }
+
   var within: Set<lineages.Id>? = none, labels_used = 0
-  for label in labels {
+  for at, label in labels {
+    invariant labels_used == at and (within is none) == (at == 0)
+    invariant every path: List<lineages.Id> {
+      if could_be(history, path, labels[..at]) { lineages.stays_within(path, within) }
+    }
+
     agreed = history.species[label].lineages.filter(id => lineages.is_within(id, within))
     if agreed.is_empty() { break }
     within = history.graph.through(agreed, within)
@@ -35,6 +60,17 @@ pub fn weigh(history: History, labels: [SpeciesId]) -> Evidence {
   }
 
   Evidence { possible, named_from, settled_at: history.species[labels[0]].since, labels_used }
+}
+
+spec fn passes_through(path: [lineages.Id], species: Species) -> Bool {
+  any id in path { species.lineages.has(id) }
+}
+
+// Whether an animal that's in these lineages in turn fits every one of `labels`.
+spec fn could_be(history: History, path: [lineages.Id], labels: [SpeciesId]) -> Bool {
+  history.graph.is_path(path) and every label in labels {
+    Int(label) < history.species.size and passes_through(path, history.species[label])
+  }
 }
 
 pub type Status = settled | ambiguous | undescribed

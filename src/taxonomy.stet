@@ -42,6 +42,14 @@ pub type History {
   meanings: Map<Text, List<SpeciesId>> = Map(),        // Each name's, from the oldest.
   holders: Map<lineages.Id, List<SpeciesId>> = Map(),  // The species that each lineage has been in.
 }
+  claim every at, each in @species {
+    every lineage in each.lineages {
+      @holders.get(lineage) is some(ids) and any id in ids { Int(id) == at }
+    }
+  }
+  claim every name, ids in @meanings {
+    every id in ids { Int(id) < @species.size and @species[id].name == name }
+  }
 
 pub type Problem =
   | wrong_shape
@@ -98,11 +106,19 @@ pub fn History.stage_of(self, usage: Usage) -> Stage {
 }
 
 pub fn History.interpret(self, usage: Usage) -> SpeciesId? {
+  claim if result is some(id) {
+    @species[id].name == usage.name and @species[id].is_valid_at(@stage_of(usage))
+  }
+
   @meaning(usage.name, @stage_of(usage))
 }
 
 // What `name` meant at `stage`, or none if it wasn't in use.
 pub fn History.meaning(self, name: Str, stage: Stage) -> SpeciesId? {
+  claim if result is some(id) {
+    @species[id].name == name and @species[id].is_valid_at(stage)
+  }
+
   meanings = try @meanings.get(name)
   begun = meanings.partition_point(id => @species[id].since <= stage)
   latest = try meanings[..begun].last()
@@ -115,6 +131,12 @@ pub fn History.names_at(self, stage: Stage) -> List<Text> {
 
 // Every species, of any date, that includes one of these lineages.
 pub fn History.species_with(self, possible: Set<lineages.Id>) -> List<SpeciesId> {
+  claim every at, each in @species {
+    if any lineage in each.lineages { possible.has(lineage) } {
+      any id in result { Int(id) == at }
+    }
+  }
+
   var found = Set<SpeciesId>()
   for lineage in possible { found.extend(@holders[lineage]) }
   found.into_list()
