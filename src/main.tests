@@ -2,6 +2,7 @@
 import json
 import keys { FakeKeys }
 import tasks
+import server/access_test { Customer }
 import server/db { Schema }
 import server/scenarios { Reply, TestClient, anonymous, as_user, kill, start, wait }
 import server/test_db
@@ -410,4 +411,33 @@ test "a change in a list's length is explained by the decisions that touch its l
     expect curator().get("/layers/{layer}/changes?from=1990-01-01").int_at("steps.size") == 0
     expect curator().get("/layers/{layer}/changes").status() == 400
   })
+}
+
+// ## Access
+
+fn set_up_researcher(name: Str) -> Customer {
+  (researcher, layer) = (add_researcher(name), add_layer(name))
+  decide_all([
+    "1950 describe > {name}",
+    "1970 split {name} > {name} {name}2",
+    "1990 describe > {name}3",
+  ])
+  _ = relabel(
+    register(layer, name, "1960 {name}", researcher).int_at("id"),
+    "1965 {name}",
+    researcher,
+  )
+  _ = researcher.get("/translation?name={name}&from=1960-01-01")
+  _ = researcher.get("/layers/{layer}/changes?from=1960-01-01")
+  Customer {
+    people: [copy researcher],
+    staff: [curator()],
+    refused: [(researcher, "POST PUT PATCH DELETE /* except /specimens /specimens/:id/labels")],
+  }
+}
+
+// This finds the routes by itself, so it covers any that are added.
+test "a researcher can only add specimens and labels" {
+  set_time_limit(5m)
+  access_test.run(with_server, set_up_researcher, [:shared("/*")])
 }
