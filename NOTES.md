@@ -16,3 +16,16 @@ SPEC.md is a short brief. These are the readings that the owner is likeliest to 
 5. The explanation of a species list accounts for the whole change in its length.
 6. No decision leaves a label or a later decision without a meaning, even when several people write at once.
 7. Only curators change the classification.
+
+## Other rules
+- A decision takes effect on its date. Decisions and labels that share a date count in the order that they were recorded.
+- A backdated decision that keeps a name changes what later labels with that name mean.
+- A specimen's label with the latest date always stands. Older labels narrow it down, going back as far as the first that contradicts the newer ones. That one and all before it are overruled.
+- A split that reuses the names from before a merger is still a split, and restores nothing.
+- A name that has gone out of use can be given to another species. A restoration is refused while one of its names is taken.
+- A list's length counts only the species that some specimen certainly belongs to. So a split can shorten it.
+- A specimen whose species hadn't been described yet isn't listed for another look, unless it could also be a species that had.
+- Today is the date at UTC+11. A decision or a label can't be dated later than that.
+- Names are compared exactly, including their case. A name or a specimen's number has 1 to 200 printable characters, with no space at either end, and a citation has up to 1,000. No two layers share a name, and no two specimens a number.
+- A specimen's last label can't be withdrawn.
+- The quotas are 5,000 decisions, 20 names on each side of one, 200 species united in one by mergers, 50,000 specimens in a layer and 20 labels on a specimen.
