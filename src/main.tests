@@ -202,6 +202,16 @@ test "a split later on a label's own day leaves it ambiguous" {
   })
 }
 
+test "a label follows every decision of its own day that was on file, even a backdated one" {
+  with_server(() => {
+    decide_all(["1950 describe > A C", "1990 rename C > D", "1970 split A > A B"])
+    layer = add_layer("Ledge")
+    kept = register(layer, "F1", "1970 A").int_at("id")
+    new = register(layer, "F2", "1970 B").int_at("id")
+    expect candidates(kept, 1970) == `["A"]` and candidates(new, 1970) == `["B"]`
+  })
+}
+
 test "a specimen needs a layer, a number of its own and a name of its label's day" {
   with_server(() => {
     layer = add_layer("Ledge")
@@ -229,6 +239,15 @@ test "a decision can't be backdated or withdrawn if a label would lose its meani
     // This keeps the name, so the label is read in the sense that it had in 1980.
     decide_all(["1970 split B > B C"])
     expect candidates(id, 1990) == `["B"]`
+  })
+}
+
+test "a decision can't be withdrawn from under a label of its own day" {
+  with_server(() => {
+    decide_all(["1950 describe > A", "1970 rename A > B"])
+    id = register(add_layer("Ledge"), "F1", "1970 B").int_at("id")
+    expect is_refused(curator().delete("/decisions/2"), 409, "breaks_label")
+    expect candidates(id, 1970) == `["B"]`
   })
 }
 
@@ -341,6 +360,18 @@ test "specimens with the same labels are each counted" {
     expect relabel(ids[0], "1955 B").status() == 201
     expect curator().get("/layers/{layer}/species").json_at("species")
       == `[{"name":"A","specimens":3}]`
+  })
+}
+
+test "of two labels on one day, a layer's reports follow the second, as the specimen's page does" {
+  with_server(() => {
+    layer = add_layer("Ledge")
+    decide_all(["1950 describe > A B"])
+    id = register(layer, "F1", "1980 A").int_at("id")
+    expect relabel(id, "1980 B").status() == 201 and candidates(id, 1990) == `["B"]`
+    expect curator().get("/layers/{layer}/species").json_at("species")
+      == `[{"name":"B","specimens":1}]`
+    expect curator().get("/layers/{layer}/specimens").text_at("items.0.label.name") == "B"
   })
 }
 
