@@ -24,8 +24,10 @@ fn with_token(name: Str, token: Str) -> TestClient {
 
 fn curator() -> TestClient { with_token("admin", admin_token) }
 
-fn add_researcher(name: Str) -> TestClient {
-  body = json.object().put("name", name).put("role", "researcher").finish()
+fn add_researcher(name: Str) -> TestClient { add_account(name, "researcher") }
+
+fn add_account(name: Str, role: Str) -> TestClient {
+  body = json.object().put("name", name).put("role", role).finish()
   id = curator().post("/accounts", body).int_at("id")
   with_token(name, curator().post("/accounts/{id}/token", "").text_at("token"))
 }
@@ -451,8 +453,14 @@ fn set_up_researcher(name: Str) -> Customer {
   decide_all([
     "1950 describe > {name}",
     "1970 split {name} > {name} {name}2",
+    "1975 merge {name} {name}2 > {name}",
+    "1980 restore {name} > {name} {name}2",
+    "1985 rename {name}2 > {name}4",
     "1990 describe > {name}3",
   ])
+
+  cited = json.object().put("date", "1995-01-01").put("kind", "describe").put("to", ["{name}5"])
+  expect curator().post("/decisions", cited.put("citation", name).finish()).status() == 201
   _ = relabel(
     register(layer, name, "1960 {name}", researcher).int_at("id"),
     "1965 {name}",
@@ -465,6 +473,26 @@ fn set_up_researcher(name: Str) -> Customer {
     staff: [curator()],
     refused: [(researcher, "POST PUT PATCH DELETE /* except /specimens /specimens/:id/labels")],
   }
+}
+
+test "every kind of decision is refused from a researcher, and accepted from any curator" {
+  with_server(() => {
+    (ann, bo) = (add_researcher("ann"), add_account("bo", "curator"))
+    for line in [
+      "1950 describe > A B",
+      "1960 merge A B > M",
+      "1970 rename M > N",
+      "1980 restore N > A B",
+      "1990 split A > A C",
+    ] {
+      before = ann.get("/decisions").body
+      expect decide(line, ann).status() == 403 and decide(line, anonymous()).status() == 401
+      expect ann.get("/decisions").body == before
+      expect decide(line, bo).int_at("recorded_by") == 3
+    }
+
+    expect ann.delete("/decisions/5").status() == 403 and bo.delete("/decisions/5").status() == 204
+  })
 }
 
 // This finds the routes by itself, so it covers any that are added.
