@@ -1,12 +1,16 @@
 // These tests run the real server beside an empty database, on a simulated network and clock.
 import json
 import keys { FakeKeys }
+import random
 import tasks
 import server/access_test { Customer }
 import server/db { Schema }
 import server/scenarios { Reply, TestClient, anonymous, as_user, kill, start, wait }
 import server/test_db
+import ./fauna { Listed }
 import ./helpers
+import ./ledger { Change, Ledger, Reading, Record }
+import ./model
 
 with scenarios
 
@@ -443,6 +447,183 @@ test "a change in a list's length is explained by the decisions that touch its l
 
     expect curator().get("/layers/{layer}/changes?from=1990-01-01").int_at("steps.size") == 0
     expect curator().get("/layers/{layer}/changes").status() == 400
+  })
+}
+
+// ## Random histories
+
+fn date_of(day: Int) -> Text { "1970-01-{(day + 1).zero_pad(2)}" }
+
+// A new specimen is given `number`, and goes in layer 1.
+fn send(change: Change, number: Str) -> Reply {
+  match change {
+    :add(Record { day, content: :decision(decision), .. }) => {
+      body = json.object().put("date", date_of(day)).put("kind", decision.kind)
+      curator().post("/decisions", body.put("from", decision.from).put("to", decision.to).finish())
+    }
+    :add(Record { day, content: :label(label), .. }) => {
+      body = json.object().put("name", label.name).put("date", date_of(day))
+      if label.specimen != 0 {
+        return curator().post("/specimens/{label.specimen}/labels", body.finish())
+      }
+
+      specimen = json.object().put("number", number).put("layer_id", 1)
+      curator().post("/specimens", specimen.object("label", body).finish())
+    }
+    :withdraw(Record { id, content: :decision(_), .. }) => curator().delete("/decisions/{id}")
+    :withdraw(Record { id, content: :label(label), .. }) =>
+      curator().delete("/specimens/{label.specimen}/labels/{id}")
+    :withdraw_specimen(id) => curator().delete("/specimens/{id}")
+  }
+}
+
+// An accepted change, with the ids that the server gave it.
+fn as_saved(change: Change, reply: Reply) -> Change {
+  expect reply.status() == if change is :add(_) { 201 } else { 204 }
+  :add(record) = change else return change
+  id = reply.int_at("id")
+  :label(ledger.Label { specimen: 0, name }) =
+    record.content else return :add(Record { ..record, id })
+
+  label_id = curator().get("/specimens/{id}").int_at("labels.0.id")
+  :add(Record {
+    id: label_id,
+    day: record.day,
+    content: :label(ledger.Label { specimen: id, name }),
+  })
+}
+
+fn ids_at(reply: Reply, list: Str) -> List<Int> {
+  List.filled_by(reply.int_at("{list}.size"), at => reply.int_at("{list}.{at}.id"))
+}
+
+// What the model makes of `labels` on `day`, to compare with `translation_at`.
+data Translated { status: Text, names: List<Text>, blamed_id: Int? }
+
+fn translated(reading: Reading, labels: [model.Label], day: Int) -> Translated {
+  stage = reading.stage_on(day)
+  names = reading.world.translate(labels, stage)
+  status: Text = if names.size > 1 {
+    "ambiguous"
+  } else if names == ["?"] {
+    "undescribed"
+  } else {
+    "settled"
+  }
+
+  blamed_id = reading.world.blame(labels, stage).map(cause => reading.decisions[cause - 1].id)
+  Translated { status, names, blamed_id }
+}
+
+fn translation_at(reply: Reply, path: Str) -> Translated {
+  doc = json.parse(reply.json_at(path))
+  unnamed: List<Text> = if doc.at("may_be_undescribed").bool() { ["?"] } else { [] }
+  Translated {
+    status: doc.at("status").text(),
+    names: unnamed + doc.at("candidates").decode<List<Text>>(),
+    blamed_id: doc.at("ambiguous_because").at("id").opt_int(),
+  }
+}
+
+fn expect_specimens(reading: Reading, day: Int) {
+  specimens = reading.labels.keys().sorted()
+  listed = curator().get("/layers/1/specimens?on={date_of(day)}")
+  expect ids_at(listed, "items") == specimens
+  for at, id in specimens {
+    expected = translated(reading, reading.labels_of(id), day)
+    shown = curator().get("/specimens/{id}?on={date_of(day)}")
+    expect translation_at(shown, "translation") == expected
+    expect translation_at(listed, "items.{at}.translation") == expected
+
+    newest_first = reading.labels[id].reversed()
+    standing = reading.world.standing(reading.labels_of(id))
+    expect listed.text_at("items.{at}.label.name") == newest_first[0].1.name
+    expect ids_at(shown, "labels") == newest_first.map(((record, _)) => record.id)
+    for age in 0..newest_first.size {
+      expect shown.json_at("labels.{age}.is_overruled") == "{age >= standing.size}"
+    }
+  }
+
+  expect ids_at(curator().get("/layers/1/review?on={date_of(day)}"), "items")
+    == specimens.filter(id => translated(reading, reading.labels_of(id), day).names.size > 1)
+}
+
+fn translations_at(reading: Reading, stage: Int) -> List<List<Text>> {
+  reading.labels.map((id, _) => reading.world.translate(reading.labels_of(id), stage))
+}
+
+fn expect_species_list(reading: Reading, day: Int) {
+  expected = translations_at(reading, reading.stage_on(day))
+  list = curator().get("/layers/1/species?on={date_of(day)}")
+  expect list.int_at("specimens") == expected.size
+  expect list.int_at("undescribed") == expected.count(names => names == ["?"])
+  expect json.decode<List<Listed>>(list.json_at("species"))
+    == helpers.certain_names(expected)
+      .map(name => Listed { name, specimens: expected.count(names => names == [copy name]) })
+}
+
+// Compares the routes that go from one day to another.
+fn expect_between(reading: Reading, from_day: Int, to_day: Int) {
+  (from, to) = (reading.stage_on(from_day), reading.stage_on(to_day))
+  period = "from={date_of(from_day)}&to={date_of(to_day)}"
+  for name in reading.world.names_at(from) {
+    expect translation_at(curator().get("/translation?name={name}&{period}"), "translation")
+      == translated(reading, [model.Label { stage: from, name }], to_day)
+  }
+
+  var causes = List<Int>()
+  for stage in min(from, to)..max(from, to) {
+    if translations_at(reading, stage) != translations_at(reading, stage + 1) {
+      causes.push(reading.decisions[stage].id)
+    }
+  }
+
+  if to < from { causes.reverse() }
+  explained = curator().get("/layers/1/changes?{period}")
+  expect List.filled_by(explained.int_at("steps.size"), at => {
+    explained.int_at("steps.{at}.decision.id")
+  }) == causes
+
+  expect explained.int_at("from_length")
+    == helpers.certain_names(translations_at(reading, from)).size
+  expect explained.int_at("to_length") == helpers.certain_names(translations_at(reading, to)).size
+}
+
+// Compares every route that reads the catalog, on every day.
+fn expect_catalog(filed: Ledger, edit rng: random.Rng) {
+  reading = filed.reading()
+  expect ids_at(curator().get("/decisions"), "items") == reading.decisions.map(record => record.id)
+  for day in 0..=ledger.last_day {
+    expect names_on(date_of(day)) == json.encode(reading.world.names_at(reading.stage_on(day)))
+    expect_specimens(reading, day)
+    expect_species_list(reading, day)
+    expect_between(reading, day, rng.below(ledger.last_day + 1))
+  }
+}
+
+// The server has to accept just the changes that the model does, and refuse the rest with its code.
+fn make_random_changes(edit filed: Ledger, edit rng: random.Rng, count: Int) {
+  for _ in 0..count {
+    change = filed.random_change(edit rng)
+    reply = send(change, "F{rng.below(1 << 40)}")
+    if filed.refusal_of(change) is some(refusal) {
+      expect (reply.status(), reply.text_at("code")) == refusal
+    } else {
+      filed = filed.with_change(as_saved(change, reply))
+    }
+  }
+}
+
+test "the server agrees with a plain list, through shared days, backdating and withdrawals" {
+  set_time_limit(120s)
+  seed = each(0..24)
+  with_server(() => {
+    _ = add_layer("Ledge")
+    var rng = random.new(seed), filed = Ledger {}
+    for _ in 0..2 {
+      make_random_changes(edit filed, edit rng, 30)
+      expect_catalog(filed, edit rng)
+    }
   })
 }
 

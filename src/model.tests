@@ -18,7 +18,7 @@ pub fn World.names_at(self, stage: Int) -> List<Text> {
   Set.of(@animals.map(animal => copy animal.names[stage])).keys().filter(n => n != "?").sorted()
 }
 
-fn World.decide(edit self, kind: Str, from: [Text], to: [Text]) {
+pub fn World.decide(edit self, kind: Str, from: [Text], to: [Text]) {
   stage = @lines.size
   @lines.push("{1901 + stage} {kind} {from.join(" ")} > {to.join(" ")}")
   var next = List<Animal>()
@@ -55,33 +55,43 @@ fn World.decide(edit self, kind: Str, from: [Text], to: [Text]) {
   @animals = next
 }
 
-// Takes a random decision, unless the one that it picks isn't possible.
-fn World.try_decision(edit self, edit rng: random.Rng) {
-  stage = @lines.size
-  var used = @names_at(stage)
+// The names that a restoration of `from` would bring back.
+pub fn World.parts_of(self, from: [Text]) -> List<Text> {
+  members = @animals.filter(animal => from.has(animal.names[@lines.size]))
+  Set.of(members.filter_map(animal => copy animal.before_mergers.last())).keys()
+}
+
+pub data Decision { kind: Text, from: List<Text>, to: List<Text> }
+
+// A random decision that could come next, or none if the one that it picks isn't possible.
+pub fn World.random_decision(self, edit rng: random.Rng) -> Decision? {
+  var used = @names_at(@lines.size)
   rng.shuffle(edit used)
   choice = rng.below(10)
   from =
     used.first_items(if choice == 0 { 0 } else if choice >= 7 { 2 + rng.below(4) / 3 } else { 1 })
   var free = pool.filter(name => from.has(name) or not used.has(name))
   rng.shuffle(edit free)
-  members = @animals.filter(animal => from.has(animal.names[stage]))
-  parts = Set.of(members.filter_map(animal => copy animal.before_mergers.last())).keys()
-  match choice {
-    0 => if free.size >= 1 { @decide("describe", from, free[..1]) }
-    1 => if free[0] != from[0] { @decide("rename", from, free[..1]) }
-    2 | 3 => if free.size >= 2 { @decide("split", from, free[..2]) }
-    4..=6 => if parts.size > 0 and parts.all(part => free.has(part)) {
-      @decide("restore", from, parts)
-    }
-    else => if from.size >= 2 { @decide("merge", from, free[..1]) }
+  parts = @parts_of(from)
+  (kind, to): (Str, [Text]) = match choice {
+    0 if free.size >= 1 => ("describe", free[..1])
+    1 if from.size == 1 and free[0] != from[0] => ("rename", free[..1])
+    2 | 3 if from.size == 1 and free.size >= 2 => ("split", free[..2])
+    4..=6 if parts.size > 0 and parts.all(part => free.has(part)) => ("restore", parts)
+    7..=9 if from.size >= 2 => ("merge", free[..1])
+    else => return none
   }
+
+  Decision { kind, from, to }
 }
 
 pub fn random_world(edit rng: random.Rng, decisions: Int) -> World {
   var world = World { lines: [], animals: [] }
   world.decide("describe", [], pool[..3])
-  while world.lines.size < decisions { world.try_decision(edit rng) }
+  while world.lines.size < decisions {
+    if world.random_decision(edit rng) is some(next) { world.decide(next.kind, next.from, next.to) }
+  }
+
   world
 }
 
@@ -100,16 +110,22 @@ pub fn World.random_labels(self, edit rng: random.Rng) -> List<Label> {
   labels.sorted_by(label => label.stage)
 }
 
-// The names at `stage` of the animals that fit the longest run of the newest labels.
-pub fn World.translate(self, labels: [Label], stage: Int) -> List<Text> {
+fn World.fitting(self, labels: [Label]) -> List<Animal> {
+  @animals.filter(animal => labels.all(label => animal.names[label.stage] == label.name))
+}
+
+// The longest run of the newest labels that some animal fits.
+pub fn World.standing(self, labels: [Label]) -> List<Label> {
   for first in 0..labels.size {
-    fitting = @animals.filter(each => labels[first..].all(l => each.names[l.stage] == l.name))
-    if fitting.size > 0 {
-      return Set.of(fitting.map(each => copy each.names[stage])).keys().sorted()
-    }
+    if @fitting(labels[first..]).size > 0 { return copy labels[first..] }
   }
 
   panic("the newest label names some animal")
+}
+
+// The names at `stage` of the animals that fit those labels.
+pub fn World.translate(self, labels: [Label], stage: Int) -> List<Text> {
+  Set.of(@fitting(@standing(labels)).map(animal => copy animal.names[stage])).keys().sorted()
 }
 
 // Walks from the newest label to `stage`, and returns the last decision that made the specimen

@@ -1,0 +1,131 @@
+// A plain model of the whole catalog, which calls nothing of the program's. It's a list of the
+// decisions and labels on file, in the order that they were recorded.
+import random
+import ./model { World }
+
+// Records are dated from day 1 to this one. There are few, so that most share their day.
+pub const last_day = 5
+
+pub data Label { specimen: Int, name: Text }
+pub type Content = decision(model.Decision) | label(Label)
+pub data Record { id: Int, day: Int, content: Content }
+pub data Ledger { records: List<Record> = [] }
+
+// What the records say. `decisions` is in the order that they take effect.
+pub data Reading {
+  world: World = World { lines: [], animals: [] },
+  decisions: List<Record> = [],
+  labels: Map<Int, List<(Record, model.Label)>> = Map(),  // Each specimen's, from the oldest.
+}
+
+// A record that has no meaning, with the code that refuses it when it's the new one.
+pub data Meaningless { record: Record, code: Text }
+
+// Reads the records by day, and those of one day as they were recorded. A broken decision is
+// reported ahead of a broken label.
+pub fn Ledger.reading(self) -> Reading {
+  var reading = Reading {}, orphans = List<Record>()
+  for record in @records.sorted_by(each => each.day) {
+    stage = reading.decisions.size
+    match record.content {
+      :decision(decision) => {
+        if objection(reading.world, decision) is some(code) { fail Meaningless { record, code } }
+        reading.world.decide(decision.kind, decision.from, decision.to)
+        reading.decisions.push(record)
+      }
+      :label(label) => {
+        if not reading.world.names_at(stage).has(label.name) { orphans.push(record) }
+        meaning = model.Label { stage, name: label.name }
+        reading.labels.get_or_insert(label.specimen, []).push((record, meaning))
+      }
+    }
+  }
+
+  if orphans.first() is some(record) { fail Meaningless { record, code: "unknown_name" } }
+  reading
+}
+
+fn objection(world: World, decision: model.Decision) -> Text? {
+  used = world.names_at(world.lines.size)
+  if not decision.from.all(name => used.has(name)) { return "unknown_name" }
+  if decision.to.any(name => used.has(name) and not decision.from.has(name)) {
+    return "name_in_use"
+  }
+
+  if decision.kind != "restore" { return none }
+  parts = world.parts_of(decision.from)
+  if parts.is_empty() { return "not_a_merger" }
+  if parts.sorted() != decision.to.sorted() { "other_parts" } else { none }
+}
+
+// The status and the code that refuse a change which leads to this ledger, if any do. A record
+// that's being added has the id 0.
+pub fn Ledger.refusal(self) -> (Int, Text)? {
+  _ = @reading() catch broken {
+    if broken.record.id == 0 { return (422, broken.code) }
+    return (
+      409,
+      if broken.record.content is :label(_) { "breaks_label" } else { "breaks_decision" },
+    )
+  }
+
+  none
+}
+
+pub fn Reading.stage_on(self, day: Int) -> Int { @decisions.count(record => record.day <= day) }
+
+pub fn Reading.labels_of(self, specimen: Int) -> List<model.Label> {
+  @labels[specimen].map(((_, meaning)) => copy meaning)
+}
+
+// ## Random changes
+
+pub type Change = add(Record) | withdraw(Record) | withdraw_specimen(Int)
+
+// A label whose specimen is 0 comes with a new specimen.
+pub fn Ledger.random_change(self, edit rng: random.Rng) -> Change {
+  loop {
+    day = 1 + rng.below(last_day)
+    specimens = @reading().labels.keys()
+
+    // Most new records suit their own day, though they may break a later one.
+    suited_day = if rng.below(6) == 0 { 1 + rng.below(last_day) } else { day }
+    world = Ledger { records: @records.filter(each => each.day <= suited_day) }.reading().world
+    match rng.below(20) {
+      0..=9 => if world.random_decision(edit rng) is some(decision) {
+        return :add(Record { id: 0, day, content: :decision(decision) })
+      }
+      10..=14 => if rng.choice(world.names_at(world.lines.size)) is some(name) {
+        specimen = if rng.below(3) == 0 { 0 } else { rng.choice(specimens) else 0 }
+        return :add(Record { id: 0, day, content: :label(Label { specimen, name }) })
+      }
+      15..=18 => if rng.choice(@records) is some(record) { return :withdraw(record) }
+      else => if rng.below(4) == 0 and rng.choice(specimens) is some(specimen) {
+        return :withdraw_specimen(specimen)
+      }
+    }
+  }
+}
+
+pub fn Record.is_label_of(self, specimen: Int) -> Bool {
+  @content is :label(label) and label.specimen == specimen
+}
+
+pub fn Ledger.with_change(self, change: Change) -> Ledger {
+  records = match change {
+    :add(record) => @records + [copy record]
+    :withdraw(record) => @records.filter(each => each != record)
+    :withdraw_specimen(specimen) => @records.filter(each => not each.is_label_of(specimen))
+  }
+
+  Ledger { records }
+}
+
+pub fn Ledger.refusal_of(self, change: Change) -> (Int, Text)? {
+  if change is :withdraw(Record { content: :label(label), .. })
+      and @records.count(each => each.is_label_of(label.specimen)) == 1 {
+    return (409, "last_label")
+  }
+
+  @with_change(change).refusal()
+}
