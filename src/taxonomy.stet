@@ -17,6 +17,10 @@ pub Decision is Row {
   to as "to_names"
 }
 
+spec fn Decision.precedes(self, other: Decision) -> Bool {
+  @date < other.date or (@date == other.date and @id < other.id)
+}
+
 // A classification, identified by how many decisions have taken effect in it.
 pub type Stage = Int
 
@@ -42,6 +46,9 @@ pub type History {
   meanings: Map<Text, List<SpeciesId>> = Map(),        // Each name's, from the oldest.
   holders: Map<lineages.Id, List<SpeciesId>> = Map(),  // The species that each lineage has been in.
 }
+  claim every later in 0..@decisions.size {
+    every earlier in 0..later { not @decisions[later].precedes(@decisions[earlier]) }
+  }
   claim every at, each in @species {
     every lineage in each.lineages {
       @holders.get(lineage) is some(ids) and any id in ids { Int(id) == at }
@@ -83,9 +90,13 @@ fn Decision.is_well_formed(self) -> Bool {
 }
 
 pub fn replay(take decisions: List<Decision>) -> History {
+  claim if succeeds { is_permutation(result.decisions, old decisions) }
+
   decisions.sort_by(decision => (decision.date, decision.id))
   var history = History {}
-  for decision in take decisions {
+  for at, decision in decisions {
+    invariant history.decisions == decisions[..at]
+
     history.apply(decision) catch problem { fail Refused { decision, problem } }
   }
 
@@ -94,6 +105,9 @@ pub fn replay(take decisions: List<Decision>) -> History {
 
 // The classification at the end of `date`.
 pub fn History.stage_on(self, date: Date) -> Stage {
+  claim 0 <= result <= @decisions.size
+  claim every at, decision in @decisions { (at < result) == (decision.date <= date) }
+
   @decisions.partition_point(decision => decision.date <= date)
 }
 
@@ -102,6 +116,14 @@ pub fn History.stage_on(self, date: Date) -> Stage {
 pub data Usage is Row { name: Text, date: Date, last_decision_id: Int }
 
 pub fn History.stage_of(self, usage: Usage) -> Stage {
+  // A label follows the decisions of earlier days, and those of its own day that were on file.
+  claim 0 <= result <= @decisions.size
+  claim every at, decision in @decisions {
+    (at < result)
+      == (decision.date < usage.date
+        or (decision.date == usage.date and decision.id <= usage.last_decision_id))
+  }
+
   @decisions.partition_point(each => (each.date, each.id) <= (usage.date, usage.last_decision_id))
 }
 
@@ -147,6 +169,9 @@ pub fn History.decision_into(self, stage: Stage) -> read Decision { @decisions[s
 
 // A failure leaves the history half changed, so `replay` drops it.
 fn History.apply(edit self, decision: Decision) {
+  proved require every earlier in @decisions { not decision.precedes(earlier) }
+  claim if succeeds { @decisions == old @decisions + [decision] }
+
   if not decision.is_well_formed() { fail Problem.wrong_shape }
   before = @decisions.size
   retired = decision.from.map(name => @meaning(name, before) else fail Problem.unknown_name(name))
