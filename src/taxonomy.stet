@@ -1,4 +1,6 @@
 // The classification through time, worked out by replaying the curators' decisions in order.
+part effects
+
 import json { Json }
 import sql { Row }
 import time { Date }
@@ -15,10 +17,6 @@ pub data Decision { id: Int, date: Date, kind: Kind, from: List<Text>, to: List<
 pub Decision is Row {
   from as "from_names"
   to as "to_names"
-}
-
-spec fn Decision.precedes(self, other: Decision) -> Bool {
-  @date < other.date or (@date == other.date and @id < other.id)
 }
 
 // A classification, identified by how many decisions have taken effect in it.
@@ -57,6 +55,21 @@ pub type History {
   claim every name, ids in @meanings {
     every id in ids { Int(id) < @species.size and @species[id].name == name }
   }
+  claim every at, each in @species {
+    @meanings.get(each.name) is some(ids) and any id in ids { Int(id) == at }
+  }
+  // A name has one meaning at a time.
+  claim every _, ids in @meanings {
+    every later in 0..ids.size {
+      every earlier in 0..later { @species[ids[earlier]].ends_by(@species[ids[later]].since) }
+    }
+  }
+  claim every each in @species { each.lasts_as_decided(@decisions) }
+  claim every at, decision in @decisions {
+    decision.has_its_shape() and every name in decision.from {
+      any each in @species { each.name == name and each.until == at + 1 }
+    }
+  }
 
 pub type Problem =
   | wrong_shape
@@ -90,12 +103,14 @@ fn Decision.is_well_formed(self) -> Bool {
 }
 
 pub fn replay(take decisions: List<Decision>) -> History {
-  claim if succeeds { is_permutation(result.decisions, old decisions) }
+  claim if succeeds {
+    is_permutation(result.decisions, old decisions) and result.is_complete()
+  }
 
   decisions.sort_by(decision => (decision.date, decision.id))
   var history = History {}
   for at, decision in decisions {
-    invariant history.decisions == decisions[..at]
+    invariant history.decisions == decisions[..at] and history.is_complete()
 
     history.apply(decision) catch problem { fail Refused { decision, problem } }
   }
@@ -132,13 +147,23 @@ pub fn History.interpret(self, usage: Usage) -> SpeciesId? {
     @species[id].name == usage.name and @species[id].is_valid_at(@stage_of(usage))
   }
 
+  claim every at, each in @species {
+    if each.name == usage.name and each.is_valid_at(@stage_of(usage)) {
+      result is some(id) and Int(id) == at
+    }
+  }
+
   @meaning(usage.name, @stage_of(usage))
 }
 
 // What `name` meant at `stage`, or none if it wasn't in use.
 pub fn History.meaning(self, name: Str, stage: Stage) -> SpeciesId? {
   claim if result is some(id) {
-    @species[id].name == name and @species[id].is_valid_at(stage)
+    Int(id) < @species.size and @species[id].name == name and @species[id].is_valid_at(stage)
+  }
+
+  claim every at, each in @species {
+    if each.name == name and each.is_valid_at(stage) { result is some(id) and Int(id) == at }
   }
 
   meanings = try @meanings.get(name)
@@ -148,6 +173,8 @@ pub fn History.meaning(self, name: Str, stage: Stage) -> SpeciesId? {
 }
 
 pub fn History.names_at(self, stage: Stage) -> List<Text> {
+  claim every name: Text { result.has(name) == @has_name(name, stage) }
+
   @species.filter_map(each => if each.is_valid_at(stage) { copy each.name } else { none }).sorted()
 }
 
@@ -169,40 +196,71 @@ pub fn History.decision_into(self, stage: Stage) -> read Decision { @decisions[s
 
 // A failure leaves the history half changed, so `replay` drops it.
 fn History.apply(edit self, decision: Decision) {
+  proved require @is_complete()
+  proved require every earlier in @decisions { not decision.precedes(earlier) }
+  claim if succeeds { @decisions == old @decisions + [decision] and @is_complete() }
+
+  retired = @retire(decision)
+  covered = retired.flat_map(id => copy @species[id].lineages)
+  match decision.kind {
+    :describe | :split => @bring_in_new(decision.to, covered)
+    :rename => @bring_in(decision.to[0], covered, @species[retired[0]].merged_from)
+    :merge => {
+      if covered.size > max_lineages_per_species { fail Problem.too_many_lineages }
+      @bring_in(decision.to[0], covered, retired)
+    }
+    :restore => @bring_back(@parts_to_restore(retired[0], decision.to))
+  }
+}
+
+// Begins the decision's stage, and returns the species that it ends.
+fn History.retire(edit self, decision: Decision) -> List<SpeciesId> {
   proved require every earlier in @decisions { not decision.precedes(earlier) }
   claim if succeeds { @decisions == old @decisions + [decision] }
+  claim if succeeds {
+    @species.size == (old @species).size and every at, was in old @species {
+      @species[at] == Species { ..was, until: @species[at].until }
+    }
+  }
+
+  claim if succeeds {
+    decision.to.all_distinct(name => name) and every name in decision.to { @awaits(name) }
+  }
 
   if not decision.is_well_formed() { fail Problem.wrong_shape }
   before = @decisions.size
   retired = decision.from.map(name => @meaning(name, before) else fail Problem.unknown_name(name))
-  for name in decision.to {
+  for at, name in decision.to {
+    invariant every done in decision.to[..at] { decision.from.has(done) or @is_free(done) }
+
     if @meaning(name, before) is not none and not decision.from.has(name) {
       fail Problem.name_in_use(name)
     }
   }
 
   @decisions.push(decision)
-  for id in retired { @species[id].until = @decisions.size }
-  covered = retired.flat_map(id => copy @species[id].lineages)
-  match decision.kind {
-    :describe | :split => for name in decision.to {
-      lineage = @graph.add(covered)
-      @bring_in(name, [lineage], [])
+  for done, id in retired {
+    invariant @species.size == (old @species).size
+    invariant every at, was in old @species {
+      @species[at]
+        == if any each in retired[..done] { Int(each) == at } {
+          Species { ..was, until: @decisions.size }
+        } else {
+          was
+        }
     }
-    :rename => @bring_in(decision.to[0], covered, @species[retired[0]].merged_from)
-    :merge => {
-      if covered.size > max_lineages_per_species { fail Problem.too_many_lineages }
-      @bring_in(decision.to[0], covered, retired)
-    }
-    :restore => for part in @parts_to_restore(retired[0], decision.to) {
-      @bring_in(part.name, part.lineages, part.merged_from)
-    }
+
+    @species[id].until = @decisions.size
   }
+
+  retired
 }
 
 // A restoration has to name the species that it brings back, so that a backdated merger can't
 // silently change which merger it reverses.
 fn History.parts_to_restore(self, merged: SpeciesId, names: [Text]) -> List<Species> {
+  claim if succeeds { is_permutation(result.map(part => part.name), names) }
+
   parts = @species[merged].merged_from.map(id => copy @species[id])
   if parts.is_empty() { fail Problem.not_a_merger(@species[merged].name) }
   part_names = parts.map(part => copy part.name).sorted()
@@ -210,7 +268,43 @@ fn History.parts_to_restore(self, merged: SpeciesId, names: [Text]) -> List<Spec
   parts
 }
 
+// Gives each of `names` a new lineage, which descends from `parents`.
+fn History.bring_in_new(edit self, names: [Text], parents: [lineages.Id]) {
+  proved require names.all_distinct(name => name) and every name in names { @awaits(name) }
+  claim @decisions == old @decisions and (old @species).is_prefix_of(@species)
+  claim every name in names { @has_brought_in(name, @decisions.size) }
+
+  for at, name in names {
+    invariant @decisions == old @decisions and (old @species).is_prefix_of(@species)
+    invariant every done in names[..at] { @has_brought_in(done, @decisions.size) }
+    invariant every left in at..names.size { @awaits(names[left]) }
+
+    lineage = @graph.add(parents)
+    @bring_in(name, [lineage], [])
+  }
+}
+
+fn History.bring_back(edit self, parts: [Species]) {
+  proved require parts.all_distinct(part => part.name)
+    and every part in parts { @awaits(part.name) }
+  claim @decisions == old @decisions and (old @species).is_prefix_of(@species)
+  claim every part in parts { @has_brought_in(part.name, @decisions.size) }
+
+  for at, part in parts {
+    invariant @decisions == old @decisions and (old @species).is_prefix_of(@species)
+    invariant every done in parts[..at] { @has_brought_in(done.name, @decisions.size) }
+    invariant every left in at..parts.size { @awaits(parts[left].name) }
+
+    @bring_in(part.name, part.lineages, part.merged_from)
+  }
+}
+
 fn History.bring_in(edit self, name: Str, covered: [lineages.Id], merged_from: [SpeciesId]) {
+  proved require @awaits(name)
+  claim @decisions == old @decisions
+  claim @species
+    == old @species + [Species { name, lineages: covered, merged_from, since: @decisions.size }]
+
   @species.push(Species { name, lineages: covered, merged_from, since: @decisions.size })
   added = SpeciesId.at(@species, @species.size - 1)
   @meanings.get_or_insert(name, []).push(added)
