@@ -31,10 +31,81 @@ spec fn Species.lasts_as_decided(self, decisions: [Decision]) -> Bool {
     }
 }
 
+pub spec fn History.is_kind_at(self, stage: Stage, kind: Kind) -> Bool {
+  1 <= stage <= @decisions.size and @decisions[stage - 1].kind == kind
+}
+
+// Only descriptions and splits make lineages. Other decisions regroup those that there are.
+spec fn History.makes_lineages_at(self, stage: Stage) -> Bool {
+  @is_kind_at(stage, :describe) or @is_kind_at(stage, :split)
+}
+
+// Whether the decision that led to `stage` retired a species that had this lineage.
+spec fn History.was_retired(self, lineage: lineages.Id, stage: Stage) -> Bool {
+  any was in @species { was.until == stage and was.lineages.has(lineage) }
+}
+
+// Whether this is `part` again, in all but its dates.
+pub spec fn History.revives(self, each: Species, part: SpeciesId) -> Bool {
+  Int(part) < @species.size
+    and each.name == @species[part].name
+    and each.lineages == @species[part].lineages
+    and each.merged_from == @species[part].merged_from
+}
+
+// What each kind of decision puts in a species that it brings in.
+spec fn History.is_as_decided(self, each: Species) -> Bool {
+  stage = each.since
+  if not 1 <= stage <= @decisions.size { return false }
+  match @decisions[stage - 1].kind {
+    :describe | :split => each.lineages.size == 1
+      and @graph.has(each.lineages[0])
+      and @graph.since(each.lineages[0]) == stage
+      and each.merged_from.is_empty()
+    :rename => any was in @species {
+      was.until == stage and each.lineages == was.lineages and each.merged_from == was.merged_from
+    }
+    :merge => (every id: lineages.Id { each.lineages.has(id) == @was_retired(id, stage) })
+      and every id: SpeciesId {
+        each.merged_from.has(id) == (Int(id) < @species.size and @species[id].until == stage)
+      }
+    :restore => any was in @species {
+      was.until == stage and any part in was.merged_from { @revives(each, part) }
+    }
+  }
+}
+
+// Each outcome of a split descends from every lineage of the species that was split. A description
+// retires nothing, so its lineages have no parents.
+spec fn History.descends_as_decided(self, lineage: lineages.Id) -> Bool {
+  stage = @graph.since(lineage)
+  @makes_lineages_at(stage) and every parent: lineages.Id {
+    @graph.parents_of(lineage).has(parent) == @was_retired(parent, stage)
+  }
+}
+
+// A species is made of what was there when it began.
+spec fn History.is_grounded(self, each: Species) -> Bool {
+  each.lineages.size >= 1
+    and (every id in each.lineages { @graph.has(id) and @graph.since(id) <= each.since })
+    and every part in each.merged_from {
+      Int(part) < @species.size and @species[part].ends_by(each.since)
+    }
+}
+
 // Whether each decision has had its whole effect. The type's own claims also hold partway through.
 pub spec fn History.is_complete(self) -> Bool {
-  every at, decision in @decisions {
+  (every at, decision in @decisions {
     every name in decision.to { @has_brought_in(name, at + 1) }
+  })
+    and every id: lineages.Id {
+      if @graph.has(id) { @has_first_species(id) }
+    }
+}
+
+spec fn History.has_first_species(self, lineage: lineages.Id) -> Bool {
+  any each in @species {
+    each.since == @graph.since(lineage) and each.lineages.has(lineage)
   }
 }
 

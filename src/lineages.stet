@@ -4,17 +4,65 @@
 
 pub type Id = index of Graph.lineages
 
-data Links { parents: List<Id>, children: List<Id> }
+// `since` is the stage of the history at which the lineage begins.
+data Links { parents: List<Id>, children: List<Id>, since: ProofOnly<Int> }
 
 pub type Graph { lineages: List<Links> = [] }
+  claim every parent: Id {
+    every child: Id {
+      @parents_of(child).has(parent) == @children_of(parent).has(child)
+        and if @parents_of(child).has(parent) { parent < child }
+    }
+  }
+
+pub spec fn Graph.has(self, id: Id) -> Bool { Int(id) < @lineages.size }
+
+pub spec fn Graph.since(self, id: Id) -> Int {
+  if @has(id) { @lineages[id].since } else { 0 }
+}
+
+pub spec fn Graph.parents_of(self, id: Id) -> [Id] {
+  if @has(id) { @lineages[id].parents } else { [] }
+}
+
+pub spec fn Graph.children_of(self, id: Id) -> [Id] {
+  if @has(id) { @lineages[id].children } else { [] }
+}
 
 pub fn Graph.new() -> Graph { Graph {} }
 
 // Adds one outcome of splitting `parents`. A newly described species has none.
-pub fn Graph.add(edit self, parents: [Id]) -> Id {
-  @lineages.push(Links { parents: copy parents, children: [] })
+pub fn Graph.add(edit self, parents: [Id], since: Int) -> Id {
+  proved require every parent in parents { @has(parent) }
+  claim not (old self).has(result) and @has(result)
+  claim @parents_of(result) == parents and @since(result) == since
+  claim every other: Id {
+    other == result
+      or (@has(other) == (old self).has(other)
+        and @parents_of(other) == (old self).parents_of(other)
+        and @since(other) == (old self).since(other))
+  }
+
+  @lineages.push(Links { parents: copy parents, children: [], since: proof_only(since) })
   added = Id.at(@lineages, @lineages.size - 1)
-  for parent in parents { @lineages[parent].children.push(added) }
+  spec before = @lineages
+  for done, parent in parents {
+    invariant @lineages.size == before.size
+    invariant every id: Id {
+      if Int(id) < before.size {
+        @lineages[id].parents == before[Int(id)].parents
+          and @lineages[id].since == before[Int(id)].since
+          and every child: Id {
+            @lineages[id].children.has(child)
+              == (before[Int(id)].children.has(child)
+                or (child == added and parents[..done].has(id)))
+          }
+      }
+    }
+
+    @lineages[parent].children.push(added)
+  }
+
   added
 }
 

@@ -47,9 +47,10 @@ pub type History {
   claim every later in 0..@decisions.size {
     every earlier in 0..later { not @decisions[later].precedes(@decisions[earlier]) }
   }
-  claim every at, each in @species {
-    every lineage in each.lineages {
-      @holders.get(lineage) is some(ids) and any id in ids { Int(id) == at }
+  claim every lineage: lineages.Id {
+    every id: SpeciesId {
+      lists(@holders, lineage, id)
+        == (Int(id) < @species.size and @species[id].lineages.has(lineage))
     }
   }
   claim every name, ids in @meanings {
@@ -68,6 +69,21 @@ pub type History {
   claim every at, decision in @decisions {
     decision.has_its_shape() and every name in decision.from {
       any each in @species { each.name == name and each.until == at + 1 }
+    }
+  }
+  claim every each in @species { @is_as_decided(each) }
+  claim every each in @species { @is_grounded(each) }
+  claim every id: lineages.Id {
+    if @graph.has(id) { @descends_as_decided(id) }
+  }
+  // No two outcomes of a description or a split share their lineage.
+  claim every one in @species {
+    every other in @species {
+      if one.since == other.since
+          and @makes_lineages_at(one.since)
+          and one.lineages == other.lineages {
+        one.name == other.name
+      }
     }
   }
 
@@ -180,14 +196,23 @@ pub fn History.names_at(self, stage: Stage) -> List<Text> {
 
 // Every species, of any date, that includes one of these lineages.
 pub fn History.species_with(self, possible: Set<lineages.Id>) -> List<SpeciesId> {
-  claim every at, each in @species {
-    if any lineage in each.lineages { possible.has(lineage) } {
-      any id in result { Int(id) == at }
-    }
+  claim every id: SpeciesId {
+    result.has(id)
+      == (Int(id) < @species.size
+        and any lineage in @species[id].lineages { possible.has(lineage) })
   }
 
   var found = Set<SpeciesId>()
-  for lineage in possible { found.extend(@holders[lineage]) }
+  for lineage in possible {
+    invariant every id: SpeciesId {
+      found.has(id) == any done: lineages.Id {
+        possible.has(done) and not _rest.has(done) and lists(@holders, done, id)
+      }
+    }
+
+    found.extend(@holders[lineage])
+  }
+
   found.into_list()
 }
 
@@ -201,22 +226,43 @@ fn History.apply(edit self, decision: Decision) {
   claim if succeeds { @decisions == old @decisions + [decision] and @is_complete() }
 
   retired = @retire(decision)
-  covered = retired.flat_map(id => copy @species[id].lineages)
+  covered = @lineages_of(retired)
+  prove every id: lineages.Id { covered.has(id) == @was_retired(id, @decisions.size) }
   match decision.kind {
     :describe | :split => @bring_in_new(decision.to, covered)
     :rename => @bring_in(decision.to[0], covered, @species[retired[0]].merged_from)
     :merge => {
       if covered.size > max_lineages_per_species { fail Problem.too_many_lineages }
+      prove covered.has(@species[retired[0]].lineages[0])
       @bring_in(decision.to[0], covered, retired)
     }
     :restore => @bring_back(@parts_to_restore(retired[0], decision.to))
   }
 }
 
+fn History.lineages_of(self, ids: [SpeciesId]) -> List<lineages.Id> {
+  claim every lineage: lineages.Id {
+    result.has(lineage) == any id in ids { @species[id].lineages.has(lineage) }
+  }
+
+  claim if ids.size == 1 { result == @species[ids[0]].lineages }
+
+  ids.flat_map(id => copy @species[id].lineages)
+}
+
 // Begins the decision's stage, and returns the species that it ends.
 fn History.retire(edit self, decision: Decision) -> List<SpeciesId> {
   proved require every earlier in @decisions { not decision.precedes(earlier) }
-  claim if succeeds { @decisions == old @decisions + [decision] }
+  claim if succeeds {
+    @decisions == old @decisions + [decision] and @graph == old @graph
+  }
+
+  claim if succeeds {
+    result.size == decision.from.size and every id: SpeciesId {
+      result.has(id) == (Int(id) < @species.size and @species[id].until == @decisions.size)
+    }
+  }
+
   claim if succeeds {
     @species.size == (old @species).size and every at, was in old @species {
       @species[at] == Species { ..was, until: @species[at].until }
@@ -260,6 +306,10 @@ fn History.retire(edit self, decision: Decision) -> List<SpeciesId> {
 // silently change which merger it reverses.
 fn History.parts_to_restore(self, merged: SpeciesId, names: [Text]) -> List<Species> {
   claim if succeeds { is_permutation(result.map(part => part.name), names) }
+  claim if succeeds {
+    result.size == @species[merged].merged_from.size
+      and every at, part in @species[merged].merged_from { @revives(result[at], part) }
+  }
 
   parts = @species[merged].merged_from.map(id => copy @species[id])
   if parts.is_empty() { fail Problem.not_a_merger(@species[merged].name) }
@@ -271,6 +321,18 @@ fn History.parts_to_restore(self, merged: SpeciesId, names: [Text]) -> List<Spec
 // Gives each of `names` a new lineage, which descends from `parents`.
 fn History.bring_in_new(edit self, names: [Text], parents: [lineages.Id]) {
   proved require names.all_distinct(name => name) and every name in names { @awaits(name) }
+  proved require @makes_lineages_at(@decisions.size)
+  proved require every id: lineages.Id { parents.has(id) == @was_retired(id, @decisions.size) }
+  claim every id: lineages.Id {
+    if @graph.has(id) {
+      if (old @graph).has(id) {
+        @graph.since(id) == (old @graph).since(id)
+      } else {
+        @has_first_species(id)
+      }
+    }
+  }
+
   claim @decisions == old @decisions and (old @species).is_prefix_of(@species)
   claim every name in names { @has_brought_in(name, @decisions.size) }
 
@@ -278,8 +340,18 @@ fn History.bring_in_new(edit self, names: [Text], parents: [lineages.Id]) {
     invariant @decisions == old @decisions and (old @species).is_prefix_of(@species)
     invariant every done in names[..at] { @has_brought_in(done, @decisions.size) }
     invariant every left in at..names.size { @awaits(names[left]) }
+    invariant every id: lineages.Id { parents.has(id) == @was_retired(id, @decisions.size) }
+    invariant every id: lineages.Id {
+      if (old @graph).has(id) {
+        @graph.has(id) and @graph.since(id) == (old @graph).since(id)
+      } else if @graph.has(id) {
+        @has_first_species(id)
+      } else {
+        true
+      }
+    }
 
-    lineage = @graph.add(parents)
+    lineage = @graph.add(parents, @decisions.size)
     @bring_in(name, [lineage], [])
   }
 }
@@ -287,6 +359,9 @@ fn History.bring_in_new(edit self, names: [Text], parents: [lineages.Id]) {
 fn History.bring_back(edit self, parts: [Species]) {
   proved require parts.all_distinct(part => part.name)
     and every part in parts { @awaits(part.name) }
+  proved require @is_kind_at(@decisions.size, :restore)
+  proved require every part in parts { @is_as_decided(Species { ..part, since: @decisions.size }) }
+  claim @graph == old @graph
   claim @decisions == old @decisions and (old @species).is_prefix_of(@species)
   claim every part in parts { @has_brought_in(part.name, @decisions.size) }
 
@@ -294,19 +369,63 @@ fn History.bring_back(edit self, parts: [Species]) {
     invariant @decisions == old @decisions and (old @species).is_prefix_of(@species)
     invariant every done in parts[..at] { @has_brought_in(done.name, @decisions.size) }
     invariant every left in at..parts.size { @awaits(parts[left].name) }
+    invariant @graph == old @graph
 
     @bring_in(part.name, part.lineages, part.merged_from)
   }
 }
 
 fn History.bring_in(edit self, name: Str, covered: [lineages.Id], merged_from: [SpeciesId]) {
-  proved require @awaits(name)
-  claim @decisions == old @decisions
+  proved require @awaits(name) and covered.size >= 1
+  proved require @is_as_decided(Species {
+    name,
+    lineages: covered,
+    merged_from,
+    since: @decisions.size,
+  })
+
+  proved require if @makes_lineages_at(@decisions.size) {
+    every each in @species { each.lineages != covered }
+  }
+
+  claim @decisions == old @decisions and @graph == old @graph
   claim @species
     == old @species + [Species { name, lineages: covered, merged_from, since: @decisions.size }]
 
   @species.push(Species { name, lineages: covered, merged_from, since: @decisions.size })
   added = SpeciesId.at(@species, @species.size - 1)
   @meanings.get_or_insert(name, []).push(added)
-  for lineage in covered { @holders.get_or_insert(lineage, []).push(added) }
+  add_holder(edit @holders, covered, added)
+}
+
+fn add_holder(
+  edit holders: Map<lineages.Id, List<SpeciesId>>,
+  held: [lineages.Id],
+  added: SpeciesId,
+) {
+  claim every lineage: lineages.Id {
+    every id: SpeciesId {
+      lists(holders, lineage, id)
+        == (lists(old holders, lineage, id) or (id == added and held.has(lineage)))
+    }
+  }
+
+  for done, each in held {
+    invariant every lineage: lineages.Id {
+      every id: SpeciesId {
+        lists(holders, lineage, id)
+          == (lists(old holders, lineage, id) or (id == added and held[..done].has(lineage)))
+      }
+    }
+
+    holders.get_or_insert(each, []).push(added)
+  }
+}
+
+spec fn lists(
+  holders: Map<lineages.Id, List<SpeciesId>>,
+  lineage: lineages.Id,
+  id: SpeciesId,
+) -> Bool {
+  holders.get(lineage) is some(ids) and ids.has(id)
 }
