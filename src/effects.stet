@@ -98,9 +98,22 @@ pub spec fn History.is_complete(self) -> Bool {
   (every at, decision in @decisions {
     every name in decision.to { @has_brought_in(name, at + 1) }
   })
-    and every id: lineages.Id {
+    and (every id: lineages.Id {
       if @graph.has(id) { @has_first_species(id) }
+    })
+    and every was in @species { @names_its_parts(was) }
+}
+
+// A restoration that retires a species brings in the names of all that species' parts.
+spec fn History.names_its_parts(self, was: Species) -> Bool {
+  end = was.until else return true
+  if @is_kind_at(end, :restore) {
+    every part in was.merged_from {
+      Int(part) < @species.size and @decisions[end - 1].to.has(@species[part].name)
     }
+  } else {
+    true
+  }
 }
 
 spec fn History.has_first_species(self, lineage: lineages.Id) -> Bool {

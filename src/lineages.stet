@@ -29,6 +29,18 @@ pub spec fn Graph.children_of(self, id: Id) -> [Id] {
   if @has(id) { @lineages[id].children } else { [] }
 }
 
+// Whether a lineage has begun by `stage`, and hasn't been split.
+pub spec fn Graph.is_current(self, id: Id, stage: Int) -> Bool {
+  @has(id) and @since(id) <= stage and every child in @children_of(id) { stage < @since(child) }
+}
+
+// Whether each lineage lasts until the moment when all of its children begin.
+pub spec fn Graph.is_dated(self) -> Bool {
+  every child: Id {
+    every parent in @parents_of(child) { @is_current(parent, @since(child) - 1) }
+  }
+}
+
 pub fn Graph.new() -> Graph { Graph {} }
 
 // Adds one outcome of splitting `parents`. A newly described species has none.

@@ -1,5 +1,5 @@
 // The classification through time, worked out by replaying the curators' decisions in order.
-part effects
+part effects, partition
 
 import json { Json }
 import sql { Row }
@@ -236,7 +236,15 @@ fn History.apply(edit self, decision: Decision) {
       prove covered.has(@species[retired[0]].lineages[0])
       @bring_in(decision.to[0], covered, retired)
     }
-    :restore => @bring_back(@parts_to_restore(retired[0], decision.to))
+    :restore => {
+      parts = @parts_to_restore(retired[0], decision.to)
+      prove every at, was in @species {
+        if was.until == @decisions.size { at == Int(retired[0]) }
+      }
+
+      prove every was in @species { @names_its_parts(was) }
+      @bring_back(parts)
+    }
   }
 }
 
@@ -265,7 +273,8 @@ fn History.retire(edit self, decision: Decision) -> List<SpeciesId> {
 
   claim if succeeds {
     @species.size == (old @species).size and every at, was in old @species {
-      @species[at] == Species { ..was, until: @species[at].until }
+      @species[at] == was
+        or (was.until is none and @species[at] == Species { ..was, until: @decisions.size })
     }
   }
 
@@ -307,6 +316,10 @@ fn History.retire(edit self, decision: Decision) -> List<SpeciesId> {
 fn History.parts_to_restore(self, merged: SpeciesId, names: [Text]) -> List<Species> {
   claim if succeeds { is_permutation(result.map(part => part.name), names) }
   claim if succeeds {
+    every part in @species[merged].merged_from { names.has(@species[part].name) }
+  }
+
+  claim if succeeds {
     result.size == @species[merged].merged_from.size
       and every at, part in @species[merged].merged_from { @revives(result[at], part) }
   }
@@ -335,9 +348,11 @@ fn History.bring_in_new(edit self, names: [Text], parents: [lineages.Id]) {
 
   claim @decisions == old @decisions and (old @species).is_prefix_of(@species)
   claim every name in names { @has_brought_in(name, @decisions.size) }
+  claim every at in (old @species).size..@species.size { @species[at].until is none }
 
   for at, name in names {
     invariant @decisions == old @decisions and (old @species).is_prefix_of(@species)
+    invariant every new in (old @species).size..@species.size { @species[new].until is none }
     invariant every done in names[..at] { @has_brought_in(done, @decisions.size) }
     invariant every left in at..names.size { @awaits(names[left]) }
     invariant every id: lineages.Id { parents.has(id) == @was_retired(id, @decisions.size) }
@@ -362,6 +377,7 @@ fn History.bring_back(edit self, parts: [Species]) {
   proved require @is_kind_at(@decisions.size, :restore)
   proved require every part in parts { @is_as_decided(Species { ..part, since: @decisions.size }) }
   claim @graph == old @graph
+  claim every at in (old @species).size..@species.size { @species[at].until is none }
   claim @decisions == old @decisions and (old @species).is_prefix_of(@species)
   claim every part in parts { @has_brought_in(part.name, @decisions.size) }
 
@@ -370,6 +386,7 @@ fn History.bring_back(edit self, parts: [Species]) {
     invariant every done in parts[..at] { @has_brought_in(done.name, @decisions.size) }
     invariant every left in at..parts.size { @awaits(parts[left].name) }
     invariant @graph == old @graph
+    invariant every new in (old @species).size..@species.size { @species[new].until is none }
 
     @bring_in(part.name, part.lineages, part.merged_from)
   }
