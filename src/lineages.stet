@@ -2,6 +2,8 @@
 // so a merger only unites sets, and can be undone. A split is different: it draws a new boundary
 // that no earlier label knew of, so any animal of the old lineages may be in any of the new ones.
 
+part lives
+
 pub type Id = index of Graph.lineages
 
 // `since` is the stage of the history at which the lineage begins.
@@ -94,7 +96,33 @@ pub fn Graph.through(self, seeds: [Id], within: Set<Id>?) -> Set<Id> {
     }
   }
 
+  // It adds nothing else. Each lineage in it leads on, both ways, and only through the seeds.
+  claim every id in result { seeds.has(id) or (@has(id) and is_within(id, within)) }
+  claim every seed in seeds { result.has(seed) }
+  claim if @is_unbroken(within) and stays_within(seeds, within) { @is_unbroken(result) }
+  claim every stage: Int {
+    if @is_dated() and every seed in seeds { @is_current(seed, stage) } {
+      @confines(result, seeds, stage)
+    }
+  }
+
   (earlier, later) = (@reach(seeds, :earlier, within), @reach(seeds, :later, within))
+  prove every stage: Int {
+    every id: Id {
+      if @is_dated() and every seed in seeds { @is_current(seed, stage) } {
+        (if earlier.has(id) {
+          @since(id) <= stage and (seeds.has(id) or not @is_current(id, stage))
+        })
+          and if later.has(id) {
+            seeds.has(id) or (stage < @since(id) and @parents_of(id).size > 0)
+          }
+      }
+    }
+  } by {
+    ancestors_are_past(self, seeds, within, earlier, stage, id)
+    descendants_are_future(self, seeds, within, later, stage, id)
+  }
+
   prove every path: List<Id> {
     every seed_at in 0..path.size {
       every at in 0..path.size {
@@ -125,9 +153,12 @@ fn Graph.reach(self, seeds: [Id], direction: Direction, within: Set<Id>?) -> Set
     if result.has(id) { @leads_into(id, direction, within, result) }
   }
 
+  claim @is_reached(seeds, direction, within, result)
+
   var found = Set.of(seeds), pending = copy seeds
   while pending.pop() is some(current) {
     invariant every seed in seeds { found.has(seed) }
+    invariant @is_reached(seeds, direction, within, found) and every id in pending { found.has(id) }
     invariant every id: Id {
       if found.has(id) and not pending.has(id) { @leads_into(id, direction, within, found) }
     }
@@ -135,6 +166,9 @@ fn Graph.reach(self, seeds: [Id], direction: Direction, within: Set<Id>?) -> Set
     neighbors = @next(current, direction)
     for at, next in neighbors {
       invariant every seed in seeds { found.has(seed) }
+      invariant @is_reached(seeds, direction, within, found)
+        and found.has(current)
+        and every id in pending { found.has(id) }
       invariant every id: Id {
         if found.has(id) and not pending.has(id) and id != current {
           @leads_into(id, direction, within, found)
@@ -171,6 +205,24 @@ spec fn Graph.leads_into(
   links = @lineages.get(Int(id)) else return true
   every next in if direction is :earlier { links.parents } else { links.children } {
     if is_within(next, within) { found.has(next) }
+  }
+}
+
+// Whether all that's in `found` is a seed, or is allowed and one step from another that's there.
+spec fn Graph.is_reached(
+  self,
+  seeds: [Id],
+  direction: Direction,
+  within: Set<Id>?,
+  found: Set<Id>,
+) -> Bool {
+  every id: Id {
+    if found.has(id) and not seeds.has(id) {
+      is_within(id, within)
+        and any previous in if direction is :earlier { @children_of(id) } else { @parents_of(id) } {
+          found.has(previous)
+        }
+    }
   }
 }
 
