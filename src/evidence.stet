@@ -37,6 +37,22 @@ pub fn weigh(history: History, labels: [SpeciesId]) -> Evidence {
     }
   }
 
+  // Nothing else is left open. Each possible species is that of an animal which fits the labels,
+  // and a label is overruled only if no animal fits both it and the newer ones.
+  claim every species in result.possible {
+    history.species.has(species) and any life: List<lineages.Id> {
+      fits(history, life, labels[..result.labels_used]) and passes_through(life, species)
+    }
+  }
+
+  claim result.possible.all_distinct(species => (species.name, species.since))
+  claim every path: List<lineages.Id> {
+    if result.labels_used < labels.size {
+      not could_be(history, path, labels[..result.labels_used + 1])
+    }
+  }
+
+  proof taxonomy.graph_is_dated(history)
   var within: Set<lineages.Id>? = none, labels_used = 0
   for at, label in labels {
     invariant labels_used == at and (within is none) == (at == 0)
@@ -44,14 +60,49 @@ pub fn weigh(history: History, labels: [SpeciesId]) -> Evidence {
       if could_be(history, path, labels[..at]) { lineages.stays_within(path, within) }
     }
 
+    invariant history.graph.is_unbroken(within)
+    invariant if within is some(so_far) { is_pinned(history, so_far, labels[..at]) }
+
     agreed = history.species[label].lineages.filter(id => lineages.is_within(id, within))
     if agreed.is_empty() { break }
+    prove every id in agreed { history.graph.is_current(id, history.species[label].since) } by {
+      taxonomy.held_lineage_is_current(history, Int(label), id, history.species[label].since)
+    }
+
     within = history.graph.through(agreed, within)
     labels_used += 1
   }
 
   traced = within else panic("every species has a lineage")
-  possible: List<read Species> = history.species_with(traced).map(id => history.species[id])
+  ids = history.species_with(traced)
+  possible: List<read Species> = ids.map(id => history.species[id])
+  prove every one in ids {
+    every other in ids {
+      if history.species[one].name == history.species[other].name
+          and history.species[one].since == history.species[other].since {
+        one == other
+      }
+    }
+  } by {
+    taxonomy.name_has_one_species(history, Int(one), Int(other), history.species[one].since)
+  }
+
+  prove every species in possible {
+    any life: List<lineages.Id> {
+      fits(history, life, labels[..labels_used]) and passes_through(life, species)
+    }
+  } by {
+    if species.lineages.first_where(id => traced.has(id)) is some(id) {
+      traced_life_fits(history, traced, labels[..labels_used], id)
+      life_is_witness(
+        history,
+        history.graph.life_through(id, traced),
+        labels[..labels_used],
+        species,
+      )
+    }
+  }
+
   var named_from = 0
   for species in possible {
     if history.decision_into(species.since).kind is :describe {
@@ -70,6 +121,55 @@ spec fn passes_through(path: [lineages.Id], species: Species) -> Bool {
 spec fn could_be(history: History, path: [lineages.Id], labels: [SpeciesId]) -> Bool {
   history.graph.is_path(path) and every label in labels {
     Int(label) < history.species.size and passes_through(path, history.species[label])
+  }
+}
+
+// The same, for the whole life of an animal.
+spec fn fits(history: History, life: [lineages.Id], labels: [SpeciesId]) -> Bool {
+  history.graph.is_life(life) and could_be(history, life, labels)
+}
+
+// Whether an animal that stays within `traced` has to fit every one of `labels`.
+spec fn is_pinned(history: History, traced: Set<lineages.Id>, labels: [SpeciesId]) -> Bool {
+  (every id: lineages.Id {
+    if traced.has(id) { history.graph.has(id) }
+  })
+    and every label in labels {
+      Int(label) < history.species.size
+        and history.graph.confines(
+          traced,
+          history.species[label].lineages,
+          history.species[label].since,
+        )
+    }
+}
+
+proof fn traced_life_fits(
+  history: History,
+  traced: Set<lineages.Id>,
+  labels: [SpeciesId],
+  id: lineages.Id,
+) {
+  require history.graph.is_unbroken(traced), is_pinned(history, traced, labels), traced.has(id)
+  claim fits(history, history.graph.life_through(id, traced), labels)
+
+  life = history.graph.life_through(id, traced)
+  taxonomy.graph_is_dated(history)
+  prove every label in labels { passes_through(life, history.species[label]) } by {
+    prove traced.has(life[0])
+    lineages.life_is_continuous(history.graph, life, history.species[label].since)
+  }
+}
+
+proof fn life_is_witness(
+  history: History,
+  life: [lineages.Id],
+  labels: [SpeciesId],
+  species: Species,
+) {
+  require life.size <= 1 << 48, fits(history, life, labels), passes_through(life, species)
+  claim any each: List<lineages.Id> {
+    fits(history, each, labels) and passes_through(each, species)
   }
 }
 

@@ -202,6 +202,8 @@ pub fn History.species_with(self, possible: Set<lineages.Id>) -> List<SpeciesId>
         and any lineage in @species[id].lineages { possible.has(lineage) })
   }
 
+  claim result.all_distinct(id => id)
+
   var found = Set<SpeciesId>()
   for lineage in possible {
     invariant every id: SpeciesId {
