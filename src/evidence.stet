@@ -52,6 +52,20 @@ pub fn weigh(history: History, labels: [SpeciesId]) -> Evidence {
     }
   }
 
+  // `named_from` is when the last of those animals was described.
+  claim every life: List<lineages.Id> {
+    if history.is_complete() and fits(history, life, labels[..result.labels_used]) {
+      described_at(history, life) <= result.named_from
+    }
+  }
+
+  claim if history.is_complete() {
+    any life: List<lineages.Id> {
+      fits(history, life, labels[..result.labels_used])
+        and described_at(history, life) == result.named_from
+    }
+  }
+
   proof taxonomy.graph_is_dated(history)
   var within: Set<lineages.Id>? = none, labels_used = 0
   for at, label in labels {
@@ -61,6 +75,10 @@ pub fn weigh(history: History, labels: [SpeciesId]) -> Evidence {
     }
 
     invariant history.graph.is_unbroken(within)
+    invariant if within is some(so_far) {
+      any id: lineages.Id { so_far.has(id) }
+    }
+
     invariant if within is some(so_far) { is_pinned(history, so_far, labels[..at]) }
 
     agreed = history.species[label].lineages.filter(id => lineages.is_within(id, within))
@@ -103,14 +121,62 @@ pub fn weigh(history: History, labels: [SpeciesId]) -> Evidence {
     }
   }
 
-  var named_from = 0
-  for species in possible {
-    if history.decision_into(species.since).kind is :describe {
-      named_from = max(named_from, species.since)
+  named_from = last_description(history, possible)
+  prove every life: List<lineages.Id> {
+    if history.is_complete() and fits(history, life, labels[..labels_used]) {
+      described_at(history, life) <= named_from
+    }
+  } by {
+    taxonomy.root_was_described(history, life[0])
+  }
+
+  prove if history.is_complete() {
+    any life: List<lineages.Id> {
+      fits(history, life, labels[..labels_used]) and described_at(history, life) == named_from
+    }
+  } by {
+    // Some animal fits, so `named_from` isn't 0, and the species described then has another.
+    if traced.keys().first() is some(id) {
+      traced_life_fits(history, traced, labels[..labels_used], id)
+      taxonomy.root_was_described(history, history.graph.life_through(id, traced)[0])
+    }
+
+    prove named_from > 0
+    if possible.first_where(species => species.since == named_from) is some(last) {
+      taxonomy.described_species_has_a_root(history, last)
+      traced_life_fits(history, traced, labels[..labels_used], last.lineages[0])
+      life_is_dated_witness(
+        history,
+        history.graph.life_through(last.lineages[0], traced),
+        labels[..labels_used],
+        named_from,
+      )
     }
   }
 
   Evidence { possible, named_from, settled_at: history.species[labels[0]].since, labels_used }
+}
+
+// The stage of the last description that brought in one of `possible`, or 0 if there was none.
+fn last_description(history: History, possible: [read Species]) -> Stage {
+  claim every species in possible {
+    if history.is_kind_at(species.since, :describe) { species.since <= result }
+  }
+
+  claim result == 0
+    or (history.is_kind_at(result, :describe)
+      and any species in possible { species.since == result })
+
+  var last = 0
+  for species in possible {
+    if history.decision_into(species.since).kind is :describe { last = max(last, species.since) }
+  }
+
+  last
+}
+
+spec fn described_at(history: History, life: [lineages.Id]) -> Stage {
+  if life.first() is some(root) { history.graph.since(root) } else { 0 }
 }
 
 spec fn passes_through(path: [lineages.Id], species: Species) -> Bool {
@@ -170,6 +236,18 @@ proof fn life_is_witness(
   require life.size <= 1 << 48, fits(history, life, labels), passes_through(life, species)
   claim any each: List<lineages.Id> {
     fits(history, each, labels) and passes_through(each, species)
+  }
+}
+
+proof fn life_is_dated_witness(
+  history: History,
+  life: [lineages.Id],
+  labels: [SpeciesId],
+  stage: Stage,
+) {
+  require life.size <= 1 << 48, fits(history, life, labels), described_at(history, life) == stage
+  claim any each: List<lineages.Id> {
+    fits(history, each, labels) and described_at(history, each) == stage
   }
 }
 

@@ -265,3 +265,31 @@ proof fn lineage_is_passed_on(history: History, retired: Int, lineage: lineages.
     }
   }
 }
+
+// A lineage has no parents exactly if a description made it.
+pub proof fn described_species_has_a_root(history: History, each: Species) {
+  require history.species.has(each), history.is_kind_at(each.since, :describe)
+  claim each.lineages.size == 1 and history.graph.parents_of(each.lineages[0]).is_empty()
+  claim history.graph.has(each.lineages[0]) and history.graph.since(each.lineages[0]) == each.since
+
+  prove history.is_as_decided(each) and history.descends_as_decided(each.lineages[0])
+
+  if history.graph.parents_of(each.lineages[0]).first() is some(parent) {
+    prove history.was_retired(parent, each.since)
+  }
+}
+
+pub proof fn root_was_described(history: History, root: lineages.Id) {
+  require history.is_complete(), history.graph.has(root), history.graph.parents_of(root).is_empty()
+  claim history.is_kind_at(history.graph.since(root), :describe)
+  claim any each in history.species {
+    each.since == history.graph.since(root) and each.lineages.has(root)
+  }
+
+  stage = history.graph.since(root)
+  prove history.descends_as_decided(root) and history.has_first_species(root)
+  if history.is_kind_at(stage, :split) {
+    only_one_is_retired(history, stage)
+    prove history.was_retired(history.species[history.retired_at(stage)].lineages[0], stage)
+  }
+}
