@@ -1,4 +1,6 @@
 // What a specimen's labels say about its species, under the classification of any date.
+part verdicts
+
 import json { Json }
 import ./lineages
 import ./taxonomy { History, Species, SpeciesId, Stage }
