@@ -77,6 +77,110 @@ pub proof fn settled_is_exact(history: History, labels: [SpeciesId], stage: Stag
   }
 }
 
+// A label that stands settles its specimen as any species, of any date, that takes in all that the
+// label meant. That may be the same species, or one that it was renamed, merged or restored as.
+pub proof fn label_settles(
+  history: History,
+  labels: [SpeciesId],
+  label: SpeciesId,
+  species: Species,
+  stage: Stage,
+) {
+  require history.is_complete(), not labels.is_empty(), weigh(history, labels) returns _
+  require Int(label) < history.species.size,
+    history.species.has(species),
+    species.is_valid_at(stage)
+  require every id in history.species[label].lineages { species.lineages.has(id) }
+
+  spec weighed = weigh(history, labels)
+  claim if labels[..weighed.labels_used].has(label) { weighed.settles_as(species.name, stage) }
+
+  settled_is_exact(history, labels, stage, species.name)
+}
+
+// `merged` is reversed at the stage `restoration`, and `part` went into it at the stage `merger`.
+pub proof fn restoration_undoes_merger(
+  history: History,
+  labels: [SpeciesId],
+  merged: SpeciesId,
+  part: SpeciesId,
+  merger: Stage,
+  restoration: Stage,
+) {
+  require history.is_complete(), not labels.is_empty(), weigh(history, labels) returns _
+  require Int(merged) < history.species.size, history.species[merged].merged_from.has(part)
+  require history.species[part].until == merger, history.species[merged].until == restoration
+  require history.is_kind_at(restoration, :restore)
+
+  spec weighed = weigh(history, labels)
+  spec name = history.species[part].name
+
+  // The specimen is settled as the part, or might belong to it, exactly if it was or might before.
+  claim weighed.settles_as(name, restoration) == weighed.settles_as(name, merger - 1)
+  claim weighed.verdict_at(restoration).candidates.has(name)
+    == weighed.verdict_at(merger - 1).candidates.has(name)
+
+  // A label from before the merger gives it the part back, even if it was relabeled as the whole.
+  claim if labels.has(part) and every label in labels { label == part or label == merged } {
+    weighed.settles_as(name, restoration)
+  }
+
+  // If it was only ever labeled as the whole, every part is a candidate.
+  claim if every label in labels { label == merged } {
+    weighed.verdict_at(restoration).candidates.has(name)
+  }
+
+  taxonomy.every_part_is_restored(history, Int(merged), part, restoration)
+  revived = history.species.first_where(
+    each => each.since == restoration and history.revives(each, part)
+  ) else return
+  prove every life: List<lineages.Id> {
+    is_called(history, life, name, restoration) == is_called(history, life, name, merger - 1)
+  } by {
+    name_picks_species(history, life, revived, restoration)
+    name_picks_species(history, life, history.species[part], merger - 1)
+  }
+
+  settled_is_exact(history, labels, restoration, name)
+  settled_is_exact(history, labels, merger - 1, name)
+  candidates_are_exact(history, labels, restoration, name)
+  candidates_are_exact(history, labels, merger - 1, name)
+
+  // An animal in the part fits both it and the whole.
+  taxonomy.merger_keeps_its_parts(history, Int(merged))
+  path = [history.species[part].lineages[0]]
+  if every label in labels { label == part or label == merged } {
+    prove could_be(history, path, labels) and passes_through(path, revived)
+    path_is_possible(history, labels, path, revived)
+    label_settles(history, labels, part, revived, restoration)
+  }
+}
+
+proof fn path_is_possible(
+  history: History,
+  labels: [SpeciesId],
+  path: List<lineages.Id>,
+  species: Species,
+) {
+  require not labels.is_empty(), weigh(history, labels) returns _
+  require history.species.has(species), passes_through(path, species), path.size <= 1 << 48
+
+  spec weighed = weigh(history, labels)
+  claim if could_be(history, path, labels) { weighed.labels_used == labels.size }
+  claim if could_be(history, path, labels[..weighed.labels_used]) { weighed.possible.has(species) }
+}
+
+proof fn name_picks_species(history: History, life: [lineages.Id], species: Species, stage: Stage) {
+  require history.species.has(species), species.is_valid_at(stage)
+  claim is_called(history, life, species.name, stage) == passes_through(life, species)
+
+  one = history.species.find(species) else return
+  other = history.species.find_where(
+    each => each.name == species.name and each.is_valid_at(stage) and passes_through(life, each)
+  ) else return
+  taxonomy.name_has_one_species(history, one, other, stage)
+}
+
 proof fn only_one_counts(possible: [read Species], species: Species, name: Str, stage: Stage) {
   require possible.count(each => each.is_valid_at(stage)) == 1
   require possible.any(each => each.is_valid_at(stage) and each.name == name)
