@@ -6,7 +6,7 @@ spec fn Decision.precedes(self, other: Decision) -> Bool {
 }
 
 spec fn Decision.has_its_shape(self) -> Bool {
-  match @kind {
+  @from.all_distinct(name => name) and @to.all_distinct(name => name) and match @kind {
     :describe => @from.size == 0 and @to.size >= 1
     :rename => @from.size == 1 and @to.size == 1
     :merge => @from.size >= 2 and @to.size == 1

@@ -142,3 +142,22 @@ pub proof fn path_is_in_order(graph: Graph, path: [Id], earlier: Int, later: Int
     prove graph.parents_of(path[later]).has(path[later - 1])
   }
 }
+
+pub proof fn path_is_extended(graph: Graph, path: [Id], step: Int, child: Id) {
+  require graph.is_path(path), 0 <= step < path.size, graph.parents_of(child).has(path[step])
+  claim graph.is_path(path[..=step] + [child]) and step + 2 <= 1 << 48
+
+  ids_grow(graph, path, step)
+  prove graph.children_of(path[step]).has(child)
+}
+
+proof fn ids_grow(graph: Graph, path: [Id], step: Int) {
+  require graph.is_path(path), 0 <= step < path.size
+  claim step <= Int(path[step])
+  decreases step
+
+  if step > 0 {
+    ids_grow(graph, path, step - 1)
+    prove graph.parents_of(path[step]).has(path[step - 1])
+  }
+}

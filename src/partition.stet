@@ -293,3 +293,41 @@ pub proof fn root_was_described(history: History, root: lineages.Id) {
     prove history.was_retired(history.species[history.retired_at(stage)].lineages[0], stage)
   }
 }
+
+pub proof fn outcome_descends(
+  history: History,
+  divided: Species,
+  lineage: lineages.Id,
+  outcome: lineages.Id,
+) {
+  require history.species.has(divided), divided.lineages.has(lineage)
+  require history.graph.has(outcome), divided.until == history.graph.since(outcome)
+  claim history.graph.parents_of(outcome).has(lineage)
+
+  prove history.descends_as_decided(outcome)
+}
+
+pub proof fn split_makes_lineage(history: History, name: Str, split: Stage) {
+  require history.is_complete(),
+    history.is_kind_at(split, :split),
+    history.decisions[split - 1].to.has(name)
+  claim any each in history.species {
+    each.name == name
+      and each.is_valid_at(split)
+      and any id in each.lineages { history.graph.since(id) == split }
+  }
+
+  prove history.has_brought_in(name, split)
+
+  each = history.species.first_where(each => each.name == name and each.since == split) else return
+  prove history.is_as_decided(each)
+}
+
+pub proof fn split_has_two_outcomes(history: History, split: Stage) {
+  require history.is_kind_at(split, :split)
+
+  spec names = history.decisions[split - 1].to
+  claim names.size >= 2 and names[0] != names[1]
+
+  prove history.decisions[split - 1].has_its_shape()
+}

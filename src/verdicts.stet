@@ -156,6 +156,104 @@ pub proof fn restoration_undoes_merger(
   }
 }
 
+// The specimen might have belonged to `divided`, and none of its labels is from after that was
+// split.
+pub proof fn split_leaves_ambiguous(
+  history: History,
+  labels: [SpeciesId],
+  divided: Species,
+  split: Stage,
+) {
+  require history.is_complete(), not labels.is_empty(), weigh(history, labels) returns _
+  require history.is_kind_at(split, :split), divided.until == split
+  require every label in labels {
+    Int(label) < history.species.size and history.species[label].since < split
+  }
+
+  require weigh(history, labels).possible.has(divided)
+
+  spec weighed = weigh(history, labels)
+
+  // It's ambiguous among all the outcomes.
+  claim weighed.verdict_at(split).status is :ambiguous
+  claim every name in history.decisions[split - 1].to {
+    weighed.verdict_at(split).candidates.has(name)
+  }
+
+  // Whatever is decided later, it might belong to any species that takes one of them in.
+  claim every species in history.species {
+    every outcome in species.lineages {
+      if history.graph.since(outcome) == split { weighed.possible.has(species) }
+    }
+  }
+
+  standing = labels[..weighed.labels_used]
+  prove every species in history.species {
+    every outcome in species.lineages {
+      every life: List<lineages.Id> {
+        if history.graph.since(outcome) == split
+            and fits(history, life, standing)
+            and passes_through(life, divided) {
+          weighed.possible.has(species)
+        }
+      }
+    }
+  } by {
+    if life.find_where(id => divided.lineages.has(id)) is some(step) {
+      could_be_any_outcome(history, standing, life, step, divided, outcome)
+      prove (life[..=step] + [outcome])[step + 1] == outcome
+      path_is_possible(history, labels, life[..=step] + [outcome], species)
+    }
+  }
+
+  names = history.decisions[split - 1].to
+  prove every name in names { weighed.verdict_at(split).candidates.has(name) } by {
+    taxonomy.split_makes_lineage(history, name, split)
+  }
+
+  taxonomy.split_has_two_outcomes(history, split)
+  prove weighed.verdict_at(split).candidates.has(names[0])
+    and weighed.verdict_at(split).candidates.has(names[1])
+}
+
+// Labels from before a split can't tell an animal from one that takes any other way out of it.
+proof fn could_be_any_outcome(
+  history: History,
+  labels: [SpeciesId],
+  life: [lineages.Id],
+  step: Int,
+  divided: Species,
+  outcome: lineages.Id,
+) {
+  require could_be(history, life, labels), 0 <= step < life.size
+  require history.species.has(divided), divided.lineages.has(life[step])
+  require history.graph.has(outcome), divided.until == history.graph.since(outcome)
+  require every label in labels { history.species[label].since < history.graph.since(outcome) }
+  claim could_be(history, life[..=step] + [outcome], labels) and step + 2 <= 1 << 48
+
+  split = history.graph.since(outcome)
+  taxonomy.graph_is_dated(history)
+  taxonomy.outcome_descends(history, divided, life[step], outcome)
+  lineages.path_is_extended(history.graph, life, step, outcome)
+  prove every label in labels {
+    passes_through(life[..=step] + [outcome], history.species[label])
+  } by {
+    if life.find_where(id => history.species[label].lineages.has(id)) is some(labeled) {
+      taxonomy.held_lineage_is_current(
+        history,
+        Int(label),
+        life[labeled],
+        history.species[label].since,
+      )
+      if step < labeled {
+        lineages.path_is_in_order(history.graph, life, step, labeled, split - 1)
+      }
+
+      prove labeled <= step and (life[..=step] + [outcome])[labeled] == life[labeled]
+    }
+  }
+}
+
 proof fn path_is_possible(
   history: History,
   labels: [SpeciesId],
