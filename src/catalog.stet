@@ -9,6 +9,8 @@ pub fn decisions(edit tx: Tx) -> List<Decision> {
 }
 
 pub fn history(edit tx: Tx) -> History {
+  claim if succeeds { result.is_complete() }
+
   recorded = decisions(edit tx)
   taxonomy.replay(recorded) catch Refused(_) {
     panic("every change to the decisions is replayed before it's committed")

@@ -54,6 +54,10 @@ data NewDecision is Json {
 }
 
 fn add_decision(curator: Curator, edit tx: Tx, new: NewDecision) -> Created<Recorded> {
+  claim if succeeds {
+    after access.decisions_to_change(_) returned _ { check_history returned _ }
+  }
+
   fields.refuse_future(new.date)
   if row.required(tx.one<Int>("select count(*) from {access.decisions()}")) >= max_decisions {
     fail error.conflict("the catalog can hold only {max_decisions} decisions", code: "over_quota")
@@ -73,6 +77,10 @@ fn add_decision(curator: Curator, edit tx: Tx, new: NewDecision) -> Created<Reco
 
 // This is for a decision that was recorded by mistake. A change of mind is another decision.
 fn withdraw_decision(curator: Curator, edit tx: Tx, id: Int) {
+  claim if succeeds {
+    after access.decisions_to_change(_) returned _ { check_history returned _ }
+  }
+
   removed = error.found(
     tx.execute_one<Recorded>(
       "delete from {access.decisions_to_change(curator)} where id = {id} returning *"
@@ -85,6 +93,8 @@ fn withdraw_decision(curator: Curator, edit tx: Tx, id: Int) {
 // Fails, which undoes the change, unless all that's on file still makes sense now that `changed`
 // has been added or removed.
 fn check_history(edit tx: Tx, changed: Recorded) {
+  claim if succeeds { taxonomy.replay returned _ and check_labels returned _ }
+
   decisions = catalog.decisions(edit tx)
   history = taxonomy.replay(decisions) catch refused {
     (refusal, why) = explain(refused)

@@ -17,6 +17,19 @@ import ./refusals
 import ./reports
 import ./specimens
 
+// These are the only functions that write a decision or add a label, and each claims that it checks
+// what it writes against the rest of the catalog.
+claim never uses access.decisions_to_change except [
+  decisions.add_decision,
+  decisions.withdraw_decision,
+]
+
+claim never uses access.labels_to_add except [specimens.save_label]
+
+// Such a check holds until the commit, because its writer has the catalog's lock.
+claim before access.decisions_to_change(_) inside db.change { access.lock_catalog returned _ }
+claim before access.labels_to_add(_) inside db.change { access.lock_catalog returned _ }
+
 fn add_routes(edit router: http.Router<Text>) {
   accounts.add_routes(edit router)
   decisions.add_routes(edit router)

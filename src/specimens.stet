@@ -87,6 +87,12 @@ fn count_labels(edit tx: Tx, specimen_id: Int) -> Int {
 
 // The name is kept as it was written, since a backdated decision can change what it meant.
 fn save_label(researcher: Researcher, edit tx: Tx, specimen: Specimen, new: NewLabel) -> Label {
+  claim before access.labels_to_add(_) {
+    any taxonomy.History.interpret(_, usage) returned meaning {
+      meaning is not none and usage.name == new.name and usage.date == new.date
+    }
+  }
+
   fields.refuse_future(new.date)
   history = catalog.history(edit tx)
   unknown = refusals.unknown_name(new.name, new.date)
