@@ -129,3 +129,22 @@ pub fn Ledger.refusal_of(self, change: Change) -> (Int, Text)? {
 
   @with_change(change).refusal()
 }
+
+// What refuses `second`, if anything does, once `first` has been saved.
+pub fn Ledger.refusal_after(self, first: Change, second: Change) -> (Int, Text)? {
+  saved: Change = if first is :add(record) { :add(Record { ..record, id: -1 }) } else { first }
+  @with_change(saved).refusal_of(second)
+}
+
+// Two changes that are each allowed, though in one order or both, the first rules out the second.
+pub fn Ledger.random_rivals(self, edit rng: random.Rng) -> (Change, Change) {
+  loop {
+    (one, other) = (@random_change(edit rng), @random_change(edit rng))
+    if one != other
+        and @refusal_of(one) is none
+        and @refusal_of(other) is none
+        and @refusal_after(one, other) is not none {
+      return (one, other)
+    }
+  }
+}

@@ -627,6 +627,31 @@ test "the server agrees with a plain list, through shared days, backdating and w
   })
 }
 
+fn refusal_in(reply: Reply) -> (Int, Text)? {
+  if reply.status() is 201 | 204 { none } else { (reply.status(), reply.text_at("code")) }
+}
+
+test "changes that conflict are answered as if they took turns, while a report is being read" {
+  set_time_limit(120s)
+  seed = each(0..40)
+  with_server(() => {
+    _ = add_layer("Ledge")
+    var rng = random.new(seed), filed = Ledger {}
+    make_random_changes(edit filed, edit rng, 16)
+    (one, other) = filed.random_rivals(edit rng)
+    replies = tasks.map_index(3, i => match i {
+      0 => send(one, "One")
+      1 => send(other, "Other")
+      else => curator().get("/layers/1/species")
+    })
+
+    answers = (refusal_in(replies[0]), refusal_in(replies[1]))
+    expect answers == (none, filed.refusal_after(one, other))
+      or answers == (filed.refusal_after(other, one), none)
+    expect replies[2].status() == 200 and curator().get("/layers/1/species").status() == 200
+  })
+}
+
 // ## Access
 
 fn set_up_researcher(name: Str) -> Customer {
