@@ -20,6 +20,13 @@ pub data Explanation is Json { from_length: Int, to_length: Int, steps: List<Ste
 
 // If `to` is earlier than `from`, each step undoes its decision, and the latest comes first.
 pub fn explain(history: History, groups: [Group], from: Stage, to: Stage) -> Explanation {
+  claim result.from_length == fauna.species_list(groups, from).length
+  claim result.to_length == fauna.species_list(groups, to).length
+
+  // This rests on the test at the end, so it's checked on every call.
+  claim result.to_length - result.from_length
+    == result.steps.sum(step => step.gained.size - step.lost.size)
+
   from_length = fauna.species_list(groups, from).length
   effects = effects_between(groups, from, to)
   var stages = effects.keys().sorted()
@@ -27,6 +34,8 @@ pub fn explain(history: History, groups: [Group], from: Stage, to: Stage) -> Exp
 
   var steps = List<Step>(), length = from_length
   for stage in stages {
+    invariant length - from_length == steps.sum(step => step.gained.size - step.lost.size)
+
     effect = effects[stage]
     if effect.specimens == 0 { continue }
     length += effect.listed_after.size - effect.listed_before.size
@@ -73,6 +82,8 @@ fn Effect.add(edit self, turn: Turn, is_undone: Bool, specimens: Int) {
 }
 
 fn Effect.as_step(self, take decision: Cited, length: Int, is_undone: Bool) -> Step {
+  claim result.gained.size - result.lost.size == @listed_after.size - @listed_before.size
+
   gained = @listed_after.difference(@listed_before).keys().sorted()
   lost = @listed_before.difference(@listed_after).keys().sorted()
   var outcomes = List<Text>()

@@ -55,6 +55,8 @@ fn read_collection(layer_id: Int) -> Collection {
 }
 
 fn Collection.groups(self) -> List<Group> {
+  claim result.sum(group => group.specimens) == @counts.values().sum()
+
   @counts.map((labels, specimens) => Group {
     evidence: evidence.weigh(@history, labels),
     specimens,
