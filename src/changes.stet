@@ -34,8 +34,6 @@ pub fn explain(history: History, groups: [Group], from: Stage, to: Stage) -> Exp
 
   var steps = List<Step>(), length = from_length
   for stage in stages {
-    invariant length - from_length == steps.sum(step => step.gained.size - step.lost.size)
-
     effect = effects[stage]
     if effect.specimens == 0 { continue }
     length += effect.listed_after.size - effect.listed_before.size

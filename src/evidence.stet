@@ -224,7 +224,6 @@ proof fn traced_life_fits(
   life = history.graph.life_through(id, traced)
   taxonomy.graph_is_dated(history)
   prove every label in labels { passes_through(life, history.species[label]) } by {
-    prove traced.has(life[0])
     lineages.life_is_continuous(history.graph, life, history.species[label].since)
   }
 }

@@ -61,7 +61,6 @@ pub fn Graph.add(edit self, parents: [Id], since: Int) -> Id {
   added = Id.at(@lineages, @lineages.size - 1)
   spec before = @lineages
   for done, parent in parents {
-    invariant @lineages.size == before.size
     invariant every id: Id {
       if Int(id) < before.size {
         @lineages[id].parents == before[Int(id)].parents

@@ -47,7 +47,6 @@ proof fn ancestors_are_past(
   decreases graph.lineages.size - Int(id)
 
   if graph.children_of(id).first_where(child => found.has(child)) is some(child) {
-    prove graph.parents_of(child).has(id)
     ancestors_are_past(graph, seeds, within, found, stage, child)
   }
 }
@@ -69,7 +68,6 @@ proof fn descendants_are_future(
   decreases Int(id)
 
   if graph.parents_of(id).first_where(parent => found.has(parent)) is some(parent) {
-    prove graph.children_of(parent).has(id)
     descendants_are_future(graph, seeds, within, found, stage, parent)
   }
 }
@@ -124,7 +122,6 @@ pub proof fn life_is_continuous(graph: Graph, life: [Id], stage: Int) {
 
   at = life.find_last_where(id => graph.since(id) <= stage) else return
   if at + 1 < life.size { prove graph.parents_of(life[at + 1]).has(life[at]) }
-  prove graph.is_current(life[at], stage)
 }
 
 // It's in one at a time.
@@ -137,10 +134,7 @@ pub proof fn path_is_in_order(graph: Graph, path: [Id], earlier: Int, later: Int
 
   decreases later
 
-  if earlier < later {
-    path_is_in_order(graph, path, earlier, later - 1, stage)
-    prove graph.parents_of(path[later]).has(path[later - 1])
-  }
+  if earlier < later { path_is_in_order(graph, path, earlier, later - 1, stage) }
 }
 
 pub proof fn path_is_extended(graph: Graph, path: [Id], step: Int, child: Id) {
@@ -148,7 +142,6 @@ pub proof fn path_is_extended(graph: Graph, path: [Id], step: Int, child: Id) {
   claim graph.is_path(path[..=step] + [child]) and step + 2 <= 1 << 48
 
   ids_grow(graph, path, step)
-  prove graph.children_of(path[step]).has(child)
 }
 
 proof fn ids_grow(graph: Graph, path: [Id], step: Int) {
@@ -156,8 +149,5 @@ proof fn ids_grow(graph: Graph, path: [Id], step: Int) {
   claim step <= Int(path[step])
   decreases step
 
-  if step > 0 {
-    ids_grow(graph, path, step - 1)
-    prove graph.parents_of(path[step]).has(path[step - 1])
-  }
+  if step > 0 { ids_grow(graph, path, step - 1) }
 }

@@ -45,7 +45,6 @@ proof fn lineage_was_held(history: History, at: Int, lineage: lineages.Id, stage
     history.was_retired(lineage, stage)
   }
 
-  prove history.is_as_decided(history.species[at])
   prove every was_at in 0..history.species.size {
     every part in history.species[was_at].merged_from {
       if history.species[part].lineages.has(lineage) {
@@ -100,8 +99,8 @@ pub proof fn lineage_has_one_species(
       }
     }
 
+    // So they have one name, and a name has one meaning at a time.
     prove first.name == second.name
-    name_has_one_species(history, one, other, stage)
   }
 }
 
@@ -116,8 +115,6 @@ proof fn only_one_is_retired(history: History, stage: Stage) {
     (was.until == stage) == (at == history.retired_at(stage))
   }
 
-  prove history.decisions[stage - 1].from.has(history.decisions[stage - 1].from[0])
-  prove history.retired_at(stage) >= 0
   prove every at in 0..history.species.size {
     if history.species[at].until == stage { at == history.retired_at(stage) }
   } by {
@@ -138,8 +135,6 @@ proof fn held_lineage_is_whole(
   decreases stage
 
   split = history.graph.since(child)
-  prove history.descends_as_decided(child)
-  prove history.was_retired(lineage, split)
   retired =
     history.species.find_where(was => was.until == split and was.lineages.has(lineage)) else return
   if stage < split { return }
@@ -180,7 +175,6 @@ pub proof fn graph_is_dated(history: History) {
     }
   } by {
     split = history.graph.since(child)
-    prove history.descends_as_decided(child)
     if history.species.find_where(was => was.until == split and was.lineages.has(parent))
         is some(retired) {
       held_lineage_is_current(history, retired, parent, split - 1)
@@ -200,7 +194,6 @@ pub proof fn every_part_is_restored(history: History, merged: Int, part: Species
   each = history.species.first_where(
     each => each.since == stage and each.name == history.species[part].name
   ) else return
-  prove history.is_as_decided(each)
   only_one_is_retired(history, stage)
   merger_keeps_its_parts(history, merged)
   if history.species[merged].merged_from.first_where(other => history.revives(each, other))
@@ -216,21 +209,13 @@ pub proof fn current_lineage_is_held(history: History, lineage: lineages.Id, sta
   claim any at in 0..history.species.size { history.holds(at, lineage, stage) }
   decreases stage
 
-  prove history.descends_as_decided(lineage)
-
-  if history.graph.since(lineage) == stage {
-    prove history.has_first_species(lineage)
-    return
-  }
+  if history.graph.since(lineage) == stage { return }
 
   current_lineage_is_held(history, lineage, stage - 1)
   before = history.species.find_where(
     each => each.is_valid_at(stage - 1) and each.lineages.has(lineage)
   ) else return
-  if history.species[before].until != stage {
-    prove history.holds(before, lineage, stage)
-    return
-  }
+  if history.species[before].until != stage { return }
 
   lineage_is_passed_on(history, before, lineage, stage)
 }
@@ -249,7 +234,6 @@ proof fn lineage_is_passed_on(history: History, retired: Int, lineage: lineages.
   prove history.is_as_decided(new)
   match decision.kind {
     :describe | :split => {
-      prove history.descends_as_decided(new.lineages[0])
       prove history.graph.children_of(lineage).has(new.lineages[0])
     }
     :rename => only_one_is_retired(history, stage)
@@ -272,8 +256,6 @@ pub proof fn described_species_has_a_root(history: History, each: Species) {
   claim each.lineages.size == 1 and history.graph.parents_of(each.lineages[0]).is_empty()
   claim history.graph.has(each.lineages[0]) and history.graph.since(each.lineages[0]) == each.since
 
-  prove history.is_as_decided(each) and history.descends_as_decided(each.lineages[0])
-
   if history.graph.parents_of(each.lineages[0]).first() is some(parent) {
     prove history.was_retired(parent, each.since)
   }
@@ -287,24 +269,10 @@ pub proof fn root_was_described(history: History, root: lineages.Id) {
   }
 
   stage = history.graph.since(root)
-  prove history.descends_as_decided(root) and history.has_first_species(root)
   if history.is_kind_at(stage, :split) {
     only_one_is_retired(history, stage)
     prove history.was_retired(history.species[history.retired_at(stage)].lineages[0], stage)
   }
-}
-
-pub proof fn outcome_descends(
-  history: History,
-  divided: Species,
-  lineage: lineages.Id,
-  outcome: lineages.Id,
-) {
-  require history.species.has(divided), divided.lineages.has(lineage)
-  require history.graph.has(outcome), divided.until == history.graph.since(outcome)
-  claim history.graph.parents_of(outcome).has(lineage)
-
-  prove history.descends_as_decided(outcome)
 }
 
 pub proof fn split_makes_lineage(history: History, name: Str, split: Stage) {
@@ -316,11 +284,6 @@ pub proof fn split_makes_lineage(history: History, name: Str, split: Stage) {
       and each.is_valid_at(split)
       and any id in each.lineages { history.graph.since(id) == split }
   }
-
-  prove history.has_brought_in(name, split)
-
-  each = history.species.first_where(each => each.name == name and each.since == split) else return
-  prove history.is_as_decided(each)
 }
 
 pub proof fn split_has_two_outcomes(history: History, split: Stage) {
@@ -328,6 +291,4 @@ pub proof fn split_has_two_outcomes(history: History, split: Stage) {
 
   spec names = history.decisions[split - 1].to
   claim names.size >= 2 and names[0] != names[1]
-
-  prove history.decisions[split - 1].has_its_shape()
 }

@@ -240,10 +240,6 @@ fn History.apply(edit self, decision: Decision) {
     }
     :restore => {
       parts = @parts_to_restore(retired[0], decision.to)
-      prove every at, was in @species {
-        if was.until == @decisions.size { at == Int(retired[0]) }
-      }
-
       prove every was in @species { @names_its_parts(was) }
       @bring_back(parts)
     }
@@ -287,9 +283,7 @@ fn History.retire(edit self, decision: Decision) -> List<SpeciesId> {
   if not decision.is_well_formed() { fail Problem.wrong_shape }
   before = @decisions.size
   retired = decision.from.map(name => @meaning(name, before) else fail Problem.unknown_name(name))
-  for at, name in decision.to {
-    invariant every done in decision.to[..at] { decision.from.has(done) or @is_free(done) }
-
+  for name in decision.to {
     if @meaning(name, before) is not none and not decision.from.has(name) {
       fail Problem.name_in_use(name)
     }
@@ -297,7 +291,6 @@ fn History.retire(edit self, decision: Decision) -> List<SpeciesId> {
 
   @decisions.push(decision)
   for done, id in retired {
-    invariant @species.size == (old @species).size
     invariant every at, was in old @species {
       @species[at]
         == if any each in retired[..done] { Int(each) == at } {
@@ -353,9 +346,6 @@ fn History.bring_in_new(edit self, names: [Text], parents: [lineages.Id]) {
   claim every at in (old @species).size..@species.size { @species[at].until is none }
 
   for at, name in names {
-    invariant @decisions == old @decisions and (old @species).is_prefix_of(@species)
-    invariant every new in (old @species).size..@species.size { @species[new].until is none }
-    invariant every done in names[..at] { @has_brought_in(done, @decisions.size) }
     invariant every left in at..names.size { @awaits(names[left]) }
     invariant every id: lineages.Id { parents.has(id) == @was_retired(id, @decisions.size) }
     invariant every id: lineages.Id {
@@ -385,10 +375,7 @@ fn History.bring_back(edit self, parts: [Species]) {
 
   for at, part in parts {
     invariant @decisions == old @decisions and (old @species).is_prefix_of(@species)
-    invariant every done in parts[..at] { @has_brought_in(done.name, @decisions.size) }
     invariant every left in at..parts.size { @awaits(parts[left].name) }
-    invariant @graph == old @graph
-    invariant every new in (old @species).size..@species.size { @species[new].until is none }
 
     @bring_in(part.name, part.lineages, part.merged_from)
   }

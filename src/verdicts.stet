@@ -33,11 +33,6 @@ pub proof fn settled_is_exact(history: History, labels: [SpeciesId], stage: Stag
     }
   } by {
     described_life_is_named(history, life, stage)
-    if history.species.first_where(each => each.is_valid_at(stage) and passes_through(life, each))
-        is some(species) {
-      prove weighed.possible.has(species)
-      only_one_counts(weighed.possible, species, name, stage)
-    }
   }
 
   if every life: List<lineages.Id> {
@@ -138,13 +133,10 @@ pub proof fn restoration_undoes_merger(
     is_called(history, life, name, restoration) == is_called(history, life, name, merger - 1)
   } by {
     name_picks_species(history, life, revived, restoration)
-    name_picks_species(history, life, history.species[part], merger - 1)
   }
 
   settled_is_exact(history, labels, restoration, name)
-  settled_is_exact(history, labels, merger - 1, name)
   candidates_are_exact(history, labels, restoration, name)
-  candidates_are_exact(history, labels, merger - 1, name)
 
   // An animal in the part fits both it and the whole.
   taxonomy.merger_keeps_its_parts(history, Int(merged))
@@ -201,7 +193,6 @@ pub proof fn split_leaves_ambiguous(
   } by {
     if life.find_where(id => divided.lineages.has(id)) is some(step) {
       could_be_any_outcome(history, standing, life, step, divided, outcome)
-      prove (life[..=step] + [outcome])[step + 1] == outcome
       path_is_possible(history, labels, life[..=step] + [outcome], species)
     }
   }
@@ -233,23 +224,14 @@ proof fn could_be_any_outcome(
 
   split = history.graph.since(outcome)
   taxonomy.graph_is_dated(history)
-  taxonomy.outcome_descends(history, divided, life[step], outcome)
   lineages.path_is_extended(history.graph, life, step, outcome)
   prove every label in labels {
     passes_through(life[..=step] + [outcome], history.species[label])
   } by {
     if life.find_where(id => history.species[label].lineages.has(id)) is some(labeled) {
-      taxonomy.held_lineage_is_current(
-        history,
-        Int(label),
-        life[labeled],
-        history.species[label].since,
-      )
       if step < labeled {
         lineages.path_is_in_order(history.graph, life, step, labeled, split - 1)
       }
-
-      prove labeled <= step and (life[..=step] + [outcome])[labeled] == life[labeled]
     }
   }
 }
@@ -279,13 +261,6 @@ proof fn name_picks_species(history: History, life: [lineages.Id], species: Spec
   taxonomy.name_has_one_species(history, one, other, stage)
 }
 
-proof fn only_one_counts(possible: [read Species], species: Species, name: Str, stage: Stage) {
-  require possible.count(each => each.is_valid_at(stage)) == 1
-  require possible.any(each => each.is_valid_at(stage) and each.name == name)
-  require possible.has(species), species.is_valid_at(stage)
-  claim species.name == name
-}
-
 proof fn described_life_is_named(history: History, life: [lineages.Id], stage: Stage) {
   require history.is_complete(), history.graph.is_life(life), described_at(history, life) <= stage
   claim any species in history.species {
@@ -307,7 +282,6 @@ proof fn named_life_is_described(history: History, life: [lineages.Id], name: St
   at = history.species.find_where(each => each.is_valid_at(stage) and passes_through(life, each))
     else return
   step = life.find_where(id => history.species[at].lineages.has(id)) else return
-  taxonomy.held_lineage_is_current(history, at, life[step], stage)
   lineages.path_is_in_order(history.graph, life, 0, step, stage)
 }
 
@@ -338,6 +312,5 @@ proof fn life_has_one_name(
     max(one_step, other_step),
     stage,
   )
-  prove one_step == other_step
   taxonomy.lineage_has_one_species(history, one, other, life[one_step], stage)
 }
