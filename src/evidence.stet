@@ -1,5 +1,5 @@
 // What a specimen's labels say about its species, under the classification of any date.
-part verdicts
+part weighing, verdicts
 
 import json { Json }
 import ./lineages
@@ -77,10 +77,6 @@ pub fn weigh(history: History, labels: [SpeciesId]) -> Evidence {
     }
 
     invariant history.graph.is_unbroken(within)
-    invariant if within is some(so_far) {
-      any id: lineages.Id { so_far.has(id) }
-    }
-
     invariant if within is some(so_far) { is_pinned(history, so_far, labels[..at]) }
 
     agreed = history.species[label].lineages.filter(id => lineages.is_within(id, within))
@@ -94,80 +90,17 @@ pub fn weigh(history: History, labels: [SpeciesId]) -> Evidence {
   }
 
   traced = within else panic("every species has a lineage")
-  ids = history.species_with(traced)
-  possible: List<read Species> = ids.map(id => history.species[id])
-  prove every one in ids {
-    every other in ids {
-      if history.species[one].name == history.species[other].name
-          and history.species[one].since == history.species[other].since {
-        one == other
-      }
-    }
-  } by {
-    taxonomy.name_has_one_species(history, Int(one), Int(other), history.species[one].since)
-  }
-
-  prove every species in possible {
-    any life: List<lineages.Id> {
-      fits(history, life, labels[..labels_used]) and passes_through(life, species)
-    }
-  } by {
-    if species.lineages.first_where(id => traced.has(id)) is some(id) {
-      traced_life_fits(history, traced, labels[..labels_used], id)
-      life_is_witness(
-        history,
-        history.graph.life_through(id, traced),
-        labels[..labels_used],
-        species,
-      )
-    }
-  }
-
+  possible: List<read Species> = history.species_with(traced).map(id => history.species[id])
   named_from = last_description(history, possible)
-  prove every life: List<lineages.Id> {
-    if history.is_complete() and fits(history, life, labels[..labels_used]) {
-      described_at(history, life) <= named_from
-    }
-  } by {
-    taxonomy.root_was_described(history, life[0])
-  }
-
-  prove if history.is_complete() {
-    any life: List<lineages.Id> {
-      fits(history, life, labels[..labels_used]) and described_at(history, life) == named_from
-    }
-  } by {
-    // Some animal fits, so `named_from` isn't 0, and the species described then has another.
-    if traced.keys().first() is some(id) {
-      traced_life_fits(history, traced, labels[..labels_used], id)
-      taxonomy.root_was_described(history, history.graph.life_through(id, traced)[0])
-    }
-
-    prove named_from > 0
-    if possible.first_where(species => species.since == named_from) is some(last) {
-      taxonomy.described_species_has_a_root(history, last)
-      traced_life_fits(history, traced, labels[..labels_used], last.lineages[0])
-      life_is_dated_witness(
-        history,
-        history.graph.life_through(last.lineages[0], traced),
-        labels[..labels_used],
-        named_from,
-      )
-    }
-  }
-
+  proof species_are_distinct(history)
+  proof traced_species_fit(history, traced, labels[..labels_used])
+  proof last_description_fits(history, traced, labels[..labels_used], possible, named_from)
   Evidence { possible, named_from, settled_at: history.species[labels[0]].since, labels_used }
 }
 
 // The stage of the last description that brought in one of `possible`, or 0 if there was none.
 fn last_description(history: History, possible: [read Species]) -> Stage {
-  claim every species in possible {
-    if history.is_kind_at(species.since, :describe) { species.since <= result }
-  }
-
-  claim result == 0
-    or (history.is_kind_at(result, :describe)
-      and any species in possible { species.since == result })
+  claim is_last_description(history, possible, result)
 
   var last = 0
   for species in possible {
@@ -195,61 +128,6 @@ spec fn could_be(history: History, path: [lineages.Id], labels: [SpeciesId]) -> 
 // The same, for the whole life of an animal.
 spec fn fits(history: History, life: [lineages.Id], labels: [SpeciesId]) -> Bool {
   history.graph.is_life(life) and could_be(history, life, labels)
-}
-
-// Whether an animal that stays within `traced` has to fit every one of `labels`.
-spec fn is_pinned(history: History, traced: Set<lineages.Id>, labels: [SpeciesId]) -> Bool {
-  (every id: lineages.Id {
-    if traced.has(id) { history.graph.has(id) }
-  })
-    and every label in labels {
-      Int(label) < history.species.size
-        and history.graph.confines(
-          traced,
-          history.species[label].lineages,
-          history.species[label].since,
-        )
-    }
-}
-
-proof fn traced_life_fits(
-  history: History,
-  traced: Set<lineages.Id>,
-  labels: [SpeciesId],
-  id: lineages.Id,
-) {
-  require history.graph.is_unbroken(traced), is_pinned(history, traced, labels), traced.has(id)
-  claim fits(history, history.graph.life_through(id, traced), labels)
-
-  life = history.graph.life_through(id, traced)
-  taxonomy.graph_is_dated(history)
-  prove every label in labels { passes_through(life, history.species[label]) } by {
-    lineages.life_is_continuous(history.graph, life, history.species[label].since)
-  }
-}
-
-proof fn life_is_witness(
-  history: History,
-  life: [lineages.Id],
-  labels: [SpeciesId],
-  species: Species,
-) {
-  require life.size <= 1 << 48, fits(history, life, labels), passes_through(life, species)
-  claim any each: List<lineages.Id> {
-    fits(history, each, labels) and passes_through(each, species)
-  }
-}
-
-proof fn life_is_dated_witness(
-  history: History,
-  life: [lineages.Id],
-  labels: [SpeciesId],
-  stage: Stage,
-) {
-  require life.size <= 1 << 48, fits(history, life, labels), described_at(history, life) == stage
-  claim any each: List<lineages.Id> {
-    fits(history, each, labels) and described_at(history, each) == stage
-  }
 }
 
 pub type Status = settled | ambiguous | undescribed

@@ -44,9 +44,11 @@ pub type History {
   meanings: Map<Text, List<SpeciesId>> = Map(),        // Each name's, from the oldest.
   holders: Map<lineages.Id, List<SpeciesId>> = Map(),  // The species that each lineage has been in.
 }
+  // The decisions are in the order that they take effect.
   claim every later in 0..@decisions.size {
     every earlier in 0..later { not @decisions[later].precedes(@decisions[earlier]) }
   }
+  // The two indexes are exact.
   claim every lineage: lineages.Id {
     every id: SpeciesId {
       lists(@holders, lineage, id)
@@ -65,6 +67,7 @@ pub type History {
       every earlier in 0..later { @species[ids[earlier]].ends_by(@species[ids[later]].since) }
     }
   }
+  // Species and lineages are as the decisions made them. effects.stet says what that means.
   claim every each in @species { each.lasts_as_decided(@decisions) }
   claim every at, decision in @decisions {
     decision.has_its_shape() and every name in decision.from {
