@@ -144,6 +144,8 @@ pub fn Evidence.verdict_at(self, stage: Stage) -> Verdict {
   claim (result.status is :settled)
     == (@possible.count(each => each.is_valid_at(stage)) == 1 and stage >= @named_from)
 
+  claim result.may_be_undescribed == (stage < @named_from)
+  claim (result.status is :undescribed) == result.candidates.is_empty()
   claim every name: Text {
     @settles_as(name, stage) == (result.status is :settled and result.candidates[0] == name)
   }

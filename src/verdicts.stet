@@ -17,6 +17,16 @@ pub proof fn candidates_are_exact(history: History, labels: [SpeciesId], stage: 
   }
 }
 
+// A verdict warns exactly if one of those animals had no name yet.
+pub proof fn undescribed_is_exact(history: History, labels: [SpeciesId], stage: Stage) {
+  require history.is_complete(), not labels.is_empty(), weigh(history, labels) returns _
+
+  spec weighed = weigh(history, labels)
+  claim weighed.verdict_at(stage).may_be_undescribed == any life: List<lineages.Id> {
+    fits(history, life, labels[..weighed.labels_used]) and stage < described_at(history, life)
+  }
+}
+
 // A specimen is settled as a species exactly if every one of those animals belongs to it.
 pub proof fn settled_is_exact(history: History, labels: [SpeciesId], stage: Stage, name: Text) {
   require history.is_complete(), not labels.is_empty(), weigh(history, labels) returns _
