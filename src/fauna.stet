@@ -32,6 +32,8 @@ fn tally(groups: [Group], stage: Stage) -> Tally {
   for at, group in groups {
     invariant settled.values().sum() + ambiguous.values().sum() + undescribed
       == groups[..at].sum(each => each.specimens)
+
+    // Only a settled specimen puts a name on the list.
     invariant every name: Text {
       settled.has(name) == any each in groups[..at] { each.evidence.settles_as(name, stage) }
     }

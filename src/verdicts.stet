@@ -154,6 +154,8 @@ pub proof fn restoration_undoes_merger(
   if every label in labels { label == part or label == merged } {
     prove could_be(history, path, labels) and passes_through(path, revived)
     path_is_possible(history, labels, path, revived)
+
+    // So no label is overruled, and the part's own label settles it.
     label_settles(history, labels, part, revived, restoration)
   }
 }
@@ -213,8 +215,6 @@ pub proof fn split_leaves_ambiguous(
   }
 
   taxonomy.split_has_two_outcomes(history, split)
-  prove weighed.verdict_at(split).candidates.has(names[0])
-    and weighed.verdict_at(split).candidates.has(names[1])
 }
 
 // Labels from before a split can't tell an animal from one that takes any other way out of it.

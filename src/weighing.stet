@@ -33,43 +33,8 @@ proof fn traced_life_fits(
   }
 }
 
-proof fn life_is_witness(
-  history: History,
-  life: [lineages.Id],
-  labels: [SpeciesId],
-  species: Species,
-) {
-  require life.size <= 1 << 48, fits(history, life, labels), passes_through(life, species)
-  claim any each: List<lineages.Id> {
-    fits(history, each, labels) and passes_through(each, species)
-  }
-}
-
-proof fn life_is_dated_witness(
-  history: History,
-  life: [lineages.Id],
-  labels: [SpeciesId],
-  stage: Stage,
-) {
-  require life.size <= 1 << 48, fits(history, life, labels), described_at(history, life) == stage
-  claim any each: List<lineages.Id> {
-    fits(history, each, labels) and described_at(history, each) == stage
-  }
-}
-
 proof fn species_are_distinct(history: History) {
   claim history.species.all_distinct(each => (each.name, each.since))
-
-  prove every one in 0..history.species.size {
-    every other in 0..history.species.size {
-      if history.species[one].name == history.species[other].name
-          and history.species[one].since == history.species[other].since {
-        one == other
-      }
-    }
-  } by {
-    taxonomy.name_has_one_species(history, one, other, history.species[one].since)
-  }
 }
 
 spec fn is_traced(species: Species, traced: Set<lineages.Id>) -> Bool {
@@ -87,7 +52,6 @@ proof fn traced_species_fit(history: History, traced: Set<lineages.Id>, labels: 
   } by {
     if species.lineages.first_where(id => traced.has(id)) is some(id) {
       traced_life_fits(history, traced, labels, id)
-      life_is_witness(history, history.graph.life_through(id, traced), labels, species)
     }
   }
 }
@@ -133,7 +97,6 @@ proof fn last_description_fits(
   root = described.lineages[0]
   taxonomy.described_species_has_a_root(history, described)
   traced_life_fits(history, traced, labels, root)
-  life_is_dated_witness(history, history.graph.life_through(root, traced), labels, last)
 }
 
 spec fn is_last_description(history: History, possible: [read Species], last: Stage) -> Bool {
