@@ -57,6 +57,19 @@ test "only curators hand out tokens, and a new token ends the last one" {
   })
 }
 
+test "a curator whose token is ended can't get another by a request that was on its way" {
+  with_server(() => {
+    bo = add_account("bo", "curator").with_slow_body(800ms)
+    statuses = tasks.map_index(2, i => {
+      if i == 0 { return bo.post("/accounts/2/token", `{    }`).status() }
+      wait(400ms)
+      curator().post("/accounts/2/token", "").status()
+    })
+
+    expect statuses == [401, 201]
+  })
+}
+
 test "curators add layers, each with a name of its own" {
   with_server(() => {
     ann = add_researcher("ann")
