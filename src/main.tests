@@ -714,6 +714,36 @@ test "every kind of decision is refused from a researcher, and accepted from any
   })
 }
 
+test "a write that's on its way is saved, unless its token is ended first" {
+  (method, path, body) = each(
+    ("POST", "/accounts", `{"name":"cy","role":"curator"}`),
+    ("POST", "/accounts/1/token", `{    }`),
+    ("POST", "/layers", `{"name":"Lime"}`),
+    ("POST", "/decisions", `{"date":"1990-01-01","kind":"describe","to":["C"]}`),
+    ("POST", "/specimens", `{"number":"F2","layer_id":1,"label":{"name":"A","date":"1960-01-01"}}`),
+    ("POST", "/specimens/1/labels", `{"name":"A","date":"1980-01-01"}`),
+    ("DELETE", "/decisions/2", `{    }`),
+    ("DELETE", "/specimens/1", `{    }`),
+    ("DELETE", "/specimens/1/labels/2", `{    }`),
+  )
+
+  is_ended = each(true, false)
+  with_server(() => {
+    decide_all(["1950 describe > A", "1955 describe > B"])
+    _ = relabel(register(add_layer("Ledge"), "F1", "1960 A").int_at("id"), "1970 A")
+    bo = add_account("bo", "curator").with_slow_body(800ms)
+    _ = add_researcher("ann")
+    statuses = tasks.map_index(2, i => {
+      if i == 0 { return bo.call(method, path, body).status() }
+      wait(400ms)
+      curator().post("/accounts/{if is_ended { 2 } else { 3 }}/token", "").status()
+    })
+
+    saved = if method == "POST" { 201 } else { 204 }
+    expect statuses == [if is_ended { 401 } else { saved }, 201]
+  })
+}
+
 // This finds the routes by itself, so it covers any that are added.
 test "a researcher can only add specimens and labels" {
   set_time_limit(5m)
