@@ -16,6 +16,7 @@ SPEC.md is a short brief. These are the readings that the owner is likeliest to 
 5. The explanation of a species list accounts for the whole change in its length.
 6. No decision leaves a label or a later decision without a meaning, even when several people write at once.
 7. Only curators change the classification.
+8. Once a token has been replaced, nothing that was sent with it is saved.
 
 ## Other rules
 - A decision takes effect on its date. Decisions and labels that share a date count in the order that they were recorded.

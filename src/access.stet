@@ -1,6 +1,7 @@
 // Who is calling, and which rows they may reach. Everyone who is signed in may read the whole
 // catalog, so the functions here differ in who may change a table.
 
+import error
 import json { Json }
 import keys
 import sql { Row }
@@ -20,51 +21,70 @@ pub Role is Json
 pub Role is Row
 
 // The first migration adds this account, which is a curator's.
-const admin_id: Str = "1"
+const admin_id = 1
+
+// Who has signed in, and with which stored token. The admin's setting isn't one.
+pub type Bearer { account_id: Int, token_hash: [u8; 32]? }
+
+fn name_of(bearer: Bearer) -> Text { "{bearer.account_id}" }
 
 data TokenOwner is Row { id: Int, role: Role }
 
 // The admin's token is a setting. Every other is stored, as its hash.
-pub fn sign_in(request: http.SignInRequest, admin_token: keys.Key) -> auth.SignIn<Text> {
+pub fn sign_in(request: http.SignInRequest, admin_token: keys.Key) -> auth.SignIn<Bearer> {
   proof = auth.verify_key("ADMIN_TOKEN", request.bearer(), admin_token) catch e {
     return auth.key_unavailable(e)
   }
 
   if proof is not none {
-    return auth.by_proof_lookup(proof, _ => :found(copy admin_id, Int(Role.curator)))
+    admin = Bearer { account_id: admin_id, token_hash: none }
+    return auth.by_proof_lookup_with_id(proof, _ => :found(admin, Int(Role.curator)), name_of)
   }
 
-  auth.by_hash(request.bearer(), hash => {
-    owner = Accounts.whole().find_by_token<TokenOwner>("token_hash", hash) else return :unknown
-    :found("{owner.id}", Int(owner.role))
-  })
+  auth.by_hash_with_id(request.bearer(), find_bearer, name_of)
+}
+
+fn find_bearer(take hash: [u8; 32]) -> auth.LookupResult<Bearer> {
+  owner = Accounts.whole().find_by_token<TokenOwner>("token_hash", hash) else return :unknown
+  :found(Bearer { account_id: owner.id, token_hash: hash }, Int(owner.role))
 }
 
 // A curator who holds the catalog's lock until the transaction ends. Whether a write is allowed
 // depends on other rows, so writers take turns, and each sees all that the last one saved.
-pub check Curator { pub readonly account_id: Int }
+pub check Curator { pub readonly account_id: Int, staff: Staff<Bearer> }
 
-pub Curator is verbs.Caller<Text> {
+pub Curator is verbs.Caller<Bearer> {
   checks = ["curator"]
-  fn admit(take by: Staff<Text>, _given: (), edit tx: Tx) -> Curator {
-    lock_catalog(edit tx)
-    Curator { account_id: account_id_of(by.id) }
+  fn admit(take by: Staff<Bearer>, _given: (), edit tx: Tx) -> Curator {
+    claim if succeeds { begin_write returned _ }
+
+    begin_write(edit tx, http.caller_of_staff(by))
+    Curator { account_id: by.id.account_id, staff: by }
   }
 }
 
 // Anyone who is signed in, holding the same lock.
 pub check Researcher { pub readonly account_id: Int }
 
-pub Researcher is verbs.Caller<Text> {
+pub Researcher is verbs.Caller<Bearer> {
   checks = ["signed in"]
-  fn admit(take by: SignedIn<Text>, _given: (), edit tx: Tx) -> Researcher {
-    lock_catalog(edit tx)
-    Researcher { account_id: account_id_of(by.id) }
+  fn admit(take by: SignedIn<Bearer>, _given: (), edit tx: Tx) -> Researcher {
+    claim if succeeds { begin_write returned _ }
+
+    begin_write(edit tx, by)
+    Researcher { account_id: by.id.account_id }
   }
 }
 
-fn account_id_of(caller_id: Str) -> Int {
-  caller_id.to_int() else panic("sign_in gives each caller their account's id")
+// A token may have been ended since its request signed in. That takes the lock too, so one that's
+// still good here stays so until the commit.
+fn begin_write(edit tx: Tx, by: SignedIn<Bearer>) {
+  lock_catalog(edit tx)
+  hash = by.id.token_hash else return
+  account = Accounts.readable(by.owner())
+  if tx.one<Int>("select id from {account} where token_hash = {hash}") is none {
+    fail error.new(401, "this token has been replaced")
+  }
 }
 
 type CatalogLock {}
@@ -83,8 +103,8 @@ Accounts is tables.OfMember {
   member_column = "id"
 }
 
-pub fn accounts_to_change(curator: Staff<Text>) -> sql.Writable<Accounts, sql.Everyone> {
-  Accounts.whole().for_staff(curator)
+pub fn accounts_to_change(curator: Curator) -> sql.Writable<Accounts, sql.Everyone> {
+  Accounts.whole().for_staff(curator.staff)
 }
 
 pub type Layers {}
@@ -96,7 +116,7 @@ pub Layers is row_ids.Table {
 }
 
 pub fn layers() -> sql.Rows<Layers> { Layers.rows().read_only() }
-pub fn layers_to_change(_: Staff<Text>) -> sql.Writable<Layers, sql.Everyone> { Layers.rows() }
+pub fn layers_to_change(_: Curator) -> sql.Writable<Layers, sql.Everyone> { Layers.rows() }
 
 pub type Decisions {}
 Decisions is tables.Shared { name = "decision" }

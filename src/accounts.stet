@@ -3,13 +3,13 @@ import json { Json }
 import sql { Row }
 import server/auth
 import server/db { Tx }
-import server/http { Created, Staff }
+import server/http { Created }
 import server/row
 import server/verbs { Verbs }
-import ./access { Role }
+import ./access { Bearer, Curator, Role }
 import ./fields { Name }
 
-pub fn add_routes(edit router: http.Router<Text>) {
+pub fn add_routes(edit router: http.Router<Bearer>) {
   router.change("POST /accounts", add_account)
 
   // A token is never stored, so a retry can't be sent the same one. It gets a new one.
@@ -19,7 +19,7 @@ pub fn add_routes(edit router: http.Router<Text>) {
 data NewAccount is Json { name: Name, role: Role }
 data Added is Json, Row { id: Int }
 
-fn add_account(curator: Staff<Text>, edit tx: Tx, new: NewAccount) -> Created<Added> {
+fn add_account(curator: Curator, edit tx: Tx, new: NewAccount) -> Created<Added> {
   Created(row.required(tx.execute_one<Added>("""
     insert into {access.accounts_to_change(curator)} (name, role) values ({new.name}, {new.role})
     returning *
@@ -27,7 +27,7 @@ fn add_account(curator: Staff<Text>, edit tx: Tx, new: NewAccount) -> Created<Ad
 }
 
 // The account's last token stops working. `must_change` fails with 404 if no row matches.
-fn replace_token(curator: Staff<Text>, edit tx: Tx, id: Int) -> http.Response {
+fn replace_token(curator: Curator, edit tx: Tx, id: Int) -> http.Response {
   token = auth.new_token()
   tx.must_change(
     "update {access.accounts_to_change(curator)} set token_hash = {token.hash} where id = {id}"

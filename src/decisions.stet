@@ -8,13 +8,13 @@ import server/http { Created, SignedIn }
 import server/row
 import server/row_ids { Id }
 import server/verbs { Verbs }
-import ./access { Curator, Decisions }
+import ./access { Bearer, Curator, Decisions }
 import ./catalog
 import ./fields { AsOf, Citation, Name, Paging, RecordDate }
 import ./refusals
 import ./taxonomy { History, Kind, Refused, Usage }
 
-pub fn add_routes(edit router: http.Router<Text>) {
+pub fn add_routes(edit router: http.Router<Bearer>) {
   router.read("GET /decisions", list_decisions)
   router.change("POST /decisions", add_decision)
   router.change("DELETE /decisions/:id", withdraw_decision)
@@ -39,7 +39,7 @@ Recorded is Row {
   to as "to_names"
 }
 
-fn list_decisions(_: SignedIn<Text>, paging: Paging) -> Page<Recorded> {
+fn list_decisions(_: SignedIn<Bearer>, paging: Paging) -> Page<Recorded> {
   db.page<Recorded>(access.decisions(), "date, id", paging.page())
 }
 
@@ -155,7 +155,7 @@ table shape_of(kind: Kind) -> Str {
 
 data Classification is Json { on: Date, species: List<Text> }
 
-fn show_classification(_: SignedIn<Text>, edit tx: Tx, as_of: AsOf) -> Classification {
+fn show_classification(_: SignedIn<Bearer>, edit tx: Tx, as_of: AsOf) -> Classification {
   history = catalog.history(edit tx)
   on = as_of.date()
   Classification { on, species: history.names_at(history.stage_on(on)) }

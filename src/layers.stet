@@ -3,13 +3,13 @@ import error
 import json { Json }
 import sql { Row }
 import server/db { Page, Tx }
-import server/http { Created, SignedIn, Staff }
+import server/http { Created, SignedIn }
 import server/row_ids { Id }
 import server/verbs { Verbs }
-import ./access { Layers }
+import ./access { Bearer, Curator, Layers }
 import ./fields { Name, Paging }
 
-pub fn add_routes(edit router: http.Router<Text>) {
+pub fn add_routes(edit router: http.Router<Bearer>) {
   router.read("GET /layers", list_layers)
   router.change("POST /layers", add_layer)
 }
@@ -18,13 +18,13 @@ pub data Layer is Json, Row { id: Id<Layers>, name: Text }
 
 pub fn find(edit tx: Tx, id: Int) -> Layer { error.found(tx.find<Layer>(access.layers(), id)) }
 
-fn list_layers(_: SignedIn<Text>, paging: Paging) -> Page<Layer> {
+fn list_layers(_: SignedIn<Bearer>, paging: Paging) -> Page<Layer> {
   db.page<Layer>(access.layers(), "id", paging.page())
 }
 
 data NewLayer is Json { name: Name }
 
-fn add_layer(curator: Staff<Text>, edit tx: Tx, new: NewLayer) -> Created<Layer> {
+fn add_layer(curator: Curator, edit tx: Tx, new: NewLayer) -> Created<Layer> {
   added = tx.execute_one<Layer>("""
     insert into {access.layers_to_change(curator)} (name) values ({new.name})
     on conflict (name) do nothing returning *

@@ -8,7 +8,7 @@ import system
 import server/config
 import server/db { Db, Tx }
 import server/http
-import ./access { Role }
+import ./access { Bearer, Role }
 import ./accounts
 import ./database
 import ./decisions
@@ -30,7 +30,7 @@ claim never uses access.labels_to_add except [specimens.save_label]
 claim before access.decisions_to_change(_) inside db.change { access.lock_catalog returned _ }
 claim before access.labels_to_add(_) inside db.change { access.lock_catalog returned _ }
 
-fn add_routes(edit router: http.Router<Text>) {
+fn add_routes(edit router: http.Router<Bearer>) {
   accounts.add_routes(edit router)
   decisions.add_routes(edit router)
   layers.add_routes(edit router)

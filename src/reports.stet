@@ -5,6 +5,7 @@ import time { Date }
 import server/db { Page, Tx }
 import server/http { SignedIn }
 import server/verbs { Verbs }
+import ./access { Bearer }
 import ./catalog
 import ./changes { Explanation }
 import ./evidence { Status }
@@ -15,7 +16,7 @@ import ./refusals
 import ./taxonomy { History, SpeciesId }
 import ./translation { Translation, translate }
 
-pub fn add_routes(edit router: http.Router<Text>) {
+pub fn add_routes(edit router: http.Router<Bearer>) {
   router.query("GET /translation", translate_name)
 
   // These go through every label in a layer.
@@ -31,7 +32,7 @@ data Question is http.Query { name: Name, from: Date, to: Date? = none }
 data Answer is Json { name: Text, from: Date, to: Date, translation: Translation }
 
 // Translates a label that needn't be on file.
-fn translate_name(_: SignedIn<Text>, edit tx: Tx, asked: Question) -> Answer {
+fn translate_name(_: SignedIn<Bearer>, edit tx: Tx, asked: Question) -> Answer {
   history = catalog.history(edit tx)
   meaning = history.meaning(asked.name, history.stage_on(asked.from))
     else fail refusals.unknown_name(asked.name, asked.from)
@@ -65,7 +66,7 @@ fn Collection.groups(self) -> List<Group> {
 
 data LayerList is Json { layer: Layer, on: Date, list: Flat<SpeciesList> }
 
-fn list_species(_: SignedIn<Text>, request: http.Request, id: Int, as_of: AsOf) -> LayerList {
+fn list_species(_: SignedIn<Bearer>, request: http.Request, id: Int, as_of: AsOf) -> LayerList {
   (found, on) = (read_collection(id), as_of.date())
   list = request.compute(() => fauna.species_list(found.groups(), found.history.stage_on(on)))
   LayerList { layer: found.layer, on, list: Flat(list) }
@@ -75,7 +76,7 @@ data Period is http.Query { from: Date, to: Date? = none }
 data LayerChanges is Json { layer: Layer, from: Date, to: Date, explanation: Flat<Explanation> }
 
 fn explain_changes(
-  _: SignedIn<Text>,
+  _: SignedIn<Bearer>,
   request: http.Request,
   id: Int,
   period: Period,
@@ -98,7 +99,7 @@ data NewestLabel is Json { name: Text, date: Date }
 data Entry is Json { id: Int, number: Text, label: NewestLabel, translation: Translation }
 
 fn list_specimens(
-  _: SignedIn<Text>,
+  _: SignedIn<Bearer>,
   edit tx: Tx,
   id: Int,
   as_of: AsOf,
@@ -109,7 +110,7 @@ fn list_specimens(
 
 // The specimens that need another look.
 fn list_for_review(
-  _: SignedIn<Text>,
+  _: SignedIn<Bearer>,
   edit tx: Tx,
   id: Int,
   as_of: AsOf,

@@ -9,7 +9,7 @@ import server/http { Created, SignedIn }
 import server/row
 import server/row_ids { Id }
 import server/verbs { Verbs }
-import ./access { Curator, Labels, Researcher, Specimens }
+import ./access { Bearer, Curator, Labels, Researcher, Specimens }
 import ./catalog
 import ./evidence
 import ./fields { AsOf, Name, RecordDate }
@@ -17,7 +17,7 @@ import ./refusals
 import ./taxonomy { Usage }
 import ./translation { Translation, translate }
 
-pub fn add_routes(edit router: http.Router<Text>) {
+pub fn add_routes(edit router: http.Router<Bearer>) {
   router.change("POST /specimens", add_specimen)
   router.change("POST /specimens/:id/labels", add_label)
   router.query("GET /specimens/:id", show_specimen)
@@ -140,7 +140,7 @@ data SpecimenView is Json {
   labels: List<LabelView>,
 }
 
-fn show_specimen(_: SignedIn<Text>, edit tx: Tx, id: Int, as_of: AsOf) -> SpecimenView {
+fn show_specimen(_: SignedIn<Bearer>, edit tx: Tx, id: Int, as_of: AsOf) -> SpecimenView {
   specimen = error.found(tx.find<Specimen>(access.specimens(), id))
   labels = tx.all<StoredLabel>(
     "select * from {access.labels()} where specimen_id = {id} order by date desc, id desc"
