@@ -1,35 +1,11 @@
 #!/usr/bin/env python3
 """Fills the built server to its quotas, and calls each route that has to read that much."""
-import datetime, json, os, random, subprocess, time, urllib.error, urllib.request
+import os, random
+from harness import call, day, sql, with_server
 
 DECISIONS, SPECIMENS, LABELS = 5000, 50000, 20
 # Decisions stay within a genus, so fewer genera make a more tangled history.
 GENERA = int(os.environ.get("GENERA", 250))
-TOKEN = "a token for this script alone"
-
-
-def call(method, path, body=None, status=200):
-    headers = {"authorization": f"Bearer {TOKEN}", "content-type": "application/json"}
-    data = json.dumps(body).encode() if body else None
-    began = time.time()
-    try:
-        reply = urllib.request.urlopen(urllib.request.Request(os.environ["URL"] + path, data, headers, method=method))
-    except urllib.error.HTTPError as refusal:
-        reply = refusal
-    text = reply.read()
-    print(f"{time.time() - began:5.2f} s {len(text):9} bytes  {reply.status} {method} {path}", flush=True)
-    assert reply.status == status, text
-    return json.loads(text) if text else None
-
-
-def sql(statement, rows=()):
-    lines = "".join("\t".join(map(str, row)) + "\n" for row in rows)
-    command = ["psql", os.environ["DATABASE_URL"], "-q", "-v", "ON_ERROR_STOP=1", "-c", statement]
-    subprocess.run(command, input=lines, text=True, check=True)
-
-
-def day(number):
-    return datetime.date(1950, 1, 1) + datetime.timedelta(days=4 * number)
 
 
 def make_history(rng):
@@ -99,15 +75,4 @@ def check():
     call("DELETE", f"/decisions/{last}", status=204)
 
 
-server = subprocess.Popen([os.environ["PROGRAM"]], env={**os.environ, "ADMIN_TOKEN": TOKEN})
-try:
-    for _ in range(300):
-        try:
-            urllib.request.urlopen(os.environ["URL"] + "/healthz")
-            break
-        except OSError:
-            time.sleep(0.1)
-    check()
-finally:
-    server.terminate()
-    server.wait()
+with_server(check)
