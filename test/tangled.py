@@ -10,6 +10,12 @@ def renamings(count):
     return [("describe", [], ["S0"])] + [("rename", [f"S{n}"], [f"S{n + 1}"]) for n in range(count)]
 
 
+def reversals(count, kind):
+    """Divides S and unites it again, over and over."""
+    cycle = [(kind, ["S"], ["A", "B"]), ("merge", ["A", "B"], ["S"])]
+    return [("describe", [], ["A", "B"]), cycle[1]] + cycle * (count // 2)
+
+
 def fill(decisions, pick_days):
     """Labels each specimen on the days that `pick_days` returns, with a name from that day's decision."""
     sql("truncate decision, specimen, label restart identity")
@@ -21,11 +27,25 @@ def fill(decisions, pick_days):
     sql("analyze decision, specimen, label")
 
 
+def check_reports(decisions):
+    """Each history ends with one species, so every specimen is settled as that."""
+    [name] = decisions[-1][2]
+    assert call("GET", "/layers/1/species")["species"] == [{"name": name, "specimens": SPECIMENS}]
+    steps = call("GET", "/layers/1/changes?from=1900-01-01")["steps"]
+    assert [step["specimens"] for step in steps] == [SPECIMENS] * len(decisions) and steps[-1]["length"] == 1
+    assert call("GET", "/layers/1/review")["items"] == []
+    listed = call("GET", "/layers/1/specimens")["items"]
+    assert [each["translation"]["candidates"] for each in listed] == [[name]] * 100
+
+
 def check():
     call("POST", "/layers", {"name": "Deep"}, 201)
     rng = random.Random(1)
-    fill(renamings(1000), lambda: rng.sample(range(1000), 2))
-    assert call("GET", "/layers/1/species")["species"] == [{"name": "S1000", "specimens": SPECIMENS}]
+
+    # Few specimens have the same labels, and their possible species wouldn't fit in memory together.
+    for decisions in [renamings(1000), reversals(700, "split"), reversals(700, "restore")]:
+        fill(decisions, lambda: rng.sample(range(len(decisions)), 2))
+        check_reports(decisions)
 
 
 with_server(check)
