@@ -1,6 +1,6 @@
 // Explains, decision by decision, how a species list differs between two classifications.
 import json { Json }
-import ./evidence { Turn }
+import ./evidence { Turn, Verdict, weigh }
 import ./fauna { Group }
 import ./taxonomy { History, Stage }
 import ./translation { Cited, in_words }
@@ -20,27 +20,33 @@ pub data Explanation is Json { from_length: Int, to_length: Int, steps: List<Ste
 
 // If `to` is earlier than `from`, each step undoes its decision, and the latest comes first.
 pub fn explain(history: History, groups: [Group], from: Stage, to: Stage) -> Explanation {
-  claim result.from_length == fauna.species_list(groups, from).length
-  claim result.to_length == fauna.species_list(groups, to).length
+  claim if fauna.species_list(history, groups, from) returns list {
+    result.from_length == list.length
+  }
+
+  claim if fauna.species_list(history, groups, to) returns list { result.to_length == list.length }
 
   // This rests on the test at the end, so it's checked on every call.
   claim result.to_length - result.from_length
     == result.steps.sum(step => step.gained.size - step.lost.size)
 
-  from_length = fauna.species_list(groups, from).length
-  effects = effects_between(groups, from, to)
-  var stages = effects.keys().sorted()
+  found = survey(history, groups, from, to)
+  (from_length, to_length) = (found.listed_from.size, found.listed_to.size)
+  proof is_list_length(history, groups, from, found.listed_from)
+  proof is_list_length(history, groups, to, found.listed_to)
+  var stages = found.effects.keys().sorted()
   if to < from { stages.reverse() }
 
   var steps = List<Step>(), length = from_length
   for stage in stages {
-    effect = effects[stage]
+    invariant length - from_length == steps.sum(step => step.gained.size - step.lost.size)
+
+    effect = found.effects[stage]
     if effect.specimens == 0 { continue }
     length += effect.listed_after.size - effect.listed_before.size
     steps.push(effect.as_step(translation.cite(history.decision_into(stage)), length, to < from))
   }
 
-  to_length = fauna.species_list(groups, to).length
   if length != to_length { panic("the steps account for the whole change in length") }
   Explanation { from_length, to_length, steps }
 }
@@ -55,18 +61,61 @@ data Effect {
   became_settled: Int = 0,
 }
 
-// Each is under the stage that its decision leads to.
-fn effects_between(groups: [Group], from: Stage, to: Stage) -> Map<Stage, Effect> {
-  var effects = Map<Stage, Effect>()
-  for group in groups {
-    for turn in group.evidence.turns() {
+// The lists at both ends, and each effect between them, under the stage that its decision leads to.
+data Survey { listed_from: Set<Text>, listed_to: Set<Text>, effects: Map<Stage, Effect> }
+
+// This finds all three in one pass, since weighing is most of the work.
+fn survey(history: History, groups: [Group], from: Stage, to: Stage) -> Survey {
+  claim every name: Text {
+    result.listed_from.has(name)
+      == any each in groups { weigh(history, each.labels).settles_as(name, from) }
+  }
+
+  claim every name: Text {
+    result.listed_to.has(name)
+      == any each in groups { weigh(history, each.labels).settles_as(name, to) }
+  }
+
+  var listed_from = Set<Text>(), listed_to = Set<Text>(), effects = Map<Stage, Effect>()
+  for at, group in groups {
+    invariant every name: Text {
+      listed_from.has(name)
+        == any each in groups[..at] { weigh(history, each.labels).settles_as(name, from) }
+    }
+
+    invariant every name: Text {
+      listed_to.has(name)
+        == any each in groups[..at] { weigh(history, each.labels).settles_as(name, to) }
+    }
+
+    weighed = weigh(history, group.labels)
+    list_if_settled(edit listed_from, weighed.verdict_at(from))
+    list_if_settled(edit listed_to, weighed.verdict_at(to))
+    for turn in weighed.turns() {
       if min(from, to) < turn.stage <= max(from, to) {
         effects.get_or_insert_by(turn.stage, () => Effect {}).add(turn, to < from, group.specimens)
       }
     }
   }
 
-  effects
+  Survey { listed_from, listed_to, effects }
+}
+
+proof fn is_list_length(history: History, groups: [Group], stage: Stage, listed: Set<Text>) {
+  require every name: Text {
+    listed.has(name) == any each in groups { weigh(history, each.labels).settles_as(name, stage) }
+  }
+
+  claim if fauna.species_list(history, groups, stage) returns list { list.length == listed.size }
+
+  if fauna.species_list(history, groups, stage) returns list {
+    pigeonhole(list.species, each => each.name, listed.keys())
+    pigeonhole(listed.keys(), name => name, list.species.map(each => each.name))
+  }
+}
+
+fn list_if_settled(edit listed: Set<Text>, verdict: Verdict) {
+  if verdict.status is :settled { listed.add(verdict.candidates[0]) }
 }
 
 fn Effect.add(edit self, turn: Turn, is_undone: Bool, specimens: Int) {

@@ -1,5 +1,6 @@
 import random
-import ./helpers { certain_names, evidence_in, history_in }
+import tasks
+import ./helpers { certain_names, history_in, meanings_in }
 import ./model
 
 test "each step of an explanation agrees with the model, forward and back" {
@@ -8,7 +9,7 @@ test "each step of an explanation agrees with the model, forward and back" {
     world = model.random_world(edit rng, 2 + seed % 11)
     history = history_in(world)
     specimens = List.filled_by(seed % 6, _ => world.random_labels(edit rng))
-    groups = specimens.map(labels => Group { evidence: evidence_in(history, labels), specimens: 2 })
+    groups = specimens.map(labels => Group { labels: meanings_in(history, labels), specimens: 2 })
     (from, to) = (rng.below(world.lines.size + 1), rng.below(world.lines.size + 1))
     explained = explain(history, groups, from, to)
     expect explained.from_length == certain_names(translations(world, specimens, from)).size
@@ -29,6 +30,28 @@ test "each step of an explanation agrees with the model, forward and back" {
 
     expect seen == explained.steps.size
   }
+}
+
+test "a report's memory doesn't grow with its groups times its decisions" {
+  cycle: List<Str> = each(
+    ["1960 rename S > T", "1960 rename T > S"],
+    ["1960 split S > A B", "1960 merge A B > S"],
+    ["1960 restore S > A B", "1960 merge A B > S"],
+  )
+
+  var lines: List<Str> = ["1950 describe > A B", "1950 merge A B > S"]
+  for _ in 0..100 { lines.extend(cycle) }
+  history = helpers.history_of(lines)
+  label = history.meaning("S", 2) else panic("the merger made S")
+  groups = List.filled(2000, Group { labels: [label], specimens: 1 })
+
+  // Their possible species would take over 3 MB together.
+  lengths = tasks.isolated(limits: tasks.Limits { memory: 1 << 20 }, () => {
+    list = fauna.species_list(history, groups, lines.size)
+    (list.length, explain(history, groups, 0, lines.size).to_length)
+  })
+
+  expect lengths == (1, 1)
 }
 
 fn translations(

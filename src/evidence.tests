@@ -1,5 +1,5 @@
 import random
-import ./helpers { evidence_in, evidence_of, history_in, history_of, new_year }
+import ./helpers { evidence_of, history_in, history_of, meanings_in, new_year }
 import ./model
 
 // The candidates, with "?" for a species that hasn't been described.
@@ -72,7 +72,7 @@ test "translations agree with a list of every possible animal" {
     history = history_in(world)
     for _ in 0..6 {
       labels = world.random_labels(edit rng)
-      weighed = evidence_in(history, labels)
+      weighed = weigh(history, meanings_in(history, labels))
       for stage in 0..=world.lines.size {
         (verdict, expected) = (weighed.verdict_at(stage), world.translate(labels, stage))
         expect verdict.names() == expected

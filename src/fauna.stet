@@ -1,10 +1,11 @@
 // The species list of a collection of specimens.
 import json { Json }
-import ./evidence { Evidence, Verdict }
-import ./taxonomy { Stage }
+import ./evidence { Verdict, weigh }
+import ./taxonomy { History, SpeciesId, Stage }
 
-// Specimens whose labels mean the same.
-pub data Group { evidence: Evidence, specimens: Size }
+// Specimens whose labels mean the same. Their evidence can be as large as the history, so a report
+// weighs one group at a time, and doesn't keep it.
+pub data Group { labels: List<SpeciesId>, specimens: Size } where not labels.is_empty()
 
 pub data Listed is Json { name: Text, specimens: Int }
 pub data Unresolved is Json { candidates: List<Text>, may_be_undescribed: Bool, specimens: Int }
@@ -21,11 +22,12 @@ pub data SpeciesList is Json {
 
 data Tally { settled: Map<Text, Int>, ambiguous: Map<Verdict, Int>, undescribed: Int }
 
-fn tally(groups: [Group], stage: Stage) -> Tally {
+fn tally(history: History, groups: [Group], stage: Stage) -> Tally {
   claim result.settled.values().sum() + result.ambiguous.values().sum() + result.undescribed
     == groups.sum(group => group.specimens)
   claim every name: Text {
-    result.settled.has(name) == any each in groups { each.evidence.settles_as(name, stage) }
+    result.settled.has(name)
+      == any each in groups { weigh(history, each.labels).settles_as(name, stage) }
   }
 
   var settled = Map<Text, Int>(), ambiguous = Map<Verdict, Int>(), undescribed = 0
@@ -35,10 +37,11 @@ fn tally(groups: [Group], stage: Stage) -> Tally {
 
     // Only a settled specimen puts a name on the list.
     invariant every name: Text {
-      settled.has(name) == any each in groups[..at] { each.evidence.settles_as(name, stage) }
+      settled.has(name)
+        == any each in groups[..at] { weigh(history, each.labels).settles_as(name, stage) }
     }
 
-    verdict = group.evidence.verdict_at(stage)
+    verdict = weigh(history, group.labels).verdict_at(stage)
     match verdict.status {
       :settled => settled.get_or_insert(verdict.candidates[0], 0) += group.specimens
       :ambiguous => ambiguous.get_or_insert(verdict, 0) += group.specimens
@@ -49,7 +52,7 @@ fn tally(groups: [Group], stage: Stage) -> Tally {
   Tally { settled, ambiguous, undescribed }
 }
 
-pub fn species_list(groups: [Group], stage: Stage) -> SpeciesList {
+pub fn species_list(history: History, groups: [Group], stage: Stage) -> SpeciesList {
   // Whatever the classification, every specimen is counted once.
   claim result.specimens == groups.sum(group => group.specimens)
   claim result.specimens
@@ -58,13 +61,13 @@ pub fn species_list(groups: [Group], stage: Stage) -> SpeciesList {
       + result.undescribed
 
   // The list has a species if some specimen is settled as that, and never on a mere possibility.
-  claim result.length == result.species.size
+  claim result.length == result.species.size and result.species.all_distinct(each => each.name)
   claim every name: Text {
     result.species.any(each => each.name == name)
-      == any group in groups { group.evidence.settles_as(name, stage) }
+      == any group in groups { weigh(history, group.labels).settles_as(name, stage) }
   }
 
-  counts = tally(groups, stage)
+  counts = tally(history, groups, stage)
   species = counts.settled.map((name, specimens) => Listed { name, specimens })
   ambiguous = counts.ambiguous.map((verdict, specimens) => {
     Unresolved {

@@ -1,5 +1,5 @@
 import random
-import ./helpers { certain_names, evidence_in, history_in }
+import ./helpers { certain_names, history_in, meanings_in }
 import ./model
 
 // The model's translations of these specimens, each of which stands for `at + 1` alike.
@@ -16,12 +16,13 @@ test "species lists agree with the model, and count every specimen at every date
     history = history_in(world)
     specimens = List.filled_by(seed % 6, _ => world.random_labels(edit rng))
     groups = List.filled_by(specimens.size, at => Group {
-      evidence: evidence_in(history, specimens[at]),
+      labels: meanings_in(history, specimens[at]),
       specimens: at + 1,
     })
 
     for stage in 0..=world.lines.size {
-      (list, expected) = (species_list(groups, stage), expected_at(world, specimens, stage))
+      (list, expected) =
+        (species_list(history, groups, stage), expected_at(world, specimens, stage))
       certain = certain_names(expected)
       expect list.specimens == expected.size and list.length == certain.size
       expect list.species == certain.map(name => Listed {

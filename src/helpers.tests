@@ -2,7 +2,7 @@
 import time { Date }
 import ./evidence { Evidence }
 import ./model
-import ./taxonomy { Decision, History, Kind }
+import ./taxonomy { Decision, History, Kind, SpeciesId }
 
 pub fn new_year(year: Int) -> Date { Date.of(year, 1, 1) else panic("a test's year is in range") }
 
@@ -24,21 +24,25 @@ pub fn history_of(lines: [Str]) -> History {
 }
 
 // Reads labels such as "1960 A", from the oldest.
-pub fn evidence_of(history: History, labels: [Str]) -> Evidence {
+fn meanings_of(history: History, labels: [Str]) -> List<SpeciesId> {
   meanings = labels.map(label => {
     [year, name] = label.words().list() else panic("a label has a year and a name")
     stage = history.stage_on(new_year(year.to_int() else panic("a label starts with a year")))
     history.meaning(name, stage) else panic("a test's label has a name of its day")
   })
 
-  evidence.weigh(history, meanings.reversed())
+  meanings.reversed()
+}
+
+pub fn evidence_of(history: History, labels: [Str]) -> Evidence {
+  evidence.weigh(history, meanings_of(history, labels))
 }
 
 pub fn history_in(world: model.World) -> History { history_of(world.lines.map(line => line[..])) }
 
-pub fn evidence_in(history: History, labels: [model.Label]) -> Evidence {
+pub fn meanings_in(history: History, labels: [model.Label]) -> List<SpeciesId> {
   lines = labels.map(label => "{1900 + label.stage} {label.name}")
-  evidence_of(history, lines.map(line => line[..]))
+  meanings_of(history, lines.map(line => line[..]))
 }
 
 // The species list that the model's translations make.

@@ -58,17 +58,16 @@ fn read_collection(layer_id: Int) -> Collection {
 fn Collection.groups(self) -> List<Group> {
   claim result.sum(group => group.specimens) == @counts.values().sum()
 
-  @counts.map((labels, specimens) => Group {
-    evidence: evidence.weigh(@history, labels),
-    specimens,
-  })
+  @counts.map((labels, specimens) => Group { labels, specimens })
 }
 
 data LayerList is Json { layer: Layer, on: Date, list: Flat<SpeciesList> }
 
 fn list_species(_: SignedIn<Bearer>, request: http.Request, id: Int, as_of: AsOf) -> LayerList {
   (found, on) = (read_collection(id), as_of.date())
-  list = request.compute(() => fauna.species_list(found.groups(), found.history.stage_on(on)))
+  list = request.compute(
+    () => fauna.species_list(found.history, found.groups(), found.history.stage_on(on))
+  )
   LayerList { layer: found.layer, on, list: Flat(list) }
 }
 

@@ -1,6 +1,13 @@
 #!/usr/bin/env python3
-"""Asks for reports on a full layer, where every decision touches every specimen."""
-import random
+"""Asks for reports on a full layer, where every decision touches every specimen.
+
+This takes too long for the gate. After `stet build`, run:
+
+    PROGRAM=tmp/main PORT=8090 URL=http://127.0.0.1:8090 DATA=$(mktemp -d) kit/bin/with-database slow/tangled.py
+"""
+import os, random, sys
+
+sys.path.append(os.path.join(os.path.dirname(__file__), "../test"))
 from harness import call, day, sql, with_server
 
 SPECIMENS = 50000
