@@ -1,6 +1,7 @@
 """What the scripts here share."""
 import datetime, json, os, subprocess, time, urllib.error, urllib.request
 
+SPECIMENS = 50000
 TOKEN = "a token for this script alone"
 
 
@@ -26,6 +27,28 @@ def sql(statement, rows=()):
 
 def day(number):
     return datetime.date(1950, 1, 1) + datetime.timedelta(days=4 * number)
+
+
+def refill(decisions, pick_days):
+    """Labels each specimen on the days that `pick_days` returns, with a name from that day's decision."""
+    sql("truncate decision, specimen, label restart identity")
+    sql("copy decision (date, kind, from_names, to_names, recorded_by) from stdin",
+        ((day(n), kind, "{%s}" % ",".join(old), "{%s}" % ",".join(new), 1) for n, (kind, old, new) in enumerate(decisions)))
+    sql("copy specimen (number, layer_id) from stdin", ((f"F{n}", 1) for n in range(SPECIMENS)))
+    sql("copy label (specimen_id, name, date, last_decision_id, recorded_by) from stdin",
+        ((specimen, decisions[n][2][0], day(n), len(decisions), 1) for specimen in range(1, SPECIMENS + 1) for n in pick_days()))
+    sql("analyze decision, specimen, label")
+
+
+def check_reports(decisions):
+    """Each history ends with one species, so every specimen is settled as that."""
+    [name] = decisions[-1][2]
+    assert call("GET", "/layers/1/species")["species"] == [{"name": name, "specimens": SPECIMENS}]
+    steps = call("GET", "/layers/1/changes?from=1900-01-01")["steps"]
+    assert [step["specimens"] for step in steps] == [SPECIMENS] * len(decisions) and steps[-1]["length"] == 1
+    assert call("GET", "/layers/1/review")["items"] == []
+    listed = call("GET", "/layers/1/specimens")["items"]
+    assert [each["translation"]["candidates"] for each in listed] == [[name]] * 100
 
 
 def with_server(check):

@@ -1,9 +1,9 @@
 #!/usr/bin/env python3
 """Fills the built server to its quotas, and calls each route that has to read that much."""
 import os, random
-from harness import call, day, sql, with_server
+from harness import SPECIMENS, call, day, sql, with_server
 
-DECISIONS, SPECIMENS, LABELS = 5000, 50000, 20
+DECISIONS, LABELS = 5000, 20
 # Decisions stay within a genus, so fewer genera make a more tangled history.
 GENERA = int(os.environ.get("GENERA", 250))
 
