@@ -1,6 +1,7 @@
 #!/usr/bin/env python3
 """Asks for reports on a full layer whose specimens are labeled alike, and are slow to weigh."""
-from harness import call, refill, with_server
+import random
+from harness import call, check_reports, refill, with_server
 
 
 def largest_merger():
@@ -14,8 +15,10 @@ def largest_merger():
 
 def check():
     call("POST", "/layers", {"name": "Deep"}, 201)
-    refill(largest_merger(), lambda: [20])
-    assert call("GET", "/layers/1/review")["items"] == []
+    decisions, rng = largest_merger(), random.Random(1)
+    kinds = [rng.sample(range(20, len(decisions)), rng.randint(1, 3)) for _ in range(50)]
+    refill(decisions, lambda: rng.choice(kinds))
+    check_reports(decisions)
 
 
 with_server(check)
