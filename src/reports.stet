@@ -129,10 +129,18 @@ fn page_of_specimens(
   history = catalog.history(edit tx)
   stage = history.stage_on(on)
   var items = List<Entry>(), next: Text? = none
+
+  // so that specimens which are labeled alike are weighed once
+  var unwanted = Set<List<SpeciesId>>()
   catalog.scan_layer(edit tx, layer_id, window.after, specimen => {
-    weighed =
-      evidence.weigh(history, specimen.labels.map(each => catalog.meaning_of(history, each)))
-    if not is_wanted(weighed.verdict_at(stage).status) { return true }
+    labels = specimen.labels.map(each => catalog.meaning_of(history, each))
+    if unwanted.has(labels) { return true }
+    weighed = evidence.weigh(history, labels)
+    if not is_wanted(weighed.verdict_at(stage).status) {
+      unwanted.add(labels)
+      return true
+    }
+
     if items.size == window.limit {
       next = "{items[items.size - 1].id}"
       return false
