@@ -5,8 +5,8 @@ SPECIMENS = 50000
 TOKEN = "a token for this script alone"
 
 
-def call(method, path, body=None, status=200):
-    headers = {"authorization": f"Bearer {TOKEN}", "content-type": "application/json"}
+def call(method, path, body=None, status=200, token=TOKEN):
+    headers = {"authorization": f"Bearer {token}", "content-type": "application/json"}
     data = json.dumps(body).encode() if body else None
     began = time.time()
     try:
