@@ -8,8 +8,10 @@ import system
 import server/config
 import server/db { Db, Tx }
 import server/http
+import server/slots
 import ./access { Bearer, Role }
 import ./accounts
+import ./catalog
 import ./database
 import ./decisions
 import ./layers
@@ -29,6 +31,9 @@ claim never uses access.labels_to_add except [specimens.save_label]
 // Such a check holds until the commit, because its writer has the catalog's lock.
 claim before access.decisions_to_change(_) inside db.change { access.lock_catalog returned _ }
 claim before access.labels_to_add(_) inside db.change { access.lock_catalog returned _ }
+
+// Reading a layer holds a connection for long, so only a few requests may do it at once.
+claim before catalog.scan_layer(_, _, _, _) inside slots.run_when_free { true }
 
 fn add_routes(edit router: http.Router<Bearer>) {
   accounts.add_routes(edit router)

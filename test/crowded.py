@@ -23,12 +23,17 @@ def check():
     call("POST", "/specimens", {"number": "F1", "layer_id": 1, "label": {"name": "A", "date": "1960-01-01"}}, 201)
     account = call("POST", "/accounts", {"name": "ann", "role": "researcher"}, 201)["id"]
     ann = call("POST", f"/accounts/{account}/token", status=201)["token"]
-    for report in ["species"]:
+    for report in ["species", "changes?from=1900-01-01", "review", "specimens"]:
         with ThreadPoolExecutor(CROWD) as pool, slow_labels():
             crowd = [pool.submit(call, "GET", f"/layers/1/{report}", token=ann) for _ in range(CROWD)]
             time.sleep(1)
             assert call("GET", "/species")["species"] == ["A"]
+            bare = call("POST", "/layers", {"name": report}, 201)["id"]
+            call("GET", f"/layers/{bare}/{report}")
             assert not any(each.done() for each in crowd)
+
+        # The crowd only had to wait.
+        assert [each.result() for each in crowd] == [call("GET", f"/layers/1/{report}")] * CROWD
 
 
 with_server(check)
