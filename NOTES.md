@@ -28,5 +28,6 @@ SPEC.md is a short brief. These are the readings that the owner is likeliest to 
 - A specimen whose species hadn't been described yet isn't listed for another look, unless it could also be a species that had.
 - Today is the date at UTC+11. A decision or a label can't be dated later than that.
 - Names are compared exactly, including their case. A name or a specimen's number has 1 to 200 printable characters, with no space at either end, and a citation has up to 1,000. No two layers share a name, and no two specimens a number.
+- A server works on four requests under `/layers/:id/` at a time, and at most three for one account. The rest wait, and get 429 `busy` after 20 seconds.
 - A specimen's last label can't be withdrawn.
 - The quotas are 5,000 decisions, 20 names on each side of one, 200 species united in one by mergers, 50,000 specimens in a layer and 20 labels on a specimen.

@@ -1,4 +1,5 @@
 // Reads what's on file into the forms that the rules work with.
+import error
 import sql { Row }
 import server/db { Tx }
 import ./access
@@ -30,7 +31,12 @@ pub data Labeled { id: Int, number: Text, labels: List<Usage> }
 
 // Visits a layer's specimens in order of id, from the one after `after_id`, until `visit` returns
 // false. They're read in batches, to bound the memory that a large layer takes.
-pub fn scan_layer(edit tx: Tx, layer_id: Int, after_id: Int, visit: fn(Labeled) -> Bool) {
+pub fn scan_layer(
+  edit tx: Tx,
+  layer_id: Int,
+  after_id: Int,
+  visit: fn(Labeled) -> Bool fails error.Error,
+) {
   var last_id = after_id
   loop {
     batch = tx.all<SpecimenRow>("""

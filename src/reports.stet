@@ -1,9 +1,12 @@
 // What the catalog says under the classification of a chosen date.
+import error
 import format { Flat }
 import json { Json }
+import tasks
 import time { Date }
 import server/db { Page, Tx }
 import server/http { SignedIn }
+import server/slots
 import server/verbs { Verbs }
 import ./access { Bearer }
 import ./catalog
@@ -23,9 +26,16 @@ pub fn add_routes(edit router: http.Router<Bearer>) {
   router.with(http.Options { cpu: 20s }, group => {
     group.read("GET /layers/:id/species", list_species)
     group.read("GET /layers/:id/changes", explain_changes)
-    group.query("GET /layers/:id/specimens", list_specimens)
-    group.query("GET /layers/:id/review", list_for_review)
+    group.read("GET /layers/:id/specimens", list_specimens)
+    group.read("GET /layers/:id/review", list_for_review)
   })
+}
+
+// Reports on layers take turns, so that connections are left for other requests, and a slot for
+// other accounts.
+inline fn in_turn<R>(report: fn() -> R fails error.Error) -> R {
+  slots.run_when_free("reports", () => 4, 20s, max_per_tenant: 3, report)
+    else fail error.new(429, "too many reports are waiting", code: "busy")
 }
 
 data Question is http.Query { name: Name, from: Date, to: Date? = none }
@@ -64,11 +74,13 @@ fn Collection.groups(self) -> List<Group> {
 data LayerList is Json { layer: Layer, on: Date, list: Flat<SpeciesList> }
 
 fn list_species(_: SignedIn<Bearer>, request: http.Request, id: Int, as_of: AsOf) -> LayerList {
-  (found, on) = (read_collection(id), as_of.date())
-  list = request.compute(
-    () => fauna.species_list(found.history, found.groups(), found.history.stage_on(on))
-  )
-  LayerList { layer: found.layer, on, list: Flat(list) }
+  in_turn(() => {
+    (found, on) = (read_collection(id), as_of.date())
+    list = request.compute(
+      () => fauna.species_list(found.history, found.groups(), found.history.stage_on(on))
+    )
+    LayerList { layer: found.layer, on, list: Flat(list) }
+  })
 }
 
 data Period is http.Query { from: Date, to: Date? = none }
@@ -80,13 +92,15 @@ fn explain_changes(
   id: Int,
   period: Period,
 ) -> LayerChanges {
-  (found, from, to) = (read_collection(id), period.from, period.to else fields.today())
-  history = found.history
-  explanation = request.compute(() => {
-    changes.explain(history, found.groups(), history.stage_on(from), history.stage_on(to))
-  })
+  in_turn(() => {
+    (found, from, to) = (read_collection(id), period.from, period.to else fields.today())
+    history = found.history
+    explanation = request.compute(() => {
+      changes.explain(history, found.groups(), history.stage_on(from), history.stage_on(to))
+    })
 
-  LayerChanges { layer: found.layer, from, to, explanation: Flat(explanation) }
+    LayerChanges { layer: found.layer, from, to, explanation: Flat(explanation) }
+  })
 }
 
 type PageSize = Int where 1 <= it <= 100
@@ -97,25 +111,17 @@ data Window is http.Query { after: Int = 0, limit: PageSize = 100 }
 data NewestLabel is Json { name: Text, date: Date }
 data Entry is Json { id: Int, number: Text, label: NewestLabel, translation: Translation }
 
-fn list_specimens(
-  _: SignedIn<Bearer>,
-  edit tx: Tx,
-  id: Int,
-  as_of: AsOf,
-  window: Window,
-) -> Page<Entry> {
-  page_of_specimens(edit tx, id, as_of.date(), window, _ => true)
+fn list_specimens(_: SignedIn<Bearer>, id: Int, as_of: AsOf, window: Window) -> Page<Entry> {
+  in_turn(() => db.snapshot(tx => {
+    page_of_specimens(edit tx, id, as_of.date(), window, _ => true)
+  }))
 }
 
 // The specimens that need another look.
-fn list_for_review(
-  _: SignedIn<Bearer>,
-  edit tx: Tx,
-  id: Int,
-  as_of: AsOf,
-  window: Window,
-) -> Page<Entry> {
-  page_of_specimens(edit tx, id, as_of.date(), window, status => status is :ambiguous)
+fn list_for_review(_: SignedIn<Bearer>, id: Int, as_of: AsOf, window: Window) -> Page<Entry> {
+  in_turn(() => db.snapshot(tx => {
+    page_of_specimens(edit tx, id, as_of.date(), window, status => status is :ambiguous)
+  }))
 }
 
 fn page_of_specimens(
@@ -135,6 +141,7 @@ fn page_of_specimens(
   catalog.scan_layer(edit tx, layer_id, window.after, specimen => {
     labels = specimen.labels.map(each => catalog.meaning_of(history, each))
     if unwanted.has(labels) { return true }
+    if not tasks.yield_now() { fail error.new(504, "the report was cut short") }
     weighed = evidence.weigh(history, labels)
     if not is_wanted(weighed.verdict_at(stage).status) {
       unwanted.add(labels)
