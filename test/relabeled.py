@@ -1,0 +1,22 @@
+#!/usr/bin/env python3
+"""Revises a species whose labels wouldn't all fit in a request's memory."""
+from harness import call, sql, with_server
+
+NAME = "\U0001F998" * 200  # The longest that's allowed, so that fewer labels will do.
+
+
+def decide(kind, new, status):
+    return call("POST", "/decisions", {"date": "1000-01-01", "kind": kind, "from": [NAME], "to": new}, status)
+
+
+def check():
+    call("POST", "/layers", {"name": "Deep"}, 201)
+    call("POST", "/decisions", {"date": "1000-01-01", "kind": "describe", "to": [NAME]}, 201)
+    sql("insert into specimen (number, layer_id) select n, 1 from generate_series(1, 17000) n")
+    sql("""insert into label (specimen_id, name, date, last_decision_id, recorded_by)
+           select 1 + n % 17000, to_names[1], date + n, 1, 1 from decision, generate_series(1, 340000) n""")
+    sql("analyze label")
+    decide("split", [NAME, "B"], 201)
+
+
+with_server(check)
