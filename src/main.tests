@@ -270,6 +270,20 @@ test "a decision can't be withdrawn from under a label of its own day" {
   })
 }
 
+test "one label that would lose its meaning is enough, among others with its name that wouldn't" {
+  with_server(() => {
+    decide_all(["1950 describe > A"])
+    id = register(add_layer("Ledge"), "F1", "1970 A").int_at("id")
+    decide_all(["1970 rename A > B", "1970 describe > A"])
+    needy = relabel(id, "{each(1970, 1980)} A").int_at("id")
+    decide_all(["1990 describe > C"])
+    expect relabel(id, "1960 A").status() == 201
+    expect is_refused(curator().delete("/decisions/3"), 409, "breaks_label")
+    expect curator().delete("/specimens/{id}/labels/{needy}").status() == 204
+    expect curator().delete("/decisions/3").status() == 204
+  })
+}
+
 test "when a label races a decision that retires its name, just one of them is recorded" {
   with_server(() => {
     (layer, ann) = (add_layer("Ledge"), add_researcher("ann"))

@@ -16,7 +16,12 @@ def check():
     sql("""insert into label (specimen_id, name, date, last_decision_id, recorded_by)
            select 1 + n % 17000, to_names[1], date + n, 1, 1 from decision, generate_series(1, 340000) n""")
     sql("analyze label")
-    decide("split", [NAME, "B"], 201)
+
+    # A decision is added or withdrawn exactly if that leaves the name in use.
+    split = decide("split", [NAME, "B"], 201)["id"]
+    call("DELETE", f"/decisions/{split}", status=204)
+    assert decide("rename", ["B"], 409)["code"] == "breaks_label"
+    assert call("DELETE", "/decisions/1", status=409)["code"] == "breaks_label"
 
 
 with_server(check)
