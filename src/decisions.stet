@@ -108,19 +108,23 @@ fn check_history(edit tx: Tx, changed: Recorded) {
   check_labels(edit tx, history, changed)
 }
 
-// A decision affects only whether its own names are in use, and only from its date on.
+// A change affects only whether its decision's own names are in use. One that it puts out of use
+// stays so, or the next decision with that name would have failed to replay. So if any label loses
+// its meaning, the latest with that name does.
 fn check_labels(edit tx: Tx, history: History, changed: Recorded) {
-  usages = tx.all<Usage>("""
-    select distinct name, date, last_decision_id from {access.labels()}
-    where name = any({changed.from + changed.to}) and date >= {changed.date}
-    order by date, name
-    """)
+  for name in changed.from + changed.to {
+    latest = tx.one<Usage>("""
+      select name, date, last_decision_id from {access.labels()} where name = {name}
+      order by date desc, last_decision_id desc limit 1
+      """)
+      else continue
 
-  if usages.first_where(usage => history.interpret(usage) is none) is some(orphan) {
-    fail refusals.explained(
-      error.conflict(code: "breaks_label"),
-      "a label of {orphan.date} says {orphan.name}, which would no longer be a name in use then",
-    )
+    if history.interpret(latest) is none {
+      fail refusals.explained(
+        error.conflict(code: "breaks_label"),
+        "a label of {latest.date} says {name}, which would no longer be a name in use then",
+      )
+    }
   }
 }
 

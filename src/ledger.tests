@@ -148,3 +148,30 @@ pub fn Ledger.random_rivals(self, edit rng: random.Rng) -> (Change, Change) {
     }
   }
 }
+
+// The server relies on this, to check just one label for each of a decision's names.
+test "a change that leaves any label without a meaning leaves the latest with its name so" {
+  for seed in 0..150 {
+    var rng = random.new(seed), filed = Ledger {}
+    for id in 1..60 {
+      change = filed.random_change(edit rng)
+      saved: Change = if change is :add(record) { :add(Record { ..record, id }) } else { change }
+      changed = filed.with_change(saved)
+      if change is :add(Record { content: :decision(_), .. }) | :withdraw(_) {
+        expect changed.with_latest_labels().refusal() == changed.refusal()
+      }
+
+      if filed.refusal_of(change) is none { filed = changed }
+    }
+  }
+}
+
+fn Ledger.with_latest_labels(self) -> Ledger {
+  var names = Set<Text>(), kept = List<Record>()
+  for record in @records.sorted_by(each => each.day).reversed() {
+    if record.content is :label(label) and not names.add(label.name) { continue }
+    kept.push(record)
+  }
+
+  Ledger { records: kept.reversed() }
+}
