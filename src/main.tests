@@ -452,6 +452,15 @@ test "the ambiguous specimens are listed for another look, until they're identif
   })
 }
 
+test "every list takes an empty `after` as its first page" {
+  list = each("/layers", "/decisions", "/layers/1/specimens", "/layers/1/review")
+  with_server(() => {
+    _ = set_up_site()
+    page = curator().get("{list}?after=")
+    expect page.status() == 200 and page.body == curator().get(list).body
+  })
+}
+
 fn explanations_in(reply: Reply) -> List<Text> {
   List.filled_by(reply.int_at("steps.size"), at => reply.text_at("steps.{at}.explanation"))
 }
