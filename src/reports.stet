@@ -106,7 +106,7 @@ fn explain_changes(
 type PageSize = Int where 1 <= it <= 100
 
 // These lists are filtered after they're read, so the database can't page them.
-data Window is http.Query { after: Int = 0, limit: PageSize = 100 }
+data Window is http.Query { after: Int? = none, limit: PageSize = 100 }
 
 data NewestLabel is Json { name: Text, date: Date }
 data Entry is Json { id: Int, number: Text, label: NewestLabel, translation: Translation }
@@ -138,7 +138,7 @@ fn page_of_specimens(
 
   // so that specimens which are labeled alike are weighed once
   var unwanted = Set<List<SpeciesId>>()
-  catalog.scan_layer(edit tx, layer_id, window.after, specimen => {
+  catalog.scan_layer(edit tx, layer_id, window.after else 0, specimen => {
     labels = specimen.labels.map(each => catalog.meaning_of(history, each))
     if unwanted.has(labels) { return true }
     if not tasks.yield_now() { fail error.new(504, "the report was cut short") }
