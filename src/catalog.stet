@@ -11,6 +11,9 @@ pub fn decisions(edit tx: Tx) -> List<Decision> {
 
 pub fn history(edit tx: Tx) -> History {
   claim if succeeds { result.is_complete() }
+  claim if succeeds {
+    any decisions(_) returned on_file { is_permutation(result.decisions, on_file) }
+  }
 
   recorded = decisions(edit tx)
   taxonomy.replay(recorded) catch Refused(_) {
@@ -20,6 +23,9 @@ pub fn history(edit tx: Tx) -> History {
 
 // What a label that's on file meant on its day.
 pub fn meaning_of(history: History, label: Usage) -> SpeciesId {
+  claim history.species[result].name == label.name
+    and history.species[result].is_valid_at(history.stage_of(label))
+
   history.interpret(label) else panic("no change that leaves a label without a meaning is saved")
 }
 

@@ -8,6 +8,9 @@ import ./taxonomy { Decision, History, Kind, Stage }
 pub data Translation is Json { verdict: Flat<Verdict>, ambiguous_because: Cited? }
 
 pub fn translate(history: History, weighed: Evidence, stage: Stage) -> Translation {
+  claim result.verdict.value == weighed.verdict_at(stage)
+  claim (result.ambiguous_because is not none) == (result.verdict.value.status is :ambiguous)
+
   Translation {
     verdict: Flat(weighed.verdict_at(stage)),
     ambiguous_because: weighed.unsettled_by(stage).map(cause => cite(history.decision_into(cause))),
