@@ -95,6 +95,11 @@ fn withdraw_decision(curator: Curator, edit tx: Tx, id: Int) {
 fn check_history(edit tx: Tx, changed: Recorded) {
   claim if succeeds { taxonomy.replay returned _ and check_labels returned _ }
 
+  // The labels are checked against all of the decisions that are on file.
+  claim before check_labels(_, checked, _) {
+    any catalog.decisions(_) returned on_file { is_permutation(checked.decisions, on_file) }
+  }
+
   decisions = catalog.decisions(edit tx)
   history = taxonomy.replay(decisions) catch refused {
     (refusal, why) = explain(refused)

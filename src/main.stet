@@ -19,14 +19,15 @@ import ./refusals
 import ./reports
 import ./specimens
 
-// These are the only functions that write a decision or add a label, and each claims that it checks
-// what it writes against the rest of the catalog.
+// These are the only functions that write a decision or a label. Those that could leave one without
+// a meaning claim that they check it against the rest of the catalog.
 claim never uses access.decisions_to_change except [
   decisions.add_decision,
   decisions.withdraw_decision,
 ]
 
 claim never uses access.labels_to_add except [specimens.save_label]
+claim never uses access.labels_to_remove except [specimens.withdraw_label]
 
 // Such a check holds until the commit, because its writer has the catalog's lock.
 claim before access.decisions_to_change(_) inside db.change { access.lock_catalog returned _ }
