@@ -1,6 +1,6 @@
 // The species list of a collection of specimens.
 import json { Json }
-import ./evidence { Verdict, weigh }
+import ./evidence { Status, Verdict, weigh }
 import ./taxonomy { History, SpeciesId, Stage }
 
 // Specimens whose labels mean the same. Their evidence can be as large as the history, so a report
@@ -20,6 +20,24 @@ pub data SpeciesList is Json {
   undescribed: Int,
 }
 
+// How many of these specimens have `status` at `stage`.
+spec fn count_with(history: History, groups: [Group], stage: Stage, status: Status) -> Int {
+  groups.sum(group => {
+    if weigh(history, group.labels).verdict_at(stage).status == status {
+      group.specimens
+    } else {
+      0
+    }
+  })
+}
+
+// How many are settled as `name`.
+spec fn count_as(history: History, groups: [Group], stage: Stage, name: Str) -> Int {
+  groups.sum(group => {
+    if weigh(history, group.labels).settles_as(name, stage) { group.specimens } else { 0 }
+  })
+}
+
 data Tally { settled: Map<Text, Int>, ambiguous: Map<Verdict, Int>, undescribed: Int }
 
 fn tally(history: History, groups: [Group], stage: Stage) -> Tally {
@@ -30,10 +48,20 @@ fn tally(history: History, groups: [Group], stage: Stage) -> Tally {
       == any each in groups { weigh(history, each.labels).settles_as(name, stage) }
   }
 
+  claim result.undescribed == count_with(history, groups, stage, :undescribed)
+  claim every name: Text {
+    (result.settled.get(name) else 0) == count_as(history, groups, stage, name)
+  }
+
   var settled = Map<Text, Int>(), ambiguous = Map<Verdict, Int>(), undescribed = 0
   for at, group in groups {
     invariant settled.values().sum() + ambiguous.values().sum() + undescribed
       == groups[..at].sum(each => each.specimens)
+
+    invariant undescribed == count_with(history, groups[..at], stage, :undescribed)
+    invariant every name: Text {
+      (settled.get(name) else 0) == count_as(history, groups[..at], stage, name)
+    }
 
     // Only a settled specimen puts a name on the list.
     invariant every name: Text {
@@ -65,6 +93,12 @@ pub fn species_list(history: History, groups: [Group], stage: Stage) -> SpeciesL
   claim every name: Text {
     result.species.any(each => each.name == name)
       == any group in groups { weigh(history, group.labels).settles_as(name, stage) }
+  }
+
+  // Each is counted where its own verdict puts it.
+  claim result.undescribed == count_with(history, groups, stage, :undescribed)
+  claim every each in result.species {
+    each.specimens == count_as(history, groups, stage, each.name)
   }
 
   counts = tally(history, groups, stage)
