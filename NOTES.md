@@ -7,6 +7,9 @@ SPEC.md is a short brief. These are the readings that the owner is likeliest to 
 - **Does a merger end an ambiguity?** Here it does, if it unites everything that the specimen could be, since only one name is then possible. Restoring that merger makes the specimen ambiguous again.
 - **What if a label uses a name that was out of use on its day?** It's refused, since the classification of its day gives it no meaning. So is a backdated decision, or a withdrawal, that would leave a label like that.
 - **Can part of a merger be reversed?** Only by restoring all of it and merging the rest again, which can be done on one day. If the merged species has been merged again, that has to be restored first. If it has been split, the merger can no longer be restored.
+- **Which decision is responsible for an ambiguity?** Here it's the one since which the specimen hasn't been settled. If X is split into A and B, B into B and C, and then A and B are merged as A, an X is "A or C", and cites the first split, which doesn't mention C. It could cite both.
+- **How far do curators trust each other?** Here, fully. Any of them can add a curator, or make a token for any account, even the admin's, and so write under its name. No route lists the accounts, so replacing a departing curator's token doesn't end others that they made. Those two routes could be for the admin alone.
+- **Should the quotas be lower?** They allow histories that are too costly to answer from, such as thousands of decisions about one genus (README.md has the sizes). Requests then fail with an error. A quota on the decisions that touch one species would refuse such a history instead.
 
 ## Rules that must always hold
 1. A label means what its name meant on the day that it was written.
@@ -27,7 +30,8 @@ SPEC.md is a short brief. These are the readings that the owner is likeliest to 
 - A list's length counts only the species that some specimen certainly belongs to. So a split can shorten it.
 - A specimen whose species hadn't been described yet isn't listed for another look, unless it could also be a species that had.
 - Today is the date at UTC+11. A decision or a label can't be dated later than that.
-- Names are compared exactly, including their case. A name or a specimen's number has 1 to 200 printable characters, with no space at either end, and a citation has up to 1,000. No two layers share a name, and no two specimens a number.
+- Names are compared exactly, including their case, how an accent is encoded, and any invisible characters. A name or a specimen's number has 1 to 200 printable characters, with no space at either end, and a citation has up to 1,000. No two layers share a name, and no two specimens a number.
 - A server works on four requests under `/layers/:id/` at a time, and at most three for one account. The rest wait, and get 429 `busy` after 20 seconds.
+- `ADMIN_TOKEN` and a token that's made for account 1 both sign in the admin, and replacing one doesn't end the other.
 - A specimen's last label can't be withdrawn.
 - The quotas are 5,000 decisions, 20 names on each side of one, 200 species united in one by mergers, 50,000 specimens in a layer and 20 labels on a specimen.
