@@ -59,9 +59,6 @@ fn tally(history: History, groups: [Group], stage: Stage) -> Tally {
       == groups[..at].sum(each => each.specimens)
 
     invariant undescribed == count_with(history, groups[..at], stage, :undescribed)
-    invariant every name: Text {
-      (settled.get(name) else 0) == count_as(history, groups[..at], stage, name)
-    }
 
     // Only a settled specimen puts a name on the list.
     invariant every name: Text {

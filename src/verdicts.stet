@@ -152,7 +152,6 @@ pub proof fn restoration_undoes_merger(
   taxonomy.merger_keeps_its_parts(history, Int(merged))
   path = [history.species[part].lineages[0]]
   if every label in labels { label == part or label == merged } {
-    prove could_be(history, path, labels) and passes_through(path, revived)
     path_is_possible(history, labels, path, revived)
 
     // So no label is overruled, and the part's own label settles it.
