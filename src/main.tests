@@ -2,6 +2,7 @@
 import json
 import keys { FakeKeys }
 import random
+import sql
 import tasks
 import server/access_test { Customer }
 import server/db { Schema }
@@ -26,14 +27,20 @@ fn with_token(name: Str, token: Str) -> TestClient {
   as_user(name).with_header("authorization", "Bearer {token}")
 }
 
-fn curator() -> TestClient { with_token("admin", admin_token) }
+fn admin() -> TestClient { with_token("admin", admin_token) }
+
+// The admin is also the one curator that a new catalog has.
+fn curator() -> TestClient { admin() }
 
 fn add_researcher(name: Str) -> TestClient { add_account(name, "researcher") }
 
 fn add_account(name: Str, role: Str) -> TestClient {
   body = json.object().put("name", name).put("role", role).finish()
-  id = curator().post("/accounts", body).int_at("id")
-  with_token(name, curator().post("/accounts/{id}/token", "").text_at("token"))
+  give_token(admin().post("/accounts", body).int_at("id"), name)
+}
+
+fn give_token(id: Int, name: Str) -> TestClient {
+  with_token(name, admin().post("/accounts/{id}/token", "").text_at("token"))
 }
 
 fn is_refused(reply: Reply, status: Int, code: Str) -> Bool {
@@ -54,6 +61,30 @@ test "only curators hand out tokens, and a new token ends the last one" {
     expect ann.post("/accounts/2/token", "").status() == 403
     expect curator().post("/accounts/2/token", "").status() == 201
     expect ann.get("/layers").status() == 401
+  })
+}
+
+const every_account: Sql = "select account::text from account order by id"
+
+test "nobody but the admin can add an account or make a token, and the rest keep their rights" {
+  with_server(() => {
+    (bo, ann) = (add_account("Curator", "curator"), add_researcher("Researcher"))
+    before = test_db.rows(every_account)
+    for caller in [bo, ann] {
+      for id in [1, 2, 3, 99] {
+        expect caller.post("/accounts/{id}/token", "").status() == 403
+      }
+
+      expect caller.post("/accounts", `{"name":"Spare","role":"curator"}`).status() == 403
+      expect caller.post("/accounts", `{"name":`).status() == 403
+    }
+
+    expect before.size == 3 and test_db.rows(every_account) == before
+    expect ann.get("/layers").status() == 200
+    expect bo.post("/layers", `{"name":"Bat Ledge"}`).status() == 201
+    described =
+      bo.post("/decisions", `{"date":"1950-06-01","kind":"describe","to":["Wamboo major"]}`)
+    expect described.status() == 201 and described.int_at("recorded_by") == 2
   })
 }
 
