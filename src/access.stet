@@ -26,6 +26,8 @@ const admin_id = 1
 // Who has signed in, and with which stored token. The admin's setting isn't one.
 pub type Bearer { account_id: Int, token_hash: [u8; 32]? }
 
+pub fn Bearer.is_admin(self) -> Bool { @token_hash is none }
+
 fn name_of(bearer: Bearer) -> Text { "{bearer.account_id}" }
 
 data TokenOwner is Row { id: Int, role: Role }
@@ -45,6 +47,8 @@ pub fn sign_in(request: http.SignInRequest, admin_token: keys.Key) -> auth.SignI
 }
 
 fn find_bearer(take hash: [u8; 32]) -> auth.LookupResult<Bearer> {
+  claim if succeeds and result is :found(bearer, _) { not bearer.is_admin() }
+
   owner = Accounts.whole().find_by_token<TokenOwner>("token_hash", hash) else return :unknown
   :found(Bearer { account_id: owner.id, token_hash: hash }, Int(owner.role))
 }

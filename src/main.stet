@@ -33,6 +33,14 @@ claim never uses access.labels_to_remove except [specimens.withdraw_label]
 claim before access.decisions_to_change(_) inside db.change { access.lock_catalog returned _ }
 claim before access.labels_to_add(_) inside db.change { access.lock_catalog returned _ }
 
+// Only the admin gives or ends access. They take their turn with the other writers, so a write is
+// either saved before its token is ended, or refused.
+spec fn admin_has_lock() -> Bool {
+  access.lock_catalog returned _ and any access.begin_write(_, by) returned _ { by.id.is_admin() }
+}
+
+claim before access.accounts_to_change(_) inside db.change { admin_has_lock() }
+
 // Reading a layer holds a connection for long, so only a few requests may do it at once.
 claim before catalog.scan_layer(_, _, _, _) inside slots.run_when_free { true }
 

@@ -721,7 +721,7 @@ test "changes that conflict are answered as if they took turns, while a report i
 
 // ## Access
 
-fn set_up_researcher(name: Str) -> Customer {
+fn set_up_team(name: Str) -> Customer {
   (researcher, layer) = (add_researcher(name), add_layer(name))
   decide_all([
     "1950 describe > {name}",
@@ -741,10 +741,13 @@ fn set_up_researcher(name: Str) -> Customer {
   )
   _ = researcher.get("/translation?name={name}&from=1960-01-01")
   _ = researcher.get("/layers/{layer}/changes?from=1960-01-01")
+  colleague = add_account("{name} the curator", "curator")
   Customer {
-    people: [copy researcher],
-    staff: [curator()],
+    people: [copy colleague, copy researcher],
+    staff: [admin()],
+    staff_only: ["POST PUT PATCH DELETE /accounts/*"],
     refused: [(researcher, "POST PUT PATCH DELETE /* except /specimens /specimens/:id/labels")],
+    never_changes: [([colleague, researcher], every_account)],
   }
 }
 
@@ -799,7 +802,7 @@ test "a write that's on its way is saved, unless its token is ended first" {
 }
 
 // This finds the routes by itself, so it covers any that are added.
-test "a researcher can only add specimens and labels" {
+test "a researcher can only add specimens and labels, and only the admin changes an account" {
   set_time_limit(5m)
-  access_test.run(with_server, set_up_researcher, [:shared("/*")])
+  access_test.run(with_server, set_up_team, [:shared("/*")], read_rows: test_db.rows)
 }
