@@ -8,7 +8,6 @@ SPEC.md is a short brief. These are the readings that the owner is likeliest to 
 - **What if a label uses a name that was out of use on its day?** It's refused, since the classification of its day gives it no meaning. So is a backdated decision, or a withdrawal, that would leave a label like that.
 - **Can part of a merger be reversed?** Only by restoring all of it and merging the rest again, which can be done on one day. If the merged species has been merged again, that has to be restored first. If it has been split, the merger can no longer be restored.
 - **Which decision is responsible for an ambiguity?** Here it's the one since which the specimen hasn't been settled. If X is split into A and B, B into B and C, and then A and B are merged as A, an X is "A or C", and cites the first split, which doesn't mention C. It could cite both.
-- **How far do curators trust each other?** Here, fully. Any of them can add a curator, or make a token for any account, even the admin's, and so write under its name. No route lists the accounts, so replacing a departing curator's token doesn't end others that they made. Those two routes could be for the admin alone.
 - **Should the quotas be lower?** They allow histories that are too costly to answer from, such as thousands of decisions about one genus (README.md has the sizes). Requests then fail with an error. A quota on the decisions that touch one species would refuse such a history instead.
 
 ## Rules that must always hold
@@ -20,6 +19,7 @@ SPEC.md is a short brief. These are the readings that the owner is likeliest to 
 6. No decision leaves a label or a later decision without a meaning, even when several people write at once.
 7. Only curators change the classification.
 8. Once a token has been replaced, nothing that was sent with it is saved.
+9. Nobody but the admin can create access, or get a token for someone else's account.
 
 ## Other rules
 - A decision takes effect on its date. Decisions and labels that share a date count in the order that they were recorded.
@@ -32,6 +32,6 @@ SPEC.md is a short brief. These are the readings that the owner is likeliest to 
 - Today is the date at UTC+11. A decision or a label can't be dated later than that.
 - Names are compared exactly, including their case, how an accent is encoded, and any invisible characters. A name or a specimen's number has 1 to 200 printable characters, with no space at either end, and a citation has up to 1,000. No two layers share a name, and no two specimens a number.
 - A server works on four requests under `/layers/:id/` at a time, and at most three for one account. The rest wait, and get 429 `busy` after 20 seconds.
-- `ADMIN_TOKEN` and a token that's made for account 1 both sign in the admin, and replacing one doesn't end the other.
+- The admin is whoever signs in by `ADMIN_TOKEN`. Any other signed-in caller who tries to change an account or a token gets 403, even for their own account or one that doesn't exist.
 - A specimen's last label can't be withdrawn.
 - The quotas are 5,000 decisions, 20 names on each side of one, 200 species united in one by mergers, 50,000 specimens in a layer and 20 labels on a specimen.

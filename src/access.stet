@@ -55,7 +55,7 @@ fn find_bearer(take hash: [u8; 32]) -> auth.LookupResult<Bearer> {
 
 // A curator who holds the catalog's lock until the transaction ends. Whether a write is allowed
 // depends on other rows, so writers take turns, and each sees all that the last one saved.
-pub check Curator { pub readonly account_id: Int, staff: Staff<Bearer> }
+pub check Curator { pub readonly account_id: Int }
 
 pub Curator is verbs.Caller<Bearer> {
   checks = ["curator"]
@@ -63,7 +63,21 @@ pub Curator is verbs.Caller<Bearer> {
     claim if succeeds { begin_write returned _ }
 
     begin_write(edit tx, http.caller_of_staff(by))
-    Curator { account_id: by.id.account_id, staff: by }
+    Curator { account_id: by.id.account_id }
+  }
+}
+
+// The admin, holding the same lock. Only they may give or end access.
+pub check Admin { staff: Staff<Bearer> }
+
+pub Admin is verbs.Caller<Bearer> {
+  checks = ["curator", "admin"]
+  fn admit(take by: Staff<Bearer>, _given: (), edit tx: Tx) -> Admin {
+    claim if succeeds { by.id.is_admin() and begin_write returned _ }
+
+    if not by.id.is_admin() { fail error.forbidden("only the admin may do that") }
+    begin_write(edit tx, http.caller_of_staff(by))
+    Admin { staff: by }
   }
 }
 
@@ -107,8 +121,8 @@ Accounts is tables.OfMember {
   member_column = "id"
 }
 
-pub fn accounts_to_change(curator: Curator) -> sql.Writable<Accounts, sql.Everyone> {
-  Accounts.whole().for_staff(curator.staff)
+pub fn accounts_to_change(admin: Admin) -> sql.Writable<Accounts, sql.Everyone> {
+  Accounts.whole().for_staff(admin.staff)
 }
 
 pub type Layers {}

@@ -1,4 +1,4 @@
-// Curators add accounts, and hand out their tokens.
+// The admin adds accounts, and hands out their tokens.
 import json { Json }
 import sql { Row }
 import server/auth
@@ -6,7 +6,7 @@ import server/db { Tx }
 import server/http { Created }
 import server/row
 import server/verbs { Verbs }
-import ./access { Bearer, Curator, Role }
+import ./access { Admin, Bearer, Role }
 import ./fields { Name }
 
 pub fn add_routes(edit router: http.Router<Bearer>) {
@@ -19,18 +19,18 @@ pub fn add_routes(edit router: http.Router<Bearer>) {
 data NewAccount is Json { name: Name, role: Role }
 data Added is Json, Row { id: Int }
 
-fn add_account(curator: Curator, edit tx: Tx, new: NewAccount) -> Created<Added> {
+fn add_account(admin: Admin, edit tx: Tx, new: NewAccount) -> Created<Added> {
   Created(row.required(tx.execute_one<Added>("""
-    insert into {access.accounts_to_change(curator)} (name, role) values ({new.name}, {new.role})
+    insert into {access.accounts_to_change(admin)} (name, role) values ({new.name}, {new.role})
     returning *
     """)))
 }
 
 // The account's last token stops working. `must_change` fails with 404 if no row matches.
-fn replace_token(curator: Curator, edit tx: Tx, id: Int) -> http.Response {
+fn replace_token(admin: Admin, edit tx: Tx, id: Int) -> http.Response {
   token = auth.new_token()
   tx.must_change(
-    "update {access.accounts_to_change(curator)} set token_hash = {token.hash} where id = {id}"
+    "update {access.accounts_to_change(admin)} set token_hash = {token.hash} where id = {id}"
   )
   http.json_with_token(201, "token", token)
 }

@@ -53,13 +53,13 @@ fn add_layer(name: Str) -> Int {
   curator().post("/layers", json.object().put("name", name).finish()).int_at("id")
 }
 
-test "only curators hand out tokens, and a new token ends the last one" {
+test "the admin hands out tokens, and a new token ends the last one" {
   with_server(() => {
     ann = add_researcher("ann")
     expect ann.get("/layers").status() == 200 and anonymous().get("/layers").status() == 401
     expect ann.post("/accounts", `{"name":"bo","role":"curator"}`).status() == 403
     expect ann.post("/accounts/2/token", "").status() == 403
-    expect curator().post("/accounts/2/token", "").status() == 201
+    expect admin().post("/accounts/2/token", "").status() == 201
     expect ann.get("/layers").status() == 401
   })
 }
@@ -79,12 +79,12 @@ test "nobody but the admin can add an account or make a token, and the rest keep
       expect caller.post("/accounts", `{"name":`).status() == 403
     }
 
-    expect before.size == 3 and test_db.rows(every_account) == before
     expect ann.get("/layers").status() == 200
     expect bo.post("/layers", `{"name":"Bat Ledge"}`).status() == 201
     described =
       bo.post("/decisions", `{"date":"1950-06-01","kind":"describe","to":["Wamboo major"]}`)
     expect described.status() == 201 and described.int_at("recorded_by") == 2
+    expect before.size == 3 and test_db.rows(every_account) == before
   })
 }
 
@@ -94,10 +94,10 @@ test "a curator whose token is ended can't get another by a request that was on 
     statuses = tasks.map_index(2, i => {
       if i == 0 { return bo.post("/accounts/2/token", `{    }`).status() }
       wait(400ms)
-      curator().post("/accounts/2/token", "").status()
+      admin().post("/accounts/2/token", "").status()
     })
 
-    expect statuses == [401, 201]
+    expect statuses == [403, 201]
   })
 }
 
@@ -771,7 +771,7 @@ test "every kind of decision is refused from a researcher, and accepted from any
   })
 }
 
-test "a write that's on its way is saved, unless its token is ended first" {
+test "a write that a curator may make is saved, unless its token is ended while it's on its way" {
   (method, path, body) = each(
     ("POST", "/accounts", `{"name":"cy","role":"curator"}`),
     ("POST", "/accounts/1/token", `{    }`),
@@ -793,11 +793,12 @@ test "a write that's on its way is saved, unless its token is ended first" {
     statuses = tasks.map_index(2, i => {
       if i == 0 { return bo.call(method, path, body).status() }
       wait(400ms)
-      curator().post("/accounts/{if is_ended { 2 } else { 3 }}/token", "").status()
+      admin().post("/accounts/{if is_ended { 2 } else { 3 }}/token", "").status()
     })
 
     saved = if method == "POST" { 201 } else { 204 }
-    expect statuses == [if is_ended { 401 } else { saved }, 201]
+    answer = if path.starts_with("/accounts") { 403 } else if is_ended { 401 } else { saved }
+    expect statuses == [answer, 201]
   })
 }
 
