@@ -101,6 +101,39 @@ test "a curator whose token is ended can't get another by a request that was on 
   })
 }
 
+test "the admin's account can't be given a token" {
+  with_server(() => {
+    before = test_db.rows(every_account)
+    expect is_refused(admin().post("/accounts/1/token", ""), 409, "admin_account")
+    expect admin().get("/layers").status() == 200 and test_db.rows(every_account) == before
+  })
+}
+
+// What a build that let account 1 have a token could have saved.
+const old_rows: Sql = """
+  update account set token_hash = sha256('00000000000000000000000000000001') where id = 1;
+  insert into account (name, role, token_hash)
+  values ('bo', 'curator', sha256('00000000000000000000000000000002'));
+  insert into decision (date, kind, from_names, to_names, recorded_by)
+  values ('1950-01-01', 'describe', array[]::text[], array['A'], 1)
+  """
+
+test "a token that an older build made for account 1 is refused, and the others still work" {
+  // That build had six migrations. A copy of it may also go on serving after the upgrade.
+  migrated = each(6, database.Migrations.steps.size)
+  test_db.run(main, database.Migrations.steps[..migrated], inserts: [old_rows], () => {
+    (stale, bo) = (with_token("stale", 1.zero_pad(32)), with_token("bo", 2.zero_pad(32)))
+    expect decide("1960 rename A > B", bo).int_at("recorded_by") == 2
+    expect bo.post("/accounts", `{"name":"Spare","role":"curator"}`).status() == 403
+    expect stale.get("/layers").status() == 401
+    expect decide("1970 rename B > C", stale).status() == 401
+    expect stale.post("/accounts/2/token", "").status() == 401
+
+    decisions = admin().get("/decisions")
+    expect decisions.int_at("items.size") == 2 and decisions.int_at("items.0.recorded_by") == 1
+  })
+}
+
 test "curators add layers, each with a name of its own" {
   with_server(() => {
     ann = add_researcher("ann")
