@@ -25,6 +25,8 @@ const admin_id = 1
 
 // Who has signed in, and with which stored token. The admin's setting isn't one.
 pub type Bearer { account_id: Int, token_hash: [u8; 32]? }
+  // Nobody else acts in the admin's name, whatever the database holds.
+  claim (@account_id == admin_id) == (@token_hash is none)
 
 pub fn Bearer.is_admin(self) -> Bool { @token_hash is none }
 
