@@ -20,6 +20,7 @@ SPEC.md is a short brief. These are the readings that the owner is likeliest to 
 7. Only curators change the classification.
 8. Once a token has been replaced, nothing that was sent with it is saved.
 9. Nobody but the admin can create access, or get a token for someone else's account.
+10. Account 1 has no token but `ADMIN_TOKEN`. One that an older build made for it gets 401.
 
 ## Other rules
 - A decision takes effect on its date. Decisions and labels that share a date count in the order that they were recorded.

@@ -21,7 +21,7 @@ pub Role is Json
 pub Role is Row
 
 // The first migration adds this account, which is a curator's.
-const admin_id = 1
+pub const admin_id = 1
 
 // Who has signed in, and with which stored token. The admin's setting isn't one.
 pub type Bearer { account_id: Int, token_hash: [u8; 32]? }
@@ -52,6 +52,7 @@ fn find_bearer(take hash: [u8; 32]) -> auth.LookupResult<Bearer> {
   claim if succeeds and result is :found(bearer, _) { not bearer.is_admin() }
 
   owner = Accounts.whole().find_by_token<TokenOwner>("token_hash", hash) else return :unknown
+  if owner.id == admin_id { return :unknown }  // An older build that's still serving can store one.
   :found(Bearer { account_id: owner.id, token_hash: hash }, Int(owner.role))
 }
 

@@ -60,5 +60,6 @@ pub Migrations is db.Schema {
         create index label_by_name on label (name, date, last_decision_id)
         """,
     ),
+    db.step("end_stored_admin_token", "update account set token_hash = null where id = 1"),
   ]
 }

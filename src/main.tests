@@ -131,6 +131,9 @@ test "a token that an older build made for account 1 is refused, and the others 
 
     decisions = admin().get("/decisions")
     expect decisions.int_at("items.size") == 2 and decisions.int_at("items.0.recorded_by") == 1
+    if migrated == 6 {
+      expect test_db.rows("select id::text from account where token_hash is not null") == [["2"]]
+    }
   })
 }
 
