@@ -18,7 +18,7 @@ SPEC.md is a short brief. These are the readings that the owner is likeliest to 
 5. The explanation of a species list accounts for the whole change in its length.
 6. No decision leaves a label or a later decision without a meaning, even when several people write at once.
 7. Only curators change the classification.
-8. Once a token has been replaced, nothing that was sent with it is saved.
+8. Once the admin has ended or replaced someone's token, nothing that they send with it is saved, even a write that's already on its way, and they have no other way in.
 9. Nobody but the admin can create access, or get a token for someone else's account.
 10. Account 1 has no token but `ADMIN_TOKEN`. One that an older build made for it gets 401.
 

@@ -104,7 +104,7 @@ fn begin_write(edit tx: Tx, by: SignedIn<Bearer>) {
   hash = by.id.token_hash else return
   account = Accounts.readable(by.owner())
   if tx.one<Int>("select id from {account} where token_hash = {hash}") is none {
-    fail error.new(401, "this token has been replaced")
+    fail error.new(401, "this token has been ended or replaced")
   }
 }
 

@@ -1,4 +1,4 @@
-// The admin adds accounts, and hands out their tokens.
+// The admin adds accounts, and makes and ends their tokens.
 import error
 import json { Json }
 import sql { Row }
@@ -15,6 +15,7 @@ pub fn add_routes(edit router: http.Router<Bearer>) {
 
   // A token is never stored, so a retry can't be sent the same one. It gets a new one.
   router.change("POST /accounts/:id/token", replace_token, key: :ignored)
+  router.change("DELETE /accounts/:id/token", end_token)
 }
 
 data NewAccount is Json { name: Name, role: Role }
@@ -27,15 +28,21 @@ fn add_account(admin: Admin, edit tx: Tx, new: NewAccount) -> Created<Added> {
     """)))
 }
 
-// The account's last token stops working. `must_change` fails with 404 if no row matches.
 fn replace_token(admin: Admin, edit tx: Tx, id: Int) -> http.Response {
+  token = auth.new_token()
+  set_token(admin, edit tx, id, token.hash)
+  http.json_with_token(201, "token", token)
+}
+
+fn end_token(admin: Admin, edit tx: Tx, id: Int) { set_token(admin, edit tx, id, none) }
+
+// The account's last token stops working. `must_change` fails with 404 if no row matches.
+fn set_token(admin: Admin, edit tx: Tx, id: Int, hash: [u8; 32]?) {
   if id == access.admin_id {
     fail error.conflict("the admin's only token is ADMIN_TOKEN", code: "admin_account")
   }
 
-  token = auth.new_token()
   tx.must_change(
-    "update {access.accounts_to_change(admin)} set token_hash = {token.hash} where id = {id}"
+    "update {access.accounts_to_change(admin)} set token_hash = {hash} where id = {id}"
   )
-  http.json_with_token(201, "token", token)
 }

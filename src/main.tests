@@ -66,13 +66,14 @@ test "the admin hands out tokens, and a new token ends the last one" {
 
 const every_account: Sql = "select account::text from account order by id"
 
-test "nobody but the admin can add an account or make a token, and the rest keep their rights" {
+test "nobody but the admin can add an account or change a token, and the rest keep their rights" {
   with_server(() => {
     (bo, ann) = (add_account("Curator", "curator"), add_researcher("Researcher"))
     before = test_db.rows(every_account)
     for caller in [bo, ann] {
       for id in [1, 2, 3, 99] {
         expect caller.post("/accounts/{id}/token", "").status() == 403
+        expect caller.delete("/accounts/{id}/token").status() == 403
       }
 
       expect caller.post("/accounts", `{"name":"Spare","role":"curator"}`).status() == 403
@@ -101,10 +102,35 @@ test "a curator whose token is ended can't get another by a request that was on 
   })
 }
 
-test "the admin's account can't be given a token" {
+test "an ended token stops working, and its account and records stay for a new one" {
+  with_server(() => {
+    (bo, ann) = (add_account("Curator", "curator"), add_researcher("Researcher"))
+    expect decide("1950 describe > A", bo).status() == 201
+    for _ in 0..2 { expect admin().delete("/accounts/2/token").status() == 204 }
+    expect bo.get("/layers").status() == 401
+    expect ann.get("/decisions").int_at("items.0.recorded_by") == 2
+    expect admin().delete("/accounts/99/token").status() == 404
+
+    back = give_token(2, "Curator again")
+    expect back.get("/layers").status() == 200 and bo.get("/layers").status() == 401
+    statuses = tasks.map_index(2, i => {
+      if i == 0 {
+        return decide("1960 rename A > B", back.with_slow_body(800ms)).status()
+      }
+
+      wait(400ms)
+      admin().delete("/accounts/2/token").status()
+    })
+
+    expect statuses == [401, 204] and ann.get("/decisions").int_at("items.size") == 1
+  })
+}
+
+test "the admin's account can't have a token made or ended" {
   with_server(() => {
     before = test_db.rows(every_account)
     expect is_refused(admin().post("/accounts/1/token", ""), 409, "admin_account")
+    expect is_refused(admin().delete("/accounts/1/token"), 409, "admin_account")
     expect admin().get("/layers").status() == 200 and test_db.rows(every_account) == before
   })
 }
@@ -811,6 +837,7 @@ test "a write that a curator may make is saved, unless its token is ended while 
   (method, path, body) = each(
     ("POST", "/accounts", `{"name":"cy","role":"curator"}`),
     ("POST", "/accounts/1/token", `{    }`),
+    ("DELETE", "/accounts/3/token", `{    }`),
     ("POST", "/layers", `{"name":"Lime"}`),
     ("POST", "/decisions", `{"date":"1990-01-01","kind":"describe","to":["C"]}`),
     ("POST", "/specimens", `{"number":"F2","layer_id":1,"label":{"name":"A","date":"1960-01-01"}}`),
@@ -821,6 +848,7 @@ test "a write that a curator may make is saved, unless its token is ended while 
   )
 
   is_ended = each(true, false)
+  (ending, done) = each(("POST", 201), ("DELETE", 204))
   with_server(() => {
     decide_all(["1950 describe > A", "1955 describe > B"])
     _ = relabel(register(add_layer("Ledge"), "F1", "1960 A").int_at("id"), "1970 A")
@@ -829,12 +857,12 @@ test "a write that a curator may make is saved, unless its token is ended while 
     statuses = tasks.map_index(2, i => {
       if i == 0 { return bo.call(method, path, body).status() }
       wait(400ms)
-      admin().post("/accounts/{if is_ended { 2 } else { 3 }}/token", "").status()
+      admin().call(ending, "/accounts/{if is_ended { 2 } else { 3 }}/token", "").status()
     })
 
     saved = if method == "POST" { 201 } else { 204 }
     answer = if path.starts_with("/accounts") { 403 } else if is_ended { 401 } else { saved }
-    expect statuses == [answer, 201]
+    expect statuses == [answer, done]
   })
 }
 
