@@ -21,6 +21,7 @@ SPEC.md is a short brief. These are the readings that the owner is likeliest to 
 8. Once the admin has ended or replaced someone's token, nothing that they send with it is saved, even a write that's already on its way, and they have no other way in.
 9. Nobody but the admin can create access, or get a token for someone else's account.
 10. Account 1 has no token but `ADMIN_TOKEN`. One that an older build made for it gets 401.
+11. A token is shown only in the reply that makes it, and its hash is never shown.
 
 ## Other rules
 - A decision takes effect on its date. Decisions and labels that share a date count in the order that they were recorded.

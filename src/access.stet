@@ -71,7 +71,7 @@ pub Curator is verbs.Caller<Bearer> {
 }
 
 // The admin, holding the same lock. Only they may give or end access.
-pub check Admin { staff: Staff<Bearer> }
+pub check Admin {}
 
 pub Admin is verbs.Caller<Bearer> {
   checks = ["curator", "admin"]
@@ -80,7 +80,7 @@ pub Admin is verbs.Caller<Bearer> {
 
     if not by.id.is_admin() { fail error.forbidden("only the admin may do that") }
     begin_write(edit tx, http.caller_of_staff(by))
-    Admin { staff: by }
+    Admin {}
   }
 }
 
@@ -102,10 +102,8 @@ pub Researcher is verbs.Caller<Bearer> {
 fn begin_write(edit tx: Tx, by: SignedIn<Bearer>) {
   lock_catalog(edit tx)
   hash = by.id.token_hash else return
-  account = Accounts.readable(by.owner())
-  if tx.one<Int>("select id from {account} where token_hash = {hash}") is none {
-    fail error.new(401, "this token has been ended or replaced")
-  }
+  owner = tx.one<Int>("select id from {Accounts.rows()} where token_hash = {hash}")
+  if owner != by.id.account_id { fail error.new(401, "this token has been ended or replaced") }
 }
 
 type CatalogLock {}
@@ -118,15 +116,19 @@ fn lock_catalog(edit tx: Tx) {
 // ## Tables
 
 pub type Accounts {}
+Accounts is tables.Shared { name = "account" }
 
-Accounts is tables.OfMember {
-  name = "account"
-  member_column = "id"
+// All that may be shown of an account, which leaves out its token's hash.
+pub data Account is Json, Row { id: Int, name: Text, role: Role, has_token: Bool }
+
+pub fn accounts() -> sql.Rows<Account> {
+  """
+    select id, name, role, (id = {admin_id} or token_hash is not null) as has_token
+    from {Accounts.rows()}
+    """
 }
 
-pub fn accounts_to_change(admin: Admin) -> sql.Writable<Accounts, sql.Everyone> {
-  Accounts.whole().for_staff(admin.staff)
-}
+pub fn accounts_to_change(_: Admin) -> sql.Writable<Accounts, sql.Everyone> { Accounts.rows() }
 
 pub type Layers {}
 Layers is tables.Shared { name = "layer" }

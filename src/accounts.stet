@@ -1,21 +1,26 @@
-// The admin adds accounts, and makes and ends their tokens.
+// The admin adds accounts, and makes and ends their tokens. Anyone signed in may list them.
 import error
 import json { Json }
 import sql { Row }
 import server/auth
-import server/db { Tx }
-import server/http { Created }
+import server/db { Page, Tx }
+import server/http { Created, SignedIn }
 import server/row
 import server/verbs { Verbs }
-import ./access { Admin, Bearer, Role }
-import ./fields { Name }
+import ./access { Account, Admin, Bearer, Role }
+import ./fields { Name, Paging }
 
 pub fn add_routes(edit router: http.Router<Bearer>) {
+  router.read("GET /accounts", list_accounts)
   router.change("POST /accounts", add_account)
 
   // A token is never stored, so a retry can't be sent the same one. It gets a new one.
   router.change("POST /accounts/:id/token", replace_token, key: :ignored)
   router.change("DELETE /accounts/:id/token", end_token)
+}
+
+fn list_accounts(_: SignedIn<Bearer>, paging: Paging) -> Page<Account> {
+  db.page<Account>(access.accounts(), "id", paging.page())
 }
 
 data NewAccount is Json { name: Name, role: Role }

@@ -102,12 +102,34 @@ test "a curator whose token is ended can't get another by a request that was on 
   })
 }
 
+test "anyone who is signed in can list the accounts, in pages" {
+  with_server(() => {
+    _ = add_account("Curator", "curator")
+    ann = add_researcher("Researcher")
+    expect admin().post("/accounts", `{"name":"Visitor","role":"researcher"}`).status() == 201
+    first = ann.get("/accounts?limit=3")
+    expect List.filled_by(first.int_at("items.size"), at => first.json_at("items.{at}")) == [
+      `{"id":1,"name":"admin","role":"curator","has_token":true}`,
+      `{"id":2,"name":"Curator","role":"curator","has_token":true}`,
+      `{"id":3,"name":"Researcher","role":"researcher","has_token":true}`,
+    ]
+
+    last = ann.get("/accounts?limit=3&after={first.text_at("next")}")
+    expect last.json_at("items")
+      == `[{"id":4,"name":"Visitor","role":"researcher","has_token":false}]`
+    expect not last.body.contains(`"next":"`)
+    expect anonymous().get("/accounts").status() == 401
+  })
+}
+
 test "an ended token stops working, and its account and records stay for a new one" {
   with_server(() => {
     (bo, ann) = (add_account("Curator", "curator"), add_researcher("Researcher"))
     expect decide("1950 describe > A", bo).status() == 201
     for _ in 0..2 { expect admin().delete("/accounts/2/token").status() == 204 }
     expect bo.get("/layers").status() == 401
+    expect ann.get("/accounts").json_at("items.1")
+      == `{"id":2,"name":"Curator","role":"curator","has_token":false}`
     expect ann.get("/decisions").int_at("items.0.recorded_by") == 2
     expect admin().delete("/accounts/99/token").status() == 404
 
@@ -546,7 +568,7 @@ test "the ambiguous specimens are listed for another look, until they're identif
 }
 
 test "every list takes an empty `after` as its first page" {
-  list = each("/layers", "/decisions", "/layers/1/specimens", "/layers/1/review")
+  list = each("/accounts", "/layers", "/decisions", "/layers/1/specimens", "/layers/1/review")
   with_server(() => {
     _ = set_up_site()
     page = curator().get("{list}?after=")
@@ -783,6 +805,11 @@ test "changes that conflict are answered as if they took turns, while a report i
 
 // ## Access
 
+const every_hash: Sql = """
+  select encode(token_hash, spelling) from account, unnest(array['hex', 'base64']) spelling
+  where token_hash is not null
+  """
+
 fn set_up_team(name: Str) -> Customer {
   (researcher, layer) = (add_researcher(name), add_layer(name))
   decide_all([
@@ -809,7 +836,8 @@ fn set_up_team(name: Str) -> Customer {
     staff: [admin()],
     staff_only: ["POST PUT PATCH DELETE /accounts/*"],
     refused: [(researcher, "POST PUT PATCH DELETE /* except /specimens /specimens/:id/labels")],
-    never_changes: [([colleague, researcher], every_account)],
+    never_changes: [([copy colleague, copy researcher], every_account)],
+    never_sees: [([admin(), colleague, researcher], every_hash)],
   }
 }
 
