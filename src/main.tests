@@ -894,6 +894,99 @@ test "a write that a curator may make is saved, unless its token is ended while 
   })
 }
 
+// A plain model of access. `issued` has every token that was ever made, beginning with the admin's,
+// and an account's `token` is a position in it.
+data Member { role: Text, token: Int? = none }
+data Roster { accounts: List<Member>, issued: List<TestClient> }
+type Attempt = add(Text) | make_token(Int) | end_token(Int) | describe
+
+fn Roster.holder_of(self, token: Int) -> Int? {
+  @accounts.find_where(account => account.token == token).map(at => at + 1)
+}
+
+fn Roster.status_of(self, token: Int, attempt: Attempt) -> Int {
+  holder = @holder_of(token) else return 401
+  match attempt {
+    :describe => if @accounts[holder - 1].role == "curator" { 201 } else { 403 }
+    _ if token != 0 => 403
+    :make_token(1) | :end_token(1) => 409
+    :make_token(id) | :end_token(id) if id > @accounts.size => 404
+    :add(_) | :make_token(_) => 201
+    :end_token(_) => 204
+  }
+}
+
+fn Roster.try_with(edit self, token: Int, attempt: Attempt, name: Str) {
+  caller = copy @issued[token]
+  reply = match attempt {
+    :add(role) =>
+      caller.post("/accounts", json.object().put("name", name).put("role", role).finish())
+    :make_token(id) => caller.post("/accounts/{id}/token", "")
+    :end_token(id) => caller.delete("/accounts/{id}/token")
+    :describe => decide("1950 describe > {name}", caller)
+  }
+
+  expect reply.status() == @status_of(token, attempt)
+  if reply.status() >= 400 { return }
+  match attempt {
+    :add(role) => @accounts.push(Member { role })
+    :make_token(id) => {
+      @accounts[id - 1].token = @issued.size
+      @issued.push(with_token(name, reply.text_at("token")))
+    }
+    :end_token(id) => @accounts[id - 1].token = none
+    :describe => expect @holder_of(token) == reply.int_at("recorded_by")
+  }
+}
+
+test "whatever anyone tries, only the tokens that the admin has left in force work" {
+  set_time_limit(120s)
+  seed = each(0..8)
+  with_server(() => {
+    var rng = random.new(seed)
+    var roster = Roster { accounts: [Member { role: "curator", token: 0 }], issued: [admin()] }
+    for step in 0..80 {
+      id = 1 + rng.below(roster.accounts.size + 1)
+      attempt: Attempt = match rng.below(10) {
+        0 => :add("curator")
+        1 => :add("researcher")
+        2..=5 => :make_token(id)
+        6..=7 => :end_token(id)
+        else => :describe
+      }
+
+      token = if rng.below(3) == 0 { 0 } else { rng.below(roster.issued.size) }
+      roster.try_with(token, attempt, "N{step}")
+      listed = json.decode<List<access.Account>>(admin().get("/accounts").json_at("items"))
+      expect listed.map(account => (copy account.role.name, account.has_token))
+        == roster.accounts.map(account => (copy account.role, account.token is not none))
+    }
+
+    for token, caller in roster.issued {
+      expect caller.get("/layers").status()
+        == if roster.holder_of(token) is none { 401 } else { 200 }
+    }
+  })
+}
+
+test "a curator who keeps writing while their token is ended saves nothing after that" {
+  ending_turn = each(0..6)
+  with_server(() => {
+    bo = add_account("bo", "curator")
+    replies = tasks.map_index(6, i => {
+      if i != ending_turn { return decide("1950 describe > A{i}", bo) }
+      expect admin().delete("/accounts/2/token").status() == 204
+      admin().get("/decisions")
+    })
+
+    at_ending = replies[ending_turn]
+    saved = at_ending.int_at("items.size")
+    expect admin().get("/decisions").body == at_ending.body
+    expect replies.count(reply => reply.status() == 201) == saved
+    expect replies.count(reply => reply.status() == 401) == 5 - saved
+  })
+}
+
 // This finds the routes by itself, so it covers any that are added.
 test "a researcher can only add specimens and labels, and only the admin changes an account" {
   set_time_limit(5m)
