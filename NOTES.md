@@ -1,14 +1,7 @@
 # Notes
 
 ## Open questions
-SPEC.md is a short brief. These are the readings that the owner is likeliest to want changed.
-
-- **Does a query's date hide later labels?** Here it doesn't. The date picks only the classification, and every label on file counts. So once a specimen is identified again, it's settled even at the dates between the split and the new label.
-- **Does a merger end an ambiguity?** Here it does, if it unites everything that the specimen could be, since only one name is then possible. Restoring that merger makes the specimen ambiguous again.
-- **What if a label uses a name that was out of use on its day?** It's refused, since the classification of its day gives it no meaning. So is a backdated decision, or a withdrawal, that would leave a label like that.
-- **Can part of a merger be reversed?** Only by restoring all of it and merging the rest again, which can be done on one day. If the merged species has been merged again, that has to be restored first. If it has been split, the merger can no longer be restored.
-- **Which decision is responsible for an ambiguity?** Here it's the one since which the specimen hasn't been settled. If X is split into A and B, B into B and C, and then A and B are merged as A, an X is "A or C", and cites the first split, which doesn't mention C. It could cite both.
-- **Should the quotas be lower?** They allow histories that are too costly to answer from, such as thousands of decisions about one genus (README.md has the sizes). Requests then fail with an error. A quota on the decisions that touch one species would refuse such a history instead.
+- **Should the tokens from before only the admin could make them be ended?** Here they stay, as the owner asked, apart from account 1's. But nothing records who made one, so a curator who has left may still hold a token for someone else's account, or for an account that they added. Rules 8 and 9 cover that person only once the admin has gone through `GET /accounts`, and replaced or ended each such token.
 
 ## Rules that must always hold
 1. A label means what its name meant on the day that it was written.
@@ -24,6 +17,11 @@ SPEC.md is a short brief. These are the readings that the owner is likeliest to 
 11. A token is shown only in the reply that makes it, and its hash is never shown.
 
 ## Other rules
+- A query's date picks only the classification, and every label on file counts. So once a specimen is identified again, it's settled even at the dates between the split and the new label.
+- A merger of all of a specimen's candidates settles it, until the merger is restored.
+- A label whose name was out of use on its day is refused. So is a backdated decision, or a withdrawal, that would leave a label like that.
+- A merger is restored whole, and not after a split. If the merged species has been merged again, that has to be restored first. To reverse part of a merger, restore all of it and merge the rest again, which can be done on one day.
+- An ambiguity cites the one decision since which the specimen hasn't been settled, even if that doesn't mention every candidate.
 - A decision takes effect on its date. Decisions and labels that share a date count in the order that they were recorded.
 - A backdated decision that keeps a name changes what later labels with that name mean.
 - A specimen's label with the latest date always stands. Older labels narrow it down, going back as far as the first that contradicts the newer ones. That one and all before it are overruled.
@@ -36,4 +34,4 @@ SPEC.md is a short brief. These are the readings that the owner is likeliest to 
 - A server works on four requests under `/layers/:id/` at a time, and at most three for one account. The rest wait, and get 429 `busy` after 20 seconds.
 - The admin is whoever signs in by `ADMIN_TOKEN`. Any other signed-in caller who tries to change an account or a token gets 403, even for their own account or one that doesn't exist.
 - A specimen's last label can't be withdrawn.
-- The quotas are 5,000 decisions, 20 names on each side of one, 200 species united in one by mergers, 50,000 specimens in a layer and 20 labels on a specimen.
+- The quotas are 5,000 decisions, 20 names on each side of one, 200 species united in one by mergers, 50,000 specimens in a layer and 20 labels on a specimen. A few extremes fit them and still fail with an error, and README.md gives those.
