@@ -7,6 +7,9 @@ pub type Migrations {}
 // At startup the server runs any of these that it hasn't run before. To change a table, add a step
 // at the end, and never edit one that has run.
 pub Migrations is db.Schema {
+  // A statement may name no table, view or function of the database's own (access.stet).
+  plain = []
+
   steps = [
     db.app_id("ca2d1a208f84f2be"),
     idempotency_sql.create_table,

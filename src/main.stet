@@ -69,7 +69,8 @@ fn main() {
   http_config.validate(host)
 
   // A writer has to see what was saved while it waited for the catalog's lock (access.stet).
-  var opened = db.open_from_settings(db.all_read_committed())
+  var opened =
+    db.open_from_settings(db.all_read_committed(), plain: db.plain_of<database.Migrations>)
   opened.migrate<database.Migrations>()
 
   // Up to four cores serve requests. They share the database's connections, and the reports' slots.
