@@ -1,7 +1,7 @@
 # Notes
 
 ## Open questions
-- **Should the tokens from before only the admin could make them be ended?** Here they stay, as the owner asked, apart from account 1's. But nothing records who made one, so a curator who has left may still hold a token for someone else's account, or for an account that they added. Rules 8 and 9 cover that person only once the admin has gone through `GET /accounts`, and replaced or ended each such token.
+- **Should the tokens that older builds made be ended?** Here they stay, as the owner asked, apart from account 1's. But nothing records who made one, so a curator who has left may still hold a token for someone else's account, or for an account that they added. Rules 8 and 9 cover that person only once the admin has gone through `GET /accounts`, and replaced or ended each such token.
 
 ## Rules that must always hold
 1. A label means what its name meant on the day that it was written.
