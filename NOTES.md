@@ -1,11 +1,11 @@
 # Notes
 
 ## Open questions
-- **Should the tokens that older builds made be ended?** Here they stay, as the owner asked, apart from account 1's. But nothing records who made one, so a curator who has left may still hold a token for someone else's account, or for an account that they added. Rules 8 and 9 cover that person only once the admin has gone through `GET /accounts`, and replaced or ended each such token.
+None.
 
 ## Rules that must always hold
-1. A label means what its name meant on the day that it was written.
-2. A specimen is never shown as settled while its labels allow another species. One that was labeled before a split stays ambiguous until someone identifies it again.
+1. A label means what its names, or its genus, meant on its day. That's the date that it `follows`, or else the one when it was written.
+2. A specimen is never shown as settled while the labels that stand allow another species. One that was labeled before a split stays ambiguous until someone identifies it again, under a classification from after the split.
 3. Reversing a merger gives a specimen its earlier species back if its labels support that, and never guesses if they don't.
 4. Changing the classification date never changes the number of specimens.
 5. The explanation of a species list accounts for the whole change in its length.
@@ -15,16 +15,21 @@
 9. Nobody but the admin can create access, or get a token for someone else's account.
 10. Account 1 has no token but `ADMIN_TOKEN`. One that an older build made for it gets 401.
 11. A token is shown only in the reply that makes it, and its hash is never shown.
+12. An uncertain label is never narrowed by a guess. At every date, a specimen with just that label has exactly the candidates that the species it allows have between them.
 
 ## Other rules
 - A query's date picks only the classification, and every label on file counts. So once a specimen is identified again, it's settled even at the dates between the split and the new label.
 - A merger of all of a specimen's candidates settles it, until the merger is restored.
-- A label whose name was out of use on its day is refused. So is a backdated decision, or a withdrawal, that would leave a label like that.
+- A label is refused if its name, any name in its `one_of`, or its genus was out of use on its day. So is a backdated decision, or a withdrawal, that would leave a label like that, even an overruled one.
+- A genus is a name up to its first space (U+0020), or all of it if there's none. It's in use while any of its species is.
+- A label with a `genus` allows the species that were in it on the label's day, and any that a later description brings into it, whenever that's recorded. A species that only joins the genus later, by another kind of decision, isn't added. A name with `cf` allows all that its genus would.
+- A label that `follows` a date is read after all of that day's decisions, even those that are recorded later. Its own date still decides which label is newer.
 - A merger is restored whole, and not after a split. If the merged species has been merged again, that has to be restored first. To reverse part of a merger, restore all of it and merge the rest again, which can be done on one day.
-- An ambiguity cites the one decision since which the specimen hasn't been settled, even if that doesn't mention every candidate.
+- An ambiguity cites the one decision since which the specimen hasn't been settled, even if that doesn't mention every candidate. That's on the way, forward or back, from the classification that its newest label is read under. If it's settled nowhere on that way, it has `uncertain_label` and cites nothing.
 - A decision takes effect on its date. Decisions and labels that share a date count in the order that they were recorded.
 - A backdated decision that keeps a name changes what later labels with that name mean.
 - A specimen's label with the latest date always stands. Older labels narrow it down, going back as far as the first that contradicts the newer ones. That one and all before it are overruled.
+- A label with `one_of`, `genus` or `cf` is uncertain. It overrules every older label, even one that agrees with it, and even if it's overruled itself.
 - A split that reuses the names from before a merger is still a split, and restores nothing.
 - A name that has gone out of use can be given to another species. A restoration is refused while one of its names is taken.
 - A list's length counts only the species that some specimen certainly belongs to. So a split can shorten it.
@@ -33,5 +38,6 @@
 - Names are compared exactly, including their case, how an accent is encoded, and any invisible characters. A name or a specimen's number has 1 to 200 printable characters, with no space at either end, and a citation has up to 1,000. No two layers share a name, and no two specimens a number.
 - A server works on four requests under `/layers/:id/` at a time, and at most three for one account. The rest wait, and get 429 `busy` after 20 seconds.
 - The admin is whoever signs in by `ADMIN_TOKEN`. Any other signed-in caller who tries to change an account or a token gets 403, even for their own account or one that doesn't exist.
+- Tokens that older builds made stay, apart from account 1's, until the admin replaces or ends them. Nothing records who made one, so rules 8 and 9 cover a curator who made some only once the admin has done that.
 - A specimen's last label can't be withdrawn.
-- The quotas are 5,000 decisions, 20 names on each side of one, 200 species united in one by mergers, 50,000 specimens in a layer and 20 labels on a specimen. A few extremes fit them and still fail with an error, and README.md gives those.
+- The quotas are 5,000 decisions, 20 names on each side of one or in a label's `one_of`, 200 species united in one by mergers, 50,000 specimens in a layer and 20 labels on a specimen. A few extremes fit them and still fail with an error, and README.md gives those.
