@@ -23,7 +23,7 @@ pub fn history(edit tx: Tx) -> History {
 
 // What a label that's on file meant on its day.
 pub fn meaning_of(history: History, label: Usage) -> SpeciesId {
-  claim history.species[result].name == label.name
+  claim history.species[result].name == label.wording.name
     and history.species[result].is_valid_at(history.stage_of(label))
 
   history.interpret(label) else panic("no change that leaves a label without a meaning is saved")
@@ -52,7 +52,7 @@ pub fn scan_layer(
 
     last_id = (batch.last() else return).id
     rows = tx.all<LabelRow>("""
-      select specimen_id, name, date, last_decision_id from {access.labels()}
+      select specimen_id, name, date, follows, last_decision_id from {access.labels()}
       where specimen_id = any({batch.map(specimen => specimen.id)}) order by date desc, id desc
       """)
 

@@ -64,5 +64,16 @@ pub Migrations is db.Schema {
         """,
     ),
     db.step("end_stored_admin_token", "update account set token_hash = null where id = 1"),
+
+    // An older build would read such a label under the classification of its own date.
+    db.step("add_label_follows", "alter table label add column follows date").block_rollback(),
+    db.step(
+      "index_label_by_name_as_read",
+      """
+        create index concurrently if not exists label_by_name_as_read
+        on label (name, coalesce(follows, date), (follows is not null), last_decision_id)
+        """,
+    ),
+    db.step("drop_label_by_name", "drop index concurrently if exists label_by_name"),
   ]
 }

@@ -115,19 +115,19 @@ fn check_history(edit tx: Tx, changed: Recorded) {
 
 // A change affects only whether its decision's own names are in use. One that it puts out of use
 // stays so, or the next decision with that name would have failed to replay. So if any label loses
-// its meaning, the latest with that name does.
+// its meaning, the one with that name that's read under the latest classification does.
 fn check_labels(edit tx: Tx, history: History, changed: Recorded) {
   for name in changed.from + changed.to {
     latest = tx.one<Usage>("""
-      select name, date, last_decision_id from {access.labels()} where name = {name}
-      order by date desc, last_decision_id desc limit 1
+      select * from {access.labels()} where name = {name}
+      order by coalesce(follows, date) desc, follows is not null desc, last_decision_id desc limit 1
       """)
       else continue
 
     if history.interpret(latest) is none {
       fail refusals.explained(
         error.conflict(code: "breaks_label"),
-        "a label of {latest.date} says {name}, which would no longer be a name in use then",
+        "a label of {latest.wording.day()} says {name}, which would no longer be a name in use then",
       )
     }
   }

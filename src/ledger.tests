@@ -6,7 +6,7 @@ import ./model { World }
 // Records are dated from day 1 to this one. There are few, so that most share their day.
 pub const last_day = 5
 
-pub data Label { specimen: Int, name: Text }
+pub data Label { specimen: Int, name: Text, follows: Int? }
 pub type Content = decision(model.Decision) | label(Label)
 pub data Record { id: Int, day: Int, content: Content }
 pub data Ledger { records: List<Record> = [] }
@@ -26,7 +26,6 @@ pub data Meaningless { record: Record, code: Text }
 pub fn Ledger.reading(self) -> Reading {
   var reading = Reading {}, orphans = List<Record>()
   for record in @records.sorted_by(each => each.day) {
-    stage = reading.decisions.size
     match record.content {
       :decision(decision) => {
         if objection(reading.world, decision) is some(code) { fail Meaningless { record, code } }
@@ -34,6 +33,7 @@ pub fn Ledger.reading(self) -> Reading {
         reading.decisions.push(record)
       }
       :label(label) => {
+        stage = label.follows.map(day => reading.stage_on(day)) else reading.decisions.size
         if not reading.world.names_at(stage).has(label.name) { orphans.push(record) }
         meaning = model.Label { stage, name: label.name }
         reading.labels.get_or_insert(label.specimen, []).push((record, meaning))
@@ -97,7 +97,10 @@ pub fn Ledger.random_change(self, edit rng: random.Rng) -> Change {
       }
       10..=14 => if rng.choice(world.names_at(world.lines.size)) is some(name) {
         specimen = if rng.below(3) == 0 { 0 } else { rng.choice(specimens) else 0 }
-        return :add(Record { id: 0, day, content: :label(Label { specimen, name }) })
+        follows: Int? = if day < last_day and rng.below(3) == 0 { day } else { none }
+        written = if follows is none { day } else { day + 1 + rng.below(last_day - day) }
+        content: Content = :label(Label { specimen, name, follows })
+        return :add(Record { id: 0, day: written, content })
       }
       15..=18 => if rng.choice(@records) is some(record) { return :withdraw(record) }
       else => if rng.below(4) == 0 and rng.choice(specimens) is some(specimen) {
@@ -167,11 +170,14 @@ test "a change that leaves any label without a meaning leaves the latest with it
 }
 
 fn Ledger.with_latest_labels(self) -> Ledger {
-  var names = Set<Text>(), kept = List<Record>()
-  for record in @records.sorted_by(each => each.day).reversed() {
-    if record.content is :label(label) and not names.add(label.name) { continue }
-    kept.push(record)
+  var names = Set<Text>(), dropped = List<Record>()
+  for record in @records.sorted_by(each => each.place_as_read()).reversed() {
+    if record.content is :label(label) and not names.add(label.name) { dropped.push(record) }
   }
 
-  Ledger { records: kept.reversed() }
+  Ledger { records: @records.filter(record => not dropped.has(record)) }
+}
+
+fn Record.place_as_read(self) -> (Int, Bool) {
+  if @content is :label(label) and label.follows is some(day) { (day, true) } else { (@day, false) }
 }

@@ -601,6 +601,55 @@ test "a change in a list's length is explained by the decisions that touch its l
   })
 }
 
+// ## Labels that follow an earlier classification
+
+fn add_specimen(number: Str, label: Str) -> Reply {
+  curator().post("/specimens", "\{\"number\":\"{number}\",\"layer_id\":1,\"label\":{label}}")
+}
+
+fn add_label(specimen_id: Int, label: Str) -> Reply {
+  curator().post("/specimens/{specimen_id}/labels", label)
+}
+
+test "a label is read after all the decisions of the date that it follows, whenever recorded" {
+  with_server(() => {
+    _ = add_layer("Ledge")
+    decide_all(["1950 describe > A", "1980 rename A > M"])
+    label = `{"name":"A","date":"1990-01-01","follows":"1970-01-01"}`
+    id = add_specimen("F1", label).int_at("id")
+    expect curator().get("/layers/1/specimens").json_at("items.0.label") == label
+
+    // A label that was written that day would be ambiguous.
+    decide_all(["1970 split A > A B"])
+    expect candidates(id, 2000) == `["M"]`
+    expect is_refused(decide("1970 merge A B > B"), 409, "breaks_decision")
+    expect curator().delete("/decisions/2").status() == 204
+    expect is_refused(decide("1970 merge A B > B"), 409, "breaks_label")
+    expect decide("1971 merge A B > B").status() == 201
+  })
+}
+
+test "a label's own date decides which is newer, and the date that it follows what it can break" {
+  with_server(() => {
+    _ = add_layer("Ledge")
+    decide_all(["1950 describe > A B"])
+    id = add_specimen("F1", `{"name":"B","date":"1980-01-01"}`).int_at("id")
+    expect add_label(id, `{"name":"A","date":"1990-01-01","follows":"1960-01-01"}`).status() == 201
+    expect candidates(id, 2000) == `["A"]`
+    expect add_label(id, `{"name":"B","date":"1995-01-01","follows":"1960-01-01"}`).status() == 201
+    expect is_refused(decide("1970 rename B > C"), 409, "breaks_label")
+    expect decide("1970 rename A > C").status() == 201
+
+    refused = add_label(id, `{"name":"C","date":"1990-01-01","follows":"1969-12-31"}`)
+    expect is_refused(refused, 422, "unknown_name")
+    expect refused.text_at("error") == "C isn't a name in use on 1969-12-31"
+    for follows in ["1990-01-01", "1990-01-02", "0000-01-01"] {
+      body = json.object().put("name", "C").put("date", "1990-01-01").put("follows", follows)
+      expect add_label(id, body.finish()).status() == 400
+    }
+  })
+}
+
 // ## Random histories
 
 fn date_of(day: Int) -> Text { "1970-01-{(day + 1).zero_pad(2)}" }
@@ -613,7 +662,8 @@ fn send(change: Change, number: Str) -> Reply {
       curator().post("/decisions", body.put("from", decision.from).put("to", decision.to).finish())
     }
     :add(Record { day, content: :label(label), .. }) => {
-      body = json.object().put("name", label.name).put("date", date_of(day))
+      var body = json.object().put("name", label.name).put("date", date_of(day))
+      if label.follows is some(followed) { body = body.put("follows", date_of(followed)) }
       if label.specimen != 0 {
         return curator().post("/specimens/{label.specimen}/labels", body.finish())
       }
@@ -633,14 +683,14 @@ fn as_saved(change: Change, reply: Reply) -> Change {
   expect reply.status() == if change is :add(_) { 201 } else { 204 }
   :add(record) = change else return change
   id = reply.int_at("id")
-  :label(ledger.Label { specimen: 0, name }) =
-    record.content else return :add(Record { ..record, id })
+  :label(label) = record.content else return :add(Record { ..record, id })
+  if label.specimen != 0 { return :add(Record { ..record, id }) }
 
   label_id = curator().get("/specimens/{id}").int_at("labels.0.id")
   :add(Record {
     id: label_id,
     day: record.day,
-    content: :label(ledger.Label { specimen: id, name }),
+    content: :label(ledger.Label { ..label, specimen: id }),
   })
 }
 

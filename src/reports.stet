@@ -16,7 +16,7 @@ import ./fauna { Group, SpeciesList }
 import ./fields { AsOf, Name }
 import ./layers { Layer }
 import ./refusals
-import ./taxonomy { History, SpeciesId }
+import ./taxonomy { History, SpeciesId, Wording }
 import ./translation { Translation, translate }
 
 pub fn add_routes(edit router: http.Router<Bearer>) {
@@ -108,8 +108,8 @@ type PageSize = Int where 1 <= it <= 100
 // These lists are filtered after they're read, so the database can't page them.
 data Window is http.Query { after: Int? = none, limit: PageSize = 100 }
 
-data NewestLabel is Json { name: Text, date: Date }
-data Entry is Json { id: Int, number: Text, label: NewestLabel, translation: Translation }
+// `label` is the specimen's newest.
+data Entry is Json { id: Int, number: Text, label: Wording, translation: Translation }
 
 fn list_specimens(_: SignedIn<Bearer>, id: Int, as_of: AsOf, window: Window) -> Page<Entry> {
   in_turn(() => db.snapshot(tx => {
@@ -157,7 +157,7 @@ fn page_of_specimens(
     items.push(Entry {
       id: specimen.id,
       number: specimen.number,
-      label: NewestLabel { name: newest.name, date: newest.date },
+      label: newest.wording,
       translation: translate(history, weighed, stage),
     })
 

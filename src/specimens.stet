@@ -14,7 +14,7 @@ import ./catalog
 import ./evidence
 import ./fields { AsOf, Name, RecordDate }
 import ./refusals
-import ./taxonomy { Usage }
+import ./taxonomy { Usage, Wording }
 import ./translation { Translation, translate }
 
 pub fn add_routes(edit router: http.Router<Bearer>) {
@@ -33,13 +33,20 @@ data Specimen is Json, Row { id: Id<Specimens>, number: Text, layer_id: Int }
 
 data Label is Json, Row {
   id: Id<Labels>,
-  name: Text,
-  date: Date,
+  wording: Flat<Wording>,
   identified_by: Text?,
   recorded_by: Int,
 }
 
-data NewLabel is Json { name: Name, date: RecordDate, identified_by: Name? = none }
+data NewLabel is Json {
+  name: Name,
+  date: RecordDate,
+  follows: RecordDate? = none,
+  identified_by: Name? = none,
+} where follows is none or (follows is some(day) and day < date), "`follows` must be before `date`"
+
+fn NewLabel.wording(self) -> Wording { Wording { name: @name, date: @date, follows: @follows } }
+
 data NewSpecimen is Json { number: Name, layer_id: Int, label: NewLabel }
 
 fn add_specimen(researcher: Researcher, edit tx: Tx, new: NewSpecimen) -> Created<Specimen> {
@@ -89,23 +96,21 @@ fn count_labels(edit tx: Tx, specimen_id: Int) -> Int {
 fn save_label(researcher: Researcher, edit tx: Tx, specimen: Specimen, new: NewLabel) -> Label {
   claim before access.labels_to_add(_) {
     any taxonomy.History.interpret(_, usage) returned meaning {
-      meaning is not none and usage.name == new.name and usage.date == new.date
+      meaning is not none and usage.wording == new.wording()
     }
   }
 
   fields.refuse_future(new.date)
-  history = catalog.history(edit tx)
-  unknown = refusals.unknown_name(new.name, new.date)
+  (history, wording) = (catalog.history(edit tx), new.wording())
+  unknown = refusals.unknown_name(wording.name, wording.day())
   last_decision_id = history.decisions.map(decision => decision.id).max() else fail unknown
-  if history.interpret(Usage { name: new.name, date: new.date, last_decision_id }) is none {
-    fail unknown
-  }
+  if history.interpret(Usage { wording, last_decision_id }) is none { fail unknown }
 
   row.required(tx.execute_one<Label>("""
     insert into {access.labels_to_add(researcher)}
-      (specimen_id, name, date, last_decision_id, identified_by, recorded_by)
-    values ({specimen.id}, {new.name}, {new.date}, {last_decision_id}, {new.identified_by},
-      {researcher.account_id})
+      (specimen_id, name, date, follows, last_decision_id, identified_by, recorded_by)
+    values ({specimen.id}, {wording.name}, {wording.date}, {wording.follows}, {last_decision_id},
+      {new.identified_by}, {researcher.account_id})
     returning *
     """))
 }
@@ -128,7 +133,7 @@ fn withdraw_label(curator: Curator, edit tx: Tx, id: Int, label_id: Int) {
 data StoredLabel is Row { label: Label, last_decision_id: Int }
 
 fn StoredLabel.usage(self) -> Usage {
-  Usage { name: @label.name, date: @label.date, last_decision_id: @last_decision_id }
+  Usage { wording: @label.wording.value, last_decision_id: @last_decision_id }
 }
 
 data LabelView is Json { label: Flat<Label>, is_overruled: Bool }

@@ -1,5 +1,5 @@
 // The classification through time, worked out by replaying the curators' decisions in order.
-part effects, partition
+part effects, partition, usage
 
 import json { Json }
 import sql { Row }
@@ -143,36 +143,6 @@ pub fn History.stage_on(self, date: Date) -> Stage {
   claim every at, decision in @decisions { (at < result) == (decision.date <= date) }
 
   @decisions.partition_point(decision => decision.date <= date)
-}
-
-// A name as it was written on a label. `last_decision_id` is the newest decision that was on file
-// when the label was recorded, which places it among the decisions of its own date.
-pub data Usage is Row { name: Text, date: Date, last_decision_id: Int }
-
-pub fn History.stage_of(self, usage: Usage) -> Stage {
-  // A label follows the decisions of earlier days, and those of its own day that were on file.
-  claim 0 <= result <= @decisions.size
-  claim every at, decision in @decisions {
-    (at < result)
-      == (decision.date < usage.date
-        or (decision.date == usage.date and decision.id <= usage.last_decision_id))
-  }
-
-  @decisions.partition_point(each => (each.date, each.id) <= (usage.date, usage.last_decision_id))
-}
-
-pub fn History.interpret(self, usage: Usage) -> SpeciesId? {
-  claim if result is some(id) {
-    @species[id].name == usage.name and @species[id].is_valid_at(@stage_of(usage))
-  }
-
-  claim every at, each in @species {
-    if each.name == usage.name and each.is_valid_at(@stage_of(usage)) {
-      result is some(id) and Int(id) == at
-    }
-  }
-
-  @meaning(usage.name, @stage_of(usage))
 }
 
 // What `name` meant at `stage`, or none if it wasn't in use.
