@@ -3,7 +3,7 @@ import error
 import sql { Row }
 import server/db { Tx }
 import ./access
-import ./taxonomy { Decision, History, Refused, SpeciesId, Usage }
+import ./taxonomy { Decision, History, Meaning, Refused, Usage }
 
 pub fn decisions(edit tx: Tx) -> List<Decision> {
   tx.all<Decision>("select id, date, kind, from_names, to_names from {access.decisions()}")
@@ -22,11 +22,14 @@ pub fn history(edit tx: Tx) -> History {
 }
 
 // What a label that's on file meant on its day.
-pub fn meaning_of(history: History, label: Usage) -> SpeciesId {
-  claim history.species[result].name == label.wording.name
-    and history.species[result].is_valid_at(history.stage_of(label))
+pub fn meaning_of(history: History, label: Usage) -> Meaning {
+  claim result is :species(id)
+    and history.species[id].name == label.wording.name
+    and history.species[id].is_valid_at(history.stage_of(label))
 
-  history.interpret(label) else panic("no change that leaves a label without a meaning is saved")
+  :species(
+    history.interpret(label) else panic("no change that leaves a label without a meaning is saved")
+  )
 }
 
 data SpecimenRow is Row { id: Int, number: Text }
@@ -66,8 +69,8 @@ pub fn scan_layer(
 }
 
 // Counts a layer's specimens by what their labels meant.
-pub fn count_by_labels(edit tx: Tx, history: History, layer_id: Int) -> Map<List<SpeciesId>, Int> {
-  var counts = Map<List<SpeciesId>, Int>()
+pub fn count_by_labels(edit tx: Tx, history: History, layer_id: Int) -> Map<List<Meaning>, Int> {
+  var counts = Map<List<Meaning>, Int>()
   scan_layer(edit tx, layer_id, 0, specimen => {
     counts.increment(specimen.labels.map(label => meaning_of(history, label)))
     true

@@ -43,7 +43,7 @@ test "a report's memory doesn't grow with its groups times its decisions" {
   for _ in 0..100 { lines.extend(cycle) }
   history = helpers.history_of(lines)
   label = history.meaning("S", 2) else panic("the merger made S")
-  groups = List.filled(2000, Group { labels: [label], specimens: 1 })
+  groups = List.filled(2000, Group { labels: [:species(label)], specimens: 1 })
 
   // Their possible species would take over 3 MB together.
   lengths = tasks.isolated(limits: tasks.Limits { memory: 1 << 20 }, () => {

@@ -3,34 +3,38 @@ part weighing, verdicts
 
 import json { Json }
 import ./lineages
-import ./taxonomy { History, Species, SpeciesId, Stage }
+import ./taxonomy { History, Meaning, Species, SpeciesId, Stage }
 
 // This doesn't depend on the date that's asked about.
 pub data Evidence {
   possible: List<read Species>,  // Every species, of any date, that the specimen could belong to.
-  named_from: Stage,  // Before this, its species might not have been described yet.
-  settled_at: Stage,  // When the newest label's name took on the meaning that it has there.
-  labels_used: Int,  // The labels older than these were overruled.
+  named_from: Stage,             // Before this, its species might not have been described yet.
+  labels_used: Int,              // The labels older than these were overruled.
 }
 
 // `labels` has what each label meant on its day, newest first. The newest always stands. Older ones
 // narrow it down, as when a specimen was A before it was relabeled as the merger of A and B. But
 // one that contradicts the newer ones was a mistake, and it had already replaced those before it.
-pub fn weigh(history: History, labels: [SpeciesId]) -> Evidence {
+// An uncertain label overrules all that are older, since whoever wrote it doubted them.
+pub fn weigh(history: History, labels: [Meaning]) -> Evidence {
+  from history
+
   require not labels.is_empty()
 
-  // Take any animal that the labels could all be right about. None of them is then overruled, and
-  // every species that the animal ever belongs to is among the possible ones.
+  // Take any animal that the labels could all be right about. Only an uncertain one then overrules
+  // any, and every species that the animal ever belongs to is among the possible ones.
   claim every path: List<lineages.Id> {
     if could_be(history, path, labels) {
-      result.labels_used == labels.size and every species in history.species {
-        if passes_through(path, species) { result.possible.has(species) }
-      }
+      (result.labels_used == labels.size or labels[result.labels_used - 1].is_uncertain())
+        and every species in history.species {
+          if passes_through(path, species) { result.possible.has(species) }
+        }
     }
   }
 
   // The same goes for the labels that are left, if some were overruled.
   claim 1 <= result.labels_used <= labels.size
+  claim every at in 1..result.labels_used { not labels[at - 1].is_uncertain() }
   claim every path: List<lineages.Id> {
     if could_be(history, path, labels[..result.labels_used]) {
       every species in history.species {
@@ -40,7 +44,7 @@ pub fn weigh(history: History, labels: [SpeciesId]) -> Evidence {
   }
 
   // Nothing else is left open. Each possible species is that of an animal which fits the labels,
-  // and a label is overruled only if no animal fits both it and the newer ones.
+  // and a label is overruled only by an uncertain one, or if no animal fits it and the newer ones.
   claim every species in result.possible {
     history.species.has(species) and any life: List<lineages.Id> {
       fits(history, life, labels[..result.labels_used]) and passes_through(life, species)
@@ -49,7 +53,7 @@ pub fn weigh(history: History, labels: [SpeciesId]) -> Evidence {
 
   claim result.possible.all_distinct(species => (species.name, species.since))
   claim every path: List<lineages.Id> {
-    if result.labels_used < labels.size {
+    if result.labels_used < labels.size and not labels[result.labels_used - 1].is_uncertain() {
       not could_be(history, path, labels[..result.labels_used + 1])
     }
   }
@@ -79,23 +83,25 @@ pub fn weigh(history: History, labels: [SpeciesId]) -> Evidence {
     invariant history.graph.is_unbroken(within)
     invariant if within is some(so_far) { is_pinned(history, so_far, labels[..at]) }
 
-    agreed = history.species[label].lineages.filter(id => lineages.is_within(id, within))
+    var agreed = history.lineages_allowed_by(label)
+    agreed.retain(id => lineages.is_within(id, within))
     if agreed.is_empty() { break }
-    prove every id in agreed { history.graph.is_current(id, history.species[label].since) } by {
-      taxonomy.held_lineage_is_current(history, Int(label), id, history.species[label].since)
+    prove if label is :species(only) {
+      every id in agreed { history.graph.is_current(id, history.species[only].since) }
     }
 
     within = history.graph.through(agreed, within)
     labels_used += 1
+    if label.is_uncertain() { break }
   }
 
-  traced = within else panic("every species has a lineage")
+  traced = within else panic("every label allows some lineage")
   possible: List<read Species> = history.species_with(traced).map(id => history.species[id])
   named_from = last_description(history, possible)
   proof species_are_distinct(history)
   proof traced_species_fit(history, traced, labels[..labels_used])
   proof last_description_fits(history, traced, labels[..labels_used], possible, named_from)
-  Evidence { possible, named_from, settled_at: history.species[labels[0]].since, labels_used }
+  Evidence { possible, named_from, labels_used }
 }
 
 // The stage of the last description that brought in one of `possible`, or 0 if there was none.
@@ -119,14 +125,14 @@ spec fn passes_through(path: [lineages.Id], species: Species) -> Bool {
 }
 
 // Whether an animal that's in these lineages in turn fits every one of `labels`.
-spec fn could_be(history: History, path: [lineages.Id], labels: [SpeciesId]) -> Bool {
+spec fn could_be(history: History, path: [lineages.Id], labels: [Meaning]) -> Bool {
   history.graph.is_path(path) and every label in labels {
-    Int(label) < history.species.size and passes_through(path, history.species[label])
+    any id in path { history.allows_lineage(label, id) }
   }
 }
 
 // The same, for the whole life of an animal.
-spec fn fits(history: History, life: [lineages.Id], labels: [SpeciesId]) -> Bool {
+spec fn fits(history: History, life: [lineages.Id], labels: [Meaning]) -> Bool {
   history.graph.is_life(life) and could_be(history, life, labels)
 }
 
@@ -202,17 +208,18 @@ fn standing(names: Set<Str>, may_be_undescribed: Bool) -> Standing {
 }
 
 // If the specimen is ambiguous at `stage`, returns the stage of the decision that's to blame: the
-// last one to unsettle it on the way there from its newest label, which may be a way back in time.
-pub fn Evidence.unsettled_by(self, stage: Stage) -> Stage? {
+// last one to unsettle it on the way there from `read_at`, where its newest label is read. That may
+// be a way back in time. An uncertain label can leave it unsettled all the way, with none to blame.
+pub fn Evidence.unsettled_by(self, read_at: Stage, stage: Stage) -> Stage? {
   if @verdict_at(stage).status is not :ambiguous { return none }
   turns = @turns()
-  cause = if stage > @settled_at {
-    turns.last_where(turn => turn.stage <= stage and turn.before.status is :settled)
+  cause = if stage > read_at {
+    turns.last_where(turn => read_at < turn.stage <= stage and turn.before.status is :settled)
   } else {
-    turns.first_where(turn => turn.stage > stage and turn.after.status is :settled)
+    turns.first_where(turn => stage < turn.stage <= read_at and turn.after.status is :settled)
   }
 
-  cause?.stage else panic("a specimen is settled on the day of its newest label")
+  cause?.stage
 }
 
 table status_of(candidates: Size, may_be_undescribed: Bool) -> Status {

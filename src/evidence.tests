@@ -65,20 +65,45 @@ test "a specimen has no name before its species is described" {
   expect called(history, ["1985 A"], 1940) == "?"
 }
 
+test "an uncertain label overrules older ones, and narrows a newer one or is overruled by it" {
+  history = history_of(["1950 describe > A B C", "1970 merge A B C > M", "1990 restore M > A B C"])
+  expect called(history, ["1955 A", "1960 A or B"], 1995) == "A B"
+  expect called(history, ["1955 A or C", "1960 A or B"], 1995) == "A B"
+  expect called(history, ["1955 A", "1960 A or B", "1980 M"], 1995) == "A B"
+  expect called(history, ["1960 A or B"], 1980) == "M"
+  expect evidence_of(history, ["1955 C", "1960 A or B", "1995 C"]).labels_used == 1
+}
+
+test "an uncertain label's ambiguity cites a decision only if it's settled on the way there" {
+  history = history_of([
+    "1950 describe > X",
+    "1960 split X > A B",
+    "1970 rename B > C",
+    "1980 merge A C > M",
+    "1990 restore M > A C",
+  ])
+
+  weighed = evidence_of(history, ["1975 A or C"])
+  expect [2, 3, 4, 5].map(stage => weighed.unsettled_by(3, stage)) == [none, none, none, 5]
+  expect [2, 3, 4, 5].map(stage => weighed.unsettled_by(5, stage)) == [4, 4, none, none]
+}
+
 test "translations agree with a list of every possible animal" {
   for seed in 0..1500 {
     var rng = random.new(seed)
     world = model.random_world(edit rng, 2 + seed % 13)
     history = history_in(world)
-    for _ in 0..6 {
+    for _ in 0..10 {
       labels = world.random_labels(edit rng)
       weighed = weigh(history, meanings_in(history, labels))
+      expect weighed.labels_used == world.standing(labels).size
+      read_at = labels[labels.size - 1].stage
       for stage in 0..=world.lines.size {
         (verdict, expected) = (weighed.verdict_at(stage), world.translate(labels, stage))
         expect verdict.names() == expected
         expect (verdict.status is :ambiguous) == (expected.size > 1)
         expect (verdict.status is :undescribed) == (expected == ["?"])
-        expect weighed.unsettled_by(stage) == world.blame(labels, stage)
+        expect weighed.unsettled_by(read_at, stage) == world.blame(labels, stage)
       }
     }
   }

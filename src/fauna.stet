@@ -1,11 +1,11 @@
 // The species list of a collection of specimens.
 import json { Json }
 import ./evidence { Status, Verdict, weigh }
-import ./taxonomy { History, SpeciesId, Stage }
+import ./taxonomy { History, Meaning, Stage }
 
 // Specimens whose labels mean the same. Their evidence can be as large as the history, so a report
 // weighs one group at a time, and doesn't keep it.
-pub data Group { labels: List<SpeciesId>, specimens: Size } where not labels.is_empty()
+pub data Group { labels: List<Meaning>, specimens: Size } where not labels.is_empty()
 
 pub data Listed is Json { name: Text, specimens: Int }
 pub data Unresolved is Json { candidates: List<Text>, may_be_undescribed: Bool, specimens: Int }

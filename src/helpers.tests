@@ -2,7 +2,7 @@
 import time { Date }
 import ./evidence { Evidence }
 import ./model
-import ./taxonomy { Decision, History, Kind, SpeciesId }
+import ./taxonomy { Decision, History, Kind, Meaning, SpeciesId }
 
 pub fn new_year(year: Int) -> Date { Date.of(year, 1, 1) else panic("a test's year is in range") }
 
@@ -23,26 +23,38 @@ pub fn history_of(lines: [Str]) -> History {
   taxonomy.replay(List.filled_by(lines.size, at => decision(lines[at], at + 1)))
 }
 
-// Reads labels such as "1960 A", from the oldest.
-fn meanings_of(history: History, labels: [Str]) -> List<SpeciesId> {
-  meanings = labels.map(label => {
-    [year, name] = label.words().list() else panic("a label has a year and a name")
-    stage = history.stage_on(new_year(year.to_int() else panic("a label starts with a year")))
-    history.meaning(name, stage) else panic("a test's label has a name of its day")
-  })
-
-  meanings.reversed()
+fn meaning_at(history: History, stage: Int, says: model.Says) -> Meaning {
+  match says {
+    :name(name) => :species(species_at(history, stage, name))
+    :one_of(names) => :one_of(names.map(name => species_at(history, stage, name)))
+  }
 }
 
+fn species_at(history: History, stage: Int, name: Str) -> SpeciesId {
+  history.meaning(name, stage) else panic("a test's label has a name of its day")
+}
+
+// Reads labels such as "1960 A" or "1960 A or B", from the oldest.
 pub fn evidence_of(history: History, labels: [Str]) -> Evidence {
-  evidence.weigh(history, meanings_of(history, labels))
+  meanings = labels.map(label => {
+    words = label.words().list()
+    year = words[0].to_int() else panic("a label starts with a year")
+    says: model.Says = match words[1..] {
+      [name] => :name(name)
+      [one, "or", other] => :one_of([copy one, copy other])
+      else => panic("a label has one of those forms")
+    }
+
+    meaning_at(history, history.stage_on(new_year(year)), says)
+  })
+
+  evidence.weigh(history, meanings.reversed())
 }
 
 pub fn history_in(world: model.World) -> History { history_of(world.lines.map(line => line[..])) }
 
-pub fn meanings_in(history: History, labels: [model.Label]) -> List<SpeciesId> {
-  lines = labels.map(label => "{1900 + label.stage} {label.name}")
-  meanings_of(history, lines.map(line => line[..]))
+pub fn meanings_in(history: History, labels: [model.Label]) -> List<Meaning> {
+  labels.reversed().map(label => meaning_at(history, label.stage, label.says))
 }
 
 // The species list that the model's translations make.

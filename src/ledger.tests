@@ -35,7 +35,7 @@ pub fn Ledger.reading(self) -> Reading {
       :label(label) => {
         stage = label.follows.map(day => reading.stage_on(day)) else reading.decisions.size
         if not reading.world.names_at(stage).has(label.name) { orphans.push(record) }
-        meaning = model.Label { stage, name: label.name }
+        meaning = model.Label { stage, says: :name(label.name) }
         reading.labels.get_or_insert(label.specimen, []).push((record, meaning))
       }
     }

@@ -738,7 +738,7 @@ fn expect_specimens(reading: Reading, day: Int) {
 
     newest_first = reading.labels[id].reversed()
     standing = reading.world.standing(reading.labels_of(id))
-    expect listed.text_at("items.{at}.label.name") == newest_first[0].1.name
+    expect newest_first[0].1.says == :name(listed.text_at("items.{at}.label.name"))
     expect ids_at(shown, "labels") == newest_first.map(((record, _)) => record.id)
     for age in 0..newest_first.size {
       expect shown.json_at("labels.{age}.is_overruled") == "{age >= standing.size}"
@@ -769,7 +769,7 @@ fn expect_between(reading: Reading, from_day: Int, to_day: Int) {
   period = "from={date_of(from_day)}&to={date_of(to_day)}"
   for name in reading.world.names_at(from) {
     expect translation_at(curator().get("/translation?name={name}&{period}"), "translation")
-      == translated(reading, [model.Label { stage: from, name }], to_day)
+      == translated(reading, [model.Label { stage: from, says: :name(name) }], to_day)
   }
 
   var causes = List<Int>()

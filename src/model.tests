@@ -12,7 +12,8 @@ pub data Animal {
 // `lines` has the decisions, as in "1901 merge A B > C". Stage n begins in the year 1900 + n.
 pub data World { lines: List<Text>, animals: List<Animal> }
 
-pub data Label { stage: Int, name: Text }
+pub type Says = name(Text) | one_of(List<Text>)
+pub data Label { stage: Int, says: Says }
 
 pub fn World.names_at(self, stage: Int) -> List<Text> {
   Set.of(@animals.map(animal => copy animal.names[stage])).keys().filter(n => n != "?").sorted()
@@ -95,7 +96,8 @@ pub fn random_world(edit rng: random.Rng, decisions: Int) -> World {
   world
 }
 
-// From the oldest. Most are right about one animal, and the others are guesses.
+// From the oldest. Most are right about one animal, and the others are guesses. Some specimens'
+// are out of the order of their stages, as labels that follow an earlier date can be.
 pub fn World.random_labels(self, edit rng: random.Rng) -> List<Label> {
   animal = @animals[rng.below(@animals.size)]
   var labels = List<Label>()
@@ -104,20 +106,39 @@ pub fn World.random_labels(self, edit rng: random.Rng) -> List<Label> {
     names = @names_at(stage)
     is_guess = rng.below(5) == 0 or animal.names[stage] == "?"
     name = if is_guess { names[rng.below(names.size)] } else { animal.names[stage] }
-    labels.push(Label { stage, name })
+    labels.push(Label { stage, says: random_wording(edit rng, name, names) })
   }
 
-  labels.sorted_by(label => label.stage)
+  if rng.below(4) == 0 { labels } else { labels.sorted_by(label => label.stage) }
+}
+
+// Something to write for `name`, which is among `in_use`. Most are plain.
+pub fn random_wording(edit rng: random.Rng, name: Str, in_use: [Text]) -> Says {
+  var others = in_use.filter(other => other != name)
+  if rng.below(4) > 0 or others.is_empty() { return :name(name) }
+  rng.shuffle(edit others)
+  var names = [copy name] + others.first_items(1 + rng.below(2))
+  rng.shuffle(edit names)
+  :one_of(names)
+}
+
+fn Animal.fits(self, label: Label) -> Bool {
+  match label.says {
+    :name(name) => @names[label.stage] == name
+    :one_of(names) => names.has(@names[label.stage])
+  }
 }
 
 fn World.fitting(self, labels: [Label]) -> List<Animal> {
-  @animals.filter(animal => labels.all(label => animal.names[label.stage] == label.name))
+  @animals.filter(animal => labels.all(label => animal.fits(label)))
 }
 
-// The longest run of the newest labels that some animal fits.
+// The longest run of the newest labels that some animal fits, in which only the oldest may be
+// uncertain.
 pub fn World.standing(self, labels: [Label]) -> List<Label> {
   for first in 0..labels.size {
-    if @fitting(labels[first..]).size > 0 { return copy labels[first..] }
+    is_doubted = labels[first + 1..].any(label => label.says is not :name(_))
+    if not is_doubted and @fitting(labels[first..]).size > 0 { return copy labels[first..] }
   }
 
   panic("the newest label names some animal")
@@ -129,14 +150,14 @@ pub fn World.translate(self, labels: [Label], stage: Int) -> List<Text> {
 }
 
 // Walks from the newest label to `stage`, and returns the last decision that made the specimen
-// ambiguous, if it still is.
+// ambiguous, if one did and it still is.
 pub fn World.blame(self, labels: [Label], stage: Int) -> Int? {
   var at = labels[labels.size - 1].stage, cause: Int? = none
   while at != stage {
     next = at + (stage - at).sign()
     if @translate(labels, next).size == 1 {
       cause = none
-    } else if cause is none {
+    } else if @translate(labels, at).size == 1 {
       cause = max(at, next)
     }
 

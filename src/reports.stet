@@ -16,7 +16,7 @@ import ./fauna { Group, SpeciesList }
 import ./fields { AsOf, Name }
 import ./layers { Layer }
 import ./refusals
-import ./taxonomy { History, SpeciesId, Wording }
+import ./taxonomy { History, Meaning, Wording }
 import ./translation { Translation, translate }
 
 pub fn add_routes(edit router: http.Router<Bearer>) {
@@ -44,17 +44,19 @@ data Answer is Json { name: Text, from: Date, to: Date, translation: Translation
 // Translates a label that needn't be on file.
 fn translate_name(_: SignedIn<Bearer>, edit tx: Tx, asked: Question) -> Answer {
   history = catalog.history(edit tx)
-  meaning = history.meaning(asked.name, history.stage_on(asked.from))
-    else fail refusals.unknown_name(asked.name, asked.from)
+  read_at = history.stage_on(asked.from)
+  meaning =
+    history.meaning(asked.name, read_at) else fail refusals.unknown_name(asked.name, asked.from)
 
   to = asked.to else fields.today()
-  translated = translate(history, evidence.weigh(history, [meaning]), history.stage_on(to))
+  weighed = evidence.weigh(history, [:species(meaning)])
+  translated = translate(history, weighed, read_at, history.stage_on(to))
   Answer { name: asked.name, from: asked.from, to, translation: translated }
 }
 
 // What a report on a whole layer needs. It's read first, so that no transaction stays open during
 // the work.
-data Collection { layer: Layer, history: History, counts: Map<List<SpeciesId>, Int> }
+data Collection { layer: Layer, history: History, counts: Map<List<Meaning>, Int> }
 
 fn read_collection(layer_id: Int) -> Collection {
   db.snapshot(tx => {
@@ -137,7 +139,7 @@ fn page_of_specimens(
   var items = List<Entry>(), next: Text? = none
 
   // so that specimens which are labeled alike are weighed once
-  var unwanted = Set<List<SpeciesId>>()
+  var unwanted = Set<List<Meaning>>()
   catalog.scan_layer(edit tx, layer_id, window.after else 0, specimen => {
     labels = specimen.labels.map(each => catalog.meaning_of(history, each))
     if unwanted.has(labels) { return true }
@@ -158,7 +160,7 @@ fn page_of_specimens(
       id: specimen.id,
       number: specimen.number,
       label: newest.wording,
-      translation: translate(history, weighed, stage),
+      translation: translate(history, weighed, history.stage_of(newest), stage),
     })
 
     true

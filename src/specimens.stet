@@ -155,10 +155,11 @@ fn show_specimen(_: SignedIn<Bearer>, edit tx: Tx, id: Int, as_of: AsOf) -> Spec
   weighed =
     evidence.weigh(history, labels.map(each => { catalog.meaning_of(history, each.usage()) }))
 
+  read_at = history.stage_of(labels[0].usage())
   SpecimenView {
     specimen: Flat(specimen),
     on,
-    translation: translate(history, weighed, history.stage_on(on)),
+    translation: translate(history, weighed, read_at, history.stage_on(on)),
     labels: List.filled_by(labels.size, at => {
       LabelView { label: Flat(labels[at].label), is_overruled: at >= weighed.labels_used }
     }),

@@ -5,15 +5,29 @@ import time { Date }
 import ./evidence { Evidence, Verdict }
 import ./taxonomy { Decision, History, Kind, Stage }
 
-pub data Translation is Json { verdict: Flat<Verdict>, ambiguous_because: Cited? }
+// `uncertain_label` is true or left out.
+pub data Translation is Json {
+  verdict: Flat<Verdict>,
+  ambiguous_because: Cited?,
+  uncertain_label: Bool?,
+}
 
-pub fn translate(history: History, weighed: Evidence, stage: Stage) -> Translation {
+// `read_at` is the classification that the specimen's newest label is read under.
+pub fn translate(history: History, weighed: Evidence, read_at: Stage, stage: Stage) -> Translation {
   claim result.verdict.value == weighed.verdict_at(stage)
-  claim (result.ambiguous_because is not none) == (result.verdict.value.status is :ambiguous)
 
+  // An ambiguous verdict gives exactly one reason, and no other gives any.
+  claim (result.ambiguous_because is not none or result.uncertain_label == true)
+    == (result.verdict.value.status is :ambiguous)
+  claim result.uncertain_label is none
+    or (result.uncertain_label == true and result.ambiguous_because is none)
+
+  (verdict, cause) = (weighed.verdict_at(stage), weighed.unsettled_by(read_at, stage))
+  is_label_to_blame = verdict.status is :ambiguous and cause is none
   Translation {
-    verdict: Flat(weighed.verdict_at(stage)),
-    ambiguous_because: weighed.unsettled_by(stage).map(cause => cite(history.decision_into(cause))),
+    verdict: Flat(verdict),
+    ambiguous_because: cause.map(turn => cite(history.decision_into(turn))),
+    uncertain_label: if is_label_to_blame { true } else { none },
   }
 }
 

@@ -31,6 +31,31 @@ pub fn History.stage_of(self, usage: Usage) -> Stage {
   @decisions.partition_point(each => (each.date, each.id) <= place)
 }
 
+// The species that a label allows.
+pub type Meaning = species(SpeciesId) | one_of(List<SpeciesId>)
+
+pub fn Meaning.is_uncertain(self) -> Bool { self is not :species(_) }
+
+pub spec fn History.allows(self, label: Meaning, id: SpeciesId) -> Bool {
+  Int(id) < @species.size and match label {
+    :species(only) => id == only
+    :one_of(ids) => ids.has(id)
+  }
+}
+
+pub spec fn History.allows_lineage(self, label: Meaning, lineage: lineages.Id) -> Bool {
+  any id: SpeciesId { @allows(label, id) and @species[id].lineages.has(lineage) }
+}
+
+pub fn History.lineages_allowed_by(self, label: Meaning) -> List<lineages.Id> {
+  claim every lineage: lineages.Id { result.has(lineage) == @allows_lineage(label, lineage) }
+
+  match label {
+    :species(id) => copy @species[id].lineages
+    :one_of(ids) => @lineages_of(ids)
+  }
+}
+
 pub fn History.interpret(self, usage: Usage) -> SpeciesId? {
   claim if result is some(id) {
     @species[id].name == usage.wording.name and @species[id].is_valid_at(@stage_of(usage))

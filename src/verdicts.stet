@@ -8,7 +8,7 @@ spec fn is_called(history: History, life: [lineages.Id], name: Str, stage: Stage
 }
 
 // The candidates are exactly the names of the animals that fit the labels which stand.
-pub proof fn candidates_are_exact(history: History, labels: [SpeciesId], stage: Stage, name: Text) {
+pub proof fn candidates_are_exact(history: History, labels: [Meaning], stage: Stage, name: Text) {
   require not labels.is_empty(), weigh(history, labels) returns _
 
   spec weighed = weigh(history, labels)
@@ -18,7 +18,7 @@ pub proof fn candidates_are_exact(history: History, labels: [SpeciesId], stage: 
 }
 
 // A verdict warns exactly if one of those animals had no name yet.
-pub proof fn undescribed_is_exact(history: History, labels: [SpeciesId], stage: Stage) {
+pub proof fn undescribed_is_exact(history: History, labels: [Meaning], stage: Stage) {
   require history.is_complete(), not labels.is_empty(), weigh(history, labels) returns _
 
   spec weighed = weigh(history, labels)
@@ -28,7 +28,7 @@ pub proof fn undescribed_is_exact(history: History, labels: [SpeciesId], stage: 
 }
 
 // A specimen is settled as a species exactly if every one of those animals belongs to it.
-pub proof fn settled_is_exact(history: History, labels: [SpeciesId], stage: Stage, name: Text) {
+pub proof fn settled_is_exact(history: History, labels: [Meaning], stage: Stage, name: Text) {
   require history.is_complete(), not labels.is_empty(), weigh(history, labels) returns _
 
   spec weighed = weigh(history, labels)
@@ -83,19 +83,19 @@ pub proof fn settled_is_exact(history: History, labels: [SpeciesId], stage: Stag
 }
 
 // A label that stands settles its specimen as any species, of any date, that takes in all that the
-// label meant. That may be the same species, or one that it was renamed, merged or restored as.
+// label allows. That may be the same species, or one that it was renamed, merged or restored as.
 pub proof fn label_settles(
   history: History,
-  labels: [SpeciesId],
-  label: SpeciesId,
+  labels: [Meaning],
+  label: Meaning,
   species: Species,
   stage: Stage,
 ) {
   require history.is_complete(), not labels.is_empty(), weigh(history, labels) returns _
-  require Int(label) < history.species.size,
-    history.species.has(species),
-    species.is_valid_at(stage)
-  require every id in history.species[label].lineages { species.lineages.has(id) }
+  require history.species.has(species), species.is_valid_at(stage)
+  require every id: lineages.Id {
+    if history.allows_lineage(label, id) { species.lineages.has(id) }
+  }
 
   spec weighed = weigh(history, labels)
   claim if labels[..weighed.labels_used].has(label) { weighed.settles_as(species.name, stage) }
@@ -106,7 +106,7 @@ pub proof fn label_settles(
 // `merged` is reversed at the stage `restoration`, and `part` went into it at the stage `merger`.
 pub proof fn restoration_undoes_merger(
   history: History,
-  labels: [SpeciesId],
+  labels: [Meaning],
   merged: SpeciesId,
   part: SpeciesId,
   merger: Stage,
@@ -126,12 +126,13 @@ pub proof fn restoration_undoes_merger(
     == weighed.verdict_at(merger - 1).candidates.has(name)
 
   // A label from before the merger gives it the part back, even if it was relabeled as the whole.
-  claim if labels.has(part) and every label in labels { label == part or label == merged } {
+  claim if labels.has(:species(part))
+      and every label in labels { label == :species(part) or label == :species(merged) } {
     weighed.settles_as(name, restoration)
   }
 
   // If it was only ever labeled as the whole, every part is a candidate.
-  claim if every label in labels { label == merged } {
+  claim if every label in labels { label == :species(merged) } {
     weighed.verdict_at(restoration).candidates.has(name)
   }
 
@@ -151,27 +152,32 @@ pub proof fn restoration_undoes_merger(
   // An animal in the part fits both it and the whole.
   taxonomy.merger_keeps_its_parts(history, Int(merged))
   path = [history.species[part].lineages[0]]
-  if every label in labels { label == part or label == merged } {
+  if every label in labels { label == :species(part) or label == :species(merged) } {
     path_is_possible(history, labels, path, revived)
 
     // So no label is overruled, and the part's own label settles it.
-    label_settles(history, labels, part, revived, restoration)
+    label_settles(history, labels, :species(part), revived, restoration)
   }
 }
 
-// The specimen might have belonged to `divided`, and none of its labels is from after that was
+// Whether a label knows nothing of the decision that led to `stage`.
+spec fn predates(history: History, label: Meaning, stage: Stage) -> Bool {
+  every id: SpeciesId {
+    if history.allows(label, id) { history.species[id].since < stage }
+  }
+}
+
+// The specimen might have belonged to `divided`, and none of its labels is read after that was
 // split.
 pub proof fn split_leaves_ambiguous(
   history: History,
-  labels: [SpeciesId],
+  labels: [Meaning],
   divided: Species,
   split: Stage,
 ) {
   require history.is_complete(), not labels.is_empty(), weigh(history, labels) returns _
   require history.is_kind_at(split, :split), divided.until == split
-  require every label in labels {
-    Int(label) < history.species.size and history.species[label].since < split
-  }
+  require every label in labels { predates(history, label, split) }
 
   require weigh(history, labels).possible.has(divided)
 
@@ -219,7 +225,7 @@ pub proof fn split_leaves_ambiguous(
 // Labels from before a split can't tell an animal from one that takes any other way out of it.
 proof fn could_be_any_outcome(
   history: History,
-  labels: [SpeciesId],
+  labels: [Meaning],
   life: [lineages.Id],
   step: Int,
   divided: Species,
@@ -228,16 +234,16 @@ proof fn could_be_any_outcome(
   require could_be(history, life, labels), 0 <= step < life.size
   require history.species.has(divided), divided.lineages.has(life[step])
   require history.graph.has(outcome), divided.until == history.graph.since(outcome)
-  require every label in labels { history.species[label].since < history.graph.since(outcome) }
+  require every label in labels { predates(history, label, history.graph.since(outcome)) }
   claim could_be(history, life[..=step] + [outcome], labels) and step + 2 <= 1 << 48
 
   split = history.graph.since(outcome)
   taxonomy.graph_is_dated(history)
   lineages.path_is_extended(history.graph, life, step, outcome)
   prove every label in labels {
-    passes_through(life[..=step] + [outcome], history.species[label])
+    any id in life[..=step] + [outcome] { history.allows_lineage(label, id) }
   } by {
-    if life.find_where(id => history.species[label].lineages.has(id)) is some(labeled) {
+    if life.find_where(id => history.allows_lineage(label, id)) is some(labeled) {
       if step < labeled {
         lineages.path_is_in_order(history.graph, life, step, labeled, split - 1)
       }
@@ -247,7 +253,7 @@ proof fn could_be_any_outcome(
 
 proof fn path_is_possible(
   history: History,
-  labels: [SpeciesId],
+  labels: [Meaning],
   path: List<lineages.Id>,
   species: Species,
 ) {
@@ -255,7 +261,10 @@ proof fn path_is_possible(
   require history.species.has(species), passes_through(path, species), path.size <= 1 << 48
 
   spec weighed = weigh(history, labels)
-  claim if could_be(history, path, labels) { weighed.labels_used == labels.size }
+  claim if could_be(history, path, labels) and not labels.any(label => label.is_uncertain()) {
+    weighed.labels_used == labels.size
+  }
+
   claim if could_be(history, path, labels[..weighed.labels_used]) { weighed.possible.has(species) }
 }
 

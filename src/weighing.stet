@@ -2,25 +2,22 @@
 part of evidence
 
 // Whether `traced` has some lineages, and an animal that stays within them has to fit `labels`.
-spec fn is_pinned(history: History, traced: Set<lineages.Id>, labels: [SpeciesId]) -> Bool {
+spec fn is_pinned(history: History, traced: Set<lineages.Id>, labels: [Meaning]) -> Bool {
   (any id: lineages.Id { traced.has(id) })
     and (every id: lineages.Id {
       if traced.has(id) { history.graph.has(id) }
     })
     and every label in labels {
-      Int(label) < history.species.size
-        and history.graph.confines(
-          traced,
-          history.species[label].lineages,
-          history.species[label].since,
-        )
+      label is :species(id)
+        and Int(id) < history.species.size
+        and history.graph.confines(traced, history.species[id].lineages, history.species[id].since)
     }
 }
 
 proof fn traced_life_fits(
   history: History,
   traced: Set<lineages.Id>,
-  labels: [SpeciesId],
+  labels: [Meaning],
   id: lineages.Id,
 ) {
   require history.graph.is_unbroken(traced), is_pinned(history, traced, labels), traced.has(id)
@@ -28,8 +25,12 @@ proof fn traced_life_fits(
 
   life = history.graph.life_through(id, traced)
   taxonomy.graph_is_dated(history)
-  prove every label in labels { passes_through(life, history.species[label]) } by {
-    lineages.life_is_continuous(history.graph, life, history.species[label].since)
+  prove every label in labels {
+    any step in life { history.allows_lineage(label, step) }
+  } by {
+    if label is :species(only) {
+      lineages.life_is_continuous(history.graph, life, history.species[only].since)
+    }
   }
 }
 
@@ -41,7 +42,7 @@ spec fn is_traced(species: Species, traced: Set<lineages.Id>) -> Bool {
   any id in species.lineages { traced.has(id) }
 }
 
-proof fn traced_species_fit(history: History, traced: Set<lineages.Id>, labels: [SpeciesId]) {
+proof fn traced_species_fit(history: History, traced: Set<lineages.Id>, labels: [Meaning]) {
   require history.graph.is_unbroken(traced), is_pinned(history, traced, labels)
   claim every species in history.species {
     if is_traced(species, traced) {
@@ -59,7 +60,7 @@ proof fn traced_species_fit(history: History, traced: Set<lineages.Id>, labels: 
 proof fn last_description_fits(
   history: History,
   traced: Set<lineages.Id>,
-  labels: [SpeciesId],
+  labels: [Meaning],
   possible: [read Species],
   last: Stage,
 ) {
