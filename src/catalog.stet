@@ -3,7 +3,7 @@ import error
 import sql { Row }
 import server/db { Tx }
 import ./access
-import ./taxonomy { Decision, History, Meaning, Refused, Usage }
+import ./taxonomy { Decision, History, Meaning, OutOfUse, Refused, SpeciesId, Usage }
 
 pub fn decisions(edit tx: Tx) -> List<Decision> {
   tx.all<Decision>("select id, date, kind, from_names, to_names from {access.decisions()}")
@@ -23,13 +23,16 @@ pub fn history(edit tx: Tx) -> History {
 
 // What a label that's on file meant on its day.
 pub fn meaning_of(history: History, label: Usage) -> Meaning {
-  claim result is :species(id)
-    and history.species[id].name == label.wording.name
-    and history.species[id].is_valid_at(history.stage_of(label))
+  claim result.is_uncertain() == (label.wording.one_of is not none)
+  claim every id: SpeciesId {
+    history.allows(result, id)
+      == (Int(id) < history.species.size
+        and history.says(label.wording, history.stage_of(label), history.species[id]))
+  }
 
-  :species(
-    history.interpret(label) else panic("no change that leaves a label without a meaning is saved")
-  )
+  history.interpret(label) catch OutOfUse(_) {
+    panic("no change that leaves a label without a meaning is saved")
+  }
 }
 
 data SpecimenRow is Row { id: Int, number: Text }
@@ -55,7 +58,7 @@ pub fn scan_layer(
 
     last_id = (batch.last() else return).id
     rows = tx.all<LabelRow>("""
-      select specimen_id, name, date, follows, last_decision_id from {access.labels()}
+      select specimen_id, name, one_of, date, follows, last_decision_id from {access.labels()}
       where specimen_id = any({batch.map(specimen => specimen.id)}) order by date desc, id desc
       """)
 

@@ -75,5 +75,16 @@ pub Migrations is db.Schema {
         """,
     ),
     db.step("drop_label_by_name", "drop index concurrently if exists label_by_name"),
+    db.step(
+      "add_label_one_of",
+      "alter table label add column one_of text[], alter column name drop not null",
+    ).block_rollback(),
+    db.step(
+      "index_label_by_one_of",
+      """
+        create index concurrently if not exists label_by_one_of
+        on label using gin (one_of) where one_of is not null
+        """,
+    ),
   ]
 }

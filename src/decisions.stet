@@ -113,23 +113,33 @@ fn check_history(edit tx: Tx, changed: Recorded) {
   check_labels(edit tx, history, changed)
 }
 
-// A change affects only whether its decision's own names are in use. One that it puts out of use
-// stays so, or the next decision with that name would have failed to replay. So if any label loses
-// its meaning, the one with that name that's read under the latest classification does.
+// A change can only put its decision's own names out of use. Such a name stays so from there on, or
+// the next decision with it would have failed to replay. So if any label with one of those names
+// loses its meaning, the one that's read under the latest classification does.
 fn check_labels(edit tx: Tx, history: History, changed: Recorded) {
-  for name in changed.from + changed.to {
-    latest = tx.one<Usage>("""
-      select * from {access.labels()} where name = {name}
-      order by coalesce(follows, date) desc, follows is not null desc, last_decision_id desc limit 1
-      """)
-      else continue
+  stage = history.stage_after(changed.date, changed.id.value)
+  lost = (changed.from + changed.to).filter(name => history.meaning(name, stage) is none)
+  for name in lost { check_latest(edit tx, history, "name = {name}") }
+  check_latest(edit tx, history, "one_of && {lost}::text[]")
+}
 
-    if history.interpret(latest) is none {
-      fail refusals.explained(
-        error.conflict(code: "breaks_label"),
-        "a label of {latest.wording.day()} says {name}, which would no longer be a name in use then",
-      )
-    }
+fn check_latest(edit tx: Tx, history: History, among: sql.Fragment<Usage>) {
+  latest = tx.one<Usage>("""
+    select * from {access.labels()} where {among}
+    order by coalesce(follows, date) desc, follows is not null desc, last_decision_id desc limit 1
+    """)
+    else return
+
+  check_meaning(history, latest)
+}
+
+fn check_meaning(history: History, label: Usage) {
+  _ = history.interpret(label) catch lost {
+    when = label.wording.follows.map(day => "on {day}") else "then"
+    fail refusals.explained(
+      error.conflict(code: "breaks_label"),
+      "a label of {label.wording.date} says {lost.name}, which would no longer be a name in use {when}",
+    )
   }
 }
 

@@ -6,7 +6,7 @@ import ./model { World }
 // Records are dated from day 1 to this one. There are few, so that most share their day.
 pub const last_day = 5
 
-pub data Label { specimen: Int, name: Text, follows: Int? }
+pub data Label { specimen: Int, says: model.Says, follows: Int? }
 pub type Content = decision(model.Decision) | label(Label)
 pub data Record { id: Int, day: Int, content: Content }
 pub data Ledger { records: List<Record> = [] }
@@ -34,8 +34,8 @@ pub fn Ledger.reading(self) -> Reading {
       }
       :label(label) => {
         stage = label.follows.map(day => reading.stage_on(day)) else reading.decisions.size
-        if not reading.world.names_at(stage).has(label.name) { orphans.push(record) }
-        meaning = model.Label { stage, says: :name(label.name) }
+        meaning = model.Label { stage, says: label.says }
+        if not reading.world.can_read(meaning) { orphans.push(record) }
         reading.labels.get_or_insert(label.specimen, []).push((record, meaning))
       }
     }
@@ -99,7 +99,8 @@ pub fn Ledger.random_change(self, edit rng: random.Rng) -> Change {
         specimen = if rng.below(3) == 0 { 0 } else { rng.choice(specimens) else 0 }
         follows: Int? = if day < last_day and rng.below(3) == 0 { day } else { none }
         written = if follows is none { day } else { day + 1 + rng.below(last_day - day) }
-        content: Content = :label(Label { specimen, name, follows })
+        says = model.random_wording(edit rng, name, world.names_at(world.lines.size))
+        content: Content = :label(Label { specimen, says, follows })
         return :add(Record { id: 0, day: written, content })
       }
       15..=18 => if rng.choice(@records) is some(record) { return :withdraw(record) }
@@ -172,7 +173,10 @@ test "a change that leaves any label without a meaning leaves the latest with it
 fn Ledger.with_latest_labels(self) -> Ledger {
   var names = Set<Text>(), dropped = List<Record>()
   for record in @records.sorted_by(each => each.place_as_read()).reversed() {
-    if record.content is :label(label) and not names.add(label.name) { dropped.push(record) }
+    :label(label) = record.content else continue
+    known = names.size
+    names.extend(label.says.names())
+    if names.size == known { dropped.push(record) }
   }
 
   Ledger { records: @records.filter(record => not dropped.has(record)) }

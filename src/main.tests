@@ -650,9 +650,59 @@ test "a label's own date decides which is newer, and the date that it follows wh
   })
 }
 
+// ## Uncertain labels
+
+test "`one_of` has 2 to 20 different names, which are shown in the order given" {
+  with_server(() => {
+    _ = add_layer("Ledge")
+    names = List.filled_by(21, n => "S{n}").reversed()
+    decide_all(["1950 describe > {names[1..].sorted().join(" ")}", "1950 describe > {names[0]}"])
+    id = add_specimen("F1", label_json("1955 S1")).int_at("id")
+    for count in [0, 1, 2, 20, 21] {
+      label = json.object().put("one_of", names[..count]).put("date", "1960-01-01").finish()
+      added = add_label(id, label)
+      expect added.status() == if count is 2 | 20 { 201 } else { 400 }
+      if count is 2 | 20 {
+        expect added.json_at("one_of") == json.encode(names[..count])
+        expect curator().get("/layers/1/review").json_at("items.0.label") == label
+      }
+    }
+
+    expect add_label(id, `{"one_of":["S1","S2","S1"],"date":"1960-01-01"}`).status() == 400
+    expect add_label(id, `{"one_of":["S1"," S2"],"date":"1960-01-01"}`).status() == 400
+    expect add_label(id, `{"name":"S1","one_of":["S1","S2"],"date":"1960-01-01"}`).status() == 400
+    refused = add_label(id, `{"one_of":["S1","X"],"date":"1960-01-01"}`)
+    expect is_refused(refused, 422, "unknown_name")
+    expect refused.text_at("error") == "X isn't a name in use on 1960-01-01"
+  })
+}
+
+test "every name in a `one_of` has to stay in use, even if a later label has the others" {
+  with_server(() => {
+    _ = add_layer("Ledge")
+    decide_all(["1950 describe > A C", "1955 describe > B"])
+    id = add_specimen("F1", `{"one_of":["A","B"],"date":"1970-01-01"}`).int_at("id")
+    expect add_label(id, `{"one_of":["A","C"],"date":"1980-01-01"}`).status() == 201
+    expect is_refused(decide("1960 merge A B > A"), 409, "breaks_label")
+    expect is_refused(curator().delete("/decisions/2"), 409, "breaks_label")
+    expect decide("1970 merge A B > A").status() == 201
+  })
+}
+
 // ## Random histories
 
 fn date_of(day: Int) -> Text { "1970-01-{(day + 1).zero_pad(2)}" }
+
+fn wording_json(label: ledger.Label, day: Int) -> Text {
+  var body = match label.says {
+    :name(name) => json.object().put("name", name)
+    :one_of(names) => json.object().put("one_of", names)
+  }
+
+  body = body.put("date", date_of(day))
+  if label.follows is some(followed) { body = body.put("follows", date_of(followed)) }
+  body.finish()
+}
 
 // A new specimen is given `number`, and goes in layer 1.
 fn send(change: Change, number: Str) -> Reply {
@@ -662,14 +712,8 @@ fn send(change: Change, number: Str) -> Reply {
       curator().post("/decisions", body.put("from", decision.from).put("to", decision.to).finish())
     }
     :add(Record { day, content: :label(label), .. }) => {
-      var body = json.object().put("name", label.name).put("date", date_of(day))
-      if label.follows is some(followed) { body = body.put("follows", date_of(followed)) }
-      if label.specimen != 0 {
-        return curator().post("/specimens/{label.specimen}/labels", body.finish())
-      }
-
-      specimen = json.object().put("number", number).put("layer_id", 1)
-      curator().post("/specimens", specimen.object("label", body).finish())
+      body = wording_json(label, day)
+      if label.specimen == 0 { add_specimen(number, body) } else { add_label(label.specimen, body) }
     }
     :withdraw(Record { id, content: :decision(_), .. }) => curator().delete("/decisions/{id}")
     :withdraw(Record { id, content: :label(label), .. }) =>
@@ -699,7 +743,7 @@ fn ids_at(reply: Reply, list: Str) -> List<Int> {
 }
 
 // What the model makes of `labels` on `day`, to compare with `translation_at`.
-data Translated { status: Text, names: List<Text>, blamed_id: Int? }
+data Translated { status: Text, names: List<Text>, blamed_id: Int?, uncertain_label: Bool? }
 
 fn translated(reading: Reading, labels: [model.Label], day: Int) -> Translated {
   stage = reading.stage_on(day)
@@ -713,7 +757,8 @@ fn translated(reading: Reading, labels: [model.Label], day: Int) -> Translated {
   }
 
   blamed_id = reading.world.blame(labels, stage).map(cause => reading.decisions[cause - 1].id)
-  Translated { status, names, blamed_id }
+  uncertain_label: Bool? = if names.size > 1 and blamed_id is none { true } else { none }
+  Translated { status, names, blamed_id, uncertain_label }
 }
 
 fn translation_at(reply: Reply, path: Str) -> Translated {
@@ -723,6 +768,7 @@ fn translation_at(reply: Reply, path: Str) -> Translated {
     status: doc.at("status").text(),
     names: unnamed + doc.at("candidates").decode<List<Text>>(),
     blamed_id: doc.at("ambiguous_because").at("id").opt_int(),
+    uncertain_label: doc.at("uncertain_label").opt_bool(),
   }
 }
 
@@ -738,7 +784,9 @@ fn expect_specimens(reading: Reading, day: Int) {
 
     newest_first = reading.labels[id].reversed()
     standing = reading.world.standing(reading.labels_of(id))
-    expect newest_first[0].1.says == :name(listed.text_at("items.{at}.label.name"))
+    (newest, _) = newest_first[0]
+    :label(label) = newest.content else panic("a specimen's records are labels")
+    expect listed.json_at("items.{at}.label") == wording_json(label, newest.day)
     expect ids_at(shown, "labels") == newest_first.map(((record, _)) => record.id)
     for age in 0..newest_first.size {
       expect shown.json_at("labels.{age}.is_overruled") == "{age >= standing.size}"

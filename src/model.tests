@@ -122,6 +122,17 @@ pub fn random_wording(edit rng: random.Rng, name: Str, in_use: [Text]) -> Says {
   :one_of(names)
 }
 
+pub fn Says.names(self) -> List<Text> {
+  match self {
+    :name(name) => [copy name]
+    :one_of(names) => copy names
+  }
+}
+
+pub fn World.can_read(self, label: Label) -> Bool {
+  label.says.names().all(name => @names_at(label.stage).has(name))
+}
+
 fn Animal.fits(self, label: Label) -> Bool {
   match label.says {
     :name(name) => @names[label.stage] == name

@@ -38,14 +38,27 @@ data Label is Json, Row {
   recorded_by: Int,
 }
 
+type Choices = List<Name>
+  where 2 <= it.size <= 20 and Set.of(it).size == it.size, "must have 2 to 20 different names"
+
 data NewLabel is Json {
-  name: Name,
+  name: Name? = none,
+  one_of: Choices? = none,
   date: RecordDate,
   follows: RecordDate? = none,
   identified_by: Name? = none,
-} where follows is none or (follows is some(day) and day < date), "`follows` must be before `date`"
+}
+  where (name is none) != (one_of is none), "must have exactly one of `name` and `one_of`",
+    follows is none or (follows is some(day) and day < date), "`follows` must be before `date`"
 
-fn NewLabel.wording(self) -> Wording { Wording { name: @name, date: @date, follows: @follows } }
+fn NewLabel.wording(self) -> Wording {
+  Wording {
+    name: @name,
+    one_of: @one_of.map(names => names.map(name => Text(name))),
+    date: @date,
+    follows: @follows,
+  }
+}
 
 data NewSpecimen is Json { number: Name, layer_id: Int, label: NewLabel }
 
@@ -92,25 +105,25 @@ fn count_labels(edit tx: Tx, specimen_id: Int) -> Int {
   )
 }
 
-// The name is kept as it was written, since a backdated decision can change what it meant.
+// A label is kept as it was written, since a backdated decision can change what it meant.
 fn save_label(researcher: Researcher, edit tx: Tx, specimen: Specimen, new: NewLabel) -> Label {
   claim before access.labels_to_add(_) {
-    any taxonomy.History.interpret(_, usage) returned meaning {
-      meaning is not none and usage.wording == new.wording()
-    }
+    any taxonomy.History.interpret(_, usage) returned _ { usage.wording == new.wording() }
   }
 
   fields.refuse_future(new.date)
   (history, wording) = (catalog.history(edit tx), new.wording())
-  unknown = refusals.unknown_name(wording.name, wording.day())
-  last_decision_id = history.decisions.map(decision => decision.id).max() else fail unknown
-  if history.interpret(Usage { wording, last_decision_id }) is none { fail unknown }
+  last_decision_id = history.decisions.map(decision => decision.id).max() else 0
+  _ = history.interpret(Usage { wording, last_decision_id }) catch unknown {
+    fail refusals.unknown_name(unknown.name, wording.day())
+  }
 
   row.required(tx.execute_one<Label>("""
     insert into {access.labels_to_add(researcher)}
-      (specimen_id, name, date, follows, last_decision_id, identified_by, recorded_by)
-    values ({specimen.id}, {wording.name}, {wording.date}, {wording.follows}, {last_decision_id},
-      {new.identified_by}, {researcher.account_id})
+      (specimen_id, name, one_of, date, follows, last_decision_id, identified_by, recorded_by)
+    values ({specimen.id}, {wording.name}, nullif({wording.one_of else []}::text[], array[]::text[]),
+      {wording.date}, {wording.follows}, {last_decision_id}, {new.identified_by},
+      {researcher.account_id})
     returning *
     """))
 }

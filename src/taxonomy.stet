@@ -145,6 +145,11 @@ pub fn History.stage_on(self, date: Date) -> Stage {
   @decisions.partition_point(decision => decision.date <= date)
 }
 
+// The classification partway through `date`, after those of its decisions with ids up to `last_id`.
+pub fn History.stage_after(self, date: Date, last_id: Int) -> Stage {
+  @decisions.partition_point(each => (each.date, each.id) <= (date, last_id))
+}
+
 // What `name` meant at `stage`, or none if it wasn't in use.
 pub fn History.meaning(self, name: Str, stage: Stage) -> SpeciesId? {
   claim if result is some(id) {

@@ -1,8 +1,8 @@
 // What a label says, and what that means in the classification that it's read under.
 part of taxonomy
 
-// A label, as it was written.
-pub data Wording is Json, Row { name: Text, date: Date, follows: Date? }
+// A label, as it was written. It has either a `name` or `one_of`.
+pub data Wording is Json, Row { name: Text?, one_of: List<Text>?, date: Date, follows: Date? }
 
 // The date of the classification that a label is read under.
 pub fn Wording.day(self) -> Date { @follows else @date }
@@ -27,8 +27,7 @@ pub fn History.stage_of(self, usage: Usage) -> Stage {
   }
 
   if usage.wording.follows is some(day) { return @stage_on(day) }
-  place = (usage.wording.date, usage.last_decision_id)
-  @decisions.partition_point(each => (each.date, each.id) <= place)
+  @stage_after(usage.wording.date, usage.last_decision_id)
 }
 
 // The species that a label allows.
@@ -56,16 +55,44 @@ pub fn History.lineages_allowed_by(self, label: Meaning) -> List<lineages.Id> {
   }
 }
 
-pub fn History.interpret(self, usage: Usage) -> SpeciesId? {
-  claim if result is some(id) {
-    @species[id].name == usage.wording.name and @species[id].is_valid_at(@stage_of(usage))
-  }
+// What a label mentions that wasn't in use on its day.
+pub data OutOfUse { name: Text }
 
-  claim every at, each in @species {
-    if each.name == usage.wording.name and each.is_valid_at(@stage_of(usage)) {
-      result is some(id) and Int(id) == at
+pub fn History.interpret(self, usage: Usage) -> Meaning {
+  spec said = usage.wording
+  spec day = @stage_of(usage)
+  claim succeeds == @has_in_use(said, day)
+  claim if succeeds { result.is_uncertain() == (said.one_of is not none) }
+  claim if succeeds {
+    every id: SpeciesId {
+      @allows(result, id) == (Int(id) < @species.size and @says(said, day, @species[id]))
     }
   }
 
-  @meaning(usage.wording.name, @stage_of(usage))
+  (wording, stage) = (usage.wording, @stage_of(usage))
+  if wording.one_of is some(names) {
+    // They're sorted so that a report weighs the same choice once, however it was written.
+    return :one_of(names.map(name => @species_named(name, stage)).sorted())
+  }
+
+  :species(@species_named(wording.name else panic("a label has one of its forms"), stage))
+}
+
+fn History.species_named(self, name: Str, stage: Stage) -> SpeciesId {
+  @meaning(name, stage) else fail OutOfUse { name }
+}
+
+// Whether all that a label mentions is in use at `stage`.
+pub spec fn History.has_in_use(self, wording: Wording, stage: Stage) -> Bool {
+  if wording.one_of is some(names) {
+    return every name in names { @has_name(name, stage) }
+  }
+
+  wording.name is some(name) and @has_name(name, stage)
+}
+
+// Whether a label that's read at `stage` says that its specimen may be of this species.
+pub spec fn History.says(self, wording: Wording, stage: Stage, each: Species) -> Bool {
+  if wording.one_of is some(names) { return names.has(each.name) and each.is_valid_at(stage) }
+  wording.name == each.name and each.is_valid_at(stage)
 }
