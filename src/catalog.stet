@@ -23,7 +23,7 @@ pub fn history(edit tx: Tx) -> History {
 
 // What a label that's on file meant on its day.
 pub fn meaning_of(history: History, label: Usage) -> Meaning {
-  claim result.is_uncertain() == (label.wording.one_of is not none)
+  claim result.is_uncertain() == label.wording.is_uncertain()
   claim every id: SpeciesId {
     history.allows(result, id)
       == (Int(id) < history.species.size
@@ -58,7 +58,8 @@ pub fn scan_layer(
 
     last_id = (batch.last() else return).id
     rows = tx.all<LabelRow>("""
-      select specimen_id, name, one_of, date, follows, last_decision_id from {access.labels()}
+      select specimen_id, name, cf, one_of, genus, date, follows, last_decision_id
+      from {access.labels()}
       where specimen_id = any({batch.map(specimen => specimen.id)}) order by date desc, id desc
       """)
 

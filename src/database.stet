@@ -86,5 +86,24 @@ pub Migrations is db.Schema {
         on label using gin (one_of) where one_of is not null
         """,
     ),
+
+    // Every label that's on file already fits the check, so it needn't read them.
+    db.step(
+      "add_label_genus",
+      """
+        alter table label add column genus text, add column cf boolean,
+          add constraint label_has_one_form check (
+            num_nonnulls(name, one_of, genus) = 1 and (cf is null or (cf and name is not null))
+          ) not valid
+        """,
+    ).block_rollback(),
+    db.step(
+      "index_label_by_genus",
+      """
+        create index concurrently if not exists label_by_genus
+        on label (genus, coalesce(follows, date), (follows is not null), last_decision_id)
+        where genus is not null
+        """,
+    ),
   ]
 }

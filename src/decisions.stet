@@ -121,6 +121,9 @@ fn check_labels(edit tx: Tx, history: History, changed: Recorded) {
   lost = (changed.from + changed.to).filter(name => history.meaning(name, stage) is none)
   for name in lost { check_latest(edit tx, history, "name = {name}") }
   check_latest(edit tx, history, "one_of && {lost}::text[]")
+  for genus in Set.of(lost.map(name => taxonomy.genus_of(name))) {
+    check_genus(edit tx, history, genus, changed)
+  }
 }
 
 fn check_latest(edit tx: Tx, history: History, among: sql.Fragment<Usage>) {
@@ -133,12 +136,31 @@ fn check_latest(edit tx: Tx, history: History, among: sql.Fragment<Usage>) {
   check_meaning(history, latest)
 }
 
+// Unlike a name, a genus can come back into use, so its latest label isn't enough. If one falls
+// where it's out of use, so does the first after the change, or the first after one of its lapses.
+fn check_genus(edit tx: Tx, history: History, genus: Str, changed: Recorded) {
+  lapses = history.lapses_of(genus).map(stage => copy history.decision_into(stage))
+  dates = [changed.date] + lapses.map(decision => decision.date)
+  ids = [changed.id.value] + lapses.map(decision => decision.id)
+  firsts = tx.all<Usage>("""
+    select first.* from unnest({dates}::date[], {ids}::bigint[]) as start (date, id), lateral (
+      select * from {access.labels()} where genus = {genus}
+        and (coalesce(follows, label.date), follows is not null, last_decision_id)
+          >= (start.date, false, start.id)
+      order by coalesce(follows, label.date), follows is not null, last_decision_id limit 1
+    ) first
+    """)
+
+  for label in firsts { check_meaning(history, label) }
+}
+
 fn check_meaning(history: History, label: Usage) {
   _ = history.interpret(label) catch lost {
     when = label.wording.follows.map(day => "on {day}") else "then"
+    why = "which would no longer be a {lost.rank.noun} in use {when}"
     fail refusals.explained(
       error.conflict(code: "breaks_label"),
-      "a label of {label.wording.date} says {lost.name}, which would no longer be a name in use {when}",
+      "a label of {label.wording.date} says {lost.name}, {why}",
     )
   }
 }

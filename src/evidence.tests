@@ -88,6 +88,24 @@ test "an uncertain label's ambiguity cites a decision only if it's settled on th
   expect [2, 3, 4, 5].map(stage => weighed.unsettled_by(5, stage)) == [4, 4, none, none]
 }
 
+test "a genus allows its species of the label's day, and later only those that are described" {
+  history = history_of([
+    "1900 describe > G G_a G_b Ga_c H_d H_e",
+    "1910 rename G_b > H_b",
+    "1930 rename G_a > H_a",
+    "1940 rename H_d > G_d",
+    "1950 split H_e > G_e H_e",
+    "1960 describe > G_f H_g",
+    "1970 rename G_f > H_f",
+  ])
+
+  label = each("1920 G sp.", "1920 cf. G_a", "1920 cf. G")
+  expect called(history, [label], 1920) == "? G G a"
+  expect called(history, [label], 1980) == "G H a H f"
+  expect called(history, [label, "1980 H_f"], 1965) == "G f"
+  expect evidence_of(history, [label, "1980 G_d"]).labels_used == 1
+}
+
 test "translations agree with a list of every possible animal" {
   for seed in 0..1500 {
     var rng = random.new(seed)

@@ -2,11 +2,13 @@
 import time { Date }
 import ./evidence { Evidence }
 import ./model
-import ./taxonomy { Decision, History, Kind, Meaning, SpeciesId }
+import ./taxonomy { Decision, History, Kind, Meaning, Usage, Wording }
 
 pub fn new_year(year: Int) -> Date { Date.of(year, 1, 1) else panic("a test's year is in range") }
 
-// Reads a line such as "1980 merge A B > M".
+fn name_in(word: Str) -> Text { word.replace("_", " ") }
+
+// Reads a line such as "1980 merge A B > M". An underscore stands for a space in a name.
 pub fn decision(line: Str, id: Int = 1) -> Decision {
   (left, right) = line.cut('>')
   words = left.words().list()
@@ -14,8 +16,8 @@ pub fn decision(line: Str, id: Int = 1) -> Decision {
     id,
     date: new_year(words[0].to_int() else panic("a line starts with a year")),
     kind: Kind.from_name(words[1]) else panic("a kind follows the year"),
-    from: words[2..].map(word => copy word),
-    to: (right else "").words().map(word => copy word),
+    from: words[2..].map(name_in),
+    to: (right else "").words().map(name_in),
   }
 }
 
@@ -23,29 +25,33 @@ pub fn history_of(lines: [Str]) -> History {
   taxonomy.replay(List.filled_by(lines.size, at => decision(lines[at], at + 1)))
 }
 
-fn meaning_at(history: History, stage: Int, says: model.Says) -> Meaning {
-  match says {
-    :name(name) => :species(species_at(history, stage, name))
-    :one_of(names) => :one_of(names.map(name => species_at(history, stage, name)))
+// What a label from the end of `date` means.
+fn meaning_on(history: History, date: Date, says: model.Says) -> Meaning {
+  blank = Wording { name: none, cf: none, one_of: none, genus: none, date, follows: none }
+  wording = match says {
+    :name(name) => Wording { ..blank, name }
+    :cf(name) => Wording { ..blank, name, cf: true }
+    :one_of(names) => Wording { ..blank, one_of: names }
+    :genus(genus) => Wording { ..blank, genus }
   }
+
+  history.interpret(Usage { wording, last_decision_id: history.decisions.size })
 }
 
-fn species_at(history: History, stage: Int, name: Str) -> SpeciesId {
-  history.meaning(name, stage) else panic("a test's label has a name of its day")
-}
-
-// Reads labels such as "1960 A" or "1960 A or B", from the oldest.
+// Reads labels such as "1960 A", "1960 A or B", "1960 cf. A" or "1960 A sp.", from the oldest.
 pub fn evidence_of(history: History, labels: [Str]) -> Evidence {
   meanings = labels.map(label => {
     words = label.words().list()
     year = words[0].to_int() else panic("a label starts with a year")
     says: model.Says = match words[1..] {
-      [name] => :name(name)
-      [one, "or", other] => :one_of([copy one, copy other])
+      [name] => :name(name_in(name))
+      ["cf.", name] => :cf(name_in(name))
+      [one, "or", other] => :one_of([name_in(one), name_in(other)])
+      [genus, "sp."] => :genus(genus)
       else => panic("a label has one of those forms")
     }
 
-    meaning_at(history, history.stage_on(new_year(year)), says)
+    meaning_on(history, new_year(year), says)
   })
 
   evidence.weigh(history, meanings.reversed())
@@ -54,7 +60,7 @@ pub fn evidence_of(history: History, labels: [Str]) -> Evidence {
 pub fn history_in(world: model.World) -> History { history_of(world.lines.map(line => line[..])) }
 
 pub fn meanings_in(history: History, labels: [model.Label]) -> List<Meaning> {
-  labels.reversed().map(label => meaning_at(history, label.stage, label.says))
+  labels.reversed().map(label => meaning_on(history, new_year(1900 + label.stage), label.says))
 }
 
 // The species list that the model's translations make.

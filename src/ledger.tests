@@ -153,7 +153,8 @@ pub fn Ledger.random_rivals(self, edit rng: random.Rng) -> (Change, Change) {
   }
 }
 
-// The server relies on this, to check just one label for each of a decision's names.
+// The server relies on this, to check just one label for each of a decision's names. It doesn't
+// hold for a genus, so those labels are all kept.
 test "a change that leaves any label without a meaning leaves the latest with its name so" {
   for seed in 0..150 {
     var rng = random.new(seed), filed = Ledger {}
@@ -174,6 +175,7 @@ fn Ledger.with_latest_labels(self) -> Ledger {
   var names = Set<Text>(), dropped = List<Record>()
   for record in @records.sorted_by(each => each.place_as_read()).reversed() {
     :label(label) = record.content else continue
+    if label.says is :genus(_) { continue }
     known = names.size
     names.extend(label.says.names())
     if names.size == known { dropped.push(record) }

@@ -689,6 +689,39 @@ test "every name in a `one_of` has to stay in use, even if a later label has the
   })
 }
 
+test "a genus has to stay in use for each of its labels, though it lapses and comes back" {
+  with_server(() => {
+    _ = add_layer("Ledge")
+    decide_all([
+      "1900 describe > G_a",
+      "1920 describe > G_b",
+      "1930 rename G_b > H_b",
+      "1950 describe > G_c",
+    ])
+
+    id = add_specimen("F1", `{"genus":"G","date":"1925-01-01"}`).int_at("id")
+    expect add_label(id, `{"genus":"G","date":"1960-01-01"}`).status() == 201
+
+    // Without G a, the genus would be out of use before 1920, and from 1930 to 1950.
+    needy = add_label(
+      id,
+      each(
+        `{"genus":"G","date":"1915-01-01"}`,
+        `{"genus":"G","date":"1930-01-01"}`,
+        `{"genus":"G","date":"1949-12-31"}`,
+        `{"genus":"G","date":"1970-01-01","follows":"1930-01-01"}`,
+      ),
+    ).int_at("id")
+
+    refused = decide("1910 rename G_a > H_a")
+    expect is_refused(refused, 409, "breaks_label")
+    expect refused.text_at("error").contains("says G, which would no longer be a genus in use")
+    expect is_refused(curator().delete("/decisions/1"), 409, "breaks_label")
+    expect curator().delete("/specimens/{id}/labels/{needy}").status() == 204
+    expect decide("1910 rename G_a > H_a").status() == 201
+  })
+}
+
 // ## Random histories
 
 fn date_of(day: Int) -> Text { "1970-01-{(day + 1).zero_pad(2)}" }
@@ -696,7 +729,9 @@ fn date_of(day: Int) -> Text { "1970-01-{(day + 1).zero_pad(2)}" }
 fn wording_json(label: ledger.Label, day: Int) -> Text {
   var body = match label.says {
     :name(name) => json.object().put("name", name)
+    :cf(name) => json.object().put("name", name).put("cf", true)
     :one_of(names) => json.object().put("one_of", names)
+    :genus(genus) => json.object().put("genus", genus)
   }
 
   body = body.put("date", date_of(day))
@@ -816,8 +851,10 @@ fn expect_between(reading: Reading, from_day: Int, to_day: Int) {
   (from, to) = (reading.stage_on(from_day), reading.stage_on(to_day))
   period = "from={date_of(from_day)}&to={date_of(to_day)}"
   for name in reading.world.names_at(from) {
-    expect translation_at(curator().get("/translation?name={name}&{period}"), "translation")
-      == translated(reading, [model.Label { stage: from, says: :name(name) }], to_day)
+    expect translation_at(
+      curator().get("/translation?name={name.percent_encode()}&{period}"),
+      "translation",
+    ) == translated(reading, [model.Label { stage: from, says: :name(name) }], to_day)
   }
 
   var causes = List<Int>()

@@ -2,26 +2,28 @@
 // decisions can tell apart, with the name that it has after each of them.
 import random
 
-const pool: List<Text> = ["A", "B", "C", "D", "E", "F"]
+const pool: List<Text> = ["A", "A b", "B c", "B d e", "B f", "Bg h"]
 
 pub data Animal {
   names: List<Text>,           // One for each stage. It's "?" until the species is described.
   before_mergers: List<Text>,  // The names that restorations would give back, the next one last.
 }
 
-// `lines` has the decisions, as in "1901 merge A B > C". Stage n begins in the year 1900 + n.
+// `lines` has the decisions, as in "1901 merge A A_b > B_c". Stage n begins in the year 1900 + n.
 pub data World { lines: List<Text>, animals: List<Animal> }
 
-pub type Says = name(Text) | one_of(List<Text>)
+pub type Says = name(Text) | cf(Text) | one_of(List<Text>) | genus(Text)
 pub data Label { stage: Int, says: Says }
 
 pub fn World.names_at(self, stage: Int) -> List<Text> {
   Set.of(@animals.map(animal => copy animal.names[stage])).keys().filter(n => n != "?").sorted()
 }
 
+fn as_words(names: [Text]) -> Text { names.map(name => name.replace(" ", "_")).join(" ") }
+
 pub fn World.decide(edit self, kind: Str, from: [Text], to: [Text]) {
   stage = @lines.size
-  @lines.push("{1901 + stage} {kind} {from.join(" ")} > {to.join(" ")}")
+  @lines.push("{1901 + stage} {kind} {as_words(from)} > {as_words(to)}")
   var next = List<Animal>()
   for animal in @animals {
     name = animal.names[stage]
@@ -115,28 +117,41 @@ pub fn World.random_labels(self, edit rng: random.Rng) -> List<Label> {
 // Something to write for `name`, which is among `in_use`. Most are plain.
 pub fn random_wording(edit rng: random.Rng, name: Str, in_use: [Text]) -> Says {
   var others = in_use.filter(other => other != name)
-  if rng.below(4) > 0 or others.is_empty() { return :name(name) }
   rng.shuffle(edit others)
   var names = [copy name] + others.first_items(1 + rng.below(2))
   rng.shuffle(edit names)
-  :one_of(names)
+  match rng.below(12) {
+    0 => :cf(name)
+    1 | 2 => :genus(first_word(name))
+    3 | 4 if names.size > 1 => :one_of(names)
+    else => :name(name)
+  }
 }
+
+fn first_word(name: Str) -> Str { name.words().list()[0] }
 
 pub fn Says.names(self) -> List<Text> {
   match self {
-    :name(name) => [copy name]
+    :name(name) | :cf(name) => [copy name]
     :one_of(names) => copy names
+    :genus(_) => []
   }
 }
 
 pub fn World.can_read(self, label: Label) -> Bool {
-  label.says.names().all(name => @names_at(label.stage).has(name))
+  in_use = @names_at(label.stage)
+  if label.says is :genus(genus) { return in_use.any(name => first_word(name) == genus) }
+  label.says.names().all(name => in_use.has(name))
 }
 
 fn Animal.fits(self, label: Label) -> Bool {
+  // Its genus at the label's stage, or else the one that it's later described in.
+  its_genus = first_word(@names[label.stage..].first_where(name => name != "?") else "?")
   match label.says {
     :name(name) => @names[label.stage] == name
+    :cf(name) => its_genus == first_word(name)
     :one_of(names) => names.has(@names[label.stage])
+    :genus(genus) => its_genus == genus
   }
 }
 

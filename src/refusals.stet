@@ -3,13 +3,15 @@ import error
 import json
 import time { Date }
 import server/http
+import ./taxonomy { OutOfUse }
 
 pub fn explained(refusal: error.Error, why: Str) -> error.Error {
   error.with_sentence(refusal, `{why}`, [("why", why)])
 }
 
-pub fn unknown_name(name: Str, date: Date) -> error.Error {
-  explained(error.new(422, code: "unknown_name"), "{name} isn't a name in use on {date}")
+pub fn unknown_name(unknown: OutOfUse, date: Date) -> error.Error {
+  why = "{unknown.name} isn't a {unknown.rank.noun} in use on {date}"
+  explained(error.new(422, code: "unknown_name"), why)
 }
 
 // Makes the response to every failure.

@@ -16,7 +16,7 @@ import ./fauna { Group, SpeciesList }
 import ./fields { AsOf, Name }
 import ./layers { Layer }
 import ./refusals
-import ./taxonomy { History, Meaning, Wording }
+import ./taxonomy { History, Meaning, OutOfUse, Wording }
 import ./translation { Translation, translate }
 
 pub fn add_routes(edit router: http.Router<Bearer>) {
@@ -45,8 +45,8 @@ data Answer is Json { name: Text, from: Date, to: Date, translation: Translation
 fn translate_name(_: SignedIn<Bearer>, edit tx: Tx, asked: Question) -> Answer {
   history = catalog.history(edit tx)
   read_at = history.stage_on(asked.from)
-  meaning =
-    history.meaning(asked.name, read_at) else fail refusals.unknown_name(asked.name, asked.from)
+  meaning = history.meaning(asked.name, read_at)
+    else fail refusals.unknown_name(OutOfUse { rank: :species, name: asked.name }, asked.from)
 
   to = asked.to else fields.today()
   weighed = evidence.weigh(history, [:species(meaning)])

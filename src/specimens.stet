@@ -41,20 +41,28 @@ data Label is Json, Row {
 type Choices = List<Name>
   where 2 <= it.size <= 20 and Set.of(it).size == it.size, "must have 2 to 20 different names"
 
+type Genus = Name where not it.has(' '), "can't have a space"
+
 data NewLabel is Json {
   name: Name? = none,
+  cf: Bool = false,
   one_of: Choices? = none,
+  genus: Genus? = none,
   date: RecordDate,
   follows: RecordDate? = none,
   identified_by: Name? = none,
 }
-  where (name is none) != (one_of is none), "must have exactly one of `name` and `one_of`",
+  where [name is none, one_of is none, genus is none].count(is_absent => not is_absent) == 1,
+    "must have exactly one of `name`, `one_of` and `genus`",
+    name is not none or not cf, "`cf` goes only with a `name`",
     follows is none or (follows is some(day) and day < date), "`follows` must be before `date`"
 
 fn NewLabel.wording(self) -> Wording {
   Wording {
     name: @name,
+    cf: if @cf { true } else { none },
     one_of: @one_of.map(names => names.map(name => Text(name))),
+    genus: @genus,
     date: @date,
     follows: @follows,
   }
@@ -115,15 +123,16 @@ fn save_label(researcher: Researcher, edit tx: Tx, specimen: Specimen, new: NewL
   (history, wording) = (catalog.history(edit tx), new.wording())
   last_decision_id = history.decisions.map(decision => decision.id).max() else 0
   _ = history.interpret(Usage { wording, last_decision_id }) catch unknown {
-    fail refusals.unknown_name(unknown.name, wording.day())
+    fail refusals.unknown_name(unknown, wording.day())
   }
 
   row.required(tx.execute_one<Label>("""
     insert into {access.labels_to_add(researcher)}
-      (specimen_id, name, one_of, date, follows, last_decision_id, identified_by, recorded_by)
-    values ({specimen.id}, {wording.name}, nullif({wording.one_of else []}::text[], array[]::text[]),
-      {wording.date}, {wording.follows}, {last_decision_id}, {new.identified_by},
-      {researcher.account_id})
+      (specimen_id, name, cf, one_of, genus, date, follows, last_decision_id, identified_by,
+        recorded_by)
+    values ({specimen.id}, {wording.name}, {wording.cf},
+      nullif({wording.one_of else []}::text[], array[]::text[]), {wording.genus}, {wording.date},
+      {wording.follows}, {last_decision_id}, {new.identified_by}, {researcher.account_id})
     returning *
     """))
 }

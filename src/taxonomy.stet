@@ -37,18 +37,29 @@ pub fn Species.is_valid_at(self, stage: Stage) -> Bool {
   @since <= stage and (@until is none or (@until is some(end) and stage < end))
 }
 
+pub fn genus_of(name: Str) -> Str { name.cut(' ').0 }
+
+expect genus_of(each("Wamboo", "Wamboo major", "Wamboo major minor")) == "Wamboo"
+
 pub type History {
   pub readonly decisions: List<Decision> = [],
   pub readonly species: List<Species> = [],
   pub readonly graph: lineages.Graph = lineages.Graph.new(),
   meanings: Map<Text, List<SpeciesId>> = Map(),        // Each name's, from the oldest.
+  genera: Map<Text, List<SpeciesId>> = Map(),          // Each genus's species, from the oldest.
   holders: Map<lineages.Id, List<SpeciesId>> = Map(),  // The species that each lineage has been in.
 }
   // The decisions are in the order that they take effect.
   claim every later in 0..@decisions.size {
     every earlier in 0..later { not @decisions[later].precedes(@decisions[earlier]) }
   }
-  // The two indexes are exact.
+  // The three indexes are exact.
+  claim every genus: Text {
+    every id: SpeciesId {
+      (@genera.get(genus) is some(ids) and ids.has(id))
+        == (Int(id) < @species.size and genus_of(@species[id].name) == genus)
+    }
+  }
   claim every lineage: lineages.Id {
     every id: SpeciesId {
       lists(@holders, lineage, id)
@@ -379,6 +390,7 @@ fn History.bring_in(edit self, name: Str, covered: [lineages.Id], merged_from: [
   @species.push(Species { name, lineages: covered, merged_from, since: @decisions.size })
   added = SpeciesId.at(@species, @species.size - 1)
   @meanings.get_or_insert(name, []).push(added)
+  @genera.get_or_insert(genus_of(name), []).push(added)
   add_holder(edit @holders, covered, added)
 }
 

@@ -1,4 +1,6 @@
+import random
 import ./helpers { history_of, new_year }
+import ./model
 
 fn names_in(history: History, year: Int) -> Text {
   history.names_at(history.stage_on(new_year(year))).join(" ")
@@ -68,6 +70,23 @@ test "a restoration reverses a species' latest merger, and no other" {
   expect problem_with(nested + ["1980 describe > C", "1990 restore A > A C"]) == :name_in_use("C")
   expect problem_with(nested + ["1980 split A > A X", "1990 restore A > A C"]) == :not_a_merger("A")
   expect problem_with(["1960 restore A > X Y"]) == :not_a_merger("A")
+}
+
+test "a genus lapses exactly when it loses its last species" {
+  for seed in 0..500 {
+    var rng = random.new(seed)
+    world = model.random_world(edit rng, 2 + seed % 13)
+    history = helpers.history_in(world)
+    for genus in ["A", "B", "Bg", "X"] {
+      in_use = List.filled_by(world.lines.size + 1, stage => {
+        world.can_read(model.Label { stage, says: :genus(genus) })
+      })
+
+      stages = List.filled_by(world.lines.size, at => at + 1)
+      expect history.lapses_of(genus)
+        == stages.filter(stage => in_use[stage - 1] and not in_use[stage])
+    }
+  }
 }
 
 test "a species can unite 200 others, and no more" {

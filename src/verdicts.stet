@@ -160,10 +160,13 @@ pub proof fn restoration_undoes_merger(
   }
 }
 
-// Whether a label knows nothing of the decision that led to `stage`.
+// Whether a label knows nothing of the split that led to `stage`. A species that's described later
+// has nothing to do with it.
 spec fn predates(history: History, label: Meaning, stage: Stage) -> Bool {
   every id: SpeciesId {
-    if history.allows(label, id) { history.species[id].since < stage }
+    if history.allows(label, id) {
+      history.species[id].since < stage or history.is_kind_at(history.species[id].since, :describe)
+    }
   }
 }
 
