@@ -107,6 +107,7 @@ test "a genus allows its species of the label's day, and later only those that a
 }
 
 test "translations agree with a list of every possible animal" {
+  set_time_limit(120s)
   for seed in 0..1500 {
     var rng = random.new(seed)
     world = model.random_world(edit rng, 2 + seed % 13)

@@ -12,6 +12,7 @@ import ./fauna { Listed }
 import ./helpers
 import ./ledger { Change, Ledger, Reading, Record }
 import ./model
+import ./changes
 
 with scenarios
 
@@ -722,6 +723,207 @@ test "a genus has to stay in use for each of its labels, though it lapses and co
   })
 }
 
+test "a genus or a choice can have any name that a species can" {
+  with_server(() => {
+    _ = add_layer("Ledge")
+    names: List<Text> = ["NULL", `{a,"b"} c\`, "%_'\u{a0}é d"]
+    described = json.object().put("date", "1950-01-01").put("kind", "describe").put("to", names)
+    expect curator().post("/decisions", described.finish()).status() == 201
+    choice = json.object().put("one_of", names).put("date", "1960-01-01").finish()
+    id = add_specimen("F1", choice).int_at("id")
+    expect curator().get("/layers/1/review").json_at("items.0.label") == choice
+    expect is_refused(decide("1955 rename NULL > X"), 409, "breaks_label")
+    for at, genus in ["NULL", `{a,"b"}`, "%_'\u{a0}é"] {
+      label = json.object().put("genus", genus).put("date", "1970-01-01").finish()
+      expect add_label(id, label).status() == 201
+      expect candidates(id, 1980) == json.encode([copy names[at]])
+    }
+  })
+}
+
+const old_labels: Sql = """
+  insert into layer (name) values ('Ledge');
+  insert into decision (date, kind, from_names, to_names, recorded_by) values
+    ('1950-01-01', 'describe', array[]::text[], array['A'], 1),
+    ('1970-01-01', 'split', array['A'], array['A', 'B'], 1);
+  insert into specimen (number, layer_id) values ('F1', 1);
+  insert into label (specimen_id, name, date, last_decision_id, recorded_by)
+  values (1, 'A', '1970-01-01', 1, 1)
+  """
+
+test "a label that an older build saved is shown, read and protected as it was" {
+  test_db.run(main, database.Migrations.steps[..7], inserts: [old_labels], () => {
+    shown = curator().get("/specimens/1")
+    expect shown.json_at("labels")
+      == `[{"id":1,"name":"A","date":"1970-01-01","recorded_by":1,"is_overruled":false}]`
+    expect translation_at(shown, "translation") == ambiguous(["A", "B"], 2)
+    expect curator().delete("/decisions/2").status() == 204
+    expect is_refused(decide("1960 rename A > C"), 409, "breaks_label")
+  })
+}
+
+// ## A worked example of every form
+
+const major: Text = "Wamboo major"
+const medius: Text = "Wamboo medius"
+const minor: Text = "Wamboo minor"
+const gracilis: Text = "Wamboo gracilis"
+
+fn settled(name: Str) -> Translated {
+  Translated { status: "settled", names: [copy name], blamed_id: none, uncertain_label: none }
+}
+
+// With no decision to cite, the label is to blame. "?" stands for an undescribed species.
+fn ambiguous(names: [Text], blamed_id: Int?) -> Translated {
+  uncertain_label: Bool? = if blamed_id is none { true } else { none }
+  Translated { status: "ambiguous", names, blamed_id, uncertain_label }
+}
+
+fn in_year(specimen_id: Int, year: Int) -> Translated {
+  translation_at(curator().get("/specimens/{specimen_id}?on={year}-01-01"), "translation")
+}
+
+fn today(specimen_id: Int) -> Translated {
+  translation_at(curator().get("/specimens/{specimen_id}"), "translation")
+}
+
+// From the newest.
+fn overruled(specimen_id: Int) -> List<Bool> {
+  labels = json.parse(curator().get("/specimens/{specimen_id}").body)
+  labels.at("labels").items().map(label => label.at("is_overruled").bool())
+}
+
+fn decide_on(date: Str, kind: Str, from: [Text], to: [Text]) -> Reply {
+  body = json.object().put("date", date).put("kind", kind).put("from", from).put("to", to)
+  curator().post("/decisions", body.finish())
+}
+
+fn follow_an_earlier_classification() -> Int {
+  late = add_specimen("F1", `{"name":"Wamboo minor","date":"1977-05-05"}`)
+  expect is_refused(late, 422, "unknown_name")
+  id = add_specimen("F1", `{"name":"Wamboo minor","date":"1977-05-05","follows":"1974-12-31"}`)
+    .int_at("id")
+  expect curator().get("/specimens/{id}").text_at("labels.0.follows") == "1974-12-31"
+  expect in_year(id, 1980) == settled(major) and in_year(id, 2000) == settled(minor)
+  expect today(id) == ambiguous([gracilis, minor], 4)
+  id
+}
+
+fn give_two_names() {
+  id = add_specimen("F2", `{"one_of":["Wamboo minor","Wamboo major"],"date":"1961-03-02"}`)
+    .int_at("id")
+  expect in_year(id, 1970) == ambiguous([major, minor], none)
+  expect in_year(id, 1980) == settled(major) and in_year(id, 2000) == ambiguous([major, minor], 3)
+  expect add_label(id, `{"name":"Wamboo major","date":"1980-02-02"}`).status() == 201
+  expect overruled(id) == [false, false] and in_year(id, 2000) == ambiguous([major, minor], 3)
+  expect in_year(id, 1970) == ambiguous([major, minor], 2)
+}
+
+fn give_only_a_genus() -> Int {
+  id = add_specimen("F3", `{"genus":"Yalka","date":"1961-03-02"}`).int_at("id")
+  expect today(id) == settled("Yalka prima")
+  expect decide_on("1985-03-01", "describe", [], ["Yalka nova"]).int_at("id") == 5
+  expect today(id) == ambiguous(["Yalka nova", "Yalka prima"], none)
+  expect in_year(id, 1970) == ambiguous(["?", "Yalka prima"], none)
+  id
+}
+
+fn doubt_a_name() -> Int {
+  id = add_specimen("F4", `{"name":"Wamboo medius","date":"1961-03-02"}`).int_at("id")
+  doubt = `{"name":"Wamboo medius","cf":true,"date":"2010-05-05"}`
+  expect add_label(id, doubt).status() == 201 and overruled(id) == [false, true]
+  expect today(id) == ambiguous([gracilis, major, medius, minor], none)
+  expect curator().get("/layers/1/review").json_at("items.3.label") == doubt
+  expect in_year(id, 1980) == settled(major)
+  expect in_year(id, 1970) == ambiguous([major, medius, minor], 2)
+  id
+}
+
+fn expect_example_reports() {
+  lists =
+    [1940, 1970, 1980, 2000, 2020].map(year => curator().get("/layers/1/species?on={year}-01-01"))
+
+  expect lists.all(list => list.int_at("specimens") == 4)
+  expect lists[2].json_at("species") == `[{"name":"Wamboo major","specimens":3}]`
+  expect lists[2].json_at("possible") == `["Yalka prima"]`
+  expect lists[3].json_at("species") == `[{"name":"Wamboo minor","specimens":1}]`
+  groups = json.decode<List<fauna.Unresolved>>(lists[3].json_at("ambiguous"))
+  expect groups.map(group => group.specimens) == [1, 1, 1]
+
+  explained = curator().get("/layers/1/changes?from=1980-01-01&to=2000-01-01")
+  steps = json.decode<List<changes.Step>>(explained.json_at("steps"))
+  expect steps.map(step => (step.decision.id, step.specimens, step.became_ambiguous))
+    == [(5, 1, 0), (3, 3, 2)]
+  expect steps[0].gained.is_empty() and steps[0].lost.is_empty()
+  expect steps[1].gained == [minor] and steps[1].lost == [major]
+}
+
+fn expect_refused_labels(specimen_id: Int) {
+  for (status, fields) in [
+    (422, `"one_of":["Wamboo major","Wamboo minor"]`),
+    (422, `"name":"Wamboo minor","cf":true`),
+    (422, `"genus":"Wam"`),
+    (422, `"genus":"Wamboo","follows":"1940-01-01"`),
+    (422, `"name":"Wamboo minor","follows":"1975-01-10"`),
+    (400, `"identified_by":"Quill"`),
+    (400, `"name":"Wamboo major","genus":"Wamboo"`),
+    (400, `"genus":"Wamboo","cf":true`),
+    (400, `"one_of":["Wamboo major","Yalka antiqua"],"cf":true`),
+    (400, `"one_of":["Wamboo major","Yalka antiqua"],"genus":"Wamboo"`),
+    (400, `"genus":"Wamboo sp."`),
+    (400, `"genus":""`),
+    (400, `"one_of":["Wamboo major"]`),
+    (400, `"one_of":["Wamboo major","Wamboo major"]`),
+    (400, `"name":"Wamboo major","follows":"1980-02-02"`),
+  ] {
+    label = "\{{fields},\"date\":\"1980-02-02\"}"
+    for reply in [add_label(specimen_id, label), add_specimen("F5", label)] {
+      expect reply.status() == status and (status == 400 or reply.text_at("code") == "unknown_name")
+    }
+  }
+
+  expect overruled(specimen_id) == [false]
+    and curator().get("/layers/1/species").int_at("specimens") == 4
+}
+
+test "a site whose labels are uncertain, or follow an earlier classification" {
+  with_server(() => {
+    _ = add_layer("Ledge")
+    wamboo = [major, medius, minor]
+    expect decide_on("1950-06-01", "describe", [], wamboo + ["Yalka prima"]).status() == 201
+    expect decide_on("1975-01-10", "merge", wamboo, [major]).status() == 201
+    expect decide_on("1992-04-01", "restore", [major], wamboo).status() == 201
+    expect decide_on("2004-11-30", "split", [minor], [minor, gracilis]).status() == 201
+
+    f1 = follow_an_earlier_classification()
+    give_two_names()
+    (f3, f4) = (give_only_a_genus(), doubt_a_name())
+    expect_example_reports()
+
+    expect add_label(f4, `{"name":"Wamboo medius","date":"2015-01-01"}`).status() == 201
+    expect today(f4) == settled(medius) and overruled(f4) == [false, false, true]
+
+    moved = decide_on("1960-01-01", "rename", ["Yalka prima"], ["Kurra prima"])
+    expect is_refused(moved, 409, "breaks_label")
+    expect decide_on("1960-01-01", "rename", ["Yalka prima"], ["Yalka antiqua"]).status() == 201
+    expect today(f3) == ambiguous(["Yalka antiqua", "Yalka nova"], none)
+
+    expect_refused_labels(f1)
+  })
+}
+
+test "a false `cf` is the same as none" {
+  with_server(() => {
+    _ = add_layer("Ledge")
+    decide_all(["1950 describe > G_a G_b"])
+    id = add_specimen("F1", `{"genus":"G","cf":false,"date":"1960-01-01"}`).int_at("id")
+    added = add_label(id, `{"name":"G a","cf":false,"date":"1970-01-01"}`)
+    expect added.body == `{"id":2,"name":"G a","date":"1970-01-01","recorded_by":1}`
+    expect today(id) == settled("G a") and overruled(id) == [false, false]
+    expect not curator().get("/specimens/{id}").body.contains("cf")
+  })
+}
+
 // ## Random histories
 
 fn date_of(day: Int) -> Text { "1970-01-{(day + 1).zero_pad(2)}" }
@@ -963,6 +1165,17 @@ fn set_up_team(name: Str) -> Customer {
     "1965 {name}",
     researcher,
   )
+  for at, form in [
+    json.object().put("name", name).put("cf", true),
+    json.object().put("one_of", [copy name, "{name}3"]),
+    json.object().put("genus", name).put("follows", "1960-01-01"),
+  ] {
+    label = form.put("date", "2000-01-01").put("identified_by", name)
+    specimen = json.object().put("number", "{name} {at}").put("layer_id", layer)
+    id = researcher.post("/specimens", specimen.object("label", copy label).finish()).int_at("id")
+    expect researcher.post("/specimens/{id}/labels", label.finish()).status() == 201
+  }
+
   _ = researcher.get("/translation?name={name}&from=1960-01-01")
   _ = researcher.get("/layers/{layer}/changes?from=1960-01-01")
   colleague = add_account("{name} the curator", "curator")
