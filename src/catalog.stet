@@ -36,9 +36,9 @@ pub fn meaning_of(history: History, label: Usage) -> Meaning {
 }
 
 data SpecimenRow is Row { id: Int, number: Text }
-data LabelRow is Row { specimen_id: Int, usage: Usage }
+data LabelRow is Row { id: Int, specimen_id: Int, usage: Usage }
 
-// `labels` is newest first.
+// `labels` is newest first, and leaves out any that are older than an uncertain one.
 pub data Labeled { id: Int, number: Text, labels: List<Usage> }
 
 // Visits a layer's specimens in order of id, from the one after `after_id`, until `visit` returns
@@ -57,19 +57,41 @@ pub fn scan_layer(
       """)
 
     last_id = (batch.last() else return).id
-    rows = tx.all<LabelRow>("""
-      select specimen_id, name, cf, one_of, genus, date, follows, last_decision_id
-      from {access.labels()}
-      where specimen_id = any({batch.map(specimen => specimen.id)}) order by date desc, id desc
-      """)
-
-    var labels_of = Map<Int, List<Usage>>()
-    for row in take rows { labels_of.get_or_insert(row.specimen_id, []).push(row.usage) }
+    var labels_of = read_labels(edit tx, batch.map(specimen => specimen.id))
     for specimen in batch {
-      labels = labels_of.swap_remove(specimen.id) else panic("every specimen has a label")
+      var rows = labels_of.swap_remove(specimen.id) else panic("every specimen has a label")
+      rows.sort_by(row => (row.usage.wording.date, row.id))
+      var labels = List<Usage>()
+      labels.reserve(rows.size)
+      while rows.pop() is some(row) { labels.push(row.usage) }
       if not visit(Labeled { id: specimen.id, number: specimen.number, labels }) { return }
     }
   }
+}
+
+// Each specimen's labels, from its newest uncertain one on. Those before it are overruled, and with
+// 20 names apiece, a batch of them might not fit in memory. `offset 0` has Postgres look up one
+// specimen at a time, whatever its statistics say.
+fn read_labels(edit tx: Tx, specimen_ids: [Int]) -> Map<Int, List<LabelRow>> {
+  rows = tx.all<LabelRow>("""
+    select kept.* from unnest({specimen_ids}::bigint[]) as wanted (id)
+    left join lateral (
+      select label.date, label.id from {access.labels()}
+      where specimen_id = wanted.id and (name is null or cf)
+      order by label.date desc, label.id desc limit 1
+    ) doubt on true
+    cross join lateral (
+      select label.id, specimen_id, name, cf, one_of, genus, label.date, follows, last_decision_id
+      from {access.labels()}
+      where specimen_id = wanted.id
+        and (doubt.id is null or (label.date, label.id) >= (doubt.date, doubt.id))
+      offset 0
+    ) kept
+    """)
+
+  var labels_of = Map<Int, List<LabelRow>>()
+  for row in take rows { labels_of.get_or_insert(row.specimen_id, []).push(row) }
+  labels_of
 }
 
 // Counts a layer's specimens by what their labels meant.

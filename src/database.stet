@@ -105,5 +105,12 @@ pub Migrations is db.Schema {
         where genus is not null
         """,
     ),
+    db.step(
+      "index_uncertain_label_by_specimen",
+      """
+        create index concurrently if not exists uncertain_label_by_specimen
+        on label (specimen_id, date, id) where (name is null or cf)
+        """,
+    ),
   ]
 }

@@ -136,10 +136,12 @@ fn check_latest(edit tx: Tx, history: History, among: sql.Fragment<Usage>) {
   check_meaning(history, latest)
 }
 
-// Unlike a name, a genus can come back into use, so its latest label isn't enough. If one falls
-// where it's out of use, so does the first after the change, or the first after one of its lapses.
+// Unlike a name, a genus can come back into use, so its latest label isn't enough. If one has
+// fallen into a gap, so has the first from that gap's start. For the first gap, the change stands
+// in.
 fn check_genus(edit tx: Tx, history: History, genus: Str, changed: Recorded) {
-  lapses = history.lapses_of(genus).map(stage => copy history.decision_into(stage))
+  gaps = history.gaps_in(genus)
+  lapses = gaps[1..].map(gap => copy history.decision_into(gap.since))
   dates = [changed.date] + lapses.map(decision => decision.date)
   ids = [changed.id.value] + lapses.map(decision => decision.id)
   firsts = tx.all<Usage>("""
@@ -151,7 +153,11 @@ fn check_genus(edit tx: Tx, history: History, genus: Str, changed: Recorded) {
     ) first
     """)
 
-  for label in firsts { check_meaning(history, label) }
+  // Interpreting every one would take too long, in a large genus with thousands of gaps.
+  for label in firsts {
+    stage = history.stage_of(label)
+    if gaps.any(gap => gap.since <= stage < gap.until) { check_meaning(history, label) }
+  }
 }
 
 fn check_meaning(history: History, label: Usage) {

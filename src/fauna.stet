@@ -100,21 +100,22 @@ pub fn species_list(history: History, groups: [Group], stage: Stage) -> SpeciesL
 
   counts = tally(history, groups, stage)
   species = counts.settled.map((name, specimens) => Listed { name, specimens })
-  ambiguous = counts.ambiguous.map((verdict, specimens) => {
-    Unresolved {
-      candidates: verdict.candidates,
-      may_be_undescribed: verdict.may_be_undescribed,
-      specimens,
-    }
-  })
 
-  candidates = Set.of(ambiguous.flat_map(each => copy each.candidates))
+  // Uncertain labels can give every specimen its own candidates, so these are moved and not copied.
+  var ambiguous = List<Unresolved>(), mentioned = Set<Text>()
+  for verdict, specimens in take counts.ambiguous {
+    Verdict { candidates, may_be_undescribed, .. } = take verdict
+    mentioned.extend(candidates)
+    ambiguous.push(Unresolved { candidates, may_be_undescribed, specimens })
+  }
+
+  ambiguous.sort_by(each => (each.candidates[..], each.may_be_undescribed))
   SpeciesList {
     specimens: groups.sum(group => Int(group.specimens)),
     length: species.size,
     species: species.sorted_by(each => each.name[..]),
-    possible: candidates.keys().filter(name => not counts.settled.has(name)).sorted(),
-    ambiguous: ambiguous.sorted_by(each => (each.candidates[..], each.may_be_undescribed)),
+    possible: mentioned.keys().filter(name => not counts.settled.has(name)).sorted(),
+    ambiguous,
     undescribed: counts.undescribed,
   }
 }

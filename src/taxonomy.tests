@@ -72,19 +72,18 @@ test "a restoration reverses a species' latest merger, and no other" {
   expect problem_with(["1960 restore A > X Y"]) == :not_a_merger("A")
 }
 
-test "a genus lapses exactly when it loses its last species" {
+test "a genus's gaps are exactly the stages when it has no species" {
   for seed in 0..500 {
     var rng = random.new(seed)
     world = model.random_world(edit rng, 2 + seed % 13)
     history = helpers.history_in(world)
     for genus in ["A", "B", "Bg", "X"] {
-      in_use = List.filled_by(world.lines.size + 1, stage => {
-        world.can_read(model.Label { stage, says: :genus(genus) })
-      })
-
-      stages = List.filled_by(world.lines.size, at => at + 1)
-      expect history.lapses_of(genus)
-        == stages.filter(stage => in_use[stage - 1] and not in_use[stage])
+      gaps = history.gaps_in(genus)
+      expect gaps[0].since == 0 and gaps[1..].all(gap => gap.since > 0)
+      for stage in 0..=world.lines.size {
+        expect gaps.any(gap => gap.since <= stage < gap.until)
+          != world.can_read(model.Label { stage, says: :genus(genus) })
+      }
     }
   }
 }

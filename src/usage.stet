@@ -135,18 +135,20 @@ fn History.whole_genus(self, genus: Str, stage: Stage) -> Meaning {
   :genus(genus, revised)
 }
 
-// The stages at which a genus loses its last species. A later decision may give it another.
-pub fn History.lapses_of(self, genus: Str) -> List<Stage> {
-  var lapses = List<Stage>(), in_use_until: Stage? = none
+// The stages from `since`, and before `until`.
+pub data Gap { since: Stage, until: Stage }
+
+// When a genus has no species, in order. The first gap begins at stage 0.
+pub fn History.gaps_in(self, genus: Str) -> List<Gap> {
+  var gaps = List<Gap>(), in_use_until = 0
   for id in @members_of(genus) {
     each = @species[id]
-    if in_use_until is some(end) and end < each.since { lapses.push(end) }
-    until = each.until else return lapses
-    in_use_until = max(in_use_until else until, until)
+    if in_use_until < each.since { gaps.push(Gap { since: in_use_until, until: each.since }) }
+    in_use_until = max(in_use_until, each.until else return gaps)
   }
 
-  if in_use_until is some(end) { lapses.push(end) }
-  lapses
+  gaps.push(Gap { since: in_use_until, until: @decisions.size + 1 })
+  gaps
 }
 
 // ## What each form of label says, in the terms that the claims use

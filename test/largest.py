@@ -1,38 +1,7 @@
 #!/usr/bin/env python3
 """Fills the built server to its quotas, and calls each route that has to read that much."""
-import os, random
-from harness import SPECIMENS, call, day, sql, with_server
-
-DECISIONS, LABELS = 5000, 20
-# Decisions stay within a genus, so fewer genera make a more tangled history.
-GENERA = int(os.environ.get("GENERA", 250))
-
-
-def make_history(rng):
-    """Returns the decisions, and for each genus the names that were in use after each of its own."""
-    decisions, periods = [], [[] for _ in range(GENERA)]
-    in_use = [{} for _ in range(GENERA)]  # Each name has the species that were merged into it.
-    for number in range(DECISIONS - 1):
-        genus = number % GENERA
-        names = in_use[genus]
-        fresh = [f"Genus{genus} species{number}{letter}" for letter in "abc"]
-        kind, old = rng.choice(["rename", "merge", "merge", "split", "restore"]), rng.sample(list(names), min(2, len(names)))
-        if not names:
-            kind, new = "describe", dict.fromkeys(fresh)
-        elif kind == "restore" and names[old[0]]:
-            old, new = old[:1], names[old[0]]
-        elif kind == "merge" and len(old) == 2:
-            new = {fresh[0]: {name: names[name] for name in old}}
-        elif kind == "rename":
-            old, new = old[:1], {fresh[0]: names[old[0]]}
-        else:
-            kind, old, new = "split", old[:1], dict.fromkeys(fresh[:2])
-        for name in old:
-            del names[name]
-        names.update(new)
-        decisions.append((day(number), kind, "{%s}" % ",".join(old), "{%s}" % ",".join(new), 1))
-        periods[genus].append((day(number), list(names)))
-    return decisions, periods
+import random
+from harness import DECISIONS, GENERA, LABELS, SPECIMENS, call, make_history, sql, with_server
 
 
 def fill(layer):

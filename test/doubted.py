@@ -1,0 +1,68 @@
+#!/usr/bin/env python3
+"""Has the built server read the uncertain labels that take the most memory or time."""
+from harness import DECISIONS, LABELS, SPECIMENS, call, day, refill, sql, with_server
+
+
+def decide(date, kind, old, new, status):
+    return call("POST", "/decisions", {"date": str(date), "kind": kind, "from": old, "to": new}, status)
+
+
+def longest_choices():
+    """These labels wouldn't all fit in a request's memory."""
+    names = [chr(0x1F980 + n) * 200 for n in range(20)]
+    decide("1950-01-01", "describe", [], names, 201)
+    sql("insert into specimen (number, layer_id) select n, 1 from generate_series(1, 500) n")
+    sql(f"""insert into label (specimen_id, one_of, date, last_decision_id, recorded_by)
+            select 1 + n % 500, to_names, date + n, 1, 1 from decision, generate_series(1, {500 * LABELS}) n""")
+    label = {"one_of": names, "date": "2000-01-01", "follows": "1960-01-01"}
+    call("POST", "/specimens", {"number": "Last", "layer_id": 1, "label": label}, 201)
+
+    assert call("GET", "/layers/1/species")["ambiguous"] == [{"candidates": names, "may_be_undescribed": False, "specimens": 501}]
+    assert [each["label"]["one_of"] for each in call("GET", "/layers/1/review")["items"]] == [names] * 100
+    assert len(call("GET", "/specimens/1")["labels"]) == LABELS
+    assert decide("1951-01-01", "merge", names, ["M"], 409)["code"] == "breaks_label"
+    decide("2001-01-01", "merge", names, ["M"], 201)
+    assert call("GET", "/layers/1/species")["species"] == [{"name": "M", "specimens": 501}]
+
+
+def label_as_genus(decisions, numbers):
+    """Labels the specimens "G sp.", on the days of the decisions with those numbers."""
+    picks = iter(numbers * SPECIMENS)
+    refill(decisions, lambda: [next(picks)])
+    sql("update label set name = null, genus = 'G'; analyze label")
+
+
+def growing_genus():
+    """Every decision describes one more species, and there are labels from each of their days."""
+    names = [f"G {n:04}" for n in range(DECISIONS)]
+    label_as_genus([("describe", [], [name]) for name in names], list(range(DECISIONS)))
+    assert call("GET", "/layers/1/species")["ambiguous"] == [{"candidates": names, "may_be_undescribed": False, "specimens": SPECIMENS}]
+    assert [step["specimens"] for step in call("GET", "/layers/1/changes?from=1900-01-01")["steps"]] == [SPECIMENS] * DECISIONS
+    assert call("GET", "/layers/1/review?on=1900-01-01")["items"] == []
+    assert [each["translation"]["uncertain_label"] for each in call("GET", "/layers/1/review")["items"]] == [True] * 100
+
+
+def lapsing_genus():
+    """Each 20 species of the genus are merged out of it before the next are described, but G 0 stays."""
+    decisions = [("describe", [], ["G 0"])]
+    for cycle in range(DECISIONS // 2 - 1):
+        names = [f"G {cycle} {n}" for n in range(20)]
+        decisions += [("describe", [], names), ("merge", names, [f"H {cycle}"])]
+    label_as_genus(decisions, list(range(1, len(decisions), 2)))
+
+    label = {"genus": "G", "date": str(day(len(decisions) - 3))}
+    needy = call("POST", "/specimens/1/labels", label, 201)["id"]
+    assert decide(day(0), "rename", ["G 0"], ["H"], 409)["code"] == "breaks_label"
+    call("DELETE", f"/specimens/1/labels/{needy}", status=204)
+    decide(day(0), "rename", ["G 0"], ["H"], 201)
+    assert len(call("GET", "/specimens/1")["translation"]["candidates"]) == DECISIONS // 2 - 1
+
+
+def check():
+    call("POST", "/layers", {"name": "Deep"}, 201)
+    longest_choices()
+    growing_genus()
+    lapsing_genus()
+
+
+with_server(check)
