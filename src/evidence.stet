@@ -82,15 +82,20 @@ pub fn weigh(history: History, labels: [Meaning]) -> Evidence {
 
     invariant history.graph.is_unbroken(within)
     invariant if within is some(so_far) { is_pinned(history, so_far, labels[..at]) }
+    invariant if within is some(so_far) { is_lived(history, so_far, labels[..at]) }
 
     var agreed = history.lineages_allowed_by(label)
     agreed.retain(id => lineages.is_within(id, within))
     if agreed.is_empty() { break }
     prove if label is :species(only) {
       every id in agreed { history.graph.is_current(id, history.species[only].since) }
+    } by {
+      if label is :species(only) { species_lineages_are_current(history, only) }
     }
 
-    within = history.graph.through(agreed, within)
+    narrowed = history.graph.through(agreed, within)
+    proof narrowed_lineages_are_lived(history, labels, at, within, agreed, narrowed)
+    within = narrowed
     labels_used += 1
     if label.is_uncertain() { break }
   }

@@ -103,7 +103,11 @@ pub fn species_list(history: History, groups: [Group], stage: Stage) -> SpeciesL
 
   // Uncertain labels can give every specimen its own candidates, so these are moved and not copied.
   var ambiguous = List<Unresolved>(), mentioned = Set<Text>()
-  for verdict, specimens in take counts.ambiguous {
+  entries = (take counts.ambiguous).into_list()
+  spec listed = entries
+  for at, (verdict, specimens) in take entries {
+    invariant ambiguous.sum(each => each.specimens) == listed[..at].sum(entry => entry.1)
+
     Verdict { candidates, may_be_undescribed, .. } = take verdict
     mentioned.extend(candidates)
     ambiguous.push(Unresolved { candidates, may_be_undescribed, specimens })

@@ -105,6 +105,12 @@ pub fn Graph.through(self, seeds: [Id], within: Set<Id>?) -> Set<Id> {
     }
   }
 
+  claim if @is_unbroken(within)
+      and stays_within(seeds, within)
+      and every seed in seeds { @has(seed) } {
+    every id in result { @meets(id, seeds, within) }
+  }
+
   (earlier, later) = (@reach(seeds, :earlier, within), @reach(seeds, :later, within))
   prove every stage: Int {
     every id: Id {
@@ -132,6 +138,17 @@ pub fn Graph.through(self, seeds: [Id], within: Set<Id>?) -> Set<Id> {
     }
   } by {
     follow_path(self, path, within, earlier, later, seed_at, at)
+  }
+
+  prove every id: Id {
+    if @is_unbroken(within)
+        and stays_within(seeds, within)
+        and (every seed in seeds { @has(seed) })
+        and (earlier.has(id) or later.has(id)) {
+      @meets(id, seeds, within)
+    }
+  } by {
+    reached_lineage_meets_a_seed(self, seeds, within, earlier, later, id)
   }
 
   earlier.union(later)

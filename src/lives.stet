@@ -30,6 +30,16 @@ pub spec fn Graph.confines(self, traced: Set<Id>, allowed: [Id], stage: Int) -> 
   }
 }
 
+// Whether some animal that's in `id` at one time is in a seed at one time, and stays within bounds.
+pub spec fn Graph.meets(self, id: Id, seeds: [Id], within: Set<Id>?) -> Bool {
+  any life: List<Id> {
+    @is_life(life)
+      and stays_within(life, within)
+      and life.has(id)
+      and any step in life { seeds.has(step) }
+  }
+}
+
 proof fn ancestors_are_past(
   graph: Graph,
   seeds: [Id],
@@ -113,6 +123,82 @@ pub spec fn Graph.life_through(self, id: Id, within: Set<Id>?) -> [Id] {
   claim if @parents_of(id).is_empty() { result[0] == id }
 
   @carried_on(@way_to(id, within), within)
+}
+
+// One way to reach `id` from a description, by a seed that it descends from.
+spec fn Graph.way_by_seed(self, id: Id, seeds: [Id], within: Set<Id>?, later: Set<Id>) -> [Id] {
+  require @has(id)
+  claim 1 <= result.size <= Int(id) + 1 and result[result.size - 1] == id and @is_path(result)
+  claim if @is_unbroken(within)
+      and stays_within(seeds, within)
+      and @is_reached(seeds, :later, within, later)
+      and later.has(id) {
+    stays_within(result, within)
+      and @parents_of(result[0]).is_empty()
+      and any step in result { seeds.has(step) }
+  }
+
+  decreases Int(id)
+
+  if seeds.has(id) { return @way_to(id, within) }
+  parent = @parents_of(id).first_where(each => later.has(each)) else return [id]
+  @way_by_seed(parent, seeds, within, later) + [id]
+}
+
+// One way to carry `path` on to a seed that descends from its end.
+spec fn Graph.carried_to_seed(
+  self,
+  path: [Id],
+  seeds: [Id],
+  within: Set<Id>?,
+  earlier: Set<Id>,
+) -> [Id] {
+  require path.size >= 1, @is_path(path)
+  claim path.is_prefix_of(result) and @is_path(result)
+  claim result.size <= path.size + Int(result[result.size - 1]) - Int(path[path.size - 1])
+  claim if stays_within(path, within)
+      and stays_within(seeds, within)
+      and @is_reached(seeds, :earlier, within, earlier)
+      and earlier.has(path[path.size - 1]) {
+    stays_within(result, within) and seeds.has(result[result.size - 1])
+  }
+
+  decreases @lineages.size - Int(path[path.size - 1])
+
+  last = path[path.size - 1]
+  if seeds.has(last) { return path }
+  child = @children_of(last).first_where(each => earlier.has(each)) else return path
+  @carried_to_seed(path + [child], seeds, within, earlier)
+}
+
+proof fn reached_lineage_meets_a_seed(
+  graph: Graph,
+  seeds: [Id],
+  within: Set<Id>?,
+  earlier: Set<Id>,
+  later: Set<Id>,
+  id: Id,
+) {
+  require graph.is_unbroken(within),
+    stays_within(seeds, within),
+    every seed in seeds { graph.has(seed) }
+  require graph.is_reached(seeds, :earlier, within, earlier),
+    graph.is_reached(seeds, :later, within, later)
+  require earlier.has(id) or later.has(id)
+  claim graph.meets(id, seeds, within)
+
+  prove graph.has(id) and is_within(id, within)
+
+  way = if later.has(id) {
+    graph.way_by_seed(id, seeds, within, later)
+  } else {
+    graph.carried_to_seed(graph.way_to(id, within), seeds, within, earlier)
+  }
+
+  prove way.has(id) and any step in way { seeds.has(step) }
+  life = graph.carried_on(way, within)
+  prove life.size <= 1 << 48 and graph.is_life(life) and stays_within(life, within)
+  prove life.has(id) and any step in life { seeds.has(step) }
 }
 
 // From its description on, an animal is always in a current lineage.

@@ -78,6 +78,16 @@ pub fn History.lineages_allowed_by(self, label: Meaning) -> List<lineages.Id> {
 
 // Every species that has ever been in a genus.
 fn History.members_of(self, genus: Str) -> [SpeciesId] {
+  claim every id in result {
+    Int(id) < @species.size and genus_of(@species[id].name) == genus
+  }
+
+  claim every at, each in @species {
+    if genus_of(each.name) == genus {
+      any id in result { Int(id) == at }
+    }
+  }
+
   if @genera.get(genus) is some(ids) { ids } else { [] }
 }
 
@@ -123,8 +133,23 @@ fn History.species_named(self, name: Str, stage: Stage) -> SpeciesId {
 // A description doesn't change what a genus allows. So its meaning has the stage of its last other
 // revision, and a report weighs all the labels from then until the next as one.
 fn History.whole_genus(self, genus: Str, stage: Stage) -> Meaning {
+  claim succeeds == @has_genus(genus, stage)
+  claim if succeeds {
+    result is :genus(name, since) and name == genus and every each in @species {
+      @genus_allows(genus, since, each) == @genus_allows(genus, stage, each)
+    }
+  }
+
+  members = @members_of(genus)
   var is_in_use = false, revised = 0
-  for id in @members_of(genus) {
+  for at, id in members {
+    invariant is_in_use == any done in members[..at] { @species[done].is_valid_at(stage) }
+    invariant 0 <= revised <= max(stage, 0) and every done in members[..at] {
+      (if @species[done].since <= stage and not @is_kind_at(@species[done].since, :describe) {
+        @species[done].since <= revised
+      }) and if @species[done].ends_by(stage) { @species[done].ends_by(revised) }
+    }
+
     each = @species[id]
     if each.is_valid_at(stage) { is_in_use = true }
     if each.since <= stage and not @was_described(each) { revised = max(revised, each.since) }
@@ -157,12 +182,13 @@ pub spec fn Wording.is_uncertain(self) -> Bool {
   @one_of is not none or @genus is not none or @cf is not none
 }
 
+pub spec fn History.has_genus(self, genus: Str, stage: Stage) -> Bool {
+  any each in @species { genus_of(each.name) == genus and each.is_valid_at(stage) }
+}
+
 // Whether all that a label mentions is in use at `stage`.
 pub spec fn History.has_in_use(self, wording: Wording, stage: Stage) -> Bool {
-  if wording.genus is some(genus) {
-    return any each in @species { genus_of(each.name) == genus and each.is_valid_at(stage) }
-  }
-
+  if wording.genus is some(genus) { return @has_genus(genus, stage) }
   if wording.one_of is some(names) {
     return every name in names { @has_name(name, stage) }
   }

@@ -247,6 +247,14 @@ proof fn could_be_any_outcome(
     any id in life[..=step] + [outcome] { history.allows_lineage(label, id) }
   } by {
     if life.find_where(id => history.allows_lineage(label, id)) is some(labeled) {
+      prove every each in history.species {
+        if history.is_kind_at(each.since, :describe) and each.lineages.has(life[labeled]) {
+          labeled == 0
+        }
+      } by {
+        taxonomy.described_species_has_a_root(history, each)
+      }
+
       if step < labeled {
         lineages.path_is_in_order(history.graph, life, step, labeled, split - 1)
       }

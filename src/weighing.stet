@@ -1,29 +1,35 @@
 // Steps in the proof of `weigh`.
 part of evidence
 
-// Whether `traced` has some lineages, and an animal that stays within them has to fit `labels`.
+// Whether an animal that stays within `traced` has to fit `labels`, which are all plain.
 spec fn is_pinned(history: History, traced: Set<lineages.Id>, labels: [Meaning]) -> Bool {
-  (any id: lineages.Id { traced.has(id) })
-    and (every id: lineages.Id {
-      if traced.has(id) { history.graph.has(id) }
-    })
-    and every label in labels {
-      label is :species(id)
-        and Int(id) < history.species.size
-        and history.graph.confines(traced, history.species[id].lineages, history.species[id].since)
-    }
+  every label in labels {
+    label is :species(id)
+      and Int(id) < history.species.size
+      and history.graph.confines(traced, history.species[id].lineages, history.species[id].since)
+  }
 }
 
-proof fn traced_life_fits(
+// Whether `traced` has some lineages, and each is that of an animal which fits `labels`.
+spec fn is_lived(history: History, traced: Set<lineages.Id>, labels: [Meaning]) -> Bool {
+  (any id: lineages.Id { traced.has(id) }) and every id: lineages.Id {
+    if traced.has(id) {
+      any life: List<lineages.Id> { fits(history, life, labels) and life.has(id) }
+    }
+  }
+}
+
+proof fn pinned_life_fits(
   history: History,
   traced: Set<lineages.Id>,
   labels: [Meaning],
-  id: lineages.Id,
+  life: [lineages.Id],
 ) {
-  require history.graph.is_unbroken(traced), is_pinned(history, traced, labels), traced.has(id)
-  claim fits(history, history.graph.life_through(id, traced), labels)
+  require is_pinned(history, traced, labels),
+    history.graph.is_life(life),
+    lineages.stays_within(life, traced)
+  claim fits(history, life, labels)
 
-  life = history.graph.life_through(id, traced)
   taxonomy.graph_is_dated(history)
   prove every label in labels {
     any step in life { history.allows_lineage(label, step) }
@@ -31,6 +37,41 @@ proof fn traced_life_fits(
     if label is :species(only) {
       lineages.life_is_continuous(history.graph, life, history.species[only].since)
     }
+  }
+}
+
+// `traced` is what's left of `within` once the label at `at` has been weighed.
+proof fn narrowed_lineages_are_lived(
+  history: History,
+  labels: [Meaning],
+  at: Int,
+  within: Set<lineages.Id>?,
+  agreed: [lineages.Id],
+  traced: Set<lineages.Id>,
+) {
+  require 0 <= at < labels.size, agreed.size > 0, traced.has(agreed[0])
+  require if within is some(so_far) { is_pinned(history, so_far, labels[..at]) } else { at == 0 }
+  require every id in agreed { history.allows_lineage(labels[at], id) }
+  require every id in traced { history.graph.meets(id, agreed, within) }
+  claim is_lived(history, traced, labels[..at + 1])
+
+  prove every life: List<lineages.Id> {
+    if history.graph.is_life(life)
+        and lineages.stays_within(life, within)
+        and any step in life { agreed.has(step) } {
+      fits(history, life, labels[..at + 1])
+    }
+  } by {
+    if within is some(so_far) { pinned_life_fits(history, so_far, labels[..at], life) }
+  }
+}
+
+proof fn species_lineages_are_current(history: History, id: SpeciesId) {
+  require Int(id) < history.species.size
+  claim every lineage in history.species[id].lineages {
+    history.graph.is_current(lineage, history.species[id].since)
+  } by {
+    taxonomy.held_lineage_is_current(history, Int(id), lineage, history.species[id].since)
   }
 }
 
@@ -43,16 +84,12 @@ spec fn is_traced(species: Species, traced: Set<lineages.Id>) -> Bool {
 }
 
 proof fn traced_species_fit(history: History, traced: Set<lineages.Id>, labels: [Meaning]) {
-  require history.graph.is_unbroken(traced), is_pinned(history, traced, labels)
+  require is_lived(history, traced, labels)
   claim every species in history.species {
     if is_traced(species, traced) {
       any life: List<lineages.Id> {
         fits(history, life, labels) and passes_through(life, species)
       }
-    }
-  } by {
-    if species.lineages.first_where(id => traced.has(id)) is some(id) {
-      traced_life_fits(history, traced, labels, id)
     }
   }
 }
@@ -64,7 +101,7 @@ proof fn last_description_fits(
   possible: [read Species],
   last: Stage,
 ) {
-  require history.graph.is_unbroken(traced), is_pinned(history, traced, labels)
+  require history.graph.is_unbroken(traced), is_lived(history, traced, labels)
   require every species in possible { history.species.has(species) and is_traced(species, traced) }
   require every species in history.species {
     if is_traced(species, traced) { possible.has(species) }
@@ -89,7 +126,7 @@ proof fn last_description_fits(
 
   // Some animal fits, so there was a description.
   if traced.keys().first() is some(id) {
-    traced_life_fits(history, traced, labels, id)
+    prove history.graph.has(id)
     taxonomy.root_was_described(history, history.graph.life_through(id, traced)[0])
   }
 
@@ -97,7 +134,10 @@ proof fn last_description_fits(
   described = possible.first_where(species => species.since == last) else return
   root = described.lineages[0]
   taxonomy.described_species_has_a_root(history, described)
-  traced_life_fits(history, traced, labels, root)
+  prove traced.has(root)
+  prove every life: List<lineages.Id> {
+    if history.graph.is_life(life) and life.has(root) { life[0] == root }
+  }
 }
 
 spec fn is_last_description(history: History, possible: [read Species], last: Stage) -> Bool {
