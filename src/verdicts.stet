@@ -82,6 +82,65 @@ pub proof fn settled_is_exact(history: History, labels: [Meaning], stage: Stage,
   }
 }
 
+// If its newest label is uncertain, a specimen has exactly the candidates that the species which
+// that allows have between them, whatever its older labels say.
+pub proof fn doubt_is_never_narrowed(
+  history: History,
+  labels: [Meaning],
+  stage: Stage,
+  name: Text,
+) {
+  require not labels.is_empty(), labels[0].is_uncertain(), weigh(history, labels) returns _
+  require every id: SpeciesId {
+    if history.allows(labels[0], id) { weigh(history, [:species(id)]) returns _ }
+  }
+
+  spec verdict = weigh(history, labels).verdict_at(stage)
+  claim verdict.candidates.has(name) == any id: SpeciesId {
+    history.allows(labels[0], id)
+      and weigh(history, [:species(id)]).verdict_at(stage).candidates.has(name)
+  }
+
+  claim if history.is_complete() {
+    verdict.may_be_undescribed == any id: SpeciesId {
+      history.allows(labels[0], id)
+        and weigh(history, [:species(id)]).verdict_at(stage).may_be_undescribed
+    }
+  }
+
+  prove weigh(history, labels).labels_used == 1
+  prove every life: List<lineages.Id> {
+    fits(history, life, labels[..1]) == any id: SpeciesId {
+      history.allows(labels[0], id) and fits(history, life, [:species(id)])
+    }
+  }
+
+  candidates_are_exact(history, labels, stage, name)
+  prove every id: SpeciesId {
+    if history.allows(labels[0], id) {
+      weigh(history, [:species(id)]).verdict_at(stage).candidates.has(name)
+        == any life: List<lineages.Id> {
+          fits(history, life, [:species(id)]) and is_called(history, life, name, stage)
+        }
+    }
+  } by {
+    candidates_are_exact(history, [:species(id)], stage, name)
+  }
+
+  if not history.is_complete() { return }
+  undescribed_is_exact(history, labels, stage)
+  prove every id: SpeciesId {
+    if history.allows(labels[0], id) {
+      weigh(history, [:species(id)]).verdict_at(stage).may_be_undescribed
+        == any life: List<lineages.Id> {
+          fits(history, life, [:species(id)]) and stage < described_at(history, life)
+        }
+    }
+  } by {
+    undescribed_is_exact(history, [:species(id)], stage)
+  }
+}
+
 // A label that stands settles its specimen as any species, of any date, that takes in all that the
 // label allows. That may be the same species, or one that it was renamed, merged or restored as.
 pub proof fn label_settles(
