@@ -82,6 +82,8 @@ pub fn weigh(history: History, labels: [Meaning]) -> Evidence {
 
     invariant history.graph.is_unbroken(within)
     invariant if within is some(so_far) { is_pinned(history, so_far, labels[..at]) }
+
+    // Unlike the one above, this also holds once an uncertain label has ended the loop.
     invariant if within is some(so_far) { is_lived(history, so_far, labels[..at]) }
 
     var agreed = history.lineages_allowed_by(label)

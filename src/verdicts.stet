@@ -136,8 +136,6 @@ pub proof fn doubt_is_never_narrowed(
           fits(history, life, [:species(id)]) and stage < described_at(history, life)
         }
     }
-  } by {
-    undescribed_is_exact(history, [:species(id)], stage)
   }
 }
 
