@@ -37,7 +37,12 @@ pub fn Species.is_valid_at(self, stage: Stage) -> Bool {
   @since <= stage and (@until is none or (@until is some(end) and stage < end))
 }
 
-pub fn genus_of(name: Str) -> Str { name.cut(' ').0 }
+pub fn genus_of(name: Str) -> Str {
+  claim name.starts_with(result) and not result.has(' ')
+  claim result.size == name.size or name[result.size] == ' '
+
+  name.cut(' ').0
+}
 
 expect genus_of(each("Wamboo", "Wamboo major", "Wamboo major minor")) == "Wamboo"
 
