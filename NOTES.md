@@ -16,17 +16,21 @@ None.
 10. Account 1 has no token but `ADMIN_TOKEN`. One that an older build made for it gets 401.
 11. A token is shown only in the reply that makes it, and its hash is never shown.
 12. An uncertain label is never narrowed by a guess. At every date, a specimen with just that label has exactly the candidates that the species it allows have between them.
+13. After a decision is corrected, every translation, list and explanation is what it would have been if the decision had had that date from the start.
+14. A correction edits no other record, and one that fails changes nothing.
 
 ## Other rules
 - A query's date picks only the classification, and every label on file counts. So once a specimen is identified again, it's settled even at the dates between the split and the new label.
 - A merger of all of a specimen's candidates settles it, until the merger is restored.
-- A label is refused if its name, any name in its `one_of`, or its genus was out of use on its day. So is a backdated decision, or a withdrawal, that would leave a label like that, even an overruled one.
+- A label is refused if its name, any name in its `one_of`, or its genus was out of use on its day. So is a backdated decision, a withdrawal or a corrected date that would leave a label like that, even an overruled one.
 - A genus is a name up to its first space (U+0020), or all of it if there's none. It's in use while any of its species is.
 - A label with a `genus` allows the species that were in it on the label's day, and any that a later description brings into it, whenever that's recorded. A species that only joins the genus later, by another kind of decision, isn't added. A name with `cf` allows all that its genus would.
 - A label that `follows` a date is read after all of that day's decisions, even those that are recorded later. Its own date still decides which label is newer.
 - A merger is restored whole, and not after a split. If the merged species has been merged again, that has to be restored first. To reverse part of a merger, restore all of it and merge the rest again, which can be done on one day.
 - An ambiguity cites the one decision since which the specimen hasn't been settled, even if that doesn't mention every candidate. That's on the way, forward or back, from the classification that its newest label is read under. If it's settled nowhere on that way, it has `uncertain_label` and cites nothing.
-- A decision takes effect on its date. Decisions and labels that share a date count in the order that they were recorded.
+- A decision takes effect on its date. Decisions and labels that share a date count in the order that they were recorded. A corrected decision keeps its place in that order.
+- A corrected date is refused where rule 6 forbids it. If the decision itself makes no sense on its new day, that's the 422 that a new one would get. If another decision or a label would lose its meaning, it's 409 `breaks_decision` or `breaks_label`. So decisions that depend on each other are moved one at a time, in an order that keeps them all meaningful.
+- A correction can replace a citation, but not remove one. The old values aren't kept, and nor is who corrected them.
 - A backdated decision that keeps a name changes what later labels with that name mean.
 - A specimen's label with the latest date always stands. Older labels narrow it down, going back as far as the first that contradicts the newer ones. That one and all before it are overruled.
 - A label with `one_of`, `genus` or `cf` is uncertain. It overrules every older label, even one that agrees with it, and even if it's overruled itself.
