@@ -142,7 +142,12 @@ pub fn layers() -> sql.Rows<Layers> { Layers.rows().read_only() }
 pub fn layers_to_change(_: Curator) -> sql.Writable<Layers, sql.Everyone> { Layers.rows() }
 
 pub type Decisions {}
-Decisions is tables.Shared { name = "decision" }
+
+// Only a decision's date and its citation can be corrected.
+Decisions is tables.Shared {
+  name = "decision"
+  fixed = ["id", "kind", "from_names", "to_names", "recorded_by"]
+}
 
 pub Decisions is row_ids.Table {
   Key = Int

@@ -17,6 +17,7 @@ import ./taxonomy { History, Kind, Refused, Usage }
 pub fn add_routes(edit router: http.Router<Bearer>) {
   router.read("GET /decisions", list_decisions)
   router.change("POST /decisions", add_decision)
+  router.change("PATCH /decisions/:id", correct_decision)
   router.change("DELETE /decisions/:id", withdraw_decision)
   router.query("GET /species", show_classification)
 }
@@ -73,6 +74,15 @@ fn add_decision(curator: Curator, edit tx: Tx, new: NewDecision) -> Created<Reco
 
   check_history(edit tx, added)
   Created(added)
+}
+
+data Correction is Json { citation: Citation }
+
+fn correct_decision(curator: Curator, edit tx: Tx, id: Int, correction: Correction) -> Recorded {
+  error.found(tx.execute_one<Recorded>("""
+    update {access.decisions_to_change(curator)} set citation = {correction.citation}
+    where id = {id} returning *
+    """))
 }
 
 // This is for a decision that was recorded by mistake. A change of mind is another decision.

@@ -23,6 +23,7 @@ import ./specimens
 // a meaning claim that they check it against the rest of the catalog.
 claim never uses access.decisions_to_change except [
   decisions.add_decision,
+  decisions.correct_decision,
   decisions.withdraw_decision,
 ]
 

@@ -924,6 +924,31 @@ test "a false `cf` is the same as none" {
   })
 }
 
+// ## Corrections
+
+fn correct(id: Int, body: Str, client: TestClient = curator()) -> Reply {
+  client.patch("/decisions/{id}", body)
+}
+
+test "any curator can correct a citation, within a new one's limits" {
+  with_server(() => {
+    (bo, ann) = (add_account("bo", "curator"), add_researcher("ann"))
+    decide_all(["1950 describe > A", "1960 rename A > B"])
+    untouched = ann.get("/decisions").json_at("items.1")
+    longest = json.object().put("citation", "é".repeat(1000)).finish()
+    expect correct(1, longest, bo).status() == 200
+
+    corrected = correct(1, `{"citation":"Quill 1950"}`, bo)
+    expect corrected.text_at("citation") == "Quill 1950" and corrected.int_at("recorded_by") == 1
+    for citation in ["", " Quill", "Qu\nill", "é".repeat(1001)] {
+      expect correct(1, json.object().put("citation", citation).finish()).status() == 400
+    }
+
+    expect correct(1, longest, ann).status() == 403 and correct(3, longest).status() == 404
+    expect ann.get("/decisions").json_at("items") == "[{corrected.body},{untouched}]"
+  })
+}
+
 // ## Random histories
 
 fn date_of(day: Int) -> Text { "1970-01-{(day + 1).zero_pad(2)}" }
@@ -1218,6 +1243,7 @@ test "a write that a curator may make is saved, unless its token is ended while 
     ("POST", "/decisions", `{"date":"1990-01-01","kind":"describe","to":["C"]}`),
     ("POST", "/specimens", `{"number":"F2","layer_id":1,"label":{"name":"A","date":"1960-01-01"}}`),
     ("POST", "/specimens/1/labels", `{"name":"A","date":"1980-01-01"}`),
+    ("PATCH", "/decisions/2", `{"citation":"Quill 1955"}`),
     ("DELETE", "/decisions/2", `{    }`),
     ("DELETE", "/specimens/1", `{    }`),
     ("DELETE", "/specimens/1/labels/2", `{    }`),
@@ -1236,7 +1262,12 @@ test "a write that a curator may make is saved, unless its token is ended while 
       admin().call(ending, "/accounts/{if is_ended { 2 } else { 3 }}/token", "").status()
     })
 
-    saved = if method == "POST" { 201 } else { 204 }
+    saved = match method {
+      "POST" => 201
+      "PATCH" => 200
+      else => 204
+    }
+
     answer = if path.starts_with("/accounts") { 403 } else if is_ended { 401 } else { saved }
     expect statuses == [answer, done]
   })
