@@ -8,7 +8,7 @@ import server/http { Created, SignedIn }
 import server/row
 import server/row_ids { Id }
 import server/verbs { Verbs }
-import ./access { Bearer, Curator, Decisions }
+import ./access { Bearer, Curator, Decisions, Labels }
 import ./catalog
 import ./fields { AsOf, Citation, Name, Paging, RecordDate }
 import ./refusals
@@ -72,17 +72,31 @@ fn add_decision(curator: Curator, edit tx: Tx, new: NewDecision) -> Created<Reco
     returning *
     """))
 
-  check_history(edit tx, added)
+  check_history(edit tx, added, Span { since: added.date })
   Created(added)
 }
 
-data Correction is Json { citation: Citation }
+data Correction is Json { date: RecordDate? = none, citation: Citation? = none }
+  where date is not none or citation is not none, "must have `date`, `citation` or both"
 
+// The decision keeps its id, which places it among the decisions and labels of its new day.
 fn correct_decision(curator: Curator, edit tx: Tx, id: Int, correction: Correction) -> Recorded {
-  error.found(tx.execute_one<Recorded>("""
-    update {access.decisions_to_change(curator)} set citation = {correction.citation}
+  claim if succeeds {
+    after access.decisions_to_change(_) returned _ { check_history returned _ }
+  }
+
+  was = error.found(tx.find<Recorded>(access.decisions(), id))
+  if correction.date is some(date) { fields.refuse_future(date) }
+  corrected = row.required(tx.execute_one<Recorded>("""
+    update {access.decisions_to_change(curator)}
+    set date = coalesce({correction.date}, date),
+      citation = coalesce({correction.citation}, citation)
     where id = {id} returning *
     """))
+
+  span = Span { since: min(was.date, corrected.date), until: max(was.date, corrected.date) }
+  check_history(edit tx, corrected, span)
+  corrected
 }
 
 // This is for a decision that was recorded by mistake. A change of mind is another decision.
@@ -97,16 +111,20 @@ fn withdraw_decision(curator: Curator, edit tx: Tx, id: Int) {
     )
   )
 
-  check_history(edit tx, removed)
+  check_history(edit tx, removed, Span { since: removed.date })
 }
 
+// Where a change can put names out of use: from its decision's place on one date, to its place on
+// another. Adding or withdrawing a decision has no such end.
+data Span { since: Date, until: Date? = none }
+
 // Fails, which undoes the change, unless all that's on file still makes sense now that `changed`
-// has been added or removed.
-fn check_history(edit tx: Tx, changed: Recorded) {
+// has been added, moved or removed.
+fn check_history(edit tx: Tx, changed: Recorded, span: Span) {
   claim if succeeds { taxonomy.replay returned _ and check_labels returned _ }
 
   // The labels are checked against all of the decisions that are on file.
-  claim before check_labels(_, checked, _) {
+  claim before check_labels(_, checked, _, _) {
     any catalog.decisions(_) returned on_file { is_permutation(checked.decisions, on_file) }
   }
 
@@ -120,25 +138,41 @@ fn check_history(edit tx: Tx, changed: Recorded) {
     )
   }
 
-  check_labels(edit tx, history, changed)
+  check_labels(edit tx, history, changed, span)
 }
 
-// A change can only put its decision's own names out of use. Such a name stays so from there on, or
-// the next decision with it would have failed to replay. So if any label with one of those names
-// loses its meaning, the one that's read under the latest classification does.
-fn check_labels(edit tx: Tx, history: History, changed: Recorded) {
-  stage = history.stage_after(changed.date, changed.id.value)
+// A change can only put its decision's own names out of use. Such a name stays so for the whole
+// span, or the next decision with it would have failed to replay. So if any label with one of those
+// names loses its meaning, the last that's read before the span's end does.
+fn check_labels(edit tx: Tx, history: History, changed: Recorded, span: Span) {
+  id = changed.id.value
+  stage = history.stage_after(span.since, id)
   lost = (changed.from + changed.to).filter(name => history.meaning(name, stage) is none)
-  for name in lost { check_latest(edit tx, history, "name = {name}") }
-  check_latest(edit tx, history, "one_of && {lost}::text[]")
+  labels = read_before(span.until, id)
+  for name in lost { check_latest(edit tx, history, labels, "name = {name}") }
+  check_latest(edit tx, history, labels, "one_of && {lost}::text[]")
   for genus in Set.of(lost.map(name => taxonomy.genus_of(name))) {
-    check_genus(edit tx, history, genus, changed)
+    check_genus(edit tx, history, genus, span.since, id)
   }
 }
 
-fn check_latest(edit tx: Tx, history: History, among: sql.Fragment<Usage>) {
+// The labels that are read before this decision's place on `end`, or all of them if there's no end.
+fn read_before(end: Date?, decision_id: Int) -> sql.Rows<Labels> {
+  date = end else return access.labels()
+  access.labels().where("""
+    (coalesce(follows, date), follows is not null, last_decision_id)
+      < ({date}, false, {decision_id})
+    """)
+}
+
+fn check_latest(
+  edit tx: Tx,
+  history: History,
+  labels: sql.Rows<Labels>,
+  among: sql.Fragment<Usage>,
+) {
   latest = tx.one<Usage>("""
-    select * from {access.labels()} where {among}
+    select * from {labels} where {among}
     order by coalesce(follows, date) desc, follows is not null desc, last_decision_id desc limit 1
     """)
     else return
@@ -147,13 +181,13 @@ fn check_latest(edit tx: Tx, history: History, among: sql.Fragment<Usage>) {
 }
 
 // Unlike a name, a genus can come back into use, so its latest label isn't enough. If one has
-// fallen into a gap, so has the first from that gap's start. For the first gap, the change stands
-// in.
-fn check_genus(edit tx: Tx, history: History, genus: Str, changed: Recorded) {
+// fallen into a gap, so has the first from that gap's start. For the first gap, the start of
+// the change's span stands in.
+fn check_genus(edit tx: Tx, history: History, genus: Str, since: Date, changed_id: Int) {
   gaps = history.gaps_in(genus)
   lapses = gaps[1..].map(gap => copy history.decision_into(gap.since))
-  dates = [changed.date] + lapses.map(decision => decision.date)
-  ids = [changed.id.value] + lapses.map(decision => decision.id)
+  dates = [since] + lapses.map(decision => decision.date)
+  ids = [changed_id] + lapses.map(decision => decision.id)
   firsts = tx.all<Usage>("""
     select first.* from unnest({dates}::date[], {ids}::bigint[]) as start (date, id), lateral (
       select * from {access.labels()} where genus = {genus}

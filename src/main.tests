@@ -949,6 +949,95 @@ test "any curator can correct a citation, within a new one's limits" {
   })
 }
 
+fn move(id: Int, date: Str) -> Reply { correct(id, json.object().put("date", date).finish()) }
+
+const every_decision: Sql = "select decision::text from decision order by id"
+
+test "a decision can pass others, unless that leaves one of them or itself without a meaning" {
+  with_server(() => {
+    decide_all([
+      "1950 describe > A B",
+      "1960 merge A B > M",
+      "1970 describe > A",
+      "1980 describe > C",
+    ])
+    before = test_db.rows(every_decision)
+    refused = correct(2, `{"date":"1949-12-31","citation":"Quill 1949"}`)
+    expect is_refused(refused, 422, "unknown_name")
+    expect refused.text_at("error") == "A isn't a name in use on 1949-12-31"
+    expect is_refused(move(3, "1959-12-31"), 422, "name_in_use")
+    expect is_refused(move(1, "1960-01-02"), 409, "breaks_decision")
+    expect is_refused(move(2, "1970-01-02"), 409, "breaks_decision")
+    expect move(1, "0000-01-01").status() == 400 and test_db.rows(every_decision) == before
+
+    expect move(4, "0001-01-01").status() == 200 and names_on("1900-01-01") == `["C"]`
+    for id in [4, 3, 1] { expect move(id, "1960-01-01").status() == 200 }
+    expect ids_at(curator().get("/decisions"), "items") == [1, 2, 3, 4]
+    expect names_on("1959-12-31") == `[]` and names_on("1960-01-01") == `["A","C","M"]`
+  })
+}
+
+// Labels specimen 1 in 1990 and in 1960, in each form that needs "G a" or its genus. Returns the id
+// of the earlier label.
+fn add_needy_label() -> Int {
+  form = each(`"name":"G a"`, `"name":"G a","cf":true`, `"one_of":["X","G a"]`, `"genus":"G"`)
+  expect add_label(1, "\{{form},\"date\":\"1990-01-01\"}").status() == 201
+  add_label(1, "\{{form},\"date\":\"1960-01-01\"}").int_at("id")
+}
+
+test "a description can't move past a label that needs it, though a later one has the same name" {
+  with_server(() => {
+    decide_all(["1940 describe > X", "1950 describe > G_a"])
+    _ = register(add_layer("Ledge"), "F1", "1945 X")
+    needy = add_needy_label()
+    expect is_refused(move(2, "1960-01-02"), 409, "breaks_label")
+    expect names_on("1950-01-01") == `["G a","X"]`
+    expect move(2, "1960-01-01").status() == 200  // It was recorded before the label.
+    expect curator().delete("/specimens/1/labels/{needy}").status() == 204
+    expect move(2, "1980-01-01").status() == 200
+  })
+}
+
+test "a name can't be retired before a label that needs it, though it comes back for a later one" {
+  with_server(() => {
+    decide_all(["1940 describe > X G_a", "1970 rename G_a > H_a", "1980 describe > G_a"])
+    _ = register(add_layer("Ledge"), "F1", "1945 X")
+    needy = add_needy_label()
+    expect is_refused(move(2, "1960-01-01"), 409, "breaks_label")
+    expect move(2, "1960-01-02").status() == 200
+    expect curator().delete("/specimens/1/labels/{needy}").status() == 204
+    expect move(2, "1950-01-01").status() == 200
+  })
+}
+
+test "on a corrected decision's day, a label that follows that day comes after it" {
+  with_server(() => {
+    decide_all(["1950 describe > A"])
+    _ = register(add_layer("Ledge"), "F1", "1960 A")
+    expect add_label(1, `{"name":"A","date":"1990-01-01","follows":"1965-01-01"}`).status() == 201
+    decide_all(["1970 rename A > B"])
+    expect is_refused(move(2, "1965-01-01"), 409, "breaks_label")
+    expect curator().delete("/specimens/1/labels/2").status() == 204
+    expect move(2, "1960-01-01").status() == 200  // It was recorded after the other label.
+    expect is_refused(move(2, "1959-12-31"), 409, "breaks_label")
+  })
+}
+
+test "corrections of a date and of a citation that are sent at once are both kept" {
+  with_server(() => {
+    decide_all(["1950 describe > A"])
+    date_turn = each(0, 1)
+    statuses = tasks.map_index(2, i => {
+      body = if i == date_turn { `{"date":"1949-12-15"}` } else { `{"citation":"Quill 1949"}` }
+      correct(1, body).status()
+    })
+
+    shown = curator().get("/decisions")
+    expect statuses == [200, 200] and shown.text_at("items.0.date") == "1949-12-15"
+    expect shown.text_at("items.0.citation") == "Quill 1949"
+  })
+}
+
 // ## Random histories
 
 fn date_of(day: Int) -> Text { "1970-01-{(day + 1).zero_pad(2)}" }
