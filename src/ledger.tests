@@ -60,9 +60,9 @@ fn objection(world: World, decision: model.Decision) -> Text? {
 
 // The status and the code that refuse a change which leads to this ledger, if any do. A record
 // that's being added has the id 0.
-pub fn Ledger.refusal(self) -> (Int, Text)? {
+pub fn Ledger.refusal(self, corrected: Record? = none) -> (Int, Text)? {
   _ = @reading() catch broken {
-    if broken.record.id == 0 { return (422, broken.code) }
+    if broken.record.id == 0 or broken.record == corrected { return (422, broken.code) }
     return (
       409,
       if broken.record.content is :label(_) { "breaks_label" } else { "breaks_decision" },
@@ -80,7 +80,8 @@ pub fn Reading.labels_of(self, specimen: Int) -> List<model.Label> {
 
 // ## Random changes
 
-pub type Change = add(Record) | withdraw(Record) | withdraw_specimen(Int)
+// A correction has the decision with its new day.
+pub type Change = add(Record) | correct(Record) | withdraw(Record) | withdraw_specimen(Int)
 
 // A label whose specimen is 0 comes with a new specimen.
 pub fn Ledger.random_change(self, edit rng: random.Rng) -> Change {
@@ -91,7 +92,7 @@ pub fn Ledger.random_change(self, edit rng: random.Rng) -> Change {
     // Most new records suit their own day, though they may break a later one.
     suited_day = if rng.below(6) == 0 { 1 + rng.below(last_day) } else { day }
     world = Ledger { records: @records.filter(each => each.day <= suited_day) }.reading().world
-    match rng.below(20) {
+    match rng.below(24) {
       0..=9 => if world.random_decision(edit rng) is some(decision) {
         return :add(Record { id: 0, day, content: :decision(decision) })
       }
@@ -104,6 +105,9 @@ pub fn Ledger.random_change(self, edit rng: random.Rng) -> Change {
         return :add(Record { id: 0, day: written, content })
       }
       15..=18 => if rng.choice(@records) is some(record) { return :withdraw(record) }
+      19..=22 => if rng.choice(@reading().decisions) is some(record) {
+        return :correct(Record { ..record, day })
+      }
       else => if rng.below(4) == 0 and rng.choice(specimens) is some(specimen) {
         return :withdraw_specimen(specimen)
       }
@@ -115,10 +119,15 @@ pub fn Record.is_label_of(self, specimen: Int) -> Bool {
   @content is :label(label) and label.specimen == specimen
 }
 
+fn Record.is_same_as(self, other: Record) -> Bool { @id == other.id and @content == other.content }
+
+// A corrected decision stays where it is in the list, as if it had had its new day from the start.
 pub fn Ledger.with_change(self, change: Change) -> Ledger {
   records = match change {
     :add(record) => @records + [copy record]
-    :withdraw(record) => @records.filter(each => each != record)
+    :correct(record) =>
+      @records.map(each => if each.is_same_as(record) { copy record } else { copy each })
+    :withdraw(record) => @records.filter(each => not each.is_same_as(record))
     :withdraw_specimen(specimen) => @records.filter(each => not each.is_label_of(specimen))
   }
 
@@ -131,7 +140,7 @@ pub fn Ledger.refusal_of(self, change: Change) -> (Int, Text)? {
     return (409, "last_label")
   }
 
-  @with_change(change).refusal()
+  @with_change(change).refusal(if change is :correct(record) { record } else { none })
 }
 
 // What refuses `second`, if anything does, once `first` has been saved.
@@ -154,11 +163,12 @@ pub fn Ledger.random_rivals(self, edit rng: random.Rng) -> (Change, Change) {
 }
 
 // The server relies on this, to check just one label for each of a decision's names. It doesn't
-// hold for a genus, so those labels are all kept.
+// hold for a genus, so those labels are all kept. Nor does it for a correction, which main.tests
+// tries on every day.
 test "a change that leaves any label without a meaning leaves the latest with its name so" {
   for seed in 0..150 {
     var rng = random.new(seed), filed = Ledger {}
-    for id in 1..60 {
+    for id in 1..72 {
       change = filed.random_change(edit rng)
       saved: Change = if change is :add(record) { :add(Record { ..record, id }) } else { change }
       changed = filed.with_change(saved)

@@ -1182,6 +1182,7 @@ fn send(change: Change, number: Str) -> Reply {
       body = wording_json(label, day)
       if label.specimen == 0 { add_specimen(number, body) } else { add_label(label.specimen, body) }
     }
+    :correct(record) => move(record.id, date_of(record.day))
     :withdraw(Record { id, content: :decision(_), .. }) => curator().delete("/decisions/{id}")
     :withdraw(Record { id, content: :label(label), .. }) =>
       curator().delete("/specimens/{label.specimen}/labels/{id}")
@@ -1191,7 +1192,12 @@ fn send(change: Change, number: Str) -> Reply {
 
 // An accepted change, with the ids that the server gave it.
 fn as_saved(change: Change, reply: Reply) -> Change {
-  expect reply.status() == if change is :add(_) { 201 } else { 204 }
+  expect reply.status() == match change {
+    :add(_) => 201
+    :correct(_) => 200
+    :withdraw(_) | :withdraw_specimen(_) => 204
+  }
+
   :add(record) = change else return change
   id = reply.int_at("id")
   :label(label) = record.content else return :add(Record { ..record, id })
@@ -1310,7 +1316,12 @@ fn expect_between(reading: Reading, from_day: Int, to_day: Int) {
 // Compares every route that reads the catalog, on every day.
 fn expect_catalog(filed: Ledger, edit rng: random.Rng) {
   reading = filed.reading()
-  expect ids_at(curator().get("/decisions"), "items") == reading.decisions.map(record => record.id)
+  listed = curator().get("/decisions")
+  expect ids_at(listed, "items") == reading.decisions.map(record => record.id)
+  for at, record in reading.decisions {
+    expect listed.text_at("items.{at}.date") == date_of(record.day)
+  }
+
   for day in 0..=ledger.last_day {
     expect names_on(date_of(day)) == json.encode(reading.world.names_at(reading.stage_on(day)))
     expect_specimens(reading, day)
@@ -1320,15 +1331,19 @@ fn expect_catalog(filed: Ledger, edit rng: random.Rng) {
 }
 
 // The server has to accept just the changes that the model does, and refuse the rest with its code.
+fn make_change(edit filed: Ledger, edit rng: random.Rng, change: Change) {
+  reply = send(change, "F{rng.below(1 << 40)}")
+  if filed.refusal_of(change) is some(refusal) {
+    expect (reply.status(), reply.text_at("code")) == refusal
+  } else {
+    filed = filed.with_change(as_saved(change, reply))
+  }
+}
+
 fn make_random_changes(edit filed: Ledger, edit rng: random.Rng, count: Int) {
   for _ in 0..count {
     change = filed.random_change(edit rng)
-    reply = send(change, "F{rng.below(1 << 40)}")
-    if filed.refusal_of(change) is some(refusal) {
-      expect (reply.status(), reply.text_at("code")) == refusal
-    } else {
-      filed = filed.with_change(as_saved(change, reply))
-    }
+    make_change(edit filed, edit rng, change)
   }
 }
 
@@ -1339,23 +1354,42 @@ test "the server agrees with a plain list, through shared days, backdating and w
     _ = add_layer("Ledge")
     var rng = random.new(seed), filed = Ledger {}
     for _ in 0..2 {
-      make_random_changes(edit filed, edit rng, 30)
+      make_random_changes(edit filed, edit rng, 36)
       expect_catalog(filed, edit rng)
     }
   })
 }
 
+test "the server agrees with a plain list when each decision is tried on each day" {
+  set_time_limit(120s)
+  seed = each(100..116)
+  with_server(() => {
+    _ = add_layer("Ledge")
+    var rng = random.new(seed), filed = Ledger {}
+    make_random_changes(edit filed, edit rng, 60)
+    for record in filed.reading().decisions {
+      var days = List.filled_by(ledger.last_day + 1, day => day)
+      rng.shuffle(edit days)
+      for day in days {
+        make_change(edit filed, edit rng, :correct(Record { ..record, day }))
+      }
+    }
+
+    expect_catalog(filed, edit rng)
+  })
+}
+
 fn refusal_in(reply: Reply) -> (Int, Text)? {
-  if reply.status() is 201 | 204 { none } else { (reply.status(), reply.text_at("code")) }
+  if reply.status() is 200 | 201 | 204 { none } else { (reply.status(), reply.text_at("code")) }
 }
 
 test "changes that conflict are answered as if they took turns, while a report is being read" {
   set_time_limit(120s)
-  seed = each(0..40)
+  seed = each(0..60)
   with_server(() => {
     _ = add_layer("Ledge")
     var rng = random.new(seed), filed = Ledger {}
-    make_random_changes(edit filed, edit rng, 16)
+    make_random_changes(edit filed, edit rng, 20)
     (one, other) = filed.random_rivals(edit rng)
     replies = tasks.map_index(3, i => match i {
       0 => send(one, "One")
