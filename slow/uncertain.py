@@ -10,7 +10,7 @@ To try just some forms, name them. GENERA=10 makes the genera larger.
 import bisect, os, random, sys
 
 sys.path.append(os.path.join(os.path.dirname(__file__), "../test"))
-from harness import GENERA, LABELS, SPECIMENS, call, day, make_history, sql, with_server
+from harness import GENERA, LABELS, SPECIMENS, call, day, make_history, move, sql, with_server
 
 NULL = r"\N"
 rng = random.Random(1)
@@ -59,6 +59,9 @@ def check_form():
 
     name = call("GET", "/species")["species"][0]
     renamed = call("POST", "/decisions", {"date": "2020-01-01", "kind": "rename", "from": [name], "to": ["Other"]}, 201)
+    move(renamed["id"], "2010-01-01")
+    move(1, day(1))
+    move(1, day(0))
     call("DELETE", f"/decisions/{renamed['id']}", status=204)
 
 

@@ -1,6 +1,6 @@
 #!/usr/bin/env python3
 """Has the built server read the uncertain labels that take the most memory or time."""
-from harness import DECISIONS, LABELS, SPECIMENS, call, day, refill, sql, with_server
+from harness import DECISIONS, LABELS, SPECIMENS, call, day, move, refill, sql, with_server
 
 
 def decide(date, kind, old, new, status):
@@ -21,7 +21,9 @@ def longest_choices():
     assert [each["label"]["one_of"] for each in call("GET", "/layers/1/review")["items"]] == [names] * 100
     assert len(call("GET", "/specimens/1")["labels"]) == LABELS
     assert decide("1951-01-01", "merge", names, ["M"], 409)["code"] == "breaks_label"
-    decide("2001-01-01", "merge", names, ["M"], 201)
+    merger = decide("2001-01-01", "merge", names, ["M"], 201)["id"]
+    assert move(merger, "1951-01-01", 409)["code"] == move(1, "2000-01-01", 409)["code"] == "breaks_label"
+    move(merger, "1999-01-01")
     assert call("GET", "/layers/1/species")["species"] == [{"name": "M", "specimens": 501}]
 
 
@@ -53,7 +55,11 @@ def lapsing_genus():
     label = {"genus": "G", "date": str(day(len(decisions) - 3))}
     needy = call("POST", "/specimens/1/labels", label, 201)["id"]
     assert decide(day(0), "rename", ["G 0"], ["H"], 409)["code"] == "breaks_label"
+    renamed = decide(day(len(decisions)), "rename", ["G 0"], ["H"], 201)["id"]
+    assert move(renamed, day(0), 409)["code"] == "breaks_label"
     call("DELETE", f"/specimens/1/labels/{needy}", status=204)
+    move(renamed, day(0))
+    call("DELETE", f"/decisions/{renamed}", status=204)
     decide(day(0), "rename", ["G 0"], ["H"], 201)
     assert len(call("GET", "/specimens/1")["translation"]["candidates"]) == DECISIONS // 2 - 1
 

@@ -21,6 +21,10 @@ def call(method, path, body=None, status=200, token=TOKEN):
     return json.loads(text) if text else None
 
 
+def move(decision_id, date, status=200):
+    return call("PATCH", f"/decisions/{decision_id}", {"date": str(date)}, status)
+
+
 def sql(statement, rows=()):
     lines = "".join("\t".join(map(str, row)) + "\n" for row in rows)
     command = ["psql", os.environ["DATABASE_URL"], "-q", "-v", "ON_ERROR_STOP=1", "-c", statement]

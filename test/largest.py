@@ -1,7 +1,7 @@
 #!/usr/bin/env python3
 """Fills the built server to its quotas, and calls each route that has to read that much."""
 import random
-from harness import DECISIONS, GENERA, LABELS, SPECIMENS, call, make_history, sql, with_server
+from harness import DECISIONS, GENERA, LABELS, SPECIMENS, call, make_history, move, sql, with_server
 
 
 def fill(layer):
@@ -41,6 +41,15 @@ def check():
     assert len(call("GET", f"/layers/{layer}/review")["items"]) == 100
     assert call("GET", f"/layers/{layer}/review?on=1900-01-01")["items"] == []  # This reads them all.
     assert len(call("GET", f"/layers/{layer}/specimens")["items"]) == 100
+
+    # The catalog is full, and the first decision describes names that have labels of its own day.
+    longest = {"date": "0001-01-01", "citation": "\U0001F998" * 1000}
+    corrected = call("PATCH", "/decisions/1", longest)
+    assert longest.items() <= corrected.items() and call("GET", "/decisions")["items"][0] == corrected
+    assert move(1, "1950-01-02", 409)["code"] == "breaks_label"
+    assert move(1, "2021-01-01", 409)["code"] == "breaks_decision"
+    assert move(last, "2019-01-01", 409)["code"] == "breaks_label"  # It was recorded before that day's label.
+    move(last, "2019-01-02")
     call("DELETE", f"/decisions/{last}", status=204)
 
 

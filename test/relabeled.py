@@ -1,6 +1,6 @@
 #!/usr/bin/env python3
 """Revises a species whose labels wouldn't all fit in a request's memory."""
-from harness import call, sql, with_server
+from harness import call, move, sql, with_server
 
 NAME = "\U0001F998" * 200  # The longest that's allowed, so that fewer labels will do.
 
@@ -22,6 +22,11 @@ def check():
     call("DELETE", f"/decisions/{split}", status=204)
     assert decide("rename", ["B"], 409)["code"] == "breaks_label"
     assert call("DELETE", "/decisions/1", status=409)["code"] == "breaks_label"
+
+    # The description can move as far as the first label, however many come after that.
+    move(1, "1000-01-02")
+    for date in ["1000-01-03", "2000-01-01"]:
+        assert move(1, date, 409)["code"] == "breaks_label"
 
 
 with_server(check)
