@@ -199,11 +199,15 @@ test "curators add layers, each with a name of its own" {
 
 // ## Decisions
 
-// Sends a line such as "1980 merge A B > M".
-fn decide(line: Str, client: TestClient = curator()) -> Reply {
+// Makes the JSON for a line such as "1980 merge A B > M".
+fn decision_json(line: Str) -> Text {
   decision = helpers.decision(line)
   body = json.object().put("date", decision.date).put("kind", decision.kind)
-  client.post("/decisions", body.put("from", decision.from).put("to", decision.to).finish())
+  body.put("from", decision.from).put("to", decision.to).finish()
+}
+
+fn decide(line: Str, client: TestClient = curator()) -> Reply {
+  client.post("/decisions", decision_json(line))
 }
 
 fn decide_all(lines: [Str]) {
@@ -1151,6 +1155,50 @@ test "a site whose decisions were misdated, or cited wrongly" {
     move_splits_to_the_days_of_labels()
     expect_refused_corrections(ann)
     expect test_db.rows(every_other_record) == before
+  })
+}
+
+// ## Batches
+
+fn batch(body: Str, client: TestClient = curator()) -> Reply {
+  client.post("/decisions/batch", body)
+}
+
+// A batch that adds decisions such as "1980 merge A B > M".
+fn adding(lines: [Str], withdraw: [Int] = []) -> Text {
+  "\{\"add\":[{lines.map(decision_json).join(",")}],\"withdraw\":{json.encode(withdraw)}}"
+}
+
+// F2's label needs B, so neither of `the_pair` can be recorded without the other.
+fn set_up_two_species() {
+  layer = add_layer("Ledge")
+  decide_all(["1950 describe > A B"])
+  expect register(layer, "F1", "1980 A").int_at("id") == 1
+  expect register(layer, "F2", "2000 B").int_at("id") == 2
+}
+
+const the_pair: [Str] = ["1975 merge A B > A", "1992 restore A > A B"]
+
+test "a merger and its restoration are added together, and withdrawn together" {
+  with_server(() => {
+    set_up_two_species()
+    keyed = curator().with_header("idempotency-key", "k")
+    saved = batch(adding(the_pair), keyed)
+    expect saved.status() == 200 and saved.json_at("corrected") == "[]"
+    expect ids_at(saved, "added") == [2, 3]
+    expect today(1) == ambiguous(["A", "B"], 3) and today(2) == settled("B")
+    expect numbers_in(curator().get("/layers/1/review")) == "F1"
+
+    expect batch(adding(the_pair), keyed).body == saved.body
+    expect is_refused(batch(`{"withdraw":[2]}`), 409, "breaks_decision")
+    expect is_refused(batch(`{"withdraw":[3]}`), 409, "breaks_label")
+    listed = curator().get("/decisions")
+    expect ids_at(listed, "items") == [1, 2, 3]
+    expect listed.json_at("items.2") == saved.json_at("added.1")
+
+    withdrawn = batch(`{"withdraw":[2,3]}`)
+    expect withdrawn.status() == 200 and withdrawn.body == `{"added":[],"corrected":[]}`
+    expect today(1) == settled("A")
   })
 }
 
