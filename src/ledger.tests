@@ -60,9 +60,9 @@ fn objection(world: World, decision: model.Decision) -> Text? {
 
 // The status and the code that refuse a change which leads to this ledger, if any do. A record
 // that's being added has the id 0.
-pub fn Ledger.refusal(self, corrected: Record? = none) -> (Int, Text)? {
+pub fn Ledger.refusal(self, corrected: [Record] = []) -> (Int, Text)? {
   _ = @reading() catch broken {
-    if broken.record.id == 0 or broken.record == corrected { return (422, broken.code) }
+    if broken.record.id == 0 or corrected.has(broken.record) { return (422, broken.code) }
     return (
       409,
       if broken.record.content is :label(_) { "breaks_label" } else { "breaks_decision" },
@@ -80,8 +80,29 @@ pub fn Reading.labels_of(self, specimen: Int) -> List<model.Label> {
 
 // ## Random changes
 
-// A correction has the decision with its new day.
-pub type Change = add(Record) | correct(Record) | withdraw(Record) | withdraw_specimen(Int)
+// A correction has the decision with its new day. A batch's entries are all about decisions.
+pub type Change =
+  | add(Record)
+  | correct(Record)
+  | withdraw(Record)
+  | withdraw_specimen(Int)
+  | batch(List<Change>)
+
+fn Change.entries(self) -> List<Change> {
+  if self is :batch(entries) { entries } else { [copy self] }
+}
+
+// The decisions on file that this corrects or withdraws.
+fn Change.decision_ids(self) -> List<Int> {
+  @entries().filter_map(entry => match entry {
+    :correct(record) | :withdraw(record) if record.content is :decision(_) => record.id
+    else => none
+  })
+}
+
+fn Change.overlaps(self, other: Change) -> Bool {
+  @decision_ids().any(id => other.decision_ids().has(id))
+}
 
 // A label whose specimen is 0 comes with a new specimen.
 pub fn Ledger.random_change(self, edit rng: random.Rng) -> Change {
@@ -115,6 +136,33 @@ pub fn Ledger.random_change(self, edit rng: random.Rng) -> Change {
   }
 }
 
+// Each entry is drawn as if those before it had been saved, and there were no labels. So they often
+// depend on each other, as when one takes a name out of use and another brings it back.
+pub fn Ledger.random_batch(self, edit rng: random.Rng) -> Change {
+  var draft = Ledger { records: @records.filter(record => record.content is :decision(_)) }
+  var entries = List<Change>()
+  size = 2 + rng.below(3)
+  while entries.size < size {
+    entry = draft.random_change(edit rng)
+    if entry is :add(Record { content: :label(_), .. }) { continue }
+    if entry.decision_ids().has(0) or entries.any(other => other.overlaps(entry)) { continue }
+    if draft.refusal_of(entry) is none {
+      draft = draft.with_change(entry)
+    } else if rng.below(5) > 0 {
+      continue
+    }
+
+    entries.push(entry)
+  }
+
+  :batch(entries)
+}
+
+// A batch that's allowed, though one of its entries alone wouldn't be.
+pub fn Ledger.is_only_allowed_whole(self, batch: Change) -> Bool {
+  @refusal_of(batch) is none and batch.entries().any(entry => @refusal_of(entry) is not none)
+}
+
 pub fn Record.is_label_of(self, specimen: Int) -> Bool {
   @content is :label(label) and label.specimen == specimen
 }
@@ -129,6 +177,11 @@ pub fn Ledger.with_change(self, change: Change) -> Ledger {
       @records.map(each => if each.is_same_as(record) { copy record } else { copy each })
     :withdraw(record) => @records.filter(each => not each.is_same_as(record))
     :withdraw_specimen(specimen) => @records.filter(each => not each.is_label_of(specimen))
+    :batch(entries) => {
+      var changed = copy self
+      for entry in entries { changed = changed.with_change(entry) }
+      return changed
+    }
   }
 
   Ledger { records }
@@ -140,26 +193,41 @@ pub fn Ledger.refusal_of(self, change: Change) -> (Int, Text)? {
     return (409, "last_label")
   }
 
-  @with_change(change).refusal(if change is :correct(record) { record } else { none })
+  corrected =
+    change.entries().filter_map(entry => if entry is :correct(record) { copy record } else { none })
+  @with_change(change).refusal(corrected)
 }
 
 // What refuses `second`, if anything does, once `first` has been saved.
 pub fn Ledger.refusal_after(self, first: Change, second: Change) -> (Int, Text)? {
-  saved: Change = if first is :add(record) { :add(Record { ..record, id: -1 }) } else { first }
-  @with_change(saved).refusal_of(second)
+  var saved = @with_change(first)
+  for edit record in saved.records {
+    if record.id == 0 { record.id = -1 }
+  }
+
+  saved.refusal_of(second)
 }
 
 // Two changes that are each allowed, though in one order or both, the first rules out the second.
 pub fn Ledger.random_rivals(self, edit rng: random.Rng) -> (Change, Change) {
   loop {
     (one, other) = (@random_change(edit rng), @random_change(edit rng))
-    if one != other
-        and @refusal_of(one) is none
-        and @refusal_of(other) is none
-        and @refusal_after(one, other) is not none {
-      return (one, other)
-    }
+    if one != other and @are_rivals(one, other) { return (one, other) }
   }
+}
+
+// The same, where the first is a batch. The second may be one too.
+pub fn Ledger.random_rival_batch(self, edit rng: random.Rng) -> (Change, Change) {
+  are_both_batches = rng.below(3) == 0
+  loop {
+    one = @random_batch(edit rng)
+    other = if are_both_batches { @random_batch(edit rng) } else { @random_change(edit rng) }
+    if not one.overlaps(other) and @are_rivals(one, other) { return (one, other) }
+  }
+}
+
+fn Ledger.are_rivals(self, one: Change, other: Change) -> Bool {
+  @refusal_of(one) is none and @refusal_of(other) is none and @refusal_after(one, other) is not none
 }
 
 // The server relies on this, to check just one label for each of a decision's names. It doesn't

@@ -1219,13 +1219,35 @@ fn wording_json(label: ledger.Label, day: Int) -> Text {
   body.finish()
 }
 
+fn addition_json(decision: model.Decision, day: Int) -> Text {
+  body = json.object().put("date", date_of(day)).put("kind", decision.kind)
+  body.put("from", decision.from).put("to", decision.to).finish()
+}
+
+fn batch_json(entries: [Change]) -> Text {
+  var added = List<Text>(), corrected = List<Text>(), withdrawn = List<Int>()
+  for entry in entries {
+    match entry {
+      :add(Record { day, content: :decision(decision), .. }) =>
+        added.push(addition_json(decision, day))
+      :correct(record) =>
+        corrected.push(json.object().put("id", record.id).put("date", date_of(record.day)).finish())
+      :withdraw(record) => withdrawn.push(record.id)
+      else => panic("a batch only changes decisions")
+    }
+  }
+
+  """
+    \{"add":[{added.join(",")}],"correct":[{corrected.join(",")}],
+    "withdraw":{json.encode(withdrawn)}}
+    """
+}
+
 // A new specimen is given `number`, and goes in layer 1.
 fn send(change: Change, number: Str) -> Reply {
   match change {
-    :add(Record { day, content: :decision(decision), .. }) => {
-      body = json.object().put("date", date_of(day)).put("kind", decision.kind)
-      curator().post("/decisions", body.put("from", decision.from).put("to", decision.to).finish())
-    }
+    :add(Record { day, content: :decision(decision), .. }) =>
+      curator().post("/decisions", addition_json(decision, day))
     :add(Record { day, content: :label(label), .. }) => {
       body = wording_json(label, day)
       if label.specimen == 0 { add_specimen(number, body) } else { add_label(label.specimen, body) }
@@ -1235,6 +1257,7 @@ fn send(change: Change, number: Str) -> Reply {
     :withdraw(Record { id, content: :label(label), .. }) =>
       curator().delete("/specimens/{label.specimen}/labels/{id}")
     :withdraw_specimen(id) => curator().delete("/specimens/{id}")
+    :batch(entries) => batch(batch_json(entries))
   }
 }
 
@@ -1242,8 +1265,15 @@ fn send(change: Change, number: Str) -> Reply {
 fn as_saved(change: Change, reply: Reply) -> Change {
   expect reply.status() == match change {
     :add(_) => 201
-    :correct(_) => 200
+    :correct(_) | :batch(_) => 200
     :withdraw(_) | :withdraw_specimen(_) => 204
+  }
+
+  if change is :batch(entries) {
+    var ids = ids_at(reply, "added")
+    return :batch(entries.map(entry => {
+      if entry is :add(record) { :add(Record { ..record, id: ids.remove(0) }) } else { copy entry }
+    }))
   }
 
   :add(record) = change else return change
@@ -1361,15 +1391,18 @@ fn expect_between(reading: Reading, from_day: Int, to_day: Int) {
   expect explained.int_at("to_length") == helpers.certain_names(translations_at(reading, to)).size
 }
 
-// Compares every route that reads the catalog, on every day.
-fn expect_catalog(filed: Ledger, edit rng: random.Rng) {
-  reading = filed.reading()
+fn expect_decisions(reading: Reading) {
   listed = curator().get("/decisions")
   expect ids_at(listed, "items") == reading.decisions.map(record => record.id)
   for at, record in reading.decisions {
     expect listed.text_at("items.{at}.date") == date_of(record.day)
   }
+}
 
+// Compares every route that reads the catalog, on every day.
+fn expect_catalog(filed: Ledger, edit rng: random.Rng) {
+  reading = filed.reading()
+  expect_decisions(reading)
   for day in 0..=ledger.last_day {
     expect names_on(date_of(day)) == json.encode(reading.world.names_at(reading.stage_on(day)))
     expect_specimens(reading, day)
@@ -1427,8 +1460,41 @@ test "the server agrees with a plain list when each decision is tried on each da
   })
 }
 
+test "the server agrees with a plain list on batches, which are judged only by where they lead" {
+  set_time_limit(120s)
+  seed = each(200..220)
+  with_server(() => {
+    _ = add_layer("Ledge")
+    var rng = random.new(seed), filed = Ledger {}, only_allowed_whole = 0
+    make_random_changes(edit filed, edit rng, 30)
+    for _ in 0..60 {
+      change = filed.random_batch(edit rng)
+      if filed.is_only_allowed_whole(change) { only_allowed_whole += 1 }
+      make_change(edit filed, edit rng, change)
+      expect_decisions(filed.reading())
+      make_random_changes(edit filed, edit rng, 1)
+    }
+
+    expect only_allowed_whole > 0
+    expect_catalog(filed, edit rng)
+  })
+}
+
 fn refusal_in(reply: Reply) -> (Int, Text)? {
   if reply.status() is 200 | 201 | 204 { none } else { (reply.status(), reply.text_at("code")) }
+}
+
+fn expect_to_take_turns(filed: Ledger, one: Change, other: Change) {
+  replies = tasks.map_index(3, i => match i {
+    0 => send(one, "One")
+    1 => send(other, "Other")
+    else => curator().get("/layers/1/species")
+  })
+
+  answers = (refusal_in(replies[0]), refusal_in(replies[1]))
+  expect answers == (none, filed.refusal_after(one, other))
+    or answers == (filed.refusal_after(other, one), none)
+  expect replies[2].status() == 200 and curator().get("/layers/1/species").status() == 200
 }
 
 test "changes that conflict are answered as if they took turns, while a report is being read" {
@@ -1439,16 +1505,20 @@ test "changes that conflict are answered as if they took turns, while a report i
     var rng = random.new(seed), filed = Ledger {}
     make_random_changes(edit filed, edit rng, 20)
     (one, other) = filed.random_rivals(edit rng)
-    replies = tasks.map_index(3, i => match i {
-      0 => send(one, "One")
-      1 => send(other, "Other")
-      else => curator().get("/layers/1/species")
-    })
+    expect_to_take_turns(filed, one, other)
+  })
+}
 
-    answers = (refusal_in(replies[0]), refusal_in(replies[1]))
-    expect answers == (none, filed.refusal_after(one, other))
-      or answers == (filed.refusal_after(other, one), none)
-    expect replies[2].status() == 200 and curator().get("/layers/1/species").status() == 200
+test "a batch and a change that conflicts with it are answered as if they took turns" {
+  set_time_limit(120s)
+  seed = each(0..30)
+  with_server(() => {
+    _ = add_layer("Ledge")
+    var rng = random.new(seed), filed = Ledger {}
+    make_random_changes(edit filed, edit rng, 20)
+    var (one, other) = filed.random_rival_batch(edit rng)
+    if seed % 2 == 0 { swap(edit one, edit other) }
+    expect_to_take_turns(filed, one, other)
   })
 }
 
