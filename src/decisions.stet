@@ -12,7 +12,7 @@ import ./access { Bearer, Curator, Decisions, Labels }
 import ./catalog
 import ./fields { AsOf, Citation, Name, Paging, RecordDate }
 import ./refusals
-import ./taxonomy { History, Kind, Refused, Usage }
+import ./taxonomy { History, Kind, Refused, Stage, Usage }
 
 pub fn add_routes(edit router: http.Router<Bearer>) {
   router.read("GET /decisions", list_decisions)
@@ -72,7 +72,7 @@ fn add_decision(curator: Curator, edit tx: Tx, new: NewDecision) -> Created<Reco
     returning *
     """))
 
-  check_history(edit tx, added, Span { since: added.date })
+  check_history(edit tx, gone: [], saved: [copy added])
   Created(added)
 }
 
@@ -94,8 +94,7 @@ fn correct_decision(curator: Curator, edit tx: Tx, id: Int, correction: Correcti
     where id = {id} returning *
     """))
 
-  span = Span { since: min(was.date, corrected.date), until: max(was.date, corrected.date) }
-  check_history(edit tx, corrected, span)
+  check_history(edit tx, gone: [was], saved: [copy corrected])
   corrected
 }
 
@@ -111,57 +110,74 @@ fn withdraw_decision(curator: Curator, edit tx: Tx, id: Int) {
     )
   )
 
-  check_history(edit tx, removed, Span { since: removed.date })
+  check_history(edit tx, gone: [removed], saved: [])
 }
 
-// Where a change can put names out of use: from its decision's place on one date, to its place on
-// another. Adding or withdrawing a decision has no such end.
-data Span { since: Date, until: Date? = none }
-
-// Fails, which undoes the change, unless all that's on file still makes sense now that `changed`
-// has been added, moved or removed.
-fn check_history(edit tx: Tx, changed: Recorded, span: Span) {
+// Fails, which undoes the change, unless all that's on file still makes sense. A corrected decision
+// is in `gone` as it was, and in `saved` as it is.
+fn check_history(edit tx: Tx, gone: [Recorded], saved: [Recorded]) {
   claim if succeeds { taxonomy.replay returned _ and check_labels returned _ }
 
   // The labels are checked against all of the decisions that are on file.
-  claim before check_labels(_, checked, _, _) {
+  claim before check_labels(_, checked, _) {
     any catalog.decisions(_) returned on_file { is_permutation(checked.decisions, on_file) }
   }
 
   decisions = catalog.decisions(edit tx)
   history = taxonomy.replay(decisions) catch refused {
     (refusal, why) = explain(refused)
-    if Id<Decisions>(refused.decision.id) == changed.id { fail refusals.explained(refusal, why) }
+    if saved.any(each => each.id.value == refused.decision.id) {
+      fail refusals.explained(refusal, why)
+    }
+
     fail refusals.explained(
       error.conflict(code: "breaks_decision"),
       "that would break decision {refused.decision.id}: {why}",
     )
   }
 
-  check_labels(edit tx, history, changed, span)
+  dropped = gone.map(each => AtRisk { names: each.to, since: each.place() })
+  retired = saved.map(each => AtRisk { names: each.from, since: each.place() })
+  check_labels(edit tx, history, dropped + retired)
 }
 
-// A change can only put its decision's own names out of use. Such a name stays so for the whole
-// span, or the next decision with it would have failed to replay. So if any label with one of those
-// names loses its meaning, the last that's read before the span's end does.
-fn check_labels(edit tx: Tx, history: History, changed: Recorded, span: Span) {
-  id = changed.id.value
-  stage = history.stage_after(span.since, id)
-  lost = (changed.from + changed.to).filter(name => history.meaning(name, stage) is none)
-  labels = read_before(span.until, id)
-  for name in lost { check_latest(edit tx, history, labels, "name = {name}") }
-  check_latest(edit tx, history, labels, "one_of && {lost}::text[]")
-  for genus in Set.of(lost.map(name => taxonomy.genus_of(name))) {
-    check_genus(edit tx, history, genus, span.since, id)
+// Where a decision comes among the others, and among the labels.
+data Place { date: Date, id: Int }
+
+fn Recorded.place(self) -> Place { Place { date: @date, id: @id.value } }
+
+// Names that a change may have put out of use, because a decision now retires them at this place,
+// or no longer brings them in there. Nothing else can do that.
+data AtRisk { names: List<Text>, since: Place }
+
+// A name that's lost stays so until a decision brings it back. If any label falls into that gap, so
+// does the last with that name before the gap's end.
+fn check_labels(edit tx: Tx, history: History, take risks: List<AtRisk>) {
+  risks.sort_by(risk => (risk.since.date, risk.since.id))
+  var genera = Map<Text, Place>()  // Where each first loses a name.
+  for risk in risks {
+    stage = history.stage_after(risk.since.date, risk.since.id)
+    lost = risk.names.filter(name => history.meaning(name, stage) is none)
+    for end, names in lost.group_by(name => history.next_brought_in(name, stage)) {
+      labels = read_before(history, end)
+      for name in names { check_latest(edit tx, history, labels, "name = {name}") }
+      check_latest(edit tx, history, labels, "one_of && {names}::text[]")
+    }
+
+    for name in lost {
+      _ = genera.get_or_insert(taxonomy.genus_of(name), risk.since)
+    }
   }
+
+  for genus, since in genera { check_genus(edit tx, history, genus, since) }
 }
 
-// The labels that are read before this decision's place on `end`, or all of them if there's no end.
-fn read_before(end: Date?, decision_id: Int) -> sql.Rows<Labels> {
-  date = end else return access.labels()
+// The labels that are read before the stage `end`, or all of them if there's no end.
+fn read_before(history: History, end: Stage?) -> sql.Rows<Labels> {
+  decision = history.decision_into(end else return access.labels())
   access.labels().where("""
     (coalesce(follows, date), follows is not null, last_decision_id)
-      < ({date}, false, {decision_id})
+      < ({decision.date}, false, {decision.id})
     """)
 }
 
@@ -181,13 +197,12 @@ fn check_latest(
 }
 
 // Unlike a name, a genus can come back into use, so its latest label isn't enough. If one has
-// fallen into a gap, so has the first from that gap's start. For the first gap, the start of
-// the change's span stands in.
-fn check_genus(edit tx: Tx, history: History, genus: Str, since: Date, changed_id: Int) {
+// fallen into a gap, so has the first from that gap's start. For the first gap, `since` stands in.
+fn check_genus(edit tx: Tx, history: History, genus: Str, since: Place) {
   gaps = history.gaps_in(genus)
   lapses = gaps[1..].map(gap => copy history.decision_into(gap.since))
-  dates = [since] + lapses.map(decision => decision.date)
-  ids = [changed_id] + lapses.map(decision => decision.id)
+  dates = [since.date] + lapses.map(decision => decision.date)
+  ids = [since.id] + lapses.map(decision => decision.id)
   firsts = tx.all<Usage>("""
     select first.* from unnest({dates}::date[], {ids}::bigint[]) as start (date, id), lateral (
       select * from {access.labels()} where genus = {genus}

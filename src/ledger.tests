@@ -230,9 +230,9 @@ fn Ledger.are_rivals(self, one: Change, other: Change) -> Bool {
   @refusal_of(one) is none and @refusal_of(other) is none and @refusal_after(one, other) is not none
 }
 
-// The server relies on this, to check just one label for each of a decision's names. It doesn't
-// hold for a genus, so those labels are all kept. Nor does it for a correction, which main.tests
-// tries on every day.
+// This is why the server checks just one label for each name, when one decision is added or
+// withdrawn. It doesn't hold for a genus, so those labels are all kept. Nor does it for a
+// correction or a batch, which main.tests tries.
 test "a change that leaves any label without a meaning leaves the latest with its name so" {
   for seed in 0..150 {
     var rng = random.new(seed), filed = Ledger {}

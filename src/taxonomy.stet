@@ -182,6 +182,21 @@ pub fn History.meaning(self, name: Str, stage: Stage) -> SpeciesId? {
   if @species[latest].is_valid_at(stage) { latest } else { none }
 }
 
+// The first stage after `stage` at which a decision brings `name` in, if any does.
+pub fn History.next_brought_in(self, name: Str, stage: Stage) -> Stage? {
+  claim if result is some(next) {
+    stage < next and any each in @species { each.name == name and each.since == next }
+  }
+
+  claim every each in @species {
+    if each.name == name and stage < each.since { result is some(next) and next <= each.since }
+  }
+
+  meanings = try @meanings.get(name)
+  begun = meanings.partition_point(id => @species[id].since <= stage)
+  @species[try meanings.get(begun)].since
+}
+
 pub fn History.names_at(self, stage: Stage) -> List<Text> {
   claim every name: Text { result.has(name) == @has_name(name, stage) }
 
