@@ -18,6 +18,7 @@ None.
 12. An uncertain label is never narrowed by a guess. At every date, a specimen with just that label has exactly the candidates that the species it allows have between them.
 13. After a decision is corrected, every translation, list and explanation is what it would have been if the decision had had that date from the start.
 14. A correction edits no other record, and one that fails changes nothing.
+15. A batch is saved whole or not at all, and never leaves any label or decision without a meaning, even when several people write at once.
 
 ## Other rules
 - A query's date picks only the classification, and every label on file counts. So once a specimen is identified again, it's settled even at the dates between the split and the new label.
@@ -29,7 +30,8 @@ None.
 - A merger is restored whole, and not after a split. If the merged species has been merged again, that has to be restored first. To reverse part of a merger, restore all of it and merge the rest again, which can be done on one day.
 - An ambiguity cites the one decision since which the specimen hasn't been settled, even if that doesn't mention every candidate. That's on the way, forward or back, from the classification that its newest label is read under. If it's settled nowhere on that way, it has `uncertain_label` and cites nothing.
 - A decision takes effect on its date. Decisions and labels that share a date count in the order that they were recorded. A corrected decision keeps its place in that order.
-- A corrected date is refused where rule 6 forbids it. If the decision itself makes no sense on its new day, that's the 422 that a new one would get. If another decision or a label would lose its meaning, it's 409 `breaks_decision` or `breaks_label`. So decisions that depend on each other are moved one at a time, in an order that keeps them all meaningful.
+- A corrected date is refused where rule 6 forbids it. If the decision itself makes no sense on its new day, that's the 422 that a new one would get. If another decision or a label would lose its meaning, it's 409 `breaks_decision` or `breaks_label`.
+- A batch can correct or withdraw only decisions that were on file before it. If it has several faults, the first of these is reported: a bad body, an unknown id, a future date, the quota, a decision without a meaning, a label without one.
 - A correction can replace a citation, but not remove one. The old values aren't kept, and nor is who corrected them.
 - A backdated decision that keeps a name changes what later labels with that name mean.
 - A specimen's label with the latest date always stands. Older labels narrow it down, going back as far as the first that contradicts the newer ones. That one and all before it are overruled.

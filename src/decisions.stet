@@ -1,5 +1,6 @@
 // Curators' dated decisions, and the classification that they make.
 import error
+import format { Flat }
 import json { Json }
 import sql { Row }
 import time { Date }
@@ -22,8 +23,14 @@ pub fn add_routes(edit router: http.Router<Bearer>) {
   router.query("GET /species", show_classification)
 }
 
+pub fn add_batch_route(edit router: http.Router<Bearer>) {
+  router.change("POST /decisions/batch", save_batch)
+}
+
 // Most requests replay every decision.
 const max_decisions = 5_000
+
+pub const max_batch_entries = 20
 
 data Recorded is Json {
   id: Id<Decisions>,
@@ -54,63 +61,88 @@ data NewDecision is Json {
   citation: Citation? = none,
 }
 
+data Correction is Json { date: RecordDate? = none, citation: Citation? = none }
+  where date is not none or citation is not none, "must have `date`, `citation` or both"
+
+data CorrectionOf is Json { id: Int, correction: Flat<Correction> }
+
+data Batch is Json {
+  add: List<NewDecision> = [],
+  correct: List<CorrectionOf> = [],
+  withdraw: List<Int> = [],
+}
+  where 1 <= add.size + correct.size + withdraw.size <= max_batch_entries,
+    "must have 1 to 20 entries in all",
+    Set.of(correct.map(each => each.id) + withdraw).size == correct.size + withdraw.size,
+    "can't have an id twice"
+
+data Saved is Json { added: List<Recorded>, corrected: List<Recorded> }
+
 fn add_decision(curator: Curator, edit tx: Tx, new: NewDecision) -> Created<Recorded> {
+  Created(save_batch(curator, edit tx, Batch { add: [new] }).added[0])
+}
+
+fn correct_decision(curator: Curator, edit tx: Tx, id: Int, correction: Correction) -> Recorded {
+  entry = CorrectionOf { id, correction: Flat(correction) }
+  save_batch(curator, edit tx, Batch { correct: [entry] }).corrected[0]
+}
+
+// This is for a decision that was recorded by mistake. A change of mind is another decision.
+fn withdraw_decision(curator: Curator, edit tx: Tx, id: Int) {
+  _ = save_batch(curator, edit tx, Batch { withdraw: [id] })
+}
+
+// The quota and the meanings are judged only on the catalog that results. Additions come last, so
+// that no other entry can reach one by guessing its id.
+fn save_batch(curator: Curator, edit tx: Tx, batch: Batch) -> Saved {
   claim if succeeds {
     after access.decisions_to_change(_) returned _ { check_history returned _ }
   }
 
-  fields.refuse_future(new.date)
-  if row.required(tx.one<Int>("select count(*) from {access.decisions()}")) >= max_decisions {
+  originals = batch.correct.map(each => error.found(tx.find<Recorded>(access.decisions(), each.id)))
+  withdrawn = batch.withdraw.map(id => delete(curator, edit tx, id))
+  corrected = batch.correct.map(each => update(curator, edit tx, each.id, each.correction.value))
+  for new in batch.add { fields.refuse_future(new.date) }
+  if not batch.add.is_empty() { check_room(edit tx, batch.add.size) }
+  added = batch.add.map(new => insert(curator, edit tx, new))
+  check_history(edit tx, gone: originals + withdrawn, saved: corrected + added)
+  Saved { added, corrected }
+}
+
+fn check_room(edit tx: Tx, wanted: Int) {
+  if row.required(tx.one<Int>("select count(*) from {access.decisions()}")) + wanted
+      > max_decisions {
     fail error.conflict("the catalog can hold only {max_decisions} decisions", code: "over_quota")
   }
+}
 
-  added = row.required(tx.execute_one<Recorded>("""
+fn insert(curator: Curator, edit tx: Tx, new: NewDecision) -> Recorded {
+  row.required(tx.execute_one<Recorded>("""
     insert into {access.decisions_to_change(curator)}
       (date, kind, from_names, to_names, citation, recorded_by)
     values ({new.date}, {new.kind}, {new.from}::text[], {new.to}::text[], {new.citation},
       {curator.account_id})
     returning *
     """))
-
-  check_history(edit tx, gone: [], saved: [copy added])
-  Created(added)
 }
 
-data Correction is Json { date: RecordDate? = none, citation: Citation? = none }
-  where date is not none or citation is not none, "must have `date`, `citation` or both"
-
 // The decision keeps its id, which places it among the decisions and labels of its new day.
-fn correct_decision(curator: Curator, edit tx: Tx, id: Int, correction: Correction) -> Recorded {
-  claim if succeeds {
-    after access.decisions_to_change(_) returned _ { check_history returned _ }
-  }
-
-  was = error.found(tx.find<Recorded>(access.decisions(), id))
+fn update(curator: Curator, edit tx: Tx, id: Int, correction: Correction) -> Recorded {
   if correction.date is some(date) { fields.refuse_future(date) }
-  corrected = row.required(tx.execute_one<Recorded>("""
+  row.required(tx.execute_one<Recorded>("""
     update {access.decisions_to_change(curator)}
     set date = coalesce({correction.date}, date),
       citation = coalesce({correction.citation}, citation)
     where id = {id} returning *
     """))
-
-  check_history(edit tx, gone: [was], saved: [copy corrected])
-  corrected
 }
 
-// This is for a decision that was recorded by mistake. A change of mind is another decision.
-fn withdraw_decision(curator: Curator, edit tx: Tx, id: Int) {
-  claim if succeeds {
-    after access.decisions_to_change(_) returned _ { check_history returned _ }
-  }
-
-  removed = error.found(
+fn delete(curator: Curator, edit tx: Tx, id: Int) -> Recorded {
+  error.found(
     tx.execute_one<Recorded>(
       "delete from {access.decisions_to_change(curator)} where id = {id} returning *"
     )
   )
-
-  check_history(edit tx, gone: [removed], saved: [])
 }
 
 // Fails, which undoes the change, unless all that's on file still makes sense. A corrected decision

@@ -1600,6 +1600,7 @@ test "a write that a curator may make is saved, unless its token is ended while 
     ("POST", "/decisions", `{"date":"1990-01-01","kind":"describe","to":["C"]}`),
     ("POST", "/specimens", `{"number":"F2","layer_id":1,"label":{"name":"A","date":"1960-01-01"}}`),
     ("POST", "/specimens/1/labels", `{"name":"A","date":"1980-01-01"}`),
+    ("POST", "/decisions/batch", `{"withdraw":[2]}`),
     ("PATCH", "/decisions/2", `{"citation":"Quill 1955"}`),
     ("DELETE", "/decisions/2", `{    }`),
     ("DELETE", "/specimens/1", `{    }`),
@@ -1620,6 +1621,7 @@ test "a write that a curator may make is saved, unless its token is ended while 
     })
 
     saved = match method {
+      "POST" if path == "/decisions/batch" => 200
       "POST" => 201
       "PATCH" => 200
       else => 204
