@@ -1202,6 +1202,105 @@ test "a merger and its restoration are added together, and withdrawn together" {
   })
 }
 
+test "a batch can't take a name out of use under any form of label, though it brings it back" {
+  label = each(
+    `{"name":"B","date":"1980-01-01"}`,
+    `{"one_of":["A","B"],"date":"1980-01-01"}`,
+    `{"genus":"B","date":"1980-01-01"}`,
+    `{"name":"B","cf":true,"date":"1980-01-01"}`,
+    `{"name":"B","date":"2005-01-01","follows":"1980-01-01"}`,
+  )
+
+  with_server(() => {
+    set_up_two_species()
+    expect add_specimen("F3", label).status() == 201
+    expect add_label(2, label.replace("1980", "2001")).status() == 201
+    expect is_refused(batch(adding(the_pair)), 409, "breaks_label")
+    expect ids_at(curator().get("/decisions"), "items") == [1]
+  })
+}
+
+test "each name that a batch takes out of use is checked until its own return" {
+  with_server(() => {
+    _ = add_layer("Ledge")
+    decide_all(["1950 describe > A B X"])
+    _ = add_specimen("F1", `{"one_of":["A","X"],"date":"1965-01-01"}`)
+    expect add_label(1, `{"one_of":["A","X"],"date":"1975-01-01"}`).status() == 201
+    body = adding(["1960 merge A B > M", "1970 describe > A", "1980 describe > B"])
+    expect is_refused(batch(body), 409, "breaks_label")
+    expect curator().delete("/specimens/1/labels/1").status() == 204
+    expect batch(body).status() == 200
+  })
+}
+
+test "two decisions from one paper are redated together, and keep their order" {
+  with_server(() => {
+    decide_all([
+      "1950 describe > A B C",
+      "1975 merge A B C > M",
+      "1992 restore M > A B C",
+      "1992 merge A B > M",
+    ])
+
+    _ = register(add_layer("Ledge"), "F1", "1991 M")
+    expect today(1) == ambiguous(["C", "M"], 3)
+    saved = batch(`{"correct":[{"id":4,"date":"1990-01-01"},{"id":3,"date":"1990-01-01"}]}`)
+    expect saved.status() == 200 and ids_at(saved, "corrected") == [4, 3]
+    expect today(1) == settled("M")
+  })
+}
+
+fn expect_malformed_batches() {
+  lines = List.filled_by(21, n => "2001 describe > S{n}")
+  descriptions = lines.map(line => line[..])
+  for body in [adding(descriptions), adding(descriptions[1..], withdraw: [1]), adding([])] {
+    expect batch(body).status() == 400
+  }
+
+  for body in [
+    `{}`,
+    `{"correct":[{"id":1,"date":"1949-01-01"}],"withdraw":[1]}`,
+    `{"correct":[{"id":1,"date":"1949-01-01"},{"id":1,"citation":"Quill"}]}`,
+    `{"withdraw":[1,1]}`,
+    `{"correct":[{"id":1}]}`,
+    `{"correct":[{"id":1,"date":null}]}`,
+    `{"correct":[{"date":"1949-01-01"}]}`,
+    `{"correct":[{"id":1,"date":"1949-01-01","kind":"split"}]}`,
+    `{"correct":[{"id":1,"citation":""}]}`,
+    `{"withdraw":[1],"remove":[2]}`,
+  ] {
+    expect batch(body).status() == 400
+  }
+}
+
+test "a batch that's refused changes nothing" {
+  with_server(() => {
+    set_up_two_species()
+    before = test_db.rows(every_decision)
+    expect is_refused(batch(adding([the_pair[0], "1992 restore A > A C"])), 422, "other_parts")
+    expect is_refused(batch(adding([the_pair[0], "2999 restore A > A B"])), 422, "future_date")
+    expect is_refused(batch(`{"correct":[{"id":1,"date":"2999-01-01"}]}`), 422, "future_date")
+    expect batch(adding(the_pair, withdraw: [999])).status() == 404
+    expect batch(`{"correct":[{"id":1,"citation":"Q"},{"id":999,"citation":"Q"}]}`).status() == 404
+    expect batch(adding(the_pair), add_researcher("ann")).status() == 403
+    expect_malformed_batches()
+
+    (renaming, description) = ("2001 rename C > D", "2001 describe > C")
+    expect is_refused(batch(adding([renaming, description])), 422, "unknown_name")
+    expect test_db.rows(every_decision) == before
+    expect batch(adding([description, renaming])).status() == 200
+  })
+}
+
+test "a batch can't withdraw what it adds, but can replace a decision that labels need" {
+  with_server(() => {
+    set_up_two_species()
+    expect batch(adding(["2001 describe > C"], withdraw: [2])).status() == 404
+    expect ids_at(batch(adding(["1950 describe > A B C"], withdraw: [1])), "added") == [2]
+    expect names_on("1950-01-01") == `["A","B","C"]`
+  })
+}
+
 // ## Random histories
 
 fn date_of(day: Int) -> Text { "1970-01-{(day + 1).zero_pad(2)}" }
@@ -1558,6 +1657,15 @@ fn set_up_team(name: Str) -> Customer {
     expect researcher.post("/specimens/{id}/labels", label.finish()).status() == 201
   }
 
+  revision = batch(adding([
+    "2001 split {name} > {name} {name}6",
+    "2002 merge {name} {name}6 > {name}",
+    "2003 restore {name} > {name} {name}6",
+    "2004 rename {name}6 > {name}7",
+  ]))
+
+  moved = json.object().put("id", revision.int_at("added.3.id")).put("date", "2005-01-01")
+  expect batch("\{\"correct\":[{moved.put("citation", name).finish()}]}").status() == 200
   _ = researcher.get("/translation?name={name}&from=1960-01-01")
   _ = researcher.get("/layers/{layer}/changes?from=1960-01-01")
   colleague = add_account("{name} the curator", "curator")

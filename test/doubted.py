@@ -1,6 +1,6 @@
 #!/usr/bin/env python3
 """Has the built server read the uncertain labels that take the most memory or time."""
-from harness import DECISIONS, LABELS, SPECIMENS, call, day, move, refill, sql, with_server
+from harness import DECISIONS, LABELS, SPECIMENS, batch, call, day, move, refill, sql, with_server
 
 
 def decide(date, kind, old, new, status):
@@ -25,6 +25,16 @@ def longest_choices():
     assert move(merger, "1951-01-01", 409)["code"] == move(1, "2000-01-01", 409)["code"] == "breaks_label"
     move(merger, "1999-01-01")
     assert call("GET", "/layers/1/species")["species"] == [{"name": "M", "specimens": 501}]
+    largest_batch(names)
+
+
+def largest_batch(names):
+    """Merges and restores the names ten times. With every character escaped, that's 1.2 MB."""
+    merged = ["\U0001F998" * 200]
+    cited = {"date": "1960-01-01", "citation": "\U0001F998" * 1000}
+    entries = [{**cited, "kind": "merge", "from": names, "to": merged}, {**cited, "kind": "restore", "from": merged, "to": names}] * 10
+    assert batch(409, add=entries[:-1] + [{**entries[-1], "date": "1960-01-02"}])["code"] == "breaks_label"
+    batch(withdraw=[each["id"] for each in batch(add=entries)["added"]])
 
 
 def label_as_genus(decisions, numbers):

@@ -25,6 +25,10 @@ def move(decision_id, date, status=200):
     return call("PATCH", f"/decisions/{decision_id}", {"date": str(date)}, status)
 
 
+def batch(status=200, **lists):
+    return call("POST", "/decisions/batch", lists, status)
+
+
 def sql(statement, rows=()):
     lines = "".join("\t".join(map(str, row)) + "\n" for row in rows)
     command = ["psql", os.environ["DATABASE_URL"], "-q", "-v", "ON_ERROR_STOP=1", "-c", statement]

@@ -1,7 +1,7 @@
 #!/usr/bin/env python3
 """Fills the built server to its quotas, and calls each route that has to read that much."""
 import random
-from harness import DECISIONS, GENERA, LABELS, SPECIMENS, call, make_history, move, sql, with_server
+from harness import DECISIONS, GENERA, LABELS, SPECIMENS, batch, call, make_history, move, sql, with_server
 
 
 def fill(layer):
@@ -51,6 +51,17 @@ def check():
     assert move(last, "2019-01-01", 409)["code"] == "breaks_label"  # It was recorded before that day's label.
     move(last, "2019-01-02")
     call("DELETE", f"/decisions/{last}", status=204)
+    check_batches()
+
+
+def check_batches():
+    """There's room for one more decision."""
+    spare = [{"date": "2020-01-01", "kind": "describe", "to": [f"Spare {n}"]} for n in range(3)]
+    unused = call("POST", "/decisions", spare[0], 201)["id"]
+    assert batch(409, withdraw=[unused], add=spare[1:])["code"] == "over_quota"
+    batch(withdraw=[unused], add=spare[1:2])
+    batch(correct=[{"id": n, "date": "1900-01-01"} for n in range(1, 21)])
+    assert batch(409, correct=[{"id": n, "date": "1951-01-01"} for n in range(1, 21)])["code"] == "breaks_label"
 
 
 with_server(check)
