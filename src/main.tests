@@ -1301,6 +1301,25 @@ test "a batch can't withdraw what it adds, but can replace a decision that label
   })
 }
 
+// ## What every route does
+
+fn routes_that_write() -> List<(Text, Text)> {
+  routes = scenarios.served_routes().filter(((method, _)) => method is "POST" | "PATCH" | "DELETE")
+  expect routes.has(("DELETE", "/specimens/:id"))
+  routes
+}
+
+fn path_for(pattern: Str) -> Text { pattern.replace(":id", "1").replace(":label_id", "2") }
+
+test "every write refuses a body that's too large with 413" {
+  with_server(() => {
+    for (method, pattern) in routes_that_write() {
+      limit = if pattern == "/decisions/batch" { 20 * 65_536 } else { 65_536 }
+      expect admin().call(method, path_for(pattern), " ".repeat(limit + 1)).status() == 413
+    }
+  })
+}
+
 // ## Random histories
 
 fn date_of(day: Int) -> Text { "1970-01-{(day + 1).zero_pad(2)}" }
