@@ -109,7 +109,10 @@ fn begin_write(edit tx: Tx, by: SignedIn<Bearer>) {
 type CatalogLock {}
 CatalogLock is tables.Shared { name = "catalog_lock" }
 
+// Before it reads or refuses a large body, the library also admits the caller in a read-only
+// transaction. That can't take the lock, and doesn't need it.
 fn lock_catalog(edit tx: Tx) {
+  if tx.one<Text>("select current_setting('transaction_read_only')") == "on" { return }
   _ = row.required(tx.one<Int>("select id from {CatalogLock.rows()} for update"))
 }
 

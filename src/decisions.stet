@@ -21,16 +21,17 @@ pub fn add_routes(edit router: http.Router<Bearer>) {
   router.change("PATCH /decisions/:id", correct_decision)
   router.change("DELETE /decisions/:id", withdraw_decision)
   router.query("GET /species", show_classification)
-}
 
-pub fn add_batch_route(edit router: http.Router<Bearer>) {
-  router.change("POST /decisions/batch", save_batch)
+  // Each entry gets as much room as a single change's body.
+  router.with(http.Options { max_body: max_batch_entries * fields.max_body }, group => {
+    group.change("POST /decisions/batch", save_batch)
+  })
 }
 
 // Most requests replay every decision.
 const max_decisions = 5_000
 
-pub const max_batch_entries = 20
+const max_batch_entries = 20
 
 data Recorded is Json {
   id: Id<Decisions>,

@@ -5,6 +5,9 @@ import unicode
 import server/http
 import server/owned
 
+// In bytes. The largest decision fits, even with every character escaped.
+pub const max_body = 65_536
+
 // Names are compared exactly, so stray spaces would make two that look alike.
 pub type Name = Text where is_tidy(it, 200), "must be 1 to 200 printable characters, unpadded"
 

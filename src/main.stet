@@ -14,6 +14,7 @@ import ./accounts
 import ./catalog
 import ./database
 import ./decisions
+import ./fields
 import ./layers
 import ./refusals
 import ./reports
@@ -40,23 +41,12 @@ claim before access.accounts_to_change(_) inside db.change { admin_has_lock() }
 // Reading a layer holds a connection for long, so only a few requests may do it at once.
 claim before catalog.scan_layer(_, _, _, _) inside slots.run_when_free { true }
 
-// In bytes. The largest decision fits, even with every character escaped.
-const max_body = 65_536
-const max_batch_body = decisions.max_batch_entries * max_body
-
-// The server's limit on a body is a batch's, and the other routes lower it. A route that raised it
-// would admit its caller early too, in a read-only transaction, which can't take the catalog's
-// lock.
 fn add_routes(edit router: http.Router<Bearer>) {
-  decisions.add_batch_route(edit router)
-  router.with(http.Options { max_body }, group => {
-    accounts.add_routes(edit group)
-    decisions.add_routes(edit group)
-    layers.add_routes(edit group)
-    reports.add_routes(edit group)
-    specimens.add_routes(edit group)
-  })
-
+  accounts.add_routes(edit router)
+  decisions.add_routes(edit router)
+  layers.add_routes(edit router)
+  reports.add_routes(edit router)
+  specimens.add_routes(edit router)
   router.health("/healthz", () => true)
 }
 
@@ -70,7 +60,7 @@ fn main() {
     fail config.invalid("ADMIN_TOKEN", "it's under 16 bytes, so it could be guessed")
   }
 
-  http_config = http.Config { max_body: max_batch_body, staff_role: Int(Role.curator) }
+  http_config = http.Config { max_body: fields.max_body, staff_role: Int(Role.curator) }
 
   // Check the settings first, since a migration can't be undone.
   http_config.validate(host)
