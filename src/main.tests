@@ -1301,6 +1301,34 @@ test "a batch can't withdraw what it adds, but can replace a decision that label
   })
 }
 
+// ## Names that look alike
+
+fn try_layer(name: Str) -> Reply {
+  curator().post("/layers", json.object().put("name", name).finish())
+}
+
+test "pasted characters can't make a new name or number that looks like another" {
+  with_server(() => {
+    set_up_two_species()
+    for name in ["Wamboo\u{a0}major", "Wamboo__major", "Wamboo_ma\u{ad}jor"] {
+      line = "1950 describe > {name}"
+      expect decide(line).status() == 400 and batch(adding([line])).status() == 400
+    }
+
+    for number in ["F1\u{200b}", "\u{200b}"] {
+      expect register(1, number, "1980 A").status() == 400
+    }
+
+    expect try_layer("Bat\u{202f}Ledge").status() == 400
+
+    expect try_layer("Côte 2").status() == 201 and register(1, "f1", "1980 A").status() == 201
+    expect correct(1, `{"citation":"Quill\u00a01950"}`).status() == 200
+    label = `{"name":"A","date":"1990-01-01","identified_by":"A.\u00a0Quill"}`
+    expect add_label(1, label).status() == 201
+    expect admin().post("/accounts", `{"name":"A.\u00a0Quill","role":"curator"}`).status() == 201
+  })
+}
+
 // ## What every route does
 
 fn routes_that_write() -> List<(Text, Text)> {
