@@ -1329,6 +1329,63 @@ test "pasted characters can't make a new name or number that looks like another"
   })
 }
 
+// From Unicode's tables: White_Space without U+0020, and then Default_Ignorable_Code_Point.
+const unseen_ranges: [(u32, u32)] = [
+  (0x9, 0xd),
+  (0x85, 0x85),
+  (0xa0, 0xa0),
+  (0x1680, 0x1680),
+  (0x2000, 0x200a),
+  (0x2028, 0x2029),
+  (0x202f, 0x202f),
+  (0x205f, 0x205f),
+  (0x3000, 0x3000),
+  (0xad, 0xad),
+  (0x34f, 0x34f),
+  (0x61c, 0x61c),
+  (0x115f, 0x1160),
+  (0x17b4, 0x17b5),
+  (0x180b, 0x180f),
+  (0x200b, 0x200f),
+  (0x202a, 0x202e),
+  (0x2060, 0x206f),
+  (0x3164, 0x3164),
+  (0xfe00, 0xfe0f),
+  (0xfeff, 0xfeff),
+  (0xffa0, 0xffa0),
+  (0xfff0, 0xfff8),
+  (0x1bca0, 0x1bca3),
+  (0x1d173, 0x1d17a),
+  (0xe0000, 0xe0fff),
+]
+
+// Tries each way that there is to put a name on file.
+fn statuses_of_new_name(name: Str) -> List<Int> {
+  var replies: List<Reply> = [try_layer(name)]
+  specimen = "\{\"number\":{json.quote(name)},\"layer_id\":1,\"label\":{label_json("1980 A")}}"
+  replies.push(curator().post("/specimens", specimen))
+  for line in ["describe > C ?", "rename A > ?", "merge A B > ?", "split A > A ?"] {
+    body = decision_json("2010 {line}").replace(`"?"`, json.quote(name))
+    replies.push(curator().post("/decisions", body))
+    replies.push(batch("\{\"add\":[{body}]}"))
+  }
+
+  replies.map(reply => reply.status())
+}
+
+test "no new name or number has white space but single spaces, or anything invisible" {
+  (first, last) = unseen_ranges[each(0..unseen_ranges.size)]
+  with_server(() => {
+    set_up_two_species()
+    for code in Set.of([first, (first + last) / 2, last]) {
+      char = Char.of(code) else panic("the ranges have only characters")
+      for name in ["{char}", "{char}G a", "G{char}a", "G {char}a", "G a{char}"] {
+        expect statuses_of_new_name(name) == List.filled(10, 400)
+      }
+    }
+  })
+}
+
 // ## What every route does
 
 fn routes_that_write() -> List<(Text, Text)> {
