@@ -54,6 +54,7 @@ fn list_decisions(_: SignedIn<Bearer>, paging: Paging) -> Page<Recorded> {
 
 type Names = List<Name> where it.size <= 20, "can't have more than 20 names"
 
+// A restoration's names are already on file, so they may be any that an older build took.
 data NewDecision is Json {
   date: RecordDate,
   kind: Kind,
@@ -61,6 +62,8 @@ data NewDecision is Json {
   to: Names,
   citation: Citation? = none,
 }
+  where kind is :restore or to.all(name => fields.hides_nothing(name)),
+    "`to` can't have invisible characters, or any white space but single plain spaces"
 
 data Correction is Json { date: RecordDate? = none, citation: Citation? = none }
   where date is not none or citation is not none, "must have `date`, `citation` or both"

@@ -20,6 +20,22 @@ fn is_tidy(text: Str, max_chars: Int) -> Bool {
 expect Name.of("Nimbadon inventus") is not none and Name.of("n".repeat(200)) is not none
 expect Name.of(each("", " Nimbadon", "Nimbadon ", "Nimba\ndon", "n".repeat(201))) is none
 
+// A name that's being put on file. One that refers to a record is only a `Name`, since older builds
+// took any of those.
+pub type NewName = Name
+  where hides_nothing(it),
+    "can't have invisible characters, or any white space but single plain spaces"
+
+pub fn hides_nothing(name: Str) -> Bool {
+  not name.contains("  ")
+    and name.chars.all(
+      char => char == ' ' or not (char.is_space() or unicode.is_default_ignorable(char))
+    )
+}
+
+expect hides_nothing(each("Wamboo major minor", "Côte 2", "Co\u{302}te", "化石", "F-1/🦘"))
+expect not hides_nothing(each("Wamboo  major", "Wamboo\u{a0}major", "F1\u{200b}"))
+
 pub type Citation = Text where is_tidy(it, 1000), "must be 1 to 1000 printable characters, unpadded"
 
 // The date of a record. Postgres has no year 0.

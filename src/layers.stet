@@ -7,7 +7,7 @@ import server/http { Created, SignedIn }
 import server/row_ids { Id }
 import server/verbs { Verbs }
 import ./access { Bearer, Curator, Layers }
-import ./fields { Name, Paging }
+import ./fields { NewName, Paging }
 
 pub fn add_routes(edit router: http.Router<Bearer>) {
   router.read("GET /layers", list_layers)
@@ -22,7 +22,7 @@ fn list_layers(_: SignedIn<Bearer>, paging: Paging) -> Page<Layer> {
   db.page<Layer>(access.layers(), "id", paging.page())
 }
 
-data NewLayer is Json { name: Name }
+data NewLayer is Json { name: NewName }
 
 fn add_layer(curator: Curator, edit tx: Tx, new: NewLayer) -> Created<Layer> {
   added = tx.execute_one<Layer>("""

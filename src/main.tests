@@ -730,14 +730,14 @@ test "a genus has to stay in use for each of its labels, though it lapses and co
 test "a genus or a choice can have any name that a species can" {
   with_server(() => {
     _ = add_layer("Ledge")
-    names: List<Text> = ["NULL", `{a,"b"} c\`, "%_'\u{a0}é d"]
+    names: List<Text> = ["NULL", `{a,"b"} c\`, "%_'é d"]
     described = json.object().put("date", "1950-01-01").put("kind", "describe").put("to", names)
     expect curator().post("/decisions", described.finish()).status() == 201
     choice = json.object().put("one_of", names).put("date", "1960-01-01").finish()
     id = add_specimen("F1", choice).int_at("id")
     expect curator().get("/layers/1/review").json_at("items.0.label") == choice
     expect is_refused(decide("1955 rename NULL > X"), 409, "breaks_label")
-    for at, genus in ["NULL", `{a,"b"}`, "%_'\u{a0}é"] {
+    for at, genus in ["NULL", `{a,"b"}`, "%_'é"] {
       label = json.object().put("genus", genus).put("date", "1970-01-01").finish()
       expect add_label(id, label).status() == 201
       expect candidates(id, 1980) == json.encode([copy names[at]])
@@ -1383,6 +1383,34 @@ test "no new name or number has white space but single spaces, or anything invis
         expect statuses_of_new_name(name) == List.filled(10, 400)
       }
     }
+  })
+}
+
+// What a build that took a no-break space in a name could have saved.
+const old_names: Sql = """
+  insert into layer (name) values ('Bat  Ledge');
+  insert into decision (date, kind, from_names, to_names, recorded_by) values
+    ('1950-01-01', 'describe', array[]::text[], array['Wamboo minor', 'Wamboo\u{a0}major'], 1),
+    ('1975-01-01', 'merge', array['Wamboo minor', 'Wamboo\u{a0}major'], array['Wamboo minor'], 1)
+  """
+
+test "a look-alike name that's on file can still be used, restored and renamed" {
+  test_db.run(main, database.Migrations.steps, inserts: [old_names], () => {
+    pasted: Text = "Wamboo\u{a0}major"
+    expect curator().get("/layers").text_at("items.0.name") == "Bat  Ledge"
+    id = register(1, "F2", "1961 {pasted}").int_at("id")
+    choice = `{"one_of":["Wamboo minor","Wamboo\u00a0major"],"date":"1960-01-01"}`
+    expect add_label(id, choice).status() == 201
+
+    // The whole of it is still its genus.
+    other = add_specimen("F3", `{"genus":"Wamboo\u00a0major","date":"1960-01-01"}`).int_at("id")
+    expect in_year(other, 1960) == settled(pasted) and move(1, "1949-01-01").status() == 200
+
+    expect decide_on("1992-01-01", "restore", [minor], [minor, copy pasted]).status() == 201
+    expect decide("1993 split Wamboo\u{a0}major > Wamboo\u{a0}major X").status() == 400
+    expect decide_on("1993-01-01", "rename", [copy pasted], [major]).status() == 201
+    asked = curator().get("/translation?name={pasted.percent_encode()}&from=1961-01-01")
+    expect today(id) == settled(major) and translation_at(asked, "translation") == settled(major)
   })
 }
 

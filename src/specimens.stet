@@ -12,7 +12,7 @@ import server/verbs { Verbs }
 import ./access { Bearer, Curator, Labels, Researcher, Specimens }
 import ./catalog
 import ./evidence
-import ./fields { AsOf, Name, RecordDate }
+import ./fields { AsOf, Name, NewName, RecordDate }
 import ./refusals
 import ./taxonomy { Usage, Wording }
 import ./translation { Translation, translate }
@@ -68,7 +68,7 @@ fn NewLabel.wording(self) -> Wording {
   }
 }
 
-data NewSpecimen is Json { number: Name, layer_id: Int, label: NewLabel }
+data NewSpecimen is Json { number: NewName, layer_id: Int, label: NewLabel }
 
 fn add_specimen(researcher: Researcher, edit tx: Tx, new: NewSpecimen) -> Created<Specimen> {
   held = tx.one<Int>("""
