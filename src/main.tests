@@ -1433,6 +1433,48 @@ test "every write refuses a body that's too large with 413" {
   })
 }
 
+test "a mistyped query is refused, and doesn't answer another question" {
+  with_server(() => {
+    set_up_two_species()
+    for (path, named) in [
+      ("/layers/1/review?date=2000-01-01", "date"),
+      ("/layers/1/review?on=", "on"),
+      ("/species?On=2000-01-01", "On"),
+      ("/translation?name=A&from=1960-01-01&on=2000-01-01", "on"),
+      ("/layers/1/changes?from=1960-01-01&to=", "to"),
+      ("/layers/1/species?limit=1", "limit"),
+      ("/decisions?on=2000-01-01", "on"),
+      ("/species?2000-01-01", "2000-01-01"),
+      ("/species??on=2000-01-01", "?on"),
+      ("/species?on+=2000-01-01", "on "),
+      ("/species?ann%C3%A9e=2000", "année"),
+    ] {
+      expect blames(curator().get(path), named)
+    }
+
+    for query in ["=2000-01-01", "%ff=1", "%zz", "%00", "x".repeat(3000)] {
+      expect curator().get("/species?{query}").status() == 400
+    }
+
+    expect blames(curator().delete("/specimens/1?label_id=2"), "label_id")
+    for path in [
+      "/specimens/1",
+      "/species?",
+      "/layers/1/review?on=2000-01-01&limit=5&after=1",
+      "/healthz?probe=1",
+    ] {
+      expect curator().get(path).status() == 200
+    }
+
+    expect curator().get("/species?&%6fn=2000-01-01&").text_at("on") == "2000-01-01"
+    expect anonymous().get("/species?date=2000-01-01").status() == 401
+  })
+}
+
+fn blames(reply: Reply, parameter: Str) -> Bool {
+  reply.status() == 400 and reply.text_at("error").starts_with("{parameter}: ")
+}
+
 // ## Random histories
 
 fn date_of(day: Int) -> Text { "1970-01-{(day + 1).zero_pad(2)}" }
