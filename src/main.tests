@@ -1475,6 +1475,34 @@ fn blames(reply: Reply, parameter: Str) -> Bool {
   reply.status() == 400 and reply.text_at("error").starts_with("{parameter}: ")
 }
 
+// No parameter can be a line break. So a route has to refuse it whether or not it takes that
+// parameter, and any other answer means that it was ignored.
+test "no route ignores any part of a query" {
+  with_server(() => {
+    set_up_two_species()
+    before = (test_db.rows(every_decision), test_db.rows(every_other_record))
+    names = ["on", "from", "to", "name", "after", "limit", "id", "label_id", "date", "ON"]
+    for (method, pattern) in scenarios.served_routes() {
+      if pattern == "/healthz" { continue }
+      for part in names.map(name => "{name}=%0A") + ["on=", "from=", "to=", "on"] {
+        name = part.cut('=').0
+        others = needed_by(pattern).filter(other => other.cut('=').0 != name)
+        path = "{path_for(pattern)}?{(others + [copy part]).join("&")}"
+        expect blames(admin().call(method, path, ""), name)
+        expect anonymous().call(method, path, "").status() == 401
+      }
+    }
+
+    expect (test_db.rows(every_decision), test_db.rows(every_other_record)) == before
+  })
+}
+
+table needed_by(pattern: Str) -> List<Text> {
+  "/translation"        => ["name=A", "from=1960-01-01"]
+  "/layers/:id/changes" => ["from=1960-01-01"]
+  else                  => []
+}
+
 // ## Random histories
 
 fn date_of(day: Int) -> Text { "1970-01-{(day + 1).zero_pad(2)}" }
