@@ -19,6 +19,7 @@ None.
 13. After a decision is corrected, every translation, list and explanation is what it would have been if the decision had had that date from the start.
 14. A correction edits no other record, and one that fails changes nothing.
 15. A batch is saved whole or not at all, and never leaves any label or decision without a meaning, even when several people write at once.
+16. No part of a query is ignored because it's misnamed.
 
 ## Other rules
 - A query's date picks only the classification, and every label on file counts. So once a specimen is identified again, it's settled even at the dates between the split and the new label.

@@ -50,8 +50,9 @@ pub fn refuse_future(date: Date) {
   }
 }
 
-// The date of the classification that a caller asks for.
-pub data AsOf is http.Query { on: Date? = none }
+// The date of the classification that a caller asks for. An empty one is a slip, and isn't today.
+pub data AsOf { on: Date? = none }
+pub AsOf is http.Query { null_is_none = false }
 
 pub fn AsOf.date(self) -> Date { @on else today() }
 

@@ -16,6 +16,7 @@ import ./database
 import ./decisions
 import ./fields
 import ./layers
+import ./queries
 import ./refusals
 import ./reports
 import ./specimens
@@ -81,6 +82,7 @@ fn main() {
           request => access.sign_in(request, admin_token),
           refusals.respond,
           add_routes,
+          order: queries.Strict {},
         )
       }
     })

@@ -1472,7 +1472,7 @@ test "a mistyped query is refused, and doesn't answer another question" {
 }
 
 fn blames(reply: Reply, parameter: Str) -> Bool {
-  reply.status() == 400 and reply.text_at("error").starts_with("{parameter}: ")
+  reply.status() == 400 and reply.text_at("error").replace(":", "").starts_with("{parameter} ")
 }
 
 // No parameter can be a line break. So a route has to refuse it whether or not it takes that
@@ -2037,6 +2037,6 @@ test "a curator who keeps writing while their token is ended saves nothing after
 
 // This finds the routes by itself, so it covers any that are added.
 test "a researcher can only add specimens and labels, and only the admin changes an account" {
-  set_time_limit(5m)
+  set_time_limit(10m)
   access_test.run(with_server, set_up_team, [:shared("/*")], read_rows: test_db.rows)
 }

@@ -38,7 +38,9 @@ inline fn in_turn<R>(report: fn() -> R fails error.Error) -> R {
     else fail error.new(429, "too many reports are waiting", code: "busy")
 }
 
-data Question is http.Query { name: Name, from: Date, to: Date? = none }
+data Question { name: Name, from: Date, to: Date? = none }
+Question is http.Query { null_is_none = false }
+
 data Answer is Json { name: Text, from: Date, to: Date, translation: Translation }
 
 // Translates a label that needn't be on file.
@@ -85,7 +87,9 @@ fn list_species(_: SignedIn<Bearer>, request: http.Request, id: Int, as_of: AsOf
   })
 }
 
-data Period is http.Query { from: Date, to: Date? = none }
+data Period { from: Date, to: Date? = none }
+Period is http.Query { null_is_none = false }
+
 data LayerChanges is Json { layer: Layer, from: Date, to: Date, explanation: Flat<Explanation> }
 
 fn explain_changes(
