@@ -1414,6 +1414,42 @@ test "a look-alike name that's on file can still be used, restored and renamed" 
   })
 }
 
+// ## What a withdrawal leaves
+
+// The end of the one audit line since then, such as "DELETE /decisions/:id caller 2 on 7".
+fn audited(since: scenarios.Checkpoint) -> Text {
+  attempts = since.log_lines().filter_map(line => copy line.cut_text("audit: attempt ").1)
+  expect attempts.size == 1
+  attempts[0].words().list()[1..].join(" ")
+}
+
+test "withdrawing a specimen shows all that was lost, and the audit line says which it was" {
+  with_server(() => {
+    set_up_two_species()
+    newer = add_label(
+      1,
+      `{"one_of":["A","B"],"date":"1990-01-01","follows":"1985-01-01","identified_by":"Quill"}`,
+    )
+
+    older = `{"id":1,"name":"A","date":"1980-01-01","recorded_by":1}`
+    (since, keyed) = (scenarios.checkpoint(), curator().with_header("idempotency-key", "k"))
+    withdrawn = keyed.delete("/specimens/1")
+    expect withdrawn.status() == 200
+    expect withdrawn.body
+      == "\{\"id\":1,\"number\":\"F1\",\"layer_id\":1,\"labels\":[{newer.body},{older}]}"
+    expect audited(since) == "DELETE /specimens/:id caller ADMIN_TOKEN on 1"
+    expect curator().delete("/specimens/1").status() == 404
+
+    // A curator who missed the reply has no other way to see it.
+    expect keyed.delete("/specimens/1").body == withdrawn.body
+
+    _ = add_researcher("ann")
+    later = scenarios.checkpoint()
+    expect admin().delete("/accounts/2/token").status() == 204
+    expect audited(later) == "DELETE /accounts/:id/token caller ADMIN_TOKEN on 2"
+  })
+}
+
 // ## What every route does
 
 fn routes_that_write() -> List<(Text, Text)> {
