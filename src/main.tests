@@ -1469,6 +1469,17 @@ test "every write refuses a body that's too large with 413" {
   })
 }
 
+test "every write's audit line gives the ids in its path" {
+  with_server(() => {
+    for (method, pattern) in routes_that_write() {
+      since = scenarios.checkpoint()
+      _ = admin().call(method, path_for(pattern), "")
+      ids = ["", " on 1", " on 1 2"][pattern.count(":")]
+      expect audited(since) == "{method} {pattern} caller ADMIN_TOKEN{ids}"
+    }
+  })
+}
+
 test "a mistyped query is refused, and doesn't answer another question" {
   with_server(() => {
     set_up_two_species()
@@ -1602,8 +1613,8 @@ fn send(change: Change, number: Str) -> Reply {
 fn as_saved(change: Change, reply: Reply) -> Change {
   expect reply.status() == match change {
     :add(_) => 201
-    :correct(_) | :batch(_) => 200
-    :withdraw(_) | :withdraw_specimen(_) => 204
+    :correct(_) | :batch(_) | :withdraw_specimen(_) => 200
+    :withdraw(_) => 204
   }
 
   if change is :batch(entries) {
@@ -1814,6 +1825,39 @@ test "the server agrees with a plain list on batches, which are judged only by w
 
     expect only_allowed_whole > 0
     expect_catalog(filed, edit rng)
+  })
+}
+
+fn labels_shown(specimen_id: Int) -> List<Text> {
+  shown = curator().get("/specimens/{specimen_id}")
+  List.filled_by(shown.int_at("labels.size"), at => as_typed(shown.json_at("labels.{at}")))
+}
+
+// Keeps the fields between a label's `id` and its `recorded_by`.
+fn as_typed(label: Str) -> Text {
+  rest = label.cut(',').1 else panic("a label has more than an id")
+  "\{{rest.cut_text(`,"recorded_by"`).0}}"
+}
+
+test "any specimen that's withdrawn can be typed back in from the reply" {
+  set_time_limit(120s)
+  seed = each(300..306)
+  with_server(() => {
+    _ = add_layer("Ledge")
+    var rng = random.new(seed), filed = Ledger {}
+    make_random_changes(edit filed, edit rng, 60)
+    for id in filed.reading().labels.keys() {
+      before = labels_shown(id)
+      gone = curator().delete("/specimens/{id}")
+      expect gone.status() == 200 and gone.int_at("id") == id and gone.int_at("layer_id") == 1
+      oldest_first = List
+        .filled_by(gone.int_at("labels.size"), at => as_typed(gone.json_at("labels.{at}")))
+        .reversed()
+
+      again = add_specimen(gone.text_at("number"), oldest_first[0]).int_at("id")
+      for label in oldest_first[1..] { expect add_label(again, label).status() == 201 }
+      expect labels_shown(again) == before
+    }
   })
 }
 
