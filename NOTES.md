@@ -48,4 +48,6 @@ None.
 - The admin is whoever signs in by `ADMIN_TOKEN`. Any other signed-in caller who tries to change an account or a token gets 403, even for their own account or one that doesn't exist.
 - Tokens that older builds made stay, apart from account 1's, until the admin replaces or ends them. Nothing records who made one, so rules 8 and 9 cover a curator who made some only once the admin has done that.
 - A specimen's last label can't be withdrawn.
+- Repeating a specimen's withdrawal under its `idempotency-key` shows the specimen again, for a day.
+- A withdrawn label that's typed back in is a new record, so it's read after all the decisions of its own day that are on file. If it came before those, it needs `follows`, with the day before.
 - The quotas are 5,000 decisions, 20 names on each side of one or in a label's `one_of`, 200 species united in one by mergers, 50,000 specimens in a layer and 20 labels on a specimen. A few extremes fit them and still fail with an error, and README.md gives those.

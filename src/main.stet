@@ -61,7 +61,11 @@ fn main() {
     fail config.invalid("ADMIN_TOKEN", "it's under 16 bytes, so it could be guessed")
   }
 
-  http_config = http.Config { max_body: fields.max_body, staff_role: Int(Role.curator) }
+  http_config = http.Config {
+    max_body: fields.max_body,
+    staff_role: Int(Role.curator),
+    logged_params: ["id", "label_id"],
+  }
 
   // Check the settings first, since a migration can't be undone.
   http_config.validate(host)

@@ -448,7 +448,7 @@ test "only curators withdraw labels and specimens, and a specimen always keeps a
     only = ann.get("/specimens/{id}").int_at("labels.0.id")
     expect is_refused(curator().delete("/specimens/{id}/labels/{only}"), 409, "last_label")
     expect ann.delete("/specimens/{id}").status() == 403
-    expect curator().delete("/specimens/{id}").status() == 204
+    expect curator().delete("/specimens/{id}").status() == 200
     expect ann.get("/specimens/{id}").status() == 404 and candidates(other, 2000) == `["A"]`
   })
 }
@@ -1828,35 +1828,24 @@ test "the server agrees with a plain list on batches, which are judged only by w
   })
 }
 
-fn labels_shown(specimen_id: Int) -> List<Text> {
-  shown = curator().get("/specimens/{specimen_id}")
-  List.filled_by(shown.int_at("labels.size"), at => as_typed(shown.json_at("labels.{at}")))
-}
-
-// Keeps the fields between a label's `id` and its `recorded_by`.
-fn as_typed(label: Str) -> Text {
-  rest = label.cut(',').1 else panic("a label has more than an id")
-  "\{{rest.cut_text(`,"recorded_by"`).0}}"
-}
-
-test "any specimen that's withdrawn can be typed back in from the reply" {
+test "withdrawing any specimen shows each of its labels as it was entered, from the newest" {
   set_time_limit(120s)
   seed = each(300..306)
   with_server(() => {
     _ = add_layer("Ledge")
     var rng = random.new(seed), filed = Ledger {}
     make_random_changes(edit filed, edit rng, 60)
-    for id in filed.reading().labels.keys() {
-      before = labels_shown(id)
+    for id, labels in filed.reading().labels {
+      number = curator().get("/specimens/{id}").text_at("number")
       gone = curator().delete("/specimens/{id}")
-      expect gone.status() == 200 and gone.int_at("id") == id and gone.int_at("layer_id") == 1
-      oldest_first = List
-        .filled_by(gone.int_at("labels.size"), at => as_typed(gone.json_at("labels.{at}")))
-        .reversed()
-
-      again = add_specimen(gone.text_at("number"), oldest_first[0]).int_at("id")
-      for label in oldest_first[1..] { expect add_label(again, label).status() == 201 }
-      expect labels_shown(again) == before
+      expect gone.int_at("id") == id and gone.text_at("number") == number
+      expect gone.int_at("layer_id") == 1 and gone.int_at("labels.size") == labels.size
+      for at, (record, _) in labels.reversed() {
+        :label(label) = record.content else panic("a specimen's records are labels")
+        entered = wording_json(label, record.day)
+        expect gone.json_at("labels.{at}")
+          == "\{\"id\":{record.id},{entered[1..entered.size - 1]},\"recorded_by\":1}"
+      }
     }
   })
 }

@@ -137,9 +137,25 @@ fn save_label(researcher: Researcher, edit tx: Tx, specimen: Specimen, new: NewL
     """))
 }
 
+// All that a curator needs to type a specimen back in.
+data Withdrawn is Json { specimen: Flat<Specimen>, labels: List<Label> }
+
+// A repeat gets this too, though its rows are gone, since the first reply may have been lost.
+Withdrawn is row_ids.Searchable {
+  skip specimen
+  skip labels
+}
+
 // These two are for records that were entered by mistake. A change of mind is another label.
-fn withdraw_specimen(curator: Curator, edit tx: Tx, id: Int) {
-  tx.must_change("delete from {access.specimens_to_remove(curator)} where id = {id}")
+fn withdraw_specimen(curator: Curator, edit tx: Tx, id: Int) -> Withdrawn {
+  labels = labels_of(edit tx, id).map(stored => copy stored.label)
+  specimen = error.found(
+    tx.execute_one<Specimen>(
+      "delete from {access.specimens_to_remove(curator)} where id = {id} returning *"
+    )
+  )
+
+  Withdrawn { specimen: Flat(specimen), labels }
 }
 
 fn withdraw_label(curator: Curator, edit tx: Tx, id: Int, label_id: Int) {
@@ -158,6 +174,13 @@ fn StoredLabel.usage(self) -> Usage {
   Usage { wording: @label.wording.value, last_decision_id: @last_decision_id }
 }
 
+// From the newest.
+fn labels_of(edit tx: Tx, specimen_id: Int) -> List<StoredLabel> {
+  tx.all<StoredLabel>(
+    "select * from {access.labels()} where specimen_id = {specimen_id} order by date desc, id desc"
+  )
+}
+
 data LabelView is Json { label: Flat<Label>, is_overruled: Bool }
 
 data SpecimenView is Json {
@@ -169,10 +192,7 @@ data SpecimenView is Json {
 
 fn show_specimen(_: SignedIn<Bearer>, edit tx: Tx, id: Int, as_of: AsOf) -> SpecimenView {
   specimen = error.found(tx.find<Specimen>(access.specimens(), id))
-  labels = tx.all<StoredLabel>(
-    "select * from {access.labels()} where specimen_id = {id} order by date desc, id desc"
-  )
-
+  labels = labels_of(edit tx, id)
   (history, on) = (catalog.history(edit tx), as_of.date())
   weighed =
     evidence.weigh(history, labels.map(each => { catalog.meaning_of(history, each.usage()) }))
