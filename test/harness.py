@@ -66,14 +66,14 @@ def make_history(rng):
     return decisions, periods
 
 
-def refill(decisions, pick_days):
+def refill(decisions, pick_days, specimens=SPECIMENS):
     """Labels each specimen on the days that `pick_days` returns, with a name from that day's decision."""
     sql("truncate decision, specimen, label restart identity")
     sql("copy decision (date, kind, from_names, to_names, recorded_by) from stdin",
         ((day(n), kind, "{%s}" % ",".join(old), "{%s}" % ",".join(new), 1) for n, (kind, old, new) in enumerate(decisions)))
-    sql("copy specimen (number, layer_id) from stdin", ((f"F{n}", 1) for n in range(SPECIMENS)))
+    sql("copy specimen (number, layer_id) from stdin", ((f"F{n}", 1) for n in range(specimens)))
     sql("copy label (specimen_id, name, date, last_decision_id, recorded_by) from stdin",
-        ((specimen, decisions[n][2][0], day(n), len(decisions), 1) for specimen in range(1, SPECIMENS + 1) for n in pick_days()))
+        ((specimen, decisions[n][2][0], day(n), len(decisions), 1) for specimen in range(1, specimens + 1) for n in pick_days()))
     sql("analyze decision, specimen, label")
 
 
