@@ -1,5 +1,5 @@
 #!/usr/bin/env python3
-"""Has one researcher ask for many slow reports at once, and sees that others are still served."""
+"""Has one researcher ask for many slow reports or specimens at once, and sees that others are still served."""
 import contextlib, os, subprocess, time
 from concurrent.futures import ThreadPoolExecutor
 from harness import call, with_server
@@ -23,17 +23,18 @@ def check():
     call("POST", "/specimens", {"number": "F1", "layer_id": 1, "label": {"name": "A", "date": "1960-01-01"}}, 201)
     account = call("POST", "/accounts", {"name": "ann", "role": "researcher"}, 201)["id"]
     ann = call("POST", f"/accounts/{account}/token", status=201)["token"]
-    for report in ["species", "changes?from=1900-01-01", "review", "specimens"]:
+    reports = ["species", "changes?from=1900-01-01", "review", "specimens"]
+    for path, report in [(f"/layers/1/{report}", report) for report in reports] + [("/specimens/1", "species")]:
         with ThreadPoolExecutor(CROWD) as pool, slow_labels():
-            crowd = [pool.submit(call, "GET", f"/layers/1/{report}", token=ann) for _ in range(CROWD)]
+            crowd = [pool.submit(call, "GET", path, token=ann) for _ in range(CROWD)]
             time.sleep(1)
             assert call("GET", "/species")["species"] == ["A"]
-            bare = call("POST", "/layers", {"name": report}, 201)["id"]
+            bare = call("POST", "/layers", {"name": path}, 201)["id"]
             call("GET", f"/layers/{bare}/{report}")
             assert not any(each.done() for each in crowd)
 
         # The crowd only had to wait.
-        assert [each.result() for each in crowd] == [call("GET", f"/layers/1/{report}")] * CROWD
+        assert [each.result() for each in crowd] == [call("GET", path)] * CROWD
 
 
 with_server(check)

@@ -1,12 +1,21 @@
 #!/usr/bin/env python3
-"""Shows a specimen whose species has been revised as much as the quotas allow."""
-from harness import LABELS, call, refill, with_server
-
-PARTS = [f"A {n}" for n in range(20)]
+"""Calls each route that replays the history, when one species has been revised as much as the quotas allow."""
+from harness import LABELS, batch, call, move, refill, with_server
 
 
-def resplit(cycles):
-    return [("describe", [], ["A"])] + [("split", ["A"], PARTS), ("merge", PARTS, ["A"])] * cycles
+def parts_of(genus, count=20, length=0):
+    return [f"{genus} {n}".ljust(length, "\U0001F998") for n in range(count)]
+
+
+def resplit(cycles, parts=parts_of("A")):
+    return [("describe", [], ["A"])] + [("split", ["A"], parts), ("merge", parts, ["A"])] * cycles
+
+
+def fanned_out():
+    """Divides A into 200 species and unites them again, over and over."""
+    groups = parts_of("A", 10)
+    splits = [("split", ["A"], groups)] + [("split", [group], parts_of(group)) for group in groups]
+    return [("describe", [], ["A"])] + (splits + [("merge", new, old) for _, old, new in reversed(splits)]) * 227
 
 
 def label_evenly(decisions):
@@ -21,11 +30,25 @@ def check_page():
     assert [label["is_overruled"] for label in shown["labels"]] == [False] * LABELS
 
 
+def check_other_routes():
+    assert call("GET", "/species")["species"] == ["A"]
+    assert call("GET", "/translation?name=A&from=1950-01-01")["translation"]["candidates"] == ["A"]
+    assert call("GET", "/layers/1/species")["species"] == [{"name": "A", "specimens": 1}]
+    assert call("GET", "/layers/1/review")["items"] == []
+    label = {"genus": "A", "date": "2020-01-01"}
+    call("POST", "/specimens", {"number": "New", "layer_id": 1, "label": label}, 201)
+    call("POST", "/specimens/2/labels", label, 201)
+    added = call("POST", "/decisions", {"date": "1950-01-01", "kind": "describe", "to": ["B"]}, 201)["id"]
+    move(added, "2020-01-01")
+    batch(withdraw=[added])
+
+
 def check():
     call("POST", "/layers", {"name": "Deep"}, 201)
-    for decisions in [resplit(2000), resplit(2499)]:
+    for decisions in [resplit(2000), resplit(2499), resplit(2499, parts_of("A", length=200)), fanned_out()]:
         label_evenly(decisions)
         check_page()
+        check_other_routes()
 
 
 with_server(check)
