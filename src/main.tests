@@ -2000,7 +2000,7 @@ test "a write that a curator may make is saved, unless its token is ended while 
     })
 
     saved = match method {
-      "POST" if path == "/decisions/batch" => 200
+      _ if path is "/decisions/batch" | "/specimens/1" => 200
       "POST" => 201
       "PATCH" => 200
       else => 204
