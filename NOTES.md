@@ -44,7 +44,7 @@ None.
 - Today is the date at UTC+11. A decision or a label can't be dated later than that.
 - Names are compared exactly, including their case, and how an accent is encoded. A name or a specimen's number has 1 to 200 printable characters, with no space at either end, and a citation has up to 1,000. No two layers share a name, and no two specimens a number.
 - A look-alike name that's on file can't be kept by a split or a merger, since it would be in their `to`.
-- A server works on four requests under `/layers/:id/` at a time, and at most three for one account. The rest wait, and get 429 `busy` after 20 seconds.
+- A server works on four requests under `/layers/:id/` at a time, and at most three for one account. Apart from those, it shows six specimens at a time, and at most four for one account. The rest wait, and get 429 `busy` after 20 seconds.
 - The admin is whoever signs in by `ADMIN_TOKEN`. Any other signed-in caller who tries to change an account or a token gets 403, even for their own account or one that doesn't exist.
 - Tokens that older builds made stay, apart from account 1's, until the admin replaces or ends them. Nothing records who made one, so rules 8 and 9 cover a curator who made some only once the admin has done that.
 - A specimen's last label can't be withdrawn.

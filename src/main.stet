@@ -42,6 +42,9 @@ claim before access.accounts_to_change(_) inside db.change { admin_has_lock() }
 // Reading a layer holds a connection for long, so only a few requests may do it at once.
 claim before catalog.scan_layer(_, _, _, _) inside slots.run_when_free { true }
 
+// Nor may many show a specimen at once, since that can take seconds.
+claim before specimens.view_of(_, _, _, _) inside slots.run_when_free { true }
+
 fn add_routes(edit router: http.Router<Bearer>) {
   accounts.add_routes(edit router)
   decisions.add_routes(edit router)
@@ -65,6 +68,7 @@ fn main() {
     max_body: fields.max_body,
     staff_role: Int(Role.curator),
     logged_params: ["id", "label_id"],
+    cpu: 2s,  // Replaying a full catalog can take longer than the default.
   }
 
   // Check the settings first, since a migration can't be undone.

@@ -8,21 +8,24 @@ import server/db { Tx }
 import server/http { Created, SignedIn }
 import server/row
 import server/row_ids { Id }
+import server/slots
 import server/verbs { Verbs }
 import ./access { Bearer, Curator, Labels, Researcher, Specimens }
 import ./catalog
 import ./evidence
 import ./fields { AsOf, Name, NewName, RecordDate }
 import ./refusals
-import ./taxonomy { Usage, Wording }
+import ./taxonomy { History, Usage, Wording }
 import ./translation { Translation, translate }
 
 pub fn add_routes(edit router: http.Router<Bearer>) {
   router.change("POST /specimens", add_specimen)
   router.change("POST /specimens/:id/labels", add_label)
-  router.query("GET /specimens/:id", show_specimen)
   router.change("DELETE /specimens/:id", withdraw_specimen)
   router.change("DELETE /specimens/:id/labels/:label_id", withdraw_label)
+
+  // This may go through the whole history for each label.
+  router.with(http.Options { cpu: 20s }, group => group.read("GET /specimens/:id", show_specimen))
 }
 
 // A species list reads every label in its layer.
@@ -190,10 +193,23 @@ data SpecimenView is Json {
   labels: List<LabelView>,
 }
 
-fn show_specimen(_: SignedIn<Bearer>, edit tx: Tx, id: Int, as_of: AsOf) -> SpecimenView {
-  specimen = error.found(tx.find<Specimen>(access.specimens(), id))
-  labels = labels_of(edit tx, id)
-  (history, on) = (catalog.history(edit tx), as_of.date())
+// These take turns, so that connections and memory are left for other requests, and slots for other
+// accounts. They don't share the reports' slots, since most are quick.
+fn show_specimen(_: SignedIn<Bearer>, request: http.Request, id: Int, as_of: AsOf) -> SpecimenView {
+  shown = slots.run_when_free("specimens", () => 6, 20s, max_per_tenant: 4, () => {
+    (specimen, labels, history) = db.snapshot(tx => {
+      found = error.found(tx.find<Specimen>(access.specimens(), id))
+      (found, labels_of(edit tx, id), catalog.history(edit tx))
+    })
+
+    on = as_of.date()
+    request.compute(() => view_of(specimen, labels, history, on))
+  })
+
+  shown else fail error.new(429, "too many specimens are waiting to be shown", code: "busy")
+}
+
+fn view_of(specimen: Specimen, labels: [StoredLabel], history: History, on: Date) -> SpecimenView {
   weighed =
     evidence.weigh(history, labels.map(each => { catalog.meaning_of(history, each.usage()) }))
 
