@@ -10,7 +10,7 @@ To try just some forms, name them. GENERA=10 makes the genera larger.
 import bisect, os, random, sys
 
 sys.path.append(os.path.join(os.path.dirname(__file__), "../test"))
-from harness import GENERA, LABELS, SPECIMENS, call, day, make_history, move, sql, with_server
+from harness import GENERA, LABELS, SPECIMENS, batch, call, day, make_history, move, sql, with_server
 
 NULL = r"\N"
 rng = random.Random(1)
@@ -63,6 +63,8 @@ def check_form():
     move(1, day(1))
     move(1, day(0))
     call("DELETE", f"/decisions/{renamed['id']}", status=204)
+    batch(correct=[{"id": n + 1, "date": "1900-01-01"} for n in range(min(20, GENERA))])
+    batch(correct=[{"id": n + 1, "date": str(day(n))} for n in range(min(20, GENERA))])
 
 
 def check():

@@ -232,8 +232,8 @@ fn check_latest(
   check_meaning(history, latest)
 }
 
-// Unlike a name, a genus can come back into use, so its latest label isn't enough. If one has
-// fallen into a gap, so has the first from that gap's start. For the first gap, `since` stands in.
+// Losing one species can open many gaps in a genus. If a label has fallen into one, so has the
+// first from that gap's start. For the first gap, `since` stands in.
 fn check_genus(edit tx: Tx, history: History, genus: Str, since: Place) {
   gaps = history.gaps_in(genus)
   lapses = gaps[1..].map(gap => copy history.decision_into(gap.since))

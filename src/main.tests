@@ -1233,6 +1233,17 @@ test "each name that a batch takes out of use is checked until its own return" {
   })
 }
 
+test "a genus is checked from the first place where a batch takes a species out of it" {
+  with_server(() => {
+    _ = add_layer("Ledge")
+    decide_all(["1950 describe > G_a", "1970 describe > G_b"])
+    expect add_specimen("F1", `{"genus":"G","date":"1960-01-01"}`).status() == 201
+    for body in [`{"withdraw":[1,2]}`, `{"withdraw":[2,1]}`] {
+      expect is_refused(batch(body), 409, "breaks_label")
+    }
+  })
+}
+
 test "two decisions from one paper are redated together, and keep their order" {
   with_server(() => {
     decide_all([
@@ -1298,6 +1309,18 @@ test "a batch can't withdraw what it adds, but can replace a decision that label
     expect batch(adding(["2001 describe > C"], withdraw: [2])).status() == 404
     expect ids_at(batch(adding(["1950 describe > A B C"], withdraw: [1])), "added") == [2]
     expect names_on("1950-01-01") == `["A","B","C"]`
+  })
+}
+
+test "whatever fails, a batch is saved whole or not at all, and edits no other record" {
+  with_server(() => {
+    set_up_two_species()
+    bo = add_account("bo", "curator").with_header("idempotency-key", "k")
+    before = test_db.rows(every_other_record)
+    _ = simulate(() => batch(adding(the_pair), bo))
+    expect test_db.rows(every_decision).size is 1 | 3
+    expect batch(adding(the_pair), bo).int_at("added.1.recorded_by") == 2
+    expect test_db.rows(every_decision).size == 3 and test_db.rows(every_other_record) == before
   })
 }
 
