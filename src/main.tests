@@ -6,17 +6,23 @@ import sql
 import tasks
 import server/access_test { Customer }
 import server/db { Schema }
-import server/scenarios { Reply, TestClient, anonymous, as_user, kill, start, wait }
+import server/scenarios { Reply, TestClient, anonymous, kill, start, wait }
 import server/test_db
+import ./changes
 import ./fauna { Listed }
 import ./helpers
 import ./ledger { Change, Ledger, Reading, Record }
 import ./model
-import ./changes
+import ./scenes/api {
+  Translated, add_account, add_label, add_layer, add_researcher, add_specimen, adding, admin,
+  ambiguous, batch, correct, curator, decide, decide_all, decision_json, every_account,
+  every_decision, every_other_record, give_token, ids_at, is_refused, move, names_on, numbers_in,
+  overruled, settled, translation_at, with_token,
+}
 
 with scenarios
 
-const admin_token: Str = "the admin's token for tests"
+pub const admin_token: Str = "the admin's token for tests"
 
 // The test database accepts any client, so its password is empty.
 with Keys, KeyChecks =
@@ -24,35 +30,7 @@ with Keys, KeyChecks =
 
 fn with_server(scene: fn()) { test_db.run(main, database.Migrations.steps, scene) }
 
-fn with_token(name: Str, token: Str) -> TestClient {
-  as_user(name).with_header("authorization", "Bearer {token}")
-}
-
-fn admin() -> TestClient { with_token("admin", admin_token) }
-
-// The admin is also the one curator that a new catalog has.
-fn curator() -> TestClient { admin() }
-
-fn add_researcher(name: Str) -> TestClient { add_account(name, "researcher") }
-
-fn add_account(name: Str, role: Str) -> TestClient {
-  body = json.object().put("name", name).put("role", role).finish()
-  give_token(admin().post("/accounts", body).int_at("id"), name)
-}
-
-fn give_token(id: Int, name: Str) -> TestClient {
-  with_token(name, admin().post("/accounts/{id}/token", "").text_at("token"))
-}
-
-fn is_refused(reply: Reply, status: Int, code: Str) -> Bool {
-  reply.status() == status and reply.text_at("code") == code
-}
-
 // ## Accounts and layers
-
-fn add_layer(name: Str) -> Int {
-  curator().post("/layers", json.object().put("name", name).finish()).int_at("id")
-}
 
 test "the admin hands out tokens, and a new token ends the last one" {
   with_server(() => {
@@ -64,8 +42,6 @@ test "the admin hands out tokens, and a new token ends the last one" {
     expect ann.get("/layers").status() == 401
   })
 }
-
-const every_account: Sql = "select account::text from account order by id"
 
 test "nobody but the admin can add an account or change a token, and the rest keep their rights" {
   with_server(() => {
@@ -198,23 +174,6 @@ test "curators add layers, each with a name of its own" {
 }
 
 // ## Decisions
-
-// Makes the JSON for a line such as "1980 merge A B > M".
-fn decision_json(line: Str) -> Text {
-  decision = helpers.decision(line)
-  body = json.object().put("date", decision.date).put("kind", decision.kind)
-  body.put("from", decision.from).put("to", decision.to).finish()
-}
-
-fn decide(line: Str, client: TestClient = curator()) -> Reply {
-  client.post("/decisions", decision_json(line))
-}
-
-fn decide_all(lines: [Str]) {
-  for line in lines { expect decide(line).status() == 201 }
-}
-
-fn names_on(date: Str) -> Text { curator().get("/species?on={date}").json_at("species") }
 
 test "curators record decisions, which take effect on their dates" {
   with_server(() => {
@@ -545,10 +504,6 @@ test "a name is translated forward or back, with the decision that makes it ambi
   })
 }
 
-fn numbers_in(page: Reply) -> Text {
-  List.filled_by(page.int_at("items.size"), at => page.text_at("items.{at}.number")).join(" ")
-}
-
 test "the ambiguous specimens are listed for another look, until they're identified again" {
   with_server(() => {
     layer = set_up_site()
@@ -607,14 +562,6 @@ test "a change in a list's length is explained by the decisions that touch its l
 }
 
 // ## Labels that follow an earlier classification
-
-fn add_specimen(number: Str, label: Str) -> Reply {
-  curator().post("/specimens", "\{\"number\":\"{number}\",\"layer_id\":1,\"label\":{label}}")
-}
-
-fn add_label(specimen_id: Int, label: Str) -> Reply {
-  curator().post("/specimens/{specimen_id}/labels", label)
-}
 
 test "a label is read after all the decisions of the date that it follows, whenever recorded" {
   with_server(() => {
@@ -773,28 +720,12 @@ const medius: Text = "Wamboo medius"
 const minor: Text = "Wamboo minor"
 const gracilis: Text = "Wamboo gracilis"
 
-fn settled(name: Str) -> Translated {
-  Translated { status: "settled", names: [copy name], blamed_id: none, uncertain_label: none }
-}
-
-// With no decision to cite, the label is to blame. "?" stands for an undescribed species.
-fn ambiguous(names: [Text], blamed_id: Int?) -> Translated {
-  uncertain_label: Bool? = if blamed_id is none { true } else { none }
-  Translated { status: "ambiguous", names, blamed_id, uncertain_label }
-}
-
 fn in_year(specimen_id: Int, year: Int) -> Translated {
   translation_at(curator().get("/specimens/{specimen_id}?on={year}-01-01"), "translation")
 }
 
 fn today(specimen_id: Int) -> Translated {
   translation_at(curator().get("/specimens/{specimen_id}"), "translation")
-}
-
-// From the newest.
-fn overruled(specimen_id: Int) -> List<Bool> {
-  labels = json.parse(curator().get("/specimens/{specimen_id}").body)
-  labels.at("labels").items().map(label => label.at("is_overruled").bool())
 }
 
 fn decide_on(date: Str, kind: Str, from: [Text], to: [Text]) -> Reply {
@@ -930,10 +861,6 @@ test "a false `cf` is the same as none" {
 
 // ## Corrections
 
-fn correct(id: Int, body: Str, client: TestClient = curator()) -> Reply {
-  client.patch("/decisions/{id}", body)
-}
-
 test "any curator can correct a citation, within a new one's limits" {
   with_server(() => {
     (bo, ann) = (add_account("bo", "curator"), add_researcher("ann"))
@@ -952,10 +879,6 @@ test "any curator can correct a citation, within a new one's limits" {
     expect ann.get("/decisions").json_at("items") == "[{corrected.body},{untouched}]"
   })
 }
-
-fn move(id: Int, date: Str) -> Reply { correct(id, json.object().put("date", date).finish()) }
-
-const every_decision: Sql = "select decision::text from decision order by id"
 
 test "a decision can pass others, unless that leaves one of them or itself without a meaning" {
   with_server(() => {
@@ -1139,11 +1062,6 @@ fn expect_refused_corrections(researcher: TestClient) {
   expect curator().get("/decisions").body == before
 }
 
-const every_other_record: Sql = """
-  select label::text from label union all select specimen::text from specimen
-  union all select layer::text from layer union all select account::text from account order by 1
-  """
-
 test "a site whose decisions were misdated, or cited wrongly" {
   with_server(() => {
     (bo, ann) = (add_account("bo", "curator"), add_researcher("ann"))
@@ -1159,15 +1077,6 @@ test "a site whose decisions were misdated, or cited wrongly" {
 }
 
 // ## Batches
-
-fn batch(body: Str, client: TestClient = curator()) -> Reply {
-  client.post("/decisions/batch", body)
-}
-
-// A batch that adds decisions such as "1980 merge A B > M".
-fn adding(lines: [Str], withdraw: [Int] = []) -> Text {
-  "\{\"add\":[{lines.map(decision_json).join(",")}],\"withdraw\":{json.encode(withdraw)}}"
-}
 
 // F2's label needs B, so neither of `the_pair` can be recorded without the other.
 fn set_up_two_species() {
@@ -1660,13 +1569,6 @@ fn as_saved(change: Change, reply: Reply) -> Change {
   })
 }
 
-fn ids_at(reply: Reply, list: Str) -> List<Int> {
-  List.filled_by(reply.int_at("{list}.size"), at => reply.int_at("{list}.{at}.id"))
-}
-
-// What the model makes of `labels` on `day`, to compare with `translation_at`.
-data Translated { status: Text, names: List<Text>, blamed_id: Int?, uncertain_label: Bool? }
-
 fn translated(reading: Reading, labels: [model.Label], day: Int) -> Translated {
   stage = reading.stage_on(day)
   names = reading.world.translate(labels, stage)
@@ -1681,17 +1583,6 @@ fn translated(reading: Reading, labels: [model.Label], day: Int) -> Translated {
   blamed_id = reading.world.blame(labels, stage).map(cause => reading.decisions[cause - 1].id)
   uncertain_label: Bool? = if names.size > 1 and blamed_id is none { true } else { none }
   Translated { status, names, blamed_id, uncertain_label }
-}
-
-fn translation_at(reply: Reply, path: Str) -> Translated {
-  doc = json.parse(reply.json_at(path))
-  unnamed: List<Text> = if doc.at("may_be_undescribed").bool() { ["?"] } else { [] }
-  Translated {
-    status: doc.at("status").text(),
-    names: unnamed + doc.at("candidates").decode<List<Text>>(),
-    blamed_id: doc.at("ambiguous_because").at("id").opt_int(),
-    uncertain_label: doc.at("uncertain_label").opt_bool(),
-  }
 }
 
 fn expect_specimens(reading: Reading, day: Int) {

@@ -1,0 +1,133 @@
+// What the scenes in this folder share: short ways to call the server, and to read its replies.
+import json
+import sql
+import server/scenarios { Reply, TestClient, as_user }
+import ../helpers
+import ../main { admin_token }
+
+// ## Callers
+
+pub fn with_token(name: Str, token: Str) -> TestClient {
+  as_user(name).with_header("authorization", "Bearer {token}")
+}
+
+pub fn admin() -> TestClient { with_token("admin", admin_token) }
+
+// The admin is also the one curator that a new catalog has.
+pub fn curator() -> TestClient { admin() }
+
+pub fn add_researcher(name: Str) -> TestClient { add_account(name, "researcher") }
+
+pub fn add_account(name: Str, role: Str) -> TestClient {
+  body = json.object().put("name", name).put("role", role).finish()
+  give_token(admin().post("/accounts", body).int_at("id"), name)
+}
+
+pub fn give_token(id: Int, name: Str) -> TestClient {
+  with_token(name, admin().post("/accounts/{id}/token", "").text_at("token"))
+}
+
+// ## Writes
+
+pub fn add_layer(name: Str) -> Int {
+  curator().post("/layers", json.object().put("name", name).finish()).int_at("id")
+}
+
+// Makes the JSON for a line such as "1980 merge A B > M".
+pub fn decision_json(line: Str) -> Text {
+  decision = helpers.decision(line)
+  body = json.object().put("date", decision.date).put("kind", decision.kind)
+  body.put("from", decision.from).put("to", decision.to).finish()
+}
+
+pub fn decide(line: Str, client: TestClient = curator()) -> Reply {
+  client.post("/decisions", decision_json(line))
+}
+
+pub fn decide_all(lines: [Str]) {
+  for line in lines { expect decide(line).status() == 201 }
+}
+
+pub fn correct(id: Int, body: Str, client: TestClient = curator()) -> Reply {
+  client.patch("/decisions/{id}", body)
+}
+
+pub fn move(id: Int, date: Str) -> Reply { correct(id, json.object().put("date", date).finish()) }
+
+pub fn batch(body: Str, client: TestClient = curator()) -> Reply {
+  client.post("/decisions/batch", body)
+}
+
+// A batch that adds decisions such as "1980 merge A B > M".
+pub fn adding(lines: [Str], withdraw: [Int] = []) -> Text {
+  "\{\"add\":[{lines.map(decision_json).join(",")}],\"withdraw\":{json.encode(withdraw)}}"
+}
+
+pub fn add_specimen(number: Str, label: Str) -> Reply {
+  curator().post("/specimens", "\{\"number\":\"{number}\",\"layer_id\":1,\"label\":{label}}")
+}
+
+pub fn add_label(specimen_id: Int, label: Str) -> Reply {
+  curator().post("/specimens/{specimen_id}/labels", label)
+}
+
+// ## Reads
+
+pub fn names_on(date: Str) -> Text { curator().get("/species?on={date}").json_at("species") }
+
+// From the newest.
+pub fn overruled(specimen_id: Int) -> List<Bool> {
+  labels = json.parse(curator().get("/specimens/{specimen_id}").body)
+  labels.at("labels").items().map(label => label.at("is_overruled").bool())
+}
+
+// ## Replies
+
+pub fn is_refused(reply: Reply, status: Int, code: Str) -> Bool {
+  reply.status() == status and reply.text_at("code") == code
+}
+
+pub fn ids_at(reply: Reply, list: Str) -> List<Int> {
+  List.filled_by(reply.int_at("{list}.size"), at => reply.int_at("{list}.{at}.id"))
+}
+
+pub fn numbers_in(page: Reply) -> Text {
+  List.filled_by(page.int_at("items.size"), at => page.text_at("items.{at}.number")).join(" ")
+}
+
+// ## Translations
+
+// A translation, in a form that's short to compare. The name "?" stands for an undescribed species.
+pub data Translated { status: Text, names: List<Text>, blamed_id: Int?, uncertain_label: Bool? }
+
+pub fn settled(name: Str) -> Translated {
+  Translated { status: "settled", names: [copy name], blamed_id: none, uncertain_label: none }
+}
+
+// With no decision to cite, the label is to blame.
+pub fn ambiguous(names: [Text], blamed_id: Int?) -> Translated {
+  uncertain_label: Bool? = if blamed_id is none { true } else { none }
+  Translated { status: "ambiguous", names, blamed_id, uncertain_label }
+}
+
+pub fn translation_at(reply: Reply, path: Str) -> Translated {
+  doc = json.parse(reply.json_at(path))
+  unnamed: List<Text> = if doc.at("may_be_undescribed").bool() { ["?"] } else { [] }
+  Translated {
+    status: doc.at("status").text(),
+    names: unnamed + doc.at("candidates").decode<List<Text>>(),
+    blamed_id: doc.at("ambiguous_because").at("id").opt_int(),
+    uncertain_label: doc.at("uncertain_label").opt_bool(),
+  }
+}
+
+// ## Rows, for showing that a request left them alone
+
+pub const every_account: Sql = "select account::text from account order by id"
+
+pub const every_decision: Sql = "select decision::text from decision order by id"
+
+pub const every_other_record: Sql = """
+  select label::text from label union all select specimen::text from specimen
+  union all select layer::text from layer union all select account::text from account order by 1
+  """
