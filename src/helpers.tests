@@ -6,6 +6,12 @@ import ./taxonomy { Decision, History, Kind, Meaning, Usage, Wording }
 
 pub fn new_year(year: Int) -> Date { Date.of(year, 1, 1) else panic("a test's year is in range") }
 
+// Reads "1975-01-10", or a year, which stands for its January 1.
+pub fn date_in(word: Str) -> Date {
+  if word.to_int() is some(year) { return new_year(year) }
+  Date.parse(word) else panic("a test's date is valid")
+}
+
 fn name_in(word: Str) -> Text { word.replace("_", " ") }
 
 // Reads a line such as "1980 merge A B > M". An underscore stands for a space in a name.
@@ -14,8 +20,8 @@ pub fn decision(line: Str, id: Int = 1) -> Decision {
   words = left.words().list()
   Decision {
     id,
-    date: new_year(words[0].to_int() else panic("a line starts with a year")),
-    kind: Kind.from_name(words[1]) else panic("a kind follows the year"),
+    date: date_in(words[0]),
+    kind: Kind.from_name(words[1]) else panic("a kind follows the date"),
     from: words[2..].map(name_in),
     to: (right else "").words().map(name_in),
   }
@@ -42,7 +48,6 @@ fn meaning_on(history: History, date: Date, says: model.Says) -> Meaning {
 pub fn evidence_of(history: History, labels: [Str]) -> Evidence {
   meanings = labels.map(label => {
     words = label.words().list()
-    year = words[0].to_int() else panic("a label starts with a year")
     says: model.Says = match words[1..] {
       [name] => :name(name_in(name))
       ["cf.", name] => :cf(name_in(name))
@@ -51,7 +56,7 @@ pub fn evidence_of(history: History, labels: [Str]) -> Evidence {
       else => panic("a label has one of those forms")
     }
 
-    meaning_on(history, new_year(year), says)
+    meaning_on(history, date_in(words[0]), says)
   })
 
   evidence.weigh(history, meanings.reversed())

@@ -728,11 +728,6 @@ fn today(specimen_id: Int) -> Translated {
   translation_at(curator().get("/specimens/{specimen_id}"), "translation")
 }
 
-fn decide_on(date: Str, kind: Str, from: [Text], to: [Text]) -> Reply {
-  body = json.object().put("date", date).put("kind", kind).put("from", from).put("to", to)
-  curator().post("/decisions", body.finish())
-}
-
 fn follow_an_earlier_classification() -> Int {
   late = add_specimen("F1", `{"name":"Wamboo minor","date":"1977-05-05"}`)
   expect is_refused(late, 422, "unknown_name")
@@ -757,7 +752,7 @@ fn give_two_names() {
 fn give_only_a_genus() -> Int {
   id = add_specimen("F3", `{"genus":"Yalka","date":"1961-03-02"}`).int_at("id")
   expect today(id) == settled("Yalka prima")
-  expect decide_on("1985-03-01", "describe", [], ["Yalka nova"]).int_at("id") == 5
+  expect decide("1985-03-01 describe > Yalka_nova").int_at("id") == 5
   expect today(id) == ambiguous(["Yalka nova", "Yalka prima"], none)
   expect in_year(id, 1970) == ambiguous(["?", "Yalka prima"], none)
   id
@@ -824,11 +819,16 @@ fn expect_refused_labels(specimen_id: Int) {
 test "a site whose labels are uncertain, or follow an earlier classification" {
   with_server(() => {
     _ = add_layer("Ledge")
-    wamboo = [major, medius, minor]
-    expect decide_on("1950-06-01", "describe", [], wamboo + ["Yalka prima"]).status() == 201
-    expect decide_on("1975-01-10", "merge", wamboo, [major]).status() == 201
-    expect decide_on("1992-04-01", "restore", [major], wamboo).status() == 201
-    expect decide_on("2004-11-30", "split", [minor], [minor, gracilis]).status() == 201
+    expect decide("1950-06-01 describe > Wamboo_major Wamboo_medius Wamboo_minor Yalka_prima")
+        .status()
+      == 201
+    expect decide("1975-01-10 merge Wamboo_major Wamboo_medius Wamboo_minor > Wamboo_major")
+        .status()
+      == 201
+    expect decide("1992-04-01 restore Wamboo_major > Wamboo_major Wamboo_medius Wamboo_minor")
+        .status()
+      == 201
+    expect decide("2004-11-30 split Wamboo_minor > Wamboo_minor Wamboo_gracilis").status() == 201
 
     f1 = follow_an_earlier_classification()
     give_two_names()
@@ -838,9 +838,9 @@ test "a site whose labels are uncertain, or follow an earlier classification" {
     expect add_label(f4, `{"name":"Wamboo medius","date":"2015-01-01"}`).status() == 201
     expect today(f4) == settled(medius) and overruled(f4) == [false, false, true]
 
-    moved = decide_on("1960-01-01", "rename", ["Yalka prima"], ["Kurra prima"])
+    moved = decide("1960 rename Yalka_prima > Kurra_prima")
     expect is_refused(moved, 409, "breaks_label")
-    expect decide_on("1960-01-01", "rename", ["Yalka prima"], ["Yalka antiqua"]).status() == 201
+    expect decide("1960 rename Yalka_prima > Yalka_antiqua").status() == 201
     expect today(f3) == ambiguous(["Yalka antiqua", "Yalka nova"], none)
 
     expect_refused_labels(f1)
@@ -971,12 +971,11 @@ const robustus: Text = "Wamboo robustus"
 
 fn set_up_misdated_site() {
   _ = add_layer("Ledge")
-  described = json.object().put("date", "1950-06-01").put("kind", "describe")
-  cited = described.put("to", [major, minor]).put("citation", "Field Notes 1")
-  expect curator().post("/decisions", cited.finish()).int_at("id") == 1
-  expect decide_on("1975-01-10", "merge", [major, minor], [major]).int_at("id") == 2
-  expect decide_on("1992-04-01", "restore", [major], [major, minor]).int_at("id") == 3
-  expect decide_on("2004-11-30", "split", [minor], [minor, gracilis]).int_at("id") == 4
+  described = decide("1950-06-01 describe > Wamboo_major Wamboo_minor", citation: "Field Notes 1")
+  expect described.int_at("id") == 1
+  expect decide("1975-01-10 merge Wamboo_major Wamboo_minor > Wamboo_major").int_at("id") == 2
+  expect decide("1992-04-01 restore Wamboo_major > Wamboo_major Wamboo_minor").int_at("id") == 3
+  expect decide("2004-11-30 split Wamboo_minor > Wamboo_minor Wamboo_gracilis").int_at("id") == 4
   for at, (name, date) in [
     (major, "1961-03-02"),
     (minor, "1964-08-19"),
@@ -987,7 +986,7 @@ fn set_up_misdated_site() {
     expect add_specimen("F{at + 1}", label).int_at("id") == at + 1
   }
 
-  expect decide_on("2010-01-01", "split", [major], [major, robustus]).int_at("id") == 5
+  expect decide("2010 split Wamboo_major > Wamboo_major Wamboo_robustus").int_at("id") == 5
 }
 
 fn list_in(year: Int) -> Reply { curator().get("/layers/1/species?on={year}-01-01") }
@@ -1338,9 +1337,9 @@ test "a look-alike name that's on file can still be used, restored and renamed" 
     other = add_specimen("F3", `{"genus":"Wamboo\u00a0major","date":"1960-01-01"}`).int_at("id")
     expect in_year(other, 1960) == settled(pasted) and move(1, "1949-01-01").status() == 200
 
-    expect decide_on("1992-01-01", "restore", [minor], [minor, copy pasted]).status() == 201
+    expect decide("1992 restore Wamboo_minor > Wamboo_minor {pasted}").status() == 201
     expect decide("1993 split Wamboo\u{a0}major > Wamboo\u{a0}major X").status() == 400
-    expect decide_on("1993-01-01", "rename", [copy pasted], [major]).status() == 201
+    expect decide("1993 rename {pasted} > Wamboo_major").status() == 201
     asked = curator().get("/translation?name={pasted.percent_encode()}&from=1961-01-01")
     expect today(id) == settled(major) and translation_at(asked, "translation") == settled(major)
   })
@@ -1499,9 +1498,8 @@ fn wording_json(label: ledger.Label, day: Int) -> Text {
   body.finish()
 }
 
-fn addition_json(decision: model.Decision, day: Int) -> Text {
-  body = json.object().put("date", date_of(day)).put("kind", decision.kind)
-  body.put("from", decision.from).put("to", decision.to).finish()
+fn line_of(decision: model.Decision, day: Int) -> Text {
+  model.line_for(date_of(day), decision.kind, decision.from, decision.to)
 }
 
 fn batch_json(entries: [Change]) -> Text {
@@ -1509,7 +1507,7 @@ fn batch_json(entries: [Change]) -> Text {
   for entry in entries {
     match entry {
       :add(Record { day, content: :decision(decision), .. }) =>
-        added.push(addition_json(decision, day))
+        added.push(decision_json(line_of(decision, day)))
       :correct(record) =>
         corrected.push(json.object().put("id", record.id).put("date", date_of(record.day)).finish())
       :withdraw(record) => withdrawn.push(record.id)
@@ -1526,8 +1524,7 @@ fn batch_json(entries: [Change]) -> Text {
 // A new specimen is given `number`, and goes in layer 1.
 fn send(change: Change, number: Str) -> Reply {
   match change {
-    :add(Record { day, content: :decision(decision), .. }) =>
-      curator().post("/decisions", addition_json(decision, day))
+    :add(Record { day, content: :decision(decision), .. }) => decide(line_of(decision, day))
     :add(Record { day, content: :label(label), .. }) => {
       body = wording_json(label, day)
       if label.specimen == 0 { add_specimen(number, body) } else { add_label(label.specimen, body) }
@@ -1824,8 +1821,7 @@ fn set_up_team(name: Str) -> Customer {
     "1990 describe > {name}3",
   ])
 
-  cited = json.object().put("date", "1995-01-01").put("kind", "describe").put("to", ["{name}5"])
-  expect curator().post("/decisions", cited.put("citation", name).finish()).status() == 201
+  expect decide("1995 describe > {name}5", citation: name).status() == 201
   _ = relabel(
     register(layer, name, "1960 {name}", researcher).int_at("id"),
     "1965 {name}",

@@ -21,9 +21,13 @@ pub fn World.names_at(self, stage: Int) -> List<Text> {
 
 fn as_words(names: [Text]) -> Text { names.map(name => name.replace(" ", "_")).join(" ") }
 
+pub fn line_for(date: Str, kind: Str, from: [Text], to: [Text]) -> Text {
+  "{date} {kind} {as_words(from)} > {as_words(to)}"
+}
+
 pub fn World.decide(edit self, kind: Str, from: [Text], to: [Text]) {
   stage = @lines.size
-  @lines.push("{1901 + stage} {kind} {as_words(from)} > {as_words(to)}")
+  @lines.push(line_for("{1901 + stage}", kind, from, to))
   var next = List<Animal>()
   for animal in @animals {
     name = animal.names[stage]

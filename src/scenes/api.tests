@@ -33,15 +33,16 @@ pub fn add_layer(name: Str) -> Int {
   curator().post("/layers", json.object().put("name", name).finish()).int_at("id")
 }
 
-// Makes the JSON for a line such as "1980 merge A B > M".
-pub fn decision_json(line: Str) -> Text {
+// Makes the JSON for a line such as "1980 merge A B > M" or "1985-03-01 describe > Yalka_nova".
+pub fn decision_json(line: Str, citation: Str? = none) -> Text {
   decision = helpers.decision(line)
-  body = json.object().put("date", decision.date).put("kind", decision.kind)
+  var body = json.object().put("date", decision.date).put("kind", decision.kind)
+  if citation is some(cited) { body = body.put("citation", cited) }
   body.put("from", decision.from).put("to", decision.to).finish()
 }
 
-pub fn decide(line: Str, client: TestClient = curator()) -> Reply {
-  client.post("/decisions", decision_json(line))
+pub fn decide(line: Str, client: TestClient = curator(), citation: Str? = none) -> Reply {
+  client.post("/decisions", decision_json(line, citation))
 }
 
 pub fn decide_all(lines: [Str]) {
@@ -60,7 +61,7 @@ pub fn batch(body: Str, client: TestClient = curator()) -> Reply {
 
 // A batch that adds decisions such as "1980 merge A B > M".
 pub fn adding(lines: [Str], withdraw: [Int] = []) -> Text {
-  "\{\"add\":[{lines.map(decision_json).join(",")}],\"withdraw\":{json.encode(withdraw)}}"
+  "\{\"add\":[{lines.map(line => decision_json(line)).join(",")}],\"withdraw\":{json.encode(withdraw)}}"
 }
 
 pub fn add_specimen(number: Str, label: Str) -> Reply {
