@@ -17,7 +17,7 @@ import ./scenes/api {
   Translated, add_account, add_label, add_layer, add_researcher, add_specimen, adding, admin,
   ambiguous, batch, correct, curator, decide, decide_all, decision_json, every_account,
   every_decision, every_other_record, give_token, ids_at, is_refused, move, names_on, numbers_in,
-  overruled, settled, translation_at, with_token,
+  overruled, plain, settled, translation_at, with_layer, with_token,
 }
 
 with scenarios
@@ -28,7 +28,7 @@ pub const admin_token: Str = "the admin's token for tests"
 with Keys, KeyChecks =
   FakeKeys.with_keys([("DATABASE_URL", "".bytes), ("ADMIN_TOKEN", admin_token.bytes)])
 
-fn with_server(scene: fn()) { test_db.run(main, database.Migrations.steps, scene) }
+pub fn with_server(scene: fn()) { test_db.run(main, database.Migrations.steps, scene) }
 
 // ## Accounts and layers
 
@@ -165,7 +165,7 @@ test "a token that an older build made for account 1 is refused, and the others 
 test "curators add layers, each with a name of its own" {
   with_server(() => {
     ann = add_researcher("ann")
-    id = add_layer("Bat Ledge")
+    id = add_layer("Bat Ledge").int_at("id")
     expect is_refused(curator().post("/layers", `{"name":"Bat Ledge"}`), 409, "layer_exists")
     expect curator().post("/layers", `{"name":" "}`).status() == 400
     expect ann.post("/layers", `{"name":"Low Lime"}`).status() == 403
@@ -238,36 +238,19 @@ test "of several decisions that retire one species at once, only one is recorded
 
 // ## Specimens
 
-// Makes the JSON for a label such as "1960 A".
-fn label_json(label: Str) -> Text {
-  (year, name) = label.cut(' ')
-  json.object().put("name", name else "").put("date", "{year}-01-01").finish()
-}
-
-fn register(layer_id: Int, number: Str, label: Str, client: TestClient = curator()) -> Reply {
-  client.post(
-    "/specimens",
-    "\{\"number\":\"{number}\",\"layer_id\":{layer_id},\"label\":{label_json(label)}}",
-  )
-}
-
-fn relabel(specimen_id: Int, label: Str, client: TestClient = curator()) -> Reply {
-  client.post("/specimens/{specimen_id}/labels", label_json(label))
-}
-
 fn candidates(specimen_id: Int, year: Int) -> Text {
   curator().get("/specimens/{specimen_id}?on={year}-01-01").json_at("translation.candidates")
 }
 
 test "a specimen is ambiguous after a split, until a researcher identifies it again" {
-  with_server(() => {
+  with_layer(() => {
     ann = add_researcher("ann")
     decide_all(["1950 describe > A", "1970 split A > A B"])
-    id = register(add_layer("Ledge"), "F1", "1960 A", ann).int_at("id")
+    id = add_specimen("F1", plain("1960 A"), ann).int_at("id")
     expect candidates(id, 1965) == `["A"]` and candidates(id, 1980) == `["A","B"]`
     expect ann.get("/specimens/{id}").text_at("translation.status") == "ambiguous"
 
-    expect relabel(id, "1990 B", ann).status() == 201
+    expect add_label(id, plain("1990 B"), ann).status() == 201
     kill()
     start([])
     expect candidates(id, 1965) == `["A"]` and candidates(id, 1995) == `["B"]`
@@ -278,11 +261,11 @@ test "a specimen is ambiguous after a split, until a researcher identifies it ag
 }
 
 test "the label with the latest date overrules others, whenever it was recorded" {
-  with_server(() => {
+  with_layer(() => {
     decide_all(["1950 describe > A B C"])
-    id = register(add_layer("Ledge"), "F1", "1980 A").int_at("id")
-    expect relabel(id, "1960 B").status() == 201 and candidates(id, 1970) == `["A"]`
-    expect relabel(id, "1980 C").status() == 201 and candidates(id, 1970) == `["C"]`
+    id = add_specimen("F1", plain("1980 A")).int_at("id")
+    expect add_label(id, plain("1960 B")).status() == 201 and candidates(id, 1970) == `["A"]`
+    expect add_label(id, plain("1980 C")).status() == 201 and candidates(id, 1970) == `["C"]`
     shown = curator().get("/specimens/{id}")
     expect [0, 1, 2].map(at => shown.json_at("labels.{at}.is_overruled"))
       == ["false", "true", "true"]
@@ -290,47 +273,44 @@ test "the label with the latest date overrules others, whenever it was recorded"
 }
 
 test "a split later on a label's own day leaves it ambiguous" {
-  with_server(() => {
-    layer = add_layer("Ledge")
+  with_layer(() => {
     decide_all(["1950 describe > A"])
-    earlier = register(layer, "F1", "1970 A").int_at("id")
+    earlier = add_specimen("F1", plain("1970 A")).int_at("id")
     decide_all(["1970 split A > A B"])
-    later = register(layer, "F2", "1970 A").int_at("id")
+    later = add_specimen("F2", plain("1970 A")).int_at("id")
     expect candidates(earlier, 1970) == `["A","B"]` and candidates(later, 1970) == `["A"]`
   })
 }
 
 test "a label follows every decision of its own day that was on file, even a backdated one" {
-  with_server(() => {
+  with_layer(() => {
     decide_all(["1950 describe > A C", "1990 rename C > D", "1970 split A > A B"])
-    layer = add_layer("Ledge")
-    kept = register(layer, "F1", "1970 A").int_at("id")
-    new = register(layer, "F2", "1970 B").int_at("id")
+    kept = add_specimen("F1", plain("1970 A")).int_at("id")
+    new = add_specimen("F2", plain("1970 B")).int_at("id")
     expect candidates(kept, 1970) == `["A"]` and candidates(new, 1970) == `["B"]`
   })
 }
 
 test "a specimen needs a layer, a number of its own and a name of its label's day" {
-  with_server(() => {
-    layer = add_layer("Ledge")
+  with_layer(() => {
     decide_all(["1950 describe > A", "1970 rename A > B"])
-    expect is_refused(register(layer, "F1", "1980 A"), 422, "unknown_name")
-    expect is_refused(register(layer, "F1", "1960 B"), 422, "unknown_name")
-    expect is_refused(register(layer, "F1", "2028 B"), 422, "future_date")
-    expect is_refused(register(layer + 1, "F1", "1980 B"), 422, "unknown_layer")
-    id = register(layer, "F1", "1980 B").int_at("id")
-    expect is_refused(register(layer, "F1", "1980 B"), 409, "specimen_exists")
-    expect relabel(id + 1, "1980 B").status() == 404
+    expect is_refused(add_specimen("F1", plain("1980 A")), 422, "unknown_name")
+    expect is_refused(add_specimen("F1", plain("1960 B")), 422, "unknown_name")
+    expect is_refused(add_specimen("F1", plain("2028 B")), 422, "future_date")
+    expect is_refused(add_specimen("F1", plain("1980 B"), layer: 2), 422, "unknown_layer")
+    id = add_specimen("F1", plain("1980 B")).int_at("id")
+    expect is_refused(add_specimen("F1", plain("1980 B")), 409, "specimen_exists")
+    expect add_label(id + 1, plain("1980 B")).status() == 404
     expect curator().get("/specimens/{id + 1}").status() == 404
-    for _ in 1..20 { expect relabel(id, "1980 B").status() == 201 }
-    expect is_refused(relabel(id, "1980 B"), 409, "over_quota")
+    for _ in 1..20 { expect add_label(id, plain("1980 B")).status() == 201 }
+    expect is_refused(add_label(id, plain("1980 B")), 409, "over_quota")
   })
 }
 
 test "a decision can't be backdated or withdrawn if a label would lose its meaning" {
-  with_server(() => {
+  with_layer(() => {
     decide_all(["1950 describe > A", "1955 describe > B"])
-    id = register(add_layer("Ledge"), "F1", "1980 B").int_at("id")
+    id = add_specimen("F1", plain("1980 B")).int_at("id")
     expect is_refused(decide("1970 merge A B > A"), 409, "breaks_label")
     expect is_refused(curator().delete("/decisions/2"), 409, "breaks_label")
 
@@ -341,22 +321,22 @@ test "a decision can't be backdated or withdrawn if a label would lose its meani
 }
 
 test "a decision can't be withdrawn from under a label of its own day" {
-  with_server(() => {
+  with_layer(() => {
     decide_all(["1950 describe > A", "1970 rename A > B"])
-    id = register(add_layer("Ledge"), "F1", "1970 B").int_at("id")
+    id = add_specimen("F1", plain("1970 B")).int_at("id")
     expect is_refused(curator().delete("/decisions/2"), 409, "breaks_label")
     expect candidates(id, 1970) == `["B"]`
   })
 }
 
 test "one label that would lose its meaning is enough, among others with its name that wouldn't" {
-  with_server(() => {
+  with_layer(() => {
     decide_all(["1950 describe > A"])
-    id = register(add_layer("Ledge"), "F1", "1970 A").int_at("id")
+    id = add_specimen("F1", plain("1970 A")).int_at("id")
     decide_all(["1970 rename A > B", "1970 describe > A"])
-    needy = relabel(id, "{each(1970, 1980)} A").int_at("id")
+    needy = add_label(id, plain("{each(1970, 1980)} A")).int_at("id")
     decide_all(["1990 describe > C"])
-    expect relabel(id, "1960 A").status() == 201
+    expect add_label(id, plain("1960 A")).status() == 201
     expect is_refused(curator().delete("/decisions/3"), 409, "breaks_label")
     expect curator().delete("/specimens/{id}/labels/{needy}").status() == 204
     expect curator().delete("/decisions/3").status() == 204
@@ -364,13 +344,13 @@ test "one label that would lose its meaning is enough, among others with its nam
 }
 
 test "when a label races a decision that retires its name, just one of them is recorded" {
-  with_server(() => {
-    (layer, ann) = (add_layer("Ledge"), add_researcher("ann"))
+  with_layer(() => {
+    ann = add_researcher("ann")
     decide_all(["1950 describe > A"])
     label_turn = each(0, 1)
     replies = tasks.map_index(2, i => {
       if i == label_turn {
-        register(layer, "F1", "1980 A", ann)
+        add_specimen("F1", plain("1980 A"), ann)
       } else {
         decide("1970 rename A > B")
       }
@@ -382,23 +362,23 @@ test "when a label races a decision that retires its name, just one of them is r
 }
 
 test "a retry doesn't add a label twice, even if a reply is lost" {
-  with_server(() => {
+  with_layer(() => {
     decide_all(["1950 describe > A"])
-    id = register(add_layer("Ledge"), "F1", "1960 A").int_at("id")
+    id = add_specimen("F1", plain("1960 A")).int_at("id")
     ann = add_researcher("ann").with_header("idempotency-key", "k")
-    _ = simulate(only: [:lost_reply], () => relabel(id, "1970 A", ann))
-    expect relabel(id, "1970 A", ann).status() == 201
+    _ = simulate(only: [:lost_reply], () => add_label(id, plain("1970 A"), ann))
+    expect add_label(id, plain("1970 A"), ann).status() == 201
     expect curator().get("/specimens/{id}").int_at("labels.size") == 2
   })
 }
 
 test "only curators withdraw labels and specimens, and a specimen always keeps a label" {
-  with_server(() => {
-    (layer, ann) = (add_layer("Ledge"), add_researcher("ann"))
+  with_layer(() => {
+    ann = add_researcher("ann")
     decide_all(["1950 describe > A B"])
-    id = register(layer, "F1", "1960 A", ann).int_at("id")
-    other = register(layer, "F2", "1960 A", ann).int_at("id")
-    mistake = relabel(id, "1990 B", ann).int_at("id")
+    id = add_specimen("F1", plain("1960 A"), ann).int_at("id")
+    other = add_specimen("F2", plain("1960 A"), ann).int_at("id")
+    mistake = add_label(id, plain("1990 B"), ann).int_at("id")
     expect ann.delete("/specimens/{id}/labels/{mistake}").status() == 403
     expect curator().delete("/specimens/{other}/labels/{mistake}").status() == 404
     expect curator().delete("/specimens/{id}/labels/{mistake}").status() == 204
@@ -413,10 +393,10 @@ test "only curators withdraw labels and specimens, and a specimen always keeps a
 }
 
 test "when both of a specimen's labels are withdrawn at once, one stays" {
-  with_server(() => {
+  with_layer(() => {
     decide_all(["1950 describe > A"])
-    id = register(add_layer("Ledge"), "F1", "1960 A").int_at("id")
-    _ = relabel(id, "1970 A")
+    id = add_specimen("F1", plain("1960 A")).int_at("id")
+    _ = add_label(id, plain("1970 A"))
     statuses = tasks.map_index(2, i => curator().delete("/specimens/{id}/labels/{i + 1}").status())
     expect statuses.sorted() == [204, 409] and candidates(id, 2000) == `["A"]`
   })
@@ -424,9 +404,8 @@ test "when both of a specimen's labels are withdrawn at once, one stays" {
 
 // ## Reports
 
-// Returns the id of a layer with four specimens. Another layer has a fifth.
-fn set_up_site() -> Int {
-  (layer, other) = (add_layer("Ledge"), add_layer("Lime"))
+// Puts four specimens in layer 1, and a fifth in another layer.
+fn set_up_site() {
   decide_all([
     "1950 describe > A B C D",
     "1970 merge A B > A",
@@ -436,19 +415,18 @@ fn set_up_site() -> Int {
   ])
 
   for at, label in ["1960 A", "1960 B", "1960 C", "1975 A"] {
-    expect register(layer, "F{at + 1}", label).status() == 201
+    expect add_specimen("F{at + 1}", plain(label)).status() == 201
   }
 
-  expect register(other, "F5", "1960 D").status() == 201
-  layer
+  other = add_layer("Lime").int_at("id")
+  expect add_specimen("F5", plain("1960 D"), layer: other).status() == 201
 }
 
 test "a layer's list has only the species that are certain, and counts every specimen" {
-  with_server(() => {
-    layer = set_up_site()
-    lists = [1940, 1965, 1975, 1985, 1995].map(
-      year => curator().get("/layers/{layer}/species?on={year}-01-01")
-    )
+  with_layer(() => {
+    set_up_site()
+    lists =
+      [1940, 1965, 1975, 1985, 1995].map(year => curator().get("/layers/1/species?on={year}-01-01"))
 
     expect lists.map(list => list.int_at("length")) == [0, 3, 2, 1, 2]
     expect lists.all(list => list.int_at("specimens") == 4) and lists[0].int_at("undescribed") == 4
@@ -458,38 +436,35 @@ test "a layer's list has only the species that are certain, and counts every spe
     expect lists[4].json_at("ambiguous.0")
       == `{"candidates":["A","B"],"may_be_undescribed":false,"specimens":1}`
 
-    expect curator().get("/layers/{add_layer("Bare")}/species").int_at("specimens") == 0
+    bare = add_layer("Bare").int_at("id")
+    expect curator().get("/layers/{bare}/species").int_at("specimens") == 0
     expect curator().get("/layers/99/species").status() == 404
-    expect curator().get("/layers/{layer}/species?on=1990-02-30").status() == 400
+    expect curator().get("/layers/1/species?on=1990-02-30").status() == 400
   })
 }
 
 test "specimens with the same labels are each counted" {
-  with_server(() => {
-    layer = add_layer("Ledge")
+  with_layer(() => {
     decide_all(["1950 describe > A B"])
-    ids = tasks.map_index(3, i => register(layer, "F{i}", "196{i} A").int_at("id"))
-    expect relabel(ids[0], "1955 B").status() == 201
-    expect curator().get("/layers/{layer}/species").json_at("species")
-      == `[{"name":"A","specimens":3}]`
+    ids = tasks.map_index(3, i => add_specimen("F{i}", plain("196{i} A")).int_at("id"))
+    expect add_label(ids[0], plain("1955 B")).status() == 201
+    expect curator().get("/layers/1/species").json_at("species") == `[{"name":"A","specimens":3}]`
   })
 }
 
 test "of two labels on one day, a layer's reports follow the second, as the specimen's page does" {
-  with_server(() => {
-    layer = add_layer("Ledge")
+  with_layer(() => {
     decide_all(["1950 describe > A B"])
-    id = register(layer, "F1", "1980 A").int_at("id")
-    expect relabel(id, "1980 B").status() == 201 and candidates(id, 1990) == `["B"]`
-    expect curator().get("/layers/{layer}/species").json_at("species")
-      == `[{"name":"B","specimens":1}]`
-    expect curator().get("/layers/{layer}/specimens").text_at("items.0.label.name") == "B"
+    id = add_specimen("F1", plain("1980 A")).int_at("id")
+    expect add_label(id, plain("1980 B")).status() == 201 and candidates(id, 1990) == `["B"]`
+    expect curator().get("/layers/1/species").json_at("species") == `[{"name":"B","specimens":1}]`
+    expect curator().get("/layers/1/specimens").text_at("items.0.label.name") == "B"
   })
 }
 
 test "a name is translated forward or back, with the decision that makes it ambiguous" {
-  with_server(() => {
-    _ = set_up_site()
+  with_layer(() => {
+    set_up_site()
     forward = curator().get("/translation?name=C&from=1960-01-01")
     expect forward.json_at("translation.candidates") == `["C","F"]`
     expect forward.text_at("translation.ambiguous_because.summary") == "C was split into C and F."
@@ -505,9 +480,9 @@ test "a name is translated forward or back, with the decision that makes it ambi
 }
 
 test "the ambiguous specimens are listed for another look, until they're identified again" {
-  with_server(() => {
-    layer = set_up_site()
-    review = "/layers/{layer}/review"
+  with_layer(() => {
+    set_up_site()
+    review = "/layers/1/review"
     expect [1940, 1960, 1975, 1985, 1995].map(
       year => numbers_in(curator().get("{review}?on={year}-01-01"))
     ) == ["", "F4", "", "F3", "F3 F4"]
@@ -519,9 +494,9 @@ test "the ambiguous specimens are listed for another look, until they're identif
     expect second.text_at("items.0.translation.ambiguous_because.summary")
       == "A and B were restored from A."
 
-    expect relabel(first.int_at("items.0.id"), "2000 F").status() == 201
+    expect add_label(first.int_at("items.0.id"), plain("2000 F")).status() == 201
     expect numbers_in(curator().get(review)) == "F4"
-    expect numbers_in(curator().get("/layers/{layer}/specimens?on={each(1940, 1995)}-01-01"))
+    expect numbers_in(curator().get("/layers/1/specimens?on={each(1940, 1995)}-01-01"))
       == "F1 F2 F3 F4"
     expect curator().get("/layers/99/review").status() == 404
   })
@@ -529,8 +504,8 @@ test "the ambiguous specimens are listed for another look, until they're identif
 
 test "every list takes an empty `after` as its first page" {
   list = each("/accounts", "/layers", "/decisions", "/layers/1/specimens", "/layers/1/review")
-  with_server(() => {
-    _ = set_up_site()
+  with_layer(() => {
+    set_up_site()
     page = curator().get("{list}?after=")
     expect page.status() == 200 and page.body == curator().get(list).body
   })
@@ -541,9 +516,9 @@ fn explanations_in(reply: Reply) -> List<Text> {
 }
 
 test "a change in a list's length is explained by the decisions that touch its layer" {
-  with_server(() => {
-    layer = set_up_site()
-    forward = curator().get("/layers/{layer}/changes?from=1965-01-01")
+  with_layer(() => {
+    set_up_site()
+    forward = curator().get("/layers/1/changes?from=1965-01-01")
     expect forward.int_at("from_length") == 3 and forward.int_at("to_length") == 2
     expect explanations_in(forward) == [
       "A and B were merged as A. As a result, the list loses B; 1 specimen becomes settled.",
@@ -551,21 +526,20 @@ test "a change in a list's length is explained by the decisions that touch its l
       "A and B were restored from A. As a result, the list gains B; 1 specimen becomes ambiguous.",
     ]
 
-    back = curator().get("/layers/{layer}/changes?from=1985-01-01&to=1970-01-01")
+    back = curator().get("/layers/1/changes?from=1985-01-01&to=1970-01-01")
     expect explanations_in(back) == [
       "C was split into C and F. With that undone, the list gains C; 1 specimen becomes settled.",
     ]
 
-    expect curator().get("/layers/{layer}/changes?from=1990-01-01").int_at("steps.size") == 0
-    expect curator().get("/layers/{layer}/changes").status() == 400
+    expect curator().get("/layers/1/changes?from=1990-01-01").int_at("steps.size") == 0
+    expect curator().get("/layers/1/changes").status() == 400
   })
 }
 
 // ## Labels that follow an earlier classification
 
 test "a label is read after all the decisions of the date that it follows, whenever recorded" {
-  with_server(() => {
-    _ = add_layer("Ledge")
+  with_layer(() => {
     decide_all(["1950 describe > A", "1980 rename A > M"])
     label = `{"name":"A","date":"1990-01-01","follows":"1970-01-01"}`
     id = add_specimen("F1", label).int_at("id")
@@ -582,8 +556,7 @@ test "a label is read after all the decisions of the date that it follows, whene
 }
 
 test "a label's own date decides which is newer, and the date that it follows what it can break" {
-  with_server(() => {
-    _ = add_layer("Ledge")
+  with_layer(() => {
     decide_all(["1950 describe > A B"])
     id = add_specimen("F1", `{"name":"B","date":"1980-01-01"}`).int_at("id")
     expect add_label(id, `{"name":"A","date":"1990-01-01","follows":"1960-01-01"}`).status() == 201
@@ -605,11 +578,10 @@ test "a label's own date decides which is newer, and the date that it follows wh
 // ## Uncertain labels
 
 test "`one_of` has 2 to 20 different names, which are shown in the order given" {
-  with_server(() => {
-    _ = add_layer("Ledge")
+  with_layer(() => {
     names = List.filled_by(21, n => "S{n}").reversed()
     decide_all(["1950 describe > {names[1..].sorted().join(" ")}", "1950 describe > {names[0]}"])
-    id = add_specimen("F1", label_json("1955 S1")).int_at("id")
+    id = add_specimen("F1", plain("1955 S1")).int_at("id")
     for count in [0, 1, 2, 20, 21] {
       label = json.object().put("one_of", names[..count]).put("date", "1960-01-01").finish()
       added = add_label(id, label)
@@ -630,8 +602,7 @@ test "`one_of` has 2 to 20 different names, which are shown in the order given" 
 }
 
 test "every name in a `one_of` has to stay in use, even if a later label has the others" {
-  with_server(() => {
-    _ = add_layer("Ledge")
+  with_layer(() => {
     decide_all(["1950 describe > A C", "1955 describe > B"])
     id = add_specimen("F1", `{"one_of":["A","B"],"date":"1970-01-01"}`).int_at("id")
     expect add_label(id, `{"one_of":["A","C"],"date":"1980-01-01"}`).status() == 201
@@ -642,8 +613,7 @@ test "every name in a `one_of` has to stay in use, even if a later label has the
 }
 
 test "a genus has to stay in use for each of its labels, though it lapses and comes back" {
-  with_server(() => {
-    _ = add_layer("Ledge")
+  with_layer(() => {
     decide_all([
       "1900 describe > G_a",
       "1920 describe > G_b",
@@ -675,8 +645,7 @@ test "a genus has to stay in use for each of its labels, though it lapses and co
 }
 
 test "a genus or a choice can have any name that a species can" {
-  with_server(() => {
-    _ = add_layer("Ledge")
+  with_layer(() => {
     names: List<Text> = ["NULL", `{a,"b"} c\`, "%_'é d"]
     described = json.object().put("date", "1950-01-01").put("kind", "describe").put("to", names)
     expect curator().post("/decisions", described.finish()).status() == 201
@@ -817,8 +786,7 @@ fn expect_refused_labels(specimen_id: Int) {
 }
 
 test "a site whose labels are uncertain, or follow an earlier classification" {
-  with_server(() => {
-    _ = add_layer("Ledge")
+  with_layer(() => {
     expect decide("1950-06-01 describe > Wamboo_major Wamboo_medius Wamboo_minor Yalka_prima")
         .status()
       == 201
@@ -848,8 +816,7 @@ test "a site whose labels are uncertain, or follow an earlier classification" {
 }
 
 test "a false `cf` is the same as none" {
-  with_server(() => {
-    _ = add_layer("Ledge")
+  with_layer(() => {
     decide_all(["1950 describe > G_a G_b"])
     id = add_specimen("F1", `{"genus":"G","cf":false,"date":"1960-01-01"}`).int_at("id")
     added = add_label(id, `{"name":"G a","cf":false,"date":"1970-01-01"}`)
@@ -913,9 +880,9 @@ fn add_needy_label() -> Int {
 }
 
 test "a description can't move past a label that needs it, though a later one has the same name" {
-  with_server(() => {
+  with_layer(() => {
     decide_all(["1940 describe > X", "1950 describe > G_a"])
-    _ = register(add_layer("Ledge"), "F1", "1945 X")
+    _ = add_specimen("F1", plain("1945 X"))
     needy = add_needy_label()
     expect is_refused(move(2, "1960-01-02"), 409, "breaks_label")
     expect names_on("1950-01-01") == `["G a","X"]`
@@ -926,9 +893,9 @@ test "a description can't move past a label that needs it, though a later one ha
 }
 
 test "a name can't be retired before a label that needs it, though it comes back for a later one" {
-  with_server(() => {
+  with_layer(() => {
     decide_all(["1940 describe > X G_a", "1970 rename G_a > H_a", "1980 describe > G_a"])
-    _ = register(add_layer("Ledge"), "F1", "1945 X")
+    _ = add_specimen("F1", plain("1945 X"))
     needy = add_needy_label()
     expect is_refused(move(2, "1960-01-01"), 409, "breaks_label")
     expect move(2, "1960-01-02").status() == 200
@@ -938,9 +905,9 @@ test "a name can't be retired before a label that needs it, though it comes back
 }
 
 test "on a corrected decision's day, a label that follows that day comes after it" {
-  with_server(() => {
+  with_layer(() => {
     decide_all(["1950 describe > A"])
-    _ = register(add_layer("Ledge"), "F1", "1960 A")
+    _ = add_specimen("F1", plain("1960 A"))
     expect add_label(1, `{"name":"A","date":"1990-01-01","follows":"1965-01-01"}`).status() == 201
     decide_all(["1970 rename A > B"])
     expect is_refused(move(2, "1965-01-01"), 409, "breaks_label")
@@ -970,7 +937,6 @@ test "corrections of a date and of a citation that are sent at once are both kep
 const robustus: Text = "Wamboo robustus"
 
 fn set_up_misdated_site() {
-  _ = add_layer("Ledge")
   described = decide("1950-06-01 describe > Wamboo_major Wamboo_minor", citation: "Field Notes 1")
   expect described.int_at("id") == 1
   expect decide("1975-01-10 merge Wamboo_major Wamboo_minor > Wamboo_major").int_at("id") == 2
@@ -1062,7 +1028,7 @@ fn expect_refused_corrections(researcher: TestClient) {
 }
 
 test "a site whose decisions were misdated, or cited wrongly" {
-  with_server(() => {
+  with_layer(() => {
     (bo, ann) = (add_account("bo", "curator"), add_researcher("ann"))
     set_up_misdated_site()
     before = test_db.rows(every_other_record)
@@ -1079,16 +1045,15 @@ test "a site whose decisions were misdated, or cited wrongly" {
 
 // F2's label needs B, so neither of `the_pair` can be recorded without the other.
 fn set_up_two_species() {
-  layer = add_layer("Ledge")
   decide_all(["1950 describe > A B"])
-  expect register(layer, "F1", "1980 A").int_at("id") == 1
-  expect register(layer, "F2", "2000 B").int_at("id") == 2
+  expect add_specimen("F1", plain("1980 A")).int_at("id") == 1
+  expect add_specimen("F2", plain("2000 B")).int_at("id") == 2
 }
 
 const the_pair: [Str] = ["1975 merge A B > A", "1992 restore A > A B"]
 
 test "a merger and its restoration are added together, and withdrawn together" {
-  with_server(() => {
+  with_layer(() => {
     set_up_two_species()
     keyed = curator().with_header("idempotency-key", "k")
     saved = batch(adding(the_pair), keyed)
@@ -1119,7 +1084,7 @@ test "a batch can't take a name out of use under any form of label, though it br
     `{"name":"B","date":"2005-01-01","follows":"1980-01-01"}`,
   )
 
-  with_server(() => {
+  with_layer(() => {
     set_up_two_species()
     expect add_specimen("F3", label).status() == 201
     expect add_label(2, label.replace("1980", "2001")).status() == 201
@@ -1129,8 +1094,7 @@ test "a batch can't take a name out of use under any form of label, though it br
 }
 
 test "each name that a batch takes out of use is checked until its own return" {
-  with_server(() => {
-    _ = add_layer("Ledge")
+  with_layer(() => {
     decide_all(["1950 describe > A B X"])
     _ = add_specimen("F1", `{"one_of":["A","X"],"date":"1965-01-01"}`)
     expect add_label(1, `{"one_of":["A","X"],"date":"1975-01-01"}`).status() == 201
@@ -1142,8 +1106,7 @@ test "each name that a batch takes out of use is checked until its own return" {
 }
 
 test "a genus is checked from the first place where a batch takes a species out of it" {
-  with_server(() => {
-    _ = add_layer("Ledge")
+  with_layer(() => {
     decide_all(["1950 describe > G_a", "1970 describe > G_b"])
     expect add_specimen("F1", `{"genus":"G","date":"1960-01-01"}`).status() == 201
     for body in [`{"withdraw":[1,2]}`, `{"withdraw":[2,1]}`] {
@@ -1153,7 +1116,7 @@ test "a genus is checked from the first place where a batch takes a species out 
 }
 
 test "two decisions from one paper are redated together, and keep their order" {
-  with_server(() => {
+  with_layer(() => {
     decide_all([
       "1950 describe > A B C",
       "1975 merge A B C > M",
@@ -1161,7 +1124,7 @@ test "two decisions from one paper are redated together, and keep their order" {
       "1992 merge A B > M",
     ])
 
-    _ = register(add_layer("Ledge"), "F1", "1991 M")
+    _ = add_specimen("F1", plain("1991 M"))
     expect today(1) == ambiguous(["C", "M"], 3)
     saved = batch(`{"correct":[{"id":4,"date":"1990-01-01"},{"id":3,"date":"1990-01-01"}]}`)
     expect saved.status() == 200 and ids_at(saved, "corrected") == [4, 3]
@@ -1193,7 +1156,7 @@ fn expect_malformed_batches() {
 }
 
 test "a batch that's refused changes nothing" {
-  with_server(() => {
+  with_layer(() => {
     set_up_two_species()
     before = test_db.rows(every_decision)
     expect is_refused(batch(adding([the_pair[0], "1992 restore A > A C"])), 422, "other_parts")
@@ -1212,7 +1175,7 @@ test "a batch that's refused changes nothing" {
 }
 
 test "a batch can't withdraw what it adds, but can replace a decision that labels need" {
-  with_server(() => {
+  with_layer(() => {
     set_up_two_species()
     expect batch(adding(["2001 describe > C"], withdraw: [2])).status() == 404
     expect ids_at(batch(adding(["1950 describe > A B C"], withdraw: [1])), "added") == [2]
@@ -1221,7 +1184,7 @@ test "a batch can't withdraw what it adds, but can replace a decision that label
 }
 
 test "whatever fails, a batch is saved whole or not at all, and edits no other record" {
-  with_server(() => {
+  with_layer(() => {
     set_up_two_species()
     bo = add_account("bo", "curator").with_header("idempotency-key", "k")
     before = test_db.rows(every_other_record)
@@ -1234,12 +1197,8 @@ test "whatever fails, a batch is saved whole or not at all, and edits no other r
 
 // ## Names that look alike
 
-fn try_layer(name: Str) -> Reply {
-  curator().post("/layers", json.object().put("name", name).finish())
-}
-
 test "pasted characters can't make a new name or number that looks like another" {
-  with_server(() => {
+  with_layer(() => {
     set_up_two_species()
     for name in ["Wamboo\u{a0}major", "Wamboo__major", "Wamboo_ma\u{ad}jor"] {
       line = "1950 describe > {name}"
@@ -1247,12 +1206,13 @@ test "pasted characters can't make a new name or number that looks like another"
     }
 
     for number in ["F1\u{200b}", "\u{200b}"] {
-      expect register(1, number, "1980 A").status() == 400
+      expect add_specimen(number, plain("1980 A")).status() == 400
     }
 
-    expect try_layer("Bat\u{202f}Ledge").status() == 400
+    expect add_layer("Bat\u{202f}Ledge").status() == 400
 
-    expect try_layer("Côte 2").status() == 201 and register(1, "f1", "1980 A").status() == 201
+    expect add_layer("Côte 2").status() == 201
+      and add_specimen("f1", plain("1980 A")).status() == 201
     expect correct(1, `{"citation":"Quill\u00a01950"}`).status() == 200
     label = `{"name":"A","date":"1990-01-01","identified_by":"A.\u00a0Quill"}`
     expect add_label(1, label).status() == 201
@@ -1292,9 +1252,7 @@ const unseen_ranges: [(u32, u32)] = [
 
 // Tries each way that there is to put a name on file.
 fn statuses_of_new_name(name: Str) -> List<Int> {
-  var replies: List<Reply> = [try_layer(name)]
-  specimen = "\{\"number\":{json.quote(name)},\"layer_id\":1,\"label\":{label_json("1980 A")}}"
-  replies.push(curator().post("/specimens", specimen))
+  var replies: List<Reply> = [add_layer(name), add_specimen(name, plain("1980 A"))]
   for line in ["describe > C ?", "rename A > ?", "merge A B > ?", "split A > A ?"] {
     body = decision_json("2010 {line}").replace(`"?"`, json.quote(name))
     replies.push(curator().post("/decisions", body))
@@ -1306,7 +1264,7 @@ fn statuses_of_new_name(name: Str) -> List<Int> {
 
 test "no new name or number has white space but single spaces, or anything invisible" {
   (first, last) = unseen_ranges[each(0..unseen_ranges.size)]
-  with_server(() => {
+  with_layer(() => {
     set_up_two_species()
     for code in Set.of([first, (first + last) / 2, last]) {
       char = Char.of(code) else panic("the ranges have only characters")
@@ -1329,7 +1287,7 @@ test "a look-alike name that's on file can still be used, restored and renamed" 
   test_db.run(main, database.Migrations.steps, inserts: [old_names], () => {
     pasted: Text = "Wamboo\u{a0}major"
     expect curator().get("/layers").text_at("items.0.name") == "Bat  Ledge"
-    id = register(1, "F2", "1961 {pasted}").int_at("id")
+    id = add_specimen("F2", plain("1961 {pasted}")).int_at("id")
     choice = `{"one_of":["Wamboo minor","Wamboo\u00a0major"],"date":"1960-01-01"}`
     expect add_label(id, choice).status() == 201
 
@@ -1355,7 +1313,7 @@ fn audited(since: scenarios.Checkpoint) -> Text {
 }
 
 test "withdrawing a specimen shows all that was lost, and the audit line says which it was" {
-  with_server(() => {
+  with_layer(() => {
     set_up_two_species()
     newer = add_label(
       1,
@@ -1412,7 +1370,7 @@ test "every write's audit line gives the ids in its path" {
 }
 
 test "a mistyped query is refused, and doesn't answer another question" {
-  with_server(() => {
+  with_layer(() => {
     set_up_two_species()
     for (path, named) in [
       ("/layers/1/review?date=2000-01-01", "date"),
@@ -1456,7 +1414,7 @@ fn blames(reply: Reply, parameter: Str) -> Bool {
 // No parameter can be a line break. So a route has to refuse it whether or not it takes that
 // parameter, and any other answer means that it was ignored.
 test "no route ignores any part of a query" {
-  with_server(() => {
+  with_layer(() => {
     set_up_two_species()
     before = (test_db.rows(every_decision), test_db.rows(every_other_record))
     names = ["on", "from", "to", "name", "after", "limit", "id", "label_id", "date", "ON"]
@@ -1690,8 +1648,7 @@ fn make_random_changes(edit filed: Ledger, edit rng: random.Rng, count: Int) {
 test "the server agrees with a plain list, through shared days, backdating and withdrawals" {
   set_time_limit(120s)
   seed = each(0..24)
-  with_server(() => {
-    _ = add_layer("Ledge")
+  with_layer(() => {
     var rng = random.new(seed), filed = Ledger {}
     for _ in 0..2 {
       make_random_changes(edit filed, edit rng, 36)
@@ -1703,8 +1660,7 @@ test "the server agrees with a plain list, through shared days, backdating and w
 test "the server agrees with a plain list when each decision is tried on each day" {
   set_time_limit(120s)
   seed = each(100..116)
-  with_server(() => {
-    _ = add_layer("Ledge")
+  with_layer(() => {
     var rng = random.new(seed), filed = Ledger {}
     make_random_changes(edit filed, edit rng, 60)
     for record in filed.reading().decisions {
@@ -1722,8 +1678,7 @@ test "the server agrees with a plain list when each decision is tried on each da
 test "the server agrees with a plain list on batches, which are judged only by where they lead" {
   set_time_limit(120s)
   seed = each(200..220)
-  with_server(() => {
-    _ = add_layer("Ledge")
+  with_layer(() => {
     var rng = random.new(seed), filed = Ledger {}, only_allowed_whole = 0
     make_random_changes(edit filed, edit rng, 30)
     for _ in 0..60 {
@@ -1742,8 +1697,7 @@ test "the server agrees with a plain list on batches, which are judged only by w
 test "withdrawing any specimen shows each of its labels as it was entered, from the newest" {
   set_time_limit(120s)
   seed = each(300..306)
-  with_server(() => {
-    _ = add_layer("Ledge")
+  with_layer(() => {
     var rng = random.new(seed), filed = Ledger {}
     make_random_changes(edit filed, edit rng, 60)
     for id, labels in filed.reading().labels {
@@ -1781,8 +1735,7 @@ fn expect_to_take_turns(filed: Ledger, one: Change, other: Change) {
 test "changes that conflict are answered as if they took turns, while a report is being read" {
   set_time_limit(120s)
   seed = each(0..60)
-  with_server(() => {
-    _ = add_layer("Ledge")
+  with_layer(() => {
     var rng = random.new(seed), filed = Ledger {}
     make_random_changes(edit filed, edit rng, 20)
     (one, other) = filed.random_rivals(edit rng)
@@ -1793,8 +1746,7 @@ test "changes that conflict are answered as if they took turns, while a report i
 test "a batch and a change that conflicts with it are answered as if they took turns" {
   set_time_limit(120s)
   seed = each(0..30)
-  with_server(() => {
-    _ = add_layer("Ledge")
+  with_layer(() => {
     var rng = random.new(seed), filed = Ledger {}
     make_random_changes(edit filed, edit rng, 20)
     var (one, other) = filed.random_rival_batch(edit rng)
@@ -1811,7 +1763,7 @@ const every_hash: Sql = """
   """
 
 fn set_up_team(name: Str) -> Customer {
-  (researcher, layer) = (add_researcher(name), add_layer(name))
+  (researcher, layer) = (add_researcher(name), add_layer(name).int_at("id"))
   decide_all([
     "1950 describe > {name}",
     "1970 split {name} > {name} {name}2",
@@ -1822,20 +1774,16 @@ fn set_up_team(name: Str) -> Customer {
   ])
 
   expect decide("1995 describe > {name}5", citation: name).status() == 201
-  _ = relabel(
-    register(layer, name, "1960 {name}", researcher).int_at("id"),
-    "1965 {name}",
-    researcher,
-  )
+  first = add_specimen(name, plain("1960 {name}"), researcher, layer).int_at("id")
+  _ = add_label(first, plain("1965 {name}"), researcher)
   for at, form in [
     json.object().put("name", name).put("cf", true),
     json.object().put("one_of", [copy name, "{name}3"]),
     json.object().put("genus", name).put("follows", "1960-01-01"),
   ] {
-    label = form.put("date", "2000-01-01").put("identified_by", name)
-    specimen = json.object().put("number", "{name} {at}").put("layer_id", layer)
-    id = researcher.post("/specimens", specimen.object("label", copy label).finish()).int_at("id")
-    expect researcher.post("/specimens/{id}/labels", label.finish()).status() == 201
+    label = form.put("date", "2000-01-01").put("identified_by", name).finish()
+    id = add_specimen("{name} {at}", label, researcher, layer).int_at("id")
+    expect add_label(id, label, researcher).status() == 201
   }
 
   revision = batch(adding([
@@ -1898,9 +1846,10 @@ test "a write that a curator may make is saved, unless its token is ended while 
 
   is_ended = each(true, false)
   (ending, done) = each(("POST", 201), ("DELETE", 204))
-  with_server(() => {
+  with_layer(() => {
     decide_all(["1950 describe > A", "1955 describe > B"])
-    _ = relabel(register(add_layer("Ledge"), "F1", "1960 A").int_at("id"), "1970 A")
+    id = add_specimen("F1", plain("1960 A")).int_at("id")
+    _ = add_label(id, plain("1970 A"))
     bo = add_account("bo", "curator").with_slow_body(800ms)
     _ = add_researcher("ann")
     statuses = tasks.map_index(2, i => {

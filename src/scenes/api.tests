@@ -3,7 +3,15 @@ import json
 import sql
 import server/scenarios { Reply, TestClient, as_user }
 import ../helpers
-import ../main { admin_token }
+import ../main { admin_token, with_server }
+
+// Begins a scene with a catalog that has just layer 1.
+pub fn with_layer(scene: fn()) {
+  with_server(() => {
+    expect add_layer("Ledge").int_at("id") == 1
+    scene()
+  })
+}
 
 // ## Callers
 
@@ -29,8 +37,8 @@ pub fn give_token(id: Int, name: Str) -> TestClient {
 
 // ## Writes
 
-pub fn add_layer(name: Str) -> Int {
-  curator().post("/layers", json.object().put("name", name).finish()).int_at("id")
+pub fn add_layer(name: Str) -> Reply {
+  curator().post("/layers", json.object().put("name", name).finish())
 }
 
 // Makes the JSON for a line such as "1980 merge A B > M" or "1985-03-01 describe > Yalka_nova".
@@ -64,12 +72,24 @@ pub fn adding(lines: [Str], withdraw: [Int] = []) -> Text {
   "\{\"add\":[{lines.map(line => decision_json(line)).join(",")}],\"withdraw\":{json.encode(withdraw)}}"
 }
 
-pub fn add_specimen(number: Str, label: Str) -> Reply {
-  curator().post("/specimens", "\{\"number\":\"{number}\",\"layer_id\":1,\"label\":{label}}")
+// Makes the JSON for a plain label, such as "1960 A" or "1961-03-02 Wamboo major".
+pub fn plain(label: Str) -> Text {
+  (date, name) = label.cut(' ')
+  json.object().put("name", name else "").put("date", helpers.date_in(date)).finish()
 }
 
-pub fn add_label(specimen_id: Int, label: Str) -> Reply {
-  curator().post("/specimens/{specimen_id}/labels", label)
+pub fn add_specimen(
+  number: Str,
+  label: Str,
+  client: TestClient = curator(),
+  layer: Int = 1,
+) -> Reply {
+  body = "\{\"number\":{json.quote(number)},\"layer_id\":{layer},\"label\":{label}}"
+  client.post("/specimens", body)
+}
+
+pub fn add_label(specimen_id: Int, label: Str, client: TestClient = curator()) -> Reply {
+  client.post("/specimens/{specimen_id}/labels", label)
 }
 
 // ## Reads
