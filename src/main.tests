@@ -17,7 +17,7 @@ import ./scenes/api {
   Translated, add_account, add_label, add_layer, add_researcher, add_specimen, adding, admin,
   ambiguous, batch, correct, curator, decide, decide_all, decision_json, every_account,
   every_decision, every_other_record, give_token, ids_at, is_refused, move, names_on, numbers_in,
-  overruled, plain, settled, translation_at, with_layer, with_token,
+  overruled, plain, settled, translation_at, translation_of, with_layer, with_token,
 }
 
 with scenarios
@@ -238,22 +238,19 @@ test "of several decisions that retire one species at once, only one is recorded
 
 // ## Specimens
 
-fn candidates(specimen_id: Int, year: Int) -> Text {
-  curator().get("/specimens/{specimen_id}?on={year}-01-01").json_at("translation.candidates")
-}
-
 test "a specimen is ambiguous after a split, until a researcher identifies it again" {
   with_layer(() => {
     ann = add_researcher("ann")
     decide_all(["1950 describe > A", "1970 split A > A B"])
     id = add_specimen("F1", plain("1960 A"), ann).int_at("id")
-    expect candidates(id, 1965) == `["A"]` and candidates(id, 1980) == `["A","B"]`
+    expect translation_of(id, 1965) == settled("A")
+      and translation_of(id, 1980) == ambiguous(["A", "B"], 2)
     expect ann.get("/specimens/{id}").text_at("translation.status") == "ambiguous"
 
     expect add_label(id, plain("1990 B"), ann).status() == 201
     kill()
     start([])
-    expect candidates(id, 1965) == `["A"]` and candidates(id, 1995) == `["B"]`
+    expect translation_of(id, 1965) == settled("A") and translation_of(id, 1995) == settled("B")
     shown = ann.get("/specimens/{id}")
     expect shown.text_at("translation.status") == "settled" and shown.int_at("labels.size") == 2
     expect shown.text_at("labels.1.name") == "A" and shown.int_at("labels.1.recorded_by") == 2
@@ -264,8 +261,10 @@ test "the label with the latest date overrules others, whenever it was recorded"
   with_layer(() => {
     decide_all(["1950 describe > A B C"])
     id = add_specimen("F1", plain("1980 A")).int_at("id")
-    expect add_label(id, plain("1960 B")).status() == 201 and candidates(id, 1970) == `["A"]`
-    expect add_label(id, plain("1980 C")).status() == 201 and candidates(id, 1970) == `["C"]`
+    expect add_label(id, plain("1960 B")).status() == 201
+      and translation_of(id, 1970) == settled("A")
+    expect add_label(id, plain("1980 C")).status() == 201
+      and translation_of(id, 1970) == settled("C")
     shown = curator().get("/specimens/{id}")
     expect [0, 1, 2].map(at => shown.json_at("labels.{at}.is_overruled"))
       == ["false", "true", "true"]
@@ -278,7 +277,8 @@ test "a split later on a label's own day leaves it ambiguous" {
     earlier = add_specimen("F1", plain("1970 A")).int_at("id")
     decide_all(["1970 split A > A B"])
     later = add_specimen("F2", plain("1970 A")).int_at("id")
-    expect candidates(earlier, 1970) == `["A","B"]` and candidates(later, 1970) == `["A"]`
+    expect translation_of(earlier, 1970) == ambiguous(["A", "B"], 2)
+      and translation_of(later, 1970) == settled("A")
   })
 }
 
@@ -287,7 +287,7 @@ test "a label follows every decision of its own day that was on file, even a bac
     decide_all(["1950 describe > A C", "1990 rename C > D", "1970 split A > A B"])
     kept = add_specimen("F1", plain("1970 A")).int_at("id")
     new = add_specimen("F2", plain("1970 B")).int_at("id")
-    expect candidates(kept, 1970) == `["A"]` and candidates(new, 1970) == `["B"]`
+    expect translation_of(kept, 1970) == settled("A") and translation_of(new, 1970) == settled("B")
   })
 }
 
@@ -316,7 +316,7 @@ test "a decision can't be backdated or withdrawn if a label would lose its meani
 
     // This keeps the name, so the label is read in the sense that it had in 1980.
     decide_all(["1970 split B > B C"])
-    expect candidates(id, 1990) == `["B"]`
+    expect translation_of(id, 1990) == settled("B")
   })
 }
 
@@ -325,7 +325,7 @@ test "a decision can't be withdrawn from under a label of its own day" {
     decide_all(["1950 describe > A", "1970 rename A > B"])
     id = add_specimen("F1", plain("1970 B")).int_at("id")
     expect is_refused(curator().delete("/decisions/2"), 409, "breaks_label")
-    expect candidates(id, 1970) == `["B"]`
+    expect translation_of(id, 1970) == settled("B")
   })
 }
 
@@ -382,13 +382,14 @@ test "only curators withdraw labels and specimens, and a specimen always keeps a
     expect ann.delete("/specimens/{id}/labels/{mistake}").status() == 403
     expect curator().delete("/specimens/{other}/labels/{mistake}").status() == 404
     expect curator().delete("/specimens/{id}/labels/{mistake}").status() == 204
-    expect candidates(id, 2000) == `["A"]`
+    expect translation_of(id, 2000) == settled("A")
 
     only = ann.get("/specimens/{id}").int_at("labels.0.id")
     expect is_refused(curator().delete("/specimens/{id}/labels/{only}"), 409, "last_label")
     expect ann.delete("/specimens/{id}").status() == 403
     expect curator().delete("/specimens/{id}").status() == 200
-    expect ann.get("/specimens/{id}").status() == 404 and candidates(other, 2000) == `["A"]`
+    expect ann.get("/specimens/{id}").status() == 404
+      and translation_of(other, 2000) == settled("A")
   })
 }
 
@@ -398,7 +399,7 @@ test "when both of a specimen's labels are withdrawn at once, one stays" {
     id = add_specimen("F1", plain("1960 A")).int_at("id")
     _ = add_label(id, plain("1970 A"))
     statuses = tasks.map_index(2, i => curator().delete("/specimens/{id}/labels/{i + 1}").status())
-    expect statuses.sorted() == [204, 409] and candidates(id, 2000) == `["A"]`
+    expect statuses.sorted() == [204, 409] and translation_of(id, 2000) == settled("A")
   })
 }
 
@@ -456,7 +457,8 @@ test "of two labels on one day, a layer's reports follow the second, as the spec
   with_layer(() => {
     decide_all(["1950 describe > A B"])
     id = add_specimen("F1", plain("1980 A")).int_at("id")
-    expect add_label(id, plain("1980 B")).status() == 201 and candidates(id, 1990) == `["B"]`
+    expect add_label(id, plain("1980 B")).status() == 201
+      and translation_of(id, 1990) == settled("B")
     expect curator().get("/layers/1/species").json_at("species") == `[{"name":"B","specimens":1}]`
     expect curator().get("/layers/1/specimens").text_at("items.0.label.name") == "B"
   })
@@ -547,7 +549,7 @@ test "a label is read after all the decisions of the date that it follows, whene
 
     // A label that was written that day would be ambiguous.
     decide_all(["1970 split A > A B"])
-    expect candidates(id, 2000) == `["M"]`
+    expect translation_of(id, 2000) == settled("M")
     expect is_refused(decide("1970 merge A B > B"), 409, "breaks_decision")
     expect curator().delete("/decisions/2").status() == 204
     expect is_refused(decide("1970 merge A B > B"), 409, "breaks_label")
@@ -560,7 +562,7 @@ test "a label's own date decides which is newer, and the date that it follows wh
     decide_all(["1950 describe > A B"])
     id = add_specimen("F1", `{"name":"B","date":"1980-01-01"}`).int_at("id")
     expect add_label(id, `{"name":"A","date":"1990-01-01","follows":"1960-01-01"}`).status() == 201
-    expect candidates(id, 2000) == `["A"]`
+    expect translation_of(id, 2000) == settled("A")
     expect add_label(id, `{"name":"B","date":"1995-01-01","follows":"1960-01-01"}`).status() == 201
     expect is_refused(decide("1970 rename B > C"), 409, "breaks_label")
     expect decide("1970 rename A > C").status() == 201
@@ -656,7 +658,7 @@ test "a genus or a choice can have any name that a species can" {
     for at, genus in ["NULL", `{a,"b"}`, "%_'é"] {
       label = json.object().put("genus", genus).put("date", "1970-01-01").finish()
       expect add_label(id, label).status() == 201
-      expect candidates(id, 1980) == json.encode([copy names[at]])
+      expect translation_of(id, 1980) == settled(names[at])
     }
   })
 }
@@ -689,41 +691,35 @@ const medius: Text = "Wamboo medius"
 const minor: Text = "Wamboo minor"
 const gracilis: Text = "Wamboo gracilis"
 
-fn in_year(specimen_id: Int, year: Int) -> Translated {
-  translation_at(curator().get("/specimens/{specimen_id}?on={year}-01-01"), "translation")
-}
-
-fn today(specimen_id: Int) -> Translated {
-  translation_at(curator().get("/specimens/{specimen_id}"), "translation")
-}
-
 fn follow_an_earlier_classification() -> Int {
   late = add_specimen("F1", `{"name":"Wamboo minor","date":"1977-05-05"}`)
   expect is_refused(late, 422, "unknown_name")
   id = add_specimen("F1", `{"name":"Wamboo minor","date":"1977-05-05","follows":"1974-12-31"}`)
     .int_at("id")
   expect curator().get("/specimens/{id}").text_at("labels.0.follows") == "1974-12-31"
-  expect in_year(id, 1980) == settled(major) and in_year(id, 2000) == settled(minor)
-  expect today(id) == ambiguous([gracilis, minor], 4)
+  expect translation_of(id, 1980) == settled(major) and translation_of(id, 2000) == settled(minor)
+  expect translation_of(id) == ambiguous([gracilis, minor], 4)
   id
 }
 
 fn give_two_names() {
   id = add_specimen("F2", `{"one_of":["Wamboo minor","Wamboo major"],"date":"1961-03-02"}`)
     .int_at("id")
-  expect in_year(id, 1970) == ambiguous([major, minor], none)
-  expect in_year(id, 1980) == settled(major) and in_year(id, 2000) == ambiguous([major, minor], 3)
+  expect translation_of(id, 1970) == ambiguous([major, minor], none)
+  expect translation_of(id, 1980) == settled(major)
+    and translation_of(id, 2000) == ambiguous([major, minor], 3)
   expect add_label(id, `{"name":"Wamboo major","date":"1980-02-02"}`).status() == 201
-  expect overruled(id) == [false, false] and in_year(id, 2000) == ambiguous([major, minor], 3)
-  expect in_year(id, 1970) == ambiguous([major, minor], 2)
+  expect overruled(id) == [false, false]
+    and translation_of(id, 2000) == ambiguous([major, minor], 3)
+  expect translation_of(id, 1970) == ambiguous([major, minor], 2)
 }
 
 fn give_only_a_genus() -> Int {
   id = add_specimen("F3", `{"genus":"Yalka","date":"1961-03-02"}`).int_at("id")
-  expect today(id) == settled("Yalka prima")
+  expect translation_of(id) == settled("Yalka prima")
   expect decide("1985-03-01 describe > Yalka_nova").int_at("id") == 5
-  expect today(id) == ambiguous(["Yalka nova", "Yalka prima"], none)
-  expect in_year(id, 1970) == ambiguous(["?", "Yalka prima"], none)
+  expect translation_of(id) == ambiguous(["Yalka nova", "Yalka prima"], none)
+  expect translation_of(id, 1970) == ambiguous(["?", "Yalka prima"], none)
   id
 }
 
@@ -731,10 +727,10 @@ fn doubt_a_name() -> Int {
   id = add_specimen("F4", `{"name":"Wamboo medius","date":"1961-03-02"}`).int_at("id")
   doubt = `{"name":"Wamboo medius","cf":true,"date":"2010-05-05"}`
   expect add_label(id, doubt).status() == 201 and overruled(id) == [false, true]
-  expect today(id) == ambiguous([gracilis, major, medius, minor], none)
+  expect translation_of(id) == ambiguous([gracilis, major, medius, minor], none)
   expect curator().get("/layers/1/review").json_at("items.3.label") == doubt
-  expect in_year(id, 1980) == settled(major)
-  expect in_year(id, 1970) == ambiguous([major, medius, minor], 2)
+  expect translation_of(id, 1980) == settled(major)
+  expect translation_of(id, 1970) == ambiguous([major, medius, minor], 2)
   id
 }
 
@@ -804,12 +800,12 @@ test "a site whose labels are uncertain, or follow an earlier classification" {
     expect_example_reports()
 
     expect add_label(f4, `{"name":"Wamboo medius","date":"2015-01-01"}`).status() == 201
-    expect today(f4) == settled(medius) and overruled(f4) == [false, false, true]
+    expect translation_of(f4) == settled(medius) and overruled(f4) == [false, false, true]
 
     moved = decide("1960 rename Yalka_prima > Kurra_prima")
     expect is_refused(moved, 409, "breaks_label")
     expect decide("1960 rename Yalka_prima > Yalka_antiqua").status() == 201
-    expect today(f3) == ambiguous(["Yalka antiqua", "Yalka nova"], none)
+    expect translation_of(f3) == ambiguous(["Yalka antiqua", "Yalka nova"], none)
 
     expect_refused_labels(f1)
   })
@@ -821,7 +817,7 @@ test "a false `cf` is the same as none" {
     id = add_specimen("F1", `{"genus":"G","cf":false,"date":"1960-01-01"}`).int_at("id")
     added = add_label(id, `{"name":"G a","cf":false,"date":"1970-01-01"}`)
     expect added.body == `{"id":2,"name":"G a","date":"1970-01-01","recorded_by":1}`
-    expect today(id) == settled("G a") and overruled(id) == [false, false]
+    expect translation_of(id) == settled("G a") and overruled(id) == [false, false]
     expect not curator().get("/specimens/{id}").body.contains("cf")
   })
 }
@@ -989,20 +985,22 @@ fn correct_the_merger() {
 
 fn correct_the_restoration() {
   labels = curator().get("/specimens/3").json_at("labels")
-  expect in_year(3, 2000) == ambiguous([major, minor], 3)
-  expect move(3, "1989-05-01").status() == 200 and in_year(3, 2000) == settled(major)
+  expect translation_of(3, 2000) == ambiguous([major, minor], 3)
+  expect move(3, "1989-05-01").status() == 200 and translation_of(3, 2000) == settled(major)
   expect curator().get("/specimens/3").json_at("labels") == labels
 }
 
 fn move_splits_to_the_days_of_labels() {
-  expect today(4) == ambiguous([gracilis, minor], 4)
-  expect move(4, "2003-02-02").status() == 200 and today(4) == settled(minor)
-  expect move(4, "2003-02-03").status() == 200 and today(4) == ambiguous([gracilis, minor], 4)
+  expect translation_of(4) == ambiguous([gracilis, minor], 4)
+  expect move(4, "2003-02-02").status() == 200 and translation_of(4) == settled(minor)
+  expect move(4, "2003-02-03").status() == 200
+    and translation_of(4) == ambiguous([gracilis, minor], 4)
   expect curator().get("/specimens/4").text_at("translation.ambiguous_because.date") == "2003-02-03"
 
-  expect move(5, "1990-07-01").status() == 200 and today(3) == ambiguous([major, robustus], 5)
+  expect move(5, "1990-07-01").status() == 200
+    and translation_of(3) == ambiguous([major, robustus], 5)
   expect ids_at(curator().get("/decisions"), "items") == [1, 2, 3, 5, 4]
-  expect move(5, "1990-06-30").status() == 200 and today(3) == settled(major)
+  expect move(5, "1990-06-30").status() == 200 and translation_of(3) == settled(major)
 }
 
 fn expect_refused_corrections(researcher: TestClient) {
@@ -1059,7 +1057,7 @@ test "a merger and its restoration are added together, and withdrawn together" {
     saved = batch(adding(the_pair), keyed)
     expect saved.status() == 200 and saved.json_at("corrected") == "[]"
     expect ids_at(saved, "added") == [2, 3]
-    expect today(1) == ambiguous(["A", "B"], 3) and today(2) == settled("B")
+    expect translation_of(1) == ambiguous(["A", "B"], 3) and translation_of(2) == settled("B")
     expect numbers_in(curator().get("/layers/1/review")) == "F1"
 
     expect batch(adding(the_pair), keyed).body == saved.body
@@ -1071,7 +1069,7 @@ test "a merger and its restoration are added together, and withdrawn together" {
 
     withdrawn = batch(`{"withdraw":[2,3]}`)
     expect withdrawn.status() == 200 and withdrawn.body == `{"added":[],"corrected":[]}`
-    expect today(1) == settled("A")
+    expect translation_of(1) == settled("A")
   })
 }
 
@@ -1125,10 +1123,10 @@ test "two decisions from one paper are redated together, and keep their order" {
     ])
 
     _ = add_specimen("F1", plain("1991 M"))
-    expect today(1) == ambiguous(["C", "M"], 3)
+    expect translation_of(1) == ambiguous(["C", "M"], 3)
     saved = batch(`{"correct":[{"id":4,"date":"1990-01-01"},{"id":3,"date":"1990-01-01"}]}`)
     expect saved.status() == 200 and ids_at(saved, "corrected") == [4, 3]
-    expect today(1) == settled("M")
+    expect translation_of(1) == settled("M")
   })
 }
 
@@ -1293,13 +1291,14 @@ test "a look-alike name that's on file can still be used, restored and renamed" 
 
     // The whole of it is still its genus.
     other = add_specimen("F3", `{"genus":"Wamboo\u00a0major","date":"1960-01-01"}`).int_at("id")
-    expect in_year(other, 1960) == settled(pasted) and move(1, "1949-01-01").status() == 200
+    expect translation_of(other, 1960) == settled(pasted) and move(1, "1949-01-01").status() == 200
 
     expect decide("1992 restore Wamboo_minor > Wamboo_minor {pasted}").status() == 201
     expect decide("1993 split Wamboo\u{a0}major > Wamboo\u{a0}major X").status() == 400
     expect decide("1993 rename {pasted} > Wamboo_major").status() == 201
     asked = curator().get("/translation?name={pasted.percent_encode()}&from=1961-01-01")
-    expect today(id) == settled(major) and translation_at(asked, "translation") == settled(major)
+    expect translation_of(id) == settled(major)
+      and translation_at(asked, "translation") == settled(major)
   })
 }
 

@@ -142,6 +142,12 @@ pub fn translation_at(reply: Reply, path: Str) -> Translated {
   }
 }
 
+// The translation on a specimen's own page, as of a year's January 1, or else today.
+pub fn translation_of(specimen_id: Int, year: Int? = none) -> Translated {
+  query = year.map(chosen => "?on={chosen}-01-01") else ""
+  translation_at(curator().get("/specimens/{specimen_id}{query}"), "translation")
+}
+
 // ## Rows, for showing that a request left them alone
 
 pub const every_account: Sql = "select account::text from account order by id"
