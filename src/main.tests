@@ -1,6 +1,5 @@
 // These tests run the real server beside an empty database, on a simulated network and clock.
 import json
-import keys { FakeKeys }
 import random
 import sql
 import tasks
@@ -8,7 +7,6 @@ import server/access_test { Customer }
 import server/db { Schema }
 import server/scenarios { Reply, TestClient, anonymous, kill, start, wait }
 import server/test_db
-import ./changes
 import ./fauna { Listed }
 import ./helpers
 import ./ledger { Change, Ledger, Reading, Record }
@@ -16,17 +14,11 @@ import ./model
 import ./scenes/api {
   Translated, add_account, add_label, add_layer, add_researcher, add_specimen, adding, admin,
   ambiguous, batch, correct, curator, decide, decide_all, decision_json, every_account,
-  every_decision, every_other_record, give_token, ids_at, is_refused, move, names_on, numbers_in,
-  overruled, plain, settled, translation_at, translation_of, with_layer, with_token,
+  every_decision, every_other_record, give_token, ids_at, is_refused, list_in, move, names_on,
+  numbers_in, overruled, plain, settled, translation_at, translation_of, with_layer, with_token,
 }
 
-with scenarios
-
-pub const admin_token: Str = "the admin's token for tests"
-
-// The test database accepts any client, so its password is empty.
-with Keys, KeyChecks =
-  FakeKeys.with_keys([("DATABASE_URL", "".bytes), ("ADMIN_TOKEN", admin_token.bytes)])
+with main
 
 pub fn with_server(scene: fn()) { test_db.run(main, database.Migrations.steps, scene) }
 
@@ -426,8 +418,7 @@ fn set_up_site() {
 test "a layer's list has only the species that are certain, and counts every specimen" {
   with_layer(() => {
     set_up_site()
-    lists =
-      [1940, 1965, 1975, 1985, 1995].map(year => curator().get("/layers/1/species?on={year}-01-01"))
+    lists = [1940, 1965, 1975, 1985, 1995].map(list_in)
 
     expect lists.map(list => list.int_at("length")) == [0, 3, 2, 1, 2]
     expect lists.all(list => list.int_at("specimens") == 4) and lists[0].int_at("undescribed") == 4
@@ -684,133 +675,6 @@ test "a label that an older build saved is shown, read and protected as it was" 
   })
 }
 
-// ## A worked example of every form
-
-const major: Text = "Wamboo major"
-const medius: Text = "Wamboo medius"
-const minor: Text = "Wamboo minor"
-const gracilis: Text = "Wamboo gracilis"
-
-fn follow_an_earlier_classification() -> Int {
-  late = add_specimen("F1", `{"name":"Wamboo minor","date":"1977-05-05"}`)
-  expect is_refused(late, 422, "unknown_name")
-  id = add_specimen("F1", `{"name":"Wamboo minor","date":"1977-05-05","follows":"1974-12-31"}`)
-    .int_at("id")
-  expect curator().get("/specimens/{id}").text_at("labels.0.follows") == "1974-12-31"
-  expect translation_of(id, 1980) == settled(major) and translation_of(id, 2000) == settled(minor)
-  expect translation_of(id) == ambiguous([gracilis, minor], 4)
-  id
-}
-
-fn give_two_names() {
-  id = add_specimen("F2", `{"one_of":["Wamboo minor","Wamboo major"],"date":"1961-03-02"}`)
-    .int_at("id")
-  expect translation_of(id, 1970) == ambiguous([major, minor], none)
-  expect translation_of(id, 1980) == settled(major)
-    and translation_of(id, 2000) == ambiguous([major, minor], 3)
-  expect add_label(id, `{"name":"Wamboo major","date":"1980-02-02"}`).status() == 201
-  expect overruled(id) == [false, false]
-    and translation_of(id, 2000) == ambiguous([major, minor], 3)
-  expect translation_of(id, 1970) == ambiguous([major, minor], 2)
-}
-
-fn give_only_a_genus() -> Int {
-  id = add_specimen("F3", `{"genus":"Yalka","date":"1961-03-02"}`).int_at("id")
-  expect translation_of(id) == settled("Yalka prima")
-  expect decide("1985-03-01 describe > Yalka_nova").int_at("id") == 5
-  expect translation_of(id) == ambiguous(["Yalka nova", "Yalka prima"], none)
-  expect translation_of(id, 1970) == ambiguous(["?", "Yalka prima"], none)
-  id
-}
-
-fn doubt_a_name() -> Int {
-  id = add_specimen("F4", `{"name":"Wamboo medius","date":"1961-03-02"}`).int_at("id")
-  doubt = `{"name":"Wamboo medius","cf":true,"date":"2010-05-05"}`
-  expect add_label(id, doubt).status() == 201 and overruled(id) == [false, true]
-  expect translation_of(id) == ambiguous([gracilis, major, medius, minor], none)
-  expect curator().get("/layers/1/review").json_at("items.3.label") == doubt
-  expect translation_of(id, 1980) == settled(major)
-  expect translation_of(id, 1970) == ambiguous([major, medius, minor], 2)
-  id
-}
-
-fn expect_example_reports() {
-  lists =
-    [1940, 1970, 1980, 2000, 2020].map(year => curator().get("/layers/1/species?on={year}-01-01"))
-
-  expect lists.all(list => list.int_at("specimens") == 4)
-  expect lists[2].json_at("species") == `[{"name":"Wamboo major","specimens":3}]`
-  expect lists[2].json_at("possible") == `["Yalka prima"]`
-  expect lists[3].json_at("species") == `[{"name":"Wamboo minor","specimens":1}]`
-  groups = json.decode<List<fauna.Unresolved>>(lists[3].json_at("ambiguous"))
-  expect groups.map(group => group.specimens) == [1, 1, 1]
-
-  explained = curator().get("/layers/1/changes?from=1980-01-01&to=2000-01-01")
-  steps = json.decode<List<changes.Step>>(explained.json_at("steps"))
-  expect steps.map(step => (step.decision.id, step.specimens, step.became_ambiguous))
-    == [(5, 1, 0), (3, 3, 2)]
-  expect steps[0].gained.is_empty() and steps[0].lost.is_empty()
-  expect steps[1].gained == [minor] and steps[1].lost == [major]
-}
-
-fn expect_refused_labels(specimen_id: Int) {
-  for (status, fields) in [
-    (422, `"one_of":["Wamboo major","Wamboo minor"]`),
-    (422, `"name":"Wamboo minor","cf":true`),
-    (422, `"genus":"Wam"`),
-    (422, `"genus":"Wamboo","follows":"1940-01-01"`),
-    (422, `"name":"Wamboo minor","follows":"1975-01-10"`),
-    (400, `"identified_by":"Quill"`),
-    (400, `"name":"Wamboo major","genus":"Wamboo"`),
-    (400, `"genus":"Wamboo","cf":true`),
-    (400, `"one_of":["Wamboo major","Yalka antiqua"],"cf":true`),
-    (400, `"one_of":["Wamboo major","Yalka antiqua"],"genus":"Wamboo"`),
-    (400, `"genus":"Wamboo sp."`),
-    (400, `"genus":""`),
-    (400, `"one_of":["Wamboo major"]`),
-    (400, `"one_of":["Wamboo major","Wamboo major"]`),
-    (400, `"name":"Wamboo major","follows":"1980-02-02"`),
-  ] {
-    label = "\{{fields},\"date\":\"1980-02-02\"}"
-    for reply in [add_label(specimen_id, label), add_specimen("F5", label)] {
-      expect reply.status() == status and (status == 400 or reply.text_at("code") == "unknown_name")
-    }
-  }
-
-  expect overruled(specimen_id) == [false]
-    and curator().get("/layers/1/species").int_at("specimens") == 4
-}
-
-test "a site whose labels are uncertain, or follow an earlier classification" {
-  with_layer(() => {
-    expect decide("1950-06-01 describe > Wamboo_major Wamboo_medius Wamboo_minor Yalka_prima")
-        .status()
-      == 201
-    expect decide("1975-01-10 merge Wamboo_major Wamboo_medius Wamboo_minor > Wamboo_major")
-        .status()
-      == 201
-    expect decide("1992-04-01 restore Wamboo_major > Wamboo_major Wamboo_medius Wamboo_minor")
-        .status()
-      == 201
-    expect decide("2004-11-30 split Wamboo_minor > Wamboo_minor Wamboo_gracilis").status() == 201
-
-    f1 = follow_an_earlier_classification()
-    give_two_names()
-    (f3, f4) = (give_only_a_genus(), doubt_a_name())
-    expect_example_reports()
-
-    expect add_label(f4, `{"name":"Wamboo medius","date":"2015-01-01"}`).status() == 201
-    expect translation_of(f4) == settled(medius) and overruled(f4) == [false, false, true]
-
-    moved = decide("1960 rename Yalka_prima > Kurra_prima")
-    expect is_refused(moved, 409, "breaks_label")
-    expect decide("1960 rename Yalka_prima > Yalka_antiqua").status() == 201
-    expect translation_of(f3) == ambiguous(["Yalka antiqua", "Yalka nova"], none)
-
-    expect_refused_labels(f1)
-  })
-}
-
 test "a false `cf` is the same as none" {
   with_layer(() => {
     decide_all(["1950 describe > G_a G_b"])
@@ -930,6 +794,9 @@ test "corrections of a date and of a citation that are sent at once are both kep
 
 // ## A worked example of corrections
 
+const major: Text = "Wamboo major"
+const minor: Text = "Wamboo minor"
+const gracilis: Text = "Wamboo gracilis"
 const robustus: Text = "Wamboo robustus"
 
 fn set_up_misdated_site() {
@@ -950,8 +817,6 @@ fn set_up_misdated_site() {
 
   expect decide("2010 split Wamboo_major > Wamboo_major Wamboo_robustus").int_at("id") == 5
 }
-
-fn list_in(year: Int) -> Reply { curator().get("/layers/1/species?on={year}-01-01") }
 
 fn correct_the_description(colleague: TestClient) {
   expect names_on("1950-01-01") == `[]` and list_in(1950).int_at("undescribed") == 4

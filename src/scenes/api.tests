@@ -96,6 +96,9 @@ pub fn add_label(specimen_id: Int, label: Str, client: TestClient = curator()) -
 
 pub fn names_on(date: Str) -> Text { curator().get("/species?on={date}").json_at("species") }
 
+// Layer 1's species list.
+pub fn list_in(year: Int) -> Reply { curator().get("/layers/1/species?on={year}-01-01") }
+
 // From the newest.
 pub fn overruled(specimen_id: Int) -> List<Bool> {
   labels = json.parse(curator().get("/specimens/{specimen_id}").body)
