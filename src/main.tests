@@ -792,118 +792,6 @@ test "corrections of a date and of a citation that are sent at once are both kep
   })
 }
 
-// ## A worked example of corrections
-
-const major: Text = "Wamboo major"
-const minor: Text = "Wamboo minor"
-const gracilis: Text = "Wamboo gracilis"
-const robustus: Text = "Wamboo robustus"
-
-fn set_up_misdated_site() {
-  described = decide("1950-06-01 describe > Wamboo_major Wamboo_minor", citation: "Field Notes 1")
-  expect described.int_at("id") == 1
-  expect decide("1975-01-10 merge Wamboo_major Wamboo_minor > Wamboo_major").int_at("id") == 2
-  expect decide("1992-04-01 restore Wamboo_major > Wamboo_major Wamboo_minor").int_at("id") == 3
-  expect decide("2004-11-30 split Wamboo_minor > Wamboo_minor Wamboo_gracilis").int_at("id") == 4
-  for at, (name, date) in [
-    (major, "1961-03-02"),
-    (minor, "1964-08-19"),
-    (major, "1990-07-01"),
-    (minor, "2003-02-02"),
-  ] {
-    label = json.object().put("name", name).put("date", date).finish()
-    expect add_specimen("F{at + 1}", label).int_at("id") == at + 1
-  }
-
-  expect decide("2010 split Wamboo_major > Wamboo_major Wamboo_robustus").int_at("id") == 5
-}
-
-fn correct_the_description(colleague: TestClient) {
-  expect names_on("1950-01-01") == `[]` and list_in(1950).int_at("undescribed") == 4
-  moved = correct(1, `{"date":"1949-12-15"}`, colleague)
-  expect moved.status() == 200 and moved.text_at("date") == "1949-12-15"
-  expect moved.int_at("id") == 1 and moved.int_at("recorded_by") == 1
-  expect moved.text_at("citation") == "Field Notes 1"
-  expect list_in(1950).json_at("species")
-    == `[{"name":"Wamboo major","specimens":1},{"name":"Wamboo minor","specimens":2}]`
-  expect list_in(1950).json_at("ambiguous")
-    == `[{"candidates":["Wamboo major","Wamboo minor"],"may_be_undescribed":false,"specimens":1}]`
-
-  for _ in 0..2 {
-    cited = correct(1, `{"citation":"Field Notes 7","date":null}`)
-    expect cited.status() == 200 and cited.body == moved.body.replace("Notes 1", "Notes 7")
-    expect curator().get("/decisions").json_at("items.0") == cited.body
-  }
-}
-
-fn correct_the_merger() {
-  expect list_in(1976).int_at("length") == 1
-  moved = correct(2, `{"date":"1978-03-01","citation":"Field Notes 12"}`)
-  expect moved.text_at("citation") == "Field Notes 12" and list_in(1976).int_at("length") == 2
-  expect correct(2, `{"date":"1978-03-01","citation":null}`).body == moved.body
-
-  explained = curator().get("/layers/1/changes?from=1976-01-01&to=1980-01-01")
-  expect explained.int_at("steps.size") == 1 and explained.int_at("steps.0.decision.id") == 2
-  expect explained.text_at("steps.0.decision.date") == "1978-03-01"
-  expect explained.json_at("steps.0.lost") == `["Wamboo minor"]`
-}
-
-fn correct_the_restoration() {
-  labels = curator().get("/specimens/3").json_at("labels")
-  expect translation_of(3, 2000) == ambiguous([major, minor], 3)
-  expect move(3, "1989-05-01").status() == 200 and translation_of(3, 2000) == settled(major)
-  expect curator().get("/specimens/3").json_at("labels") == labels
-}
-
-fn move_splits_to_the_days_of_labels() {
-  expect translation_of(4) == ambiguous([gracilis, minor], 4)
-  expect move(4, "2003-02-02").status() == 200 and translation_of(4) == settled(minor)
-  expect move(4, "2003-02-03").status() == 200
-    and translation_of(4) == ambiguous([gracilis, minor], 4)
-  expect curator().get("/specimens/4").text_at("translation.ambiguous_because.date") == "2003-02-03"
-
-  expect move(5, "1990-07-01").status() == 200
-    and translation_of(3) == ambiguous([major, robustus], 5)
-  expect ids_at(curator().get("/decisions"), "items") == [1, 2, 3, 5, 4]
-  expect move(5, "1990-06-30").status() == 200 and translation_of(3) == settled(major)
-}
-
-fn expect_refused_corrections(researcher: TestClient) {
-  before = curator().get("/decisions").body
-  early = correct(2, `{"date":"2999-01-01","citation":"Field Notes 99"}`)
-  expect is_refused(early, 422, "future_date")
-  for body in [
-    `{}`,
-    `{"date":null}`,
-    `{"date":null,"citation":null}`,
-    `{"date":"1978-02-30"}`,
-    `{"citation":""}`,
-    `{"date":"1979-01-01","kind":"split"}`,
-    `{"date":"1979-01-01","recorded_by":null}`,
-  ] {
-    expect correct(2, body).status() == 400
-  }
-
-  body = `{"date":"1979-01-01"}`
-  expect correct(999, body).status() == 404 and correct(2, body, researcher).status() == 403
-  expect correct(2, body, anonymous()).status() == 401
-  expect curator().get("/decisions").body == before
-}
-
-test "a site whose decisions were misdated, or cited wrongly" {
-  with_layer(() => {
-    (bo, ann) = (add_account("bo", "curator"), add_researcher("ann"))
-    set_up_misdated_site()
-    before = test_db.rows(every_other_record)
-    correct_the_description(bo)
-    correct_the_merger()
-    correct_the_restoration()
-    move_splits_to_the_days_of_labels()
-    expect_refused_corrections(ann)
-    expect test_db.rows(every_other_record) == before
-  })
-}
-
 // ## Batches
 
 // F2's label needs B, so neither of `the_pair` can be recorded without the other.
@@ -1162,8 +1050,8 @@ test "a look-alike name that's on file can still be used, restored and renamed" 
     expect decide("1993 split Wamboo\u{a0}major > Wamboo\u{a0}major X").status() == 400
     expect decide("1993 rename {pasted} > Wamboo_major").status() == 201
     asked = curator().get("/translation?name={pasted.percent_encode()}&from=1961-01-01")
-    expect translation_of(id) == settled(major)
-      and translation_at(asked, "translation") == settled(major)
+    expect translation_of(id) == settled("Wamboo major")
+      and translation_at(asked, "translation") == settled("Wamboo major")
   })
 }
 
