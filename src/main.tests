@@ -3,12 +3,12 @@ import json
 import sql
 import tasks
 import server/db { Schema }
-import server/scenarios { Reply, anonymous, kill, start, wait }
+import server/scenarios { Reply, anonymous, kill, start }
 import server/test_db
 import ./scenes/api {
-  add_account, add_label, add_layer, add_researcher, add_specimen, adding, admin, ambiguous, batch,
-  correct, curator, decide, decide_all, decision_json, every_decision, every_other_record, ids_at,
-  is_refused, list_in, move, names_on, numbers_in, overruled, plain, settled, translation_at,
+  add_label, add_layer, add_researcher, add_specimen, adding, admin, ambiguous, batch, correct,
+  curator, decide, decide_all, decision_json, every_decision, every_other_record, is_refused,
+  list_in, move, numbers_in, overruled, plain, set_up_two_species, settled, translation_at,
   translation_of, with_layer,
 }
 
@@ -31,69 +31,6 @@ test "curators add layers, each with a name of its own" {
     expect curator().post("/layers", `{"name":" "}`).status() == 400
     expect ann.post("/layers", `{"name":"Low Lime"}`).status() == 403
     expect ann.get("/layers").json_at("items") == "[\{\"id\":{id},\"name\":\"Bat Ledge\"}]"
-  })
-}
-
-// ## Decisions
-
-test "curators record decisions, which take effect on their dates" {
-  with_server(() => {
-    decide_all(["1950 describe > A B C", "1980 merge A B > A", "1960 rename C > D"])
-    expect names_on("1949-12-31") == `[]` and names_on("1950-01-01") == `["A","B","C"]`
-    expect names_on("1979-12-31") == `["A","B","D"]` and names_on("1980-01-01") == `["A","D"]`
-    expect curator().get("/species").body == `{"on":"2027-03-01","species":["A","D"]}`
-
-    ann = add_researcher("ann")
-    expect ann.get("/decisions").text_at("items.1.kind") == "rename"
-    expect decide("1990 rename D > E", ann).status() == 403
-    expect ann.delete("/decisions/2").status() == 403
-    expect ann.get("/decisions").int_at("items.size") == 3
-  })
-}
-
-test "a decision that makes no sense on its day is refused, with the reason" {
-  with_server(() => {
-    decide_all(["1950 describe > A B"])
-    refused = decide("1940 rename A > X")
-    expect is_refused(refused, 422, "unknown_name")
-    expect refused.text_at("error") == "A isn't a name in use on 1940-01-01"
-    expect is_refused(decide("1960 rename A > B"), 422, "name_in_use")
-    expect is_refused(decide("1960 merge A > X"), 422, "wrong_shape")
-    expect is_refused(decide("1960 restore A > X Y"), 422, "not_a_merger")
-    expect is_refused(decide("2028 rename A > X"), 422, "future_date")
-    expect decide("0 describe > X").status() == 400
-    expect curator().get("/decisions").int_at("items.size") == 1
-  })
-}
-
-test "today is the site's, which is ahead of UTC" {
-  with_server(() => {
-    body = `{"date":"2027-03-02","kind":"describe","to":["A"],"citation":"Quill 2027"}`
-    expect is_refused(curator().post("/decisions", body), 422, "future_date")
-    wait(4h)
-    expect curator().post("/decisions", body).text_at("citation") == "Quill 2027"
-    expect curator().get("/species").json_at("species") == `["A"]`
-  })
-}
-
-test "a decision can't be backdated or withdrawn if that would break a later one" {
-  with_server(() => {
-    decide_all(["1950 describe > A B", "1980 merge A B > M"])
-    expect is_refused(decide("1960 rename A > X"), 409, "breaks_decision")
-    expect is_refused(curator().delete("/decisions/1"), 409, "breaks_decision")
-    expect names_on("1970-01-01") == `["A","B"]`
-    expect curator().delete("/decisions/2").status() == 204
-    expect curator().delete("/decisions/2").status() == 404
-    expect decide("1960 rename A > X").status() == 201
-    expect names_on("1990-01-01") == `["B","X"]`
-  })
-}
-
-test "of several decisions that retire one species at once, only one is recorded" {
-  with_server(() => {
-    decide_all(["1950 describe > A"])
-    statuses = tasks.map_index(4, i => decide("1960 rename A > X{i}").status())
-    expect statuses.sorted() == [201, 422, 422, 422]
   })
 }
 
@@ -165,60 +102,6 @@ test "a specimen needs a layer, a number of its own and a name of its label's da
     expect curator().get("/specimens/{id + 1}").status() == 404
     for _ in 1..20 { expect add_label(id, plain("1980 B")).status() == 201 }
     expect is_refused(add_label(id, plain("1980 B")), 409, "over_quota")
-  })
-}
-
-test "a decision can't be backdated or withdrawn if a label would lose its meaning" {
-  with_layer(() => {
-    decide_all(["1950 describe > A", "1955 describe > B"])
-    id = add_specimen("F1", plain("1980 B")).int_at("id")
-    expect is_refused(decide("1970 merge A B > A"), 409, "breaks_label")
-    expect is_refused(curator().delete("/decisions/2"), 409, "breaks_label")
-
-    // This keeps the name, so the label is read in the sense that it had in 1980.
-    decide_all(["1970 split B > B C"])
-    expect translation_of(id, 1990) == settled("B")
-  })
-}
-
-test "a decision can't be withdrawn from under a label of its own day" {
-  with_layer(() => {
-    decide_all(["1950 describe > A", "1970 rename A > B"])
-    id = add_specimen("F1", plain("1970 B")).int_at("id")
-    expect is_refused(curator().delete("/decisions/2"), 409, "breaks_label")
-    expect translation_of(id, 1970) == settled("B")
-  })
-}
-
-test "one label that would lose its meaning is enough, among others with its name that wouldn't" {
-  with_layer(() => {
-    decide_all(["1950 describe > A"])
-    id = add_specimen("F1", plain("1970 A")).int_at("id")
-    decide_all(["1970 rename A > B", "1970 describe > A"])
-    needy = add_label(id, plain("{each(1970, 1980)} A")).int_at("id")
-    decide_all(["1990 describe > C"])
-    expect add_label(id, plain("1960 A")).status() == 201
-    expect is_refused(curator().delete("/decisions/3"), 409, "breaks_label")
-    expect curator().delete("/specimens/{id}/labels/{needy}").status() == 204
-    expect curator().delete("/decisions/3").status() == 204
-  })
-}
-
-test "when a label races a decision that retires its name, just one of them is recorded" {
-  with_layer(() => {
-    ann = add_researcher("ann")
-    decide_all(["1950 describe > A"])
-    label_turn = each(0, 1)
-    replies = tasks.map_index(2, i => {
-      if i == label_turn {
-        add_specimen("F1", plain("1980 A"), ann)
-      } else {
-        decide("1970 rename A > B")
-      }
-    })
-
-    statuses = (replies[label_turn].status(), replies[1 - label_turn].status())
-    expect statuses == (201, 409) or statuses == (422, 201)
   })
 }
 
@@ -463,49 +346,6 @@ test "`one_of` has 2 to 20 different names, which are shown in the order given" 
   })
 }
 
-test "every name in a `one_of` has to stay in use, even if a later label has the others" {
-  with_layer(() => {
-    decide_all(["1950 describe > A C", "1955 describe > B"])
-    id = add_specimen("F1", `{"one_of":["A","B"],"date":"1970-01-01"}`).int_at("id")
-    expect add_label(id, `{"one_of":["A","C"],"date":"1980-01-01"}`).status() == 201
-    expect is_refused(decide("1960 merge A B > A"), 409, "breaks_label")
-    expect is_refused(curator().delete("/decisions/2"), 409, "breaks_label")
-    expect decide("1970 merge A B > A").status() == 201
-  })
-}
-
-test "a genus has to stay in use for each of its labels, though it lapses and comes back" {
-  with_layer(() => {
-    decide_all([
-      "1900 describe > G_a",
-      "1920 describe > G_b",
-      "1930 rename G_b > H_b",
-      "1950 describe > G_c",
-    ])
-
-    id = add_specimen("F1", `{"genus":"G","date":"1925-01-01"}`).int_at("id")
-    expect add_label(id, `{"genus":"G","date":"1960-01-01"}`).status() == 201
-
-    // Without G a, the genus would be out of use before 1920, and from 1930 to 1950.
-    needy = add_label(
-      id,
-      each(
-        `{"genus":"G","date":"1915-01-01"}`,
-        `{"genus":"G","date":"1930-01-01"}`,
-        `{"genus":"G","date":"1949-12-31"}`,
-        `{"genus":"G","date":"1970-01-01","follows":"1930-01-01"}`,
-      ),
-    ).int_at("id")
-
-    refused = decide("1910 rename G_a > H_a")
-    expect is_refused(refused, 409, "breaks_label")
-    expect refused.text_at("error").contains("says G, which would no longer be a genus in use")
-    expect is_refused(curator().delete("/decisions/1"), 409, "breaks_label")
-    expect curator().delete("/specimens/{id}/labels/{needy}").status() == 204
-    expect decide("1910 rename G_a > H_a").status() == 201
-  })
-}
-
 test "a genus or a choice can have any name that a species can" {
   with_layer(() => {
     names: List<Text> = ["NULL", `{a,"b"} c\`, "%_'é d"]
@@ -552,266 +392,6 @@ test "a false `cf` is the same as none" {
     expect added.body == `{"id":2,"name":"G a","date":"1970-01-01","recorded_by":1}`
     expect translation_of(id) == settled("G a") and overruled(id) == [false, false]
     expect not curator().get("/specimens/{id}").body.contains("cf")
-  })
-}
-
-// ## Corrections
-
-test "any curator can correct a citation, within a new one's limits" {
-  with_server(() => {
-    (bo, ann) = (add_account("bo", "curator"), add_researcher("ann"))
-    decide_all(["1950 describe > A", "1960 rename A > B"])
-    untouched = ann.get("/decisions").json_at("items.1")
-    longest = json.object().put("citation", "é".repeat(1000)).finish()
-    expect correct(1, longest, bo).status() == 200
-
-    corrected = correct(1, `{"citation":"Quill 1950"}`, bo)
-    expect corrected.text_at("citation") == "Quill 1950" and corrected.int_at("recorded_by") == 1
-    for citation in ["", " Quill", "Qu\nill", "é".repeat(1001)] {
-      expect correct(1, json.object().put("citation", citation).finish()).status() == 400
-    }
-
-    expect correct(1, longest, ann).status() == 403 and correct(3, longest).status() == 404
-    expect ann.get("/decisions").json_at("items") == "[{corrected.body},{untouched}]"
-  })
-}
-
-test "a decision can pass others, unless that leaves one of them or itself without a meaning" {
-  with_server(() => {
-    decide_all([
-      "1950 describe > A B",
-      "1960 merge A B > M",
-      "1970 describe > A",
-      "1980 describe > C",
-    ])
-    before = test_db.rows(every_decision)
-    refused = correct(2, `{"date":"1949-12-31","citation":"Quill 1949"}`)
-    expect is_refused(refused, 422, "unknown_name")
-    expect refused.text_at("error") == "A isn't a name in use on 1949-12-31"
-    expect is_refused(move(3, "1959-12-31"), 422, "name_in_use")
-    expect is_refused(move(1, "1960-01-02"), 409, "breaks_decision")
-    expect is_refused(move(2, "1970-01-02"), 409, "breaks_decision")
-    expect move(1, "0000-01-01").status() == 400 and test_db.rows(every_decision) == before
-
-    expect move(4, "0001-01-01").status() == 200 and names_on("1900-01-01") == `["C"]`
-    for id in [4, 3, 1] { expect move(id, "1960-01-01").status() == 200 }
-    expect ids_at(curator().get("/decisions"), "items") == [1, 2, 3, 4]
-    expect names_on("1959-12-31") == `[]` and names_on("1960-01-01") == `["A","C","M"]`
-  })
-}
-
-// Labels specimen 1 in 1990 and in 1960, in each form that needs "G a" or its genus. Returns the id
-// of the earlier label.
-fn add_needy_label() -> Int {
-  form = each(`"name":"G a"`, `"name":"G a","cf":true`, `"one_of":["X","G a"]`, `"genus":"G"`)
-  expect add_label(1, "\{{form},\"date\":\"1990-01-01\"}").status() == 201
-  add_label(1, "\{{form},\"date\":\"1960-01-01\"}").int_at("id")
-}
-
-test "a description can't move past a label that needs it, though a later one has the same name" {
-  with_layer(() => {
-    decide_all(["1940 describe > X", "1950 describe > G_a"])
-    _ = add_specimen("F1", plain("1945 X"))
-    needy = add_needy_label()
-    expect is_refused(move(2, "1960-01-02"), 409, "breaks_label")
-    expect names_on("1950-01-01") == `["G a","X"]`
-    expect move(2, "1960-01-01").status() == 200  // It was recorded before the label.
-    expect curator().delete("/specimens/1/labels/{needy}").status() == 204
-    expect move(2, "1980-01-01").status() == 200
-  })
-}
-
-test "a name can't be retired before a label that needs it, though it comes back for a later one" {
-  with_layer(() => {
-    decide_all(["1940 describe > X G_a", "1970 rename G_a > H_a", "1980 describe > G_a"])
-    _ = add_specimen("F1", plain("1945 X"))
-    needy = add_needy_label()
-    expect is_refused(move(2, "1960-01-01"), 409, "breaks_label")
-    expect move(2, "1960-01-02").status() == 200
-    expect curator().delete("/specimens/1/labels/{needy}").status() == 204
-    expect move(2, "1950-01-01").status() == 200
-  })
-}
-
-test "on a corrected decision's day, a label that follows that day comes after it" {
-  with_layer(() => {
-    decide_all(["1950 describe > A"])
-    _ = add_specimen("F1", plain("1960 A"))
-    expect add_label(1, `{"name":"A","date":"1990-01-01","follows":"1965-01-01"}`).status() == 201
-    decide_all(["1970 rename A > B"])
-    expect is_refused(move(2, "1965-01-01"), 409, "breaks_label")
-    expect curator().delete("/specimens/1/labels/2").status() == 204
-    expect move(2, "1960-01-01").status() == 200  // It was recorded after the other label.
-    expect is_refused(move(2, "1959-12-31"), 409, "breaks_label")
-  })
-}
-
-test "corrections of a date and of a citation that are sent at once are both kept" {
-  with_server(() => {
-    decide_all(["1950 describe > A"])
-    date_turn = each(0, 1)
-    statuses = tasks.map_index(2, i => {
-      body = if i == date_turn { `{"date":"1949-12-15"}` } else { `{"citation":"Quill 1949"}` }
-      correct(1, body).status()
-    })
-
-    shown = curator().get("/decisions")
-    expect statuses == [200, 200] and shown.text_at("items.0.date") == "1949-12-15"
-    expect shown.text_at("items.0.citation") == "Quill 1949"
-  })
-}
-
-// ## Batches
-
-// F2's label needs B, so neither of `the_pair` can be recorded without the other.
-fn set_up_two_species() {
-  decide_all(["1950 describe > A B"])
-  expect add_specimen("F1", plain("1980 A")).int_at("id") == 1
-  expect add_specimen("F2", plain("2000 B")).int_at("id") == 2
-}
-
-const the_pair: [Str] = ["1975 merge A B > A", "1992 restore A > A B"]
-
-test "a merger and its restoration are added together, and withdrawn together" {
-  with_layer(() => {
-    set_up_two_species()
-    keyed = curator().with_header("idempotency-key", "k")
-    saved = batch(adding(the_pair), keyed)
-    expect saved.status() == 200 and saved.json_at("corrected") == "[]"
-    expect ids_at(saved, "added") == [2, 3]
-    expect translation_of(1) == ambiguous(["A", "B"], 3) and translation_of(2) == settled("B")
-    expect numbers_in(curator().get("/layers/1/review")) == "F1"
-
-    expect batch(adding(the_pair), keyed).body == saved.body
-    expect is_refused(batch(`{"withdraw":[2]}`), 409, "breaks_decision")
-    expect is_refused(batch(`{"withdraw":[3]}`), 409, "breaks_label")
-    listed = curator().get("/decisions")
-    expect ids_at(listed, "items") == [1, 2, 3]
-    expect listed.json_at("items.2") == saved.json_at("added.1")
-
-    withdrawn = batch(`{"withdraw":[2,3]}`)
-    expect withdrawn.status() == 200 and withdrawn.body == `{"added":[],"corrected":[]}`
-    expect translation_of(1) == settled("A")
-  })
-}
-
-test "a batch can't take a name out of use under any form of label, though it brings it back" {
-  label = each(
-    `{"name":"B","date":"1980-01-01"}`,
-    `{"one_of":["A","B"],"date":"1980-01-01"}`,
-    `{"genus":"B","date":"1980-01-01"}`,
-    `{"name":"B","cf":true,"date":"1980-01-01"}`,
-    `{"name":"B","date":"2005-01-01","follows":"1980-01-01"}`,
-  )
-
-  with_layer(() => {
-    set_up_two_species()
-    expect add_specimen("F3", label).status() == 201
-    expect add_label(2, label.replace("1980", "2001")).status() == 201
-    expect is_refused(batch(adding(the_pair)), 409, "breaks_label")
-    expect ids_at(curator().get("/decisions"), "items") == [1]
-  })
-}
-
-test "each name that a batch takes out of use is checked until its own return" {
-  with_layer(() => {
-    decide_all(["1950 describe > A B X"])
-    _ = add_specimen("F1", `{"one_of":["A","X"],"date":"1965-01-01"}`)
-    expect add_label(1, `{"one_of":["A","X"],"date":"1975-01-01"}`).status() == 201
-    body = adding(["1960 merge A B > M", "1970 describe > A", "1980 describe > B"])
-    expect is_refused(batch(body), 409, "breaks_label")
-    expect curator().delete("/specimens/1/labels/1").status() == 204
-    expect batch(body).status() == 200
-  })
-}
-
-test "a genus is checked from the first place where a batch takes a species out of it" {
-  with_layer(() => {
-    decide_all(["1950 describe > G_a", "1970 describe > G_b"])
-    expect add_specimen("F1", `{"genus":"G","date":"1960-01-01"}`).status() == 201
-    for body in [`{"withdraw":[1,2]}`, `{"withdraw":[2,1]}`] {
-      expect is_refused(batch(body), 409, "breaks_label")
-    }
-  })
-}
-
-test "two decisions from one paper are redated together, and keep their order" {
-  with_layer(() => {
-    decide_all([
-      "1950 describe > A B C",
-      "1975 merge A B C > M",
-      "1992 restore M > A B C",
-      "1992 merge A B > M",
-    ])
-
-    _ = add_specimen("F1", plain("1991 M"))
-    expect translation_of(1) == ambiguous(["C", "M"], 3)
-    saved = batch(`{"correct":[{"id":4,"date":"1990-01-01"},{"id":3,"date":"1990-01-01"}]}`)
-    expect saved.status() == 200 and ids_at(saved, "corrected") == [4, 3]
-    expect translation_of(1) == settled("M")
-  })
-}
-
-fn expect_malformed_batches() {
-  lines = List.filled_by(21, n => "2001 describe > S{n}")
-  descriptions = lines.map(line => line[..])
-  for body in [adding(descriptions), adding(descriptions[1..], withdraw: [1]), adding([])] {
-    expect batch(body).status() == 400
-  }
-
-  for body in [
-    `{}`,
-    `{"correct":[{"id":1,"date":"1949-01-01"}],"withdraw":[1]}`,
-    `{"correct":[{"id":1,"date":"1949-01-01"},{"id":1,"citation":"Quill"}]}`,
-    `{"withdraw":[1,1]}`,
-    `{"correct":[{"id":1}]}`,
-    `{"correct":[{"id":1,"date":null}]}`,
-    `{"correct":[{"date":"1949-01-01"}]}`,
-    `{"correct":[{"id":1,"date":"1949-01-01","kind":"split"}]}`,
-    `{"correct":[{"id":1,"citation":""}]}`,
-    `{"withdraw":[1],"remove":[2]}`,
-  ] {
-    expect batch(body).status() == 400
-  }
-}
-
-test "a batch that's refused changes nothing" {
-  with_layer(() => {
-    set_up_two_species()
-    before = test_db.rows(every_decision)
-    expect is_refused(batch(adding([the_pair[0], "1992 restore A > A C"])), 422, "other_parts")
-    expect is_refused(batch(adding([the_pair[0], "2999 restore A > A B"])), 422, "future_date")
-    expect is_refused(batch(`{"correct":[{"id":1,"date":"2999-01-01"}]}`), 422, "future_date")
-    expect batch(adding(the_pair, withdraw: [999])).status() == 404
-    expect batch(`{"correct":[{"id":1,"citation":"Q"},{"id":999,"citation":"Q"}]}`).status() == 404
-    expect batch(adding(the_pair), add_researcher("ann")).status() == 403
-    expect_malformed_batches()
-
-    (renaming, description) = ("2001 rename C > D", "2001 describe > C")
-    expect is_refused(batch(adding([renaming, description])), 422, "unknown_name")
-    expect test_db.rows(every_decision) == before
-    expect batch(adding([description, renaming])).status() == 200
-  })
-}
-
-test "a batch can't withdraw what it adds, but can replace a decision that labels need" {
-  with_layer(() => {
-    set_up_two_species()
-    expect batch(adding(["2001 describe > C"], withdraw: [2])).status() == 404
-    expect ids_at(batch(adding(["1950 describe > A B C"], withdraw: [1])), "added") == [2]
-    expect names_on("1950-01-01") == `["A","B","C"]`
-  })
-}
-
-test "whatever fails, a batch is saved whole or not at all, and edits no other record" {
-  with_layer(() => {
-    set_up_two_species()
-    bo = add_account("bo", "curator").with_header("idempotency-key", "k")
-    before = test_db.rows(every_other_record)
-    _ = simulate(() => batch(adding(the_pair), bo))
-    expect test_db.rows(every_decision).size is 1 | 3
-    expect batch(adding(the_pair), bo).int_at("added.1.recorded_by") == 2
-    expect test_db.rows(every_decision).size == 3 and test_db.rows(every_other_record) == before
   })
 }
 

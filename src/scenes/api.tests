@@ -5,6 +5,8 @@ import server/scenarios { Reply, TestClient, as_user }
 import ../helpers
 import ../main { admin_token, with_server }
 
+// ## Catalogs to start from
+
 // Begins a scene with a catalog that has just layer 1.
 pub fn with_layer(scene: fn()) {
   with_server(() => {
@@ -12,6 +14,16 @@ pub fn with_layer(scene: fn()) {
     scene()
   })
 }
+
+// Describes A and B, and puts a specimen of each in layer 1.
+pub fn set_up_two_species() {
+  decide_all(["1950 describe > A B"])
+  expect add_specimen("F1", plain("1980 A")).int_at("id") == 1
+  expect add_specimen("F2", plain("2000 B")).int_at("id") == 2
+}
+
+// After `set_up_two_species`, F2's label needs B, so neither can be recorded without the other.
+pub const the_pair: [Str] = ["1975 merge A B > A", "1992 restore A > A B"]
 
 // ## Callers
 
