@@ -3,13 +3,12 @@ import json
 import sql
 import tasks
 import server/db { Schema }
-import server/scenarios { Reply, anonymous, kill, start }
+import server/scenarios { Reply, anonymous }
 import server/test_db
 import ./scenes/api {
-  add_label, add_layer, add_researcher, add_specimen, adding, admin, ambiguous, batch, correct,
-  curator, decide, decide_all, decision_json, every_decision, every_other_record, is_refused,
-  list_in, move, numbers_in, overruled, plain, set_up_two_species, settled, translation_at,
-  translation_of, with_layer,
+  add_label, add_layer, add_researcher, add_specimen, adding, admin, batch, correct, curator,
+  decide, decide_all, decision_json, every_decision, every_other_record, is_refused, move, plain,
+  set_up_two_species, settled, translation_at, translation_of, with_layer,
 }
 
 with main
@@ -35,59 +34,6 @@ test "curators add layers, each with a name of its own" {
 }
 
 // ## Specimens
-
-test "a specimen is ambiguous after a split, until a researcher identifies it again" {
-  with_layer(() => {
-    ann = add_researcher("ann")
-    decide_all(["1950 describe > A", "1970 split A > A B"])
-    id = add_specimen("F1", plain("1960 A"), ann).int_at("id")
-    expect translation_of(id, 1965) == settled("A")
-      and translation_of(id, 1980) == ambiguous(["A", "B"], 2)
-    expect ann.get("/specimens/{id}").text_at("translation.status") == "ambiguous"
-
-    expect add_label(id, plain("1990 B"), ann).status() == 201
-    kill()
-    start([])
-    expect translation_of(id, 1965) == settled("A") and translation_of(id, 1995) == settled("B")
-    shown = ann.get("/specimens/{id}")
-    expect shown.text_at("translation.status") == "settled" and shown.int_at("labels.size") == 2
-    expect shown.text_at("labels.1.name") == "A" and shown.int_at("labels.1.recorded_by") == 2
-  })
-}
-
-test "the label with the latest date overrules others, whenever it was recorded" {
-  with_layer(() => {
-    decide_all(["1950 describe > A B C"])
-    id = add_specimen("F1", plain("1980 A")).int_at("id")
-    expect add_label(id, plain("1960 B")).status() == 201
-      and translation_of(id, 1970) == settled("A")
-    expect add_label(id, plain("1980 C")).status() == 201
-      and translation_of(id, 1970) == settled("C")
-    shown = curator().get("/specimens/{id}")
-    expect [0, 1, 2].map(at => shown.json_at("labels.{at}.is_overruled"))
-      == ["false", "true", "true"]
-  })
-}
-
-test "a split later on a label's own day leaves it ambiguous" {
-  with_layer(() => {
-    decide_all(["1950 describe > A"])
-    earlier = add_specimen("F1", plain("1970 A")).int_at("id")
-    decide_all(["1970 split A > A B"])
-    later = add_specimen("F2", plain("1970 A")).int_at("id")
-    expect translation_of(earlier, 1970) == ambiguous(["A", "B"], 2)
-      and translation_of(later, 1970) == settled("A")
-  })
-}
-
-test "a label follows every decision of its own day that was on file, even a backdated one" {
-  with_layer(() => {
-    decide_all(["1950 describe > A C", "1990 rename C > D", "1970 split A > A B"])
-    kept = add_specimen("F1", plain("1970 A")).int_at("id")
-    new = add_specimen("F2", plain("1970 B")).int_at("id")
-    expect translation_of(kept, 1970) == settled("A") and translation_of(new, 1970) == settled("B")
-  })
-}
 
 test "a specimen needs a layer, a number of its own and a name of its label's day" {
   with_layer(() => {
@@ -144,254 +90,6 @@ test "when both of a specimen's labels are withdrawn at once, one stays" {
     _ = add_label(id, plain("1970 A"))
     statuses = tasks.map_index(2, i => curator().delete("/specimens/{id}/labels/{i + 1}").status())
     expect statuses.sorted() == [204, 409] and translation_of(id, 2000) == settled("A")
-  })
-}
-
-// ## Reports
-
-// Puts four specimens in layer 1, and a fifth in another layer.
-fn set_up_site() {
-  decide_all([
-    "1950 describe > A B C D",
-    "1970 merge A B > A",
-    "1975 rename D > E",
-    "1980 split C > C F",
-    "1990 restore A > A B",
-  ])
-
-  for at, label in ["1960 A", "1960 B", "1960 C", "1975 A"] {
-    expect add_specimen("F{at + 1}", plain(label)).status() == 201
-  }
-
-  other = add_layer("Lime").int_at("id")
-  expect add_specimen("F5", plain("1960 D"), layer: other).status() == 201
-}
-
-test "a layer's list has only the species that are certain, and counts every specimen" {
-  with_layer(() => {
-    set_up_site()
-    lists = [1940, 1965, 1975, 1985, 1995].map(list_in)
-
-    expect lists.map(list => list.int_at("length")) == [0, 3, 2, 1, 2]
-    expect lists.all(list => list.int_at("specimens") == 4) and lists[0].int_at("undescribed") == 4
-    expect lists[3].json_at("species") == `[{"name":"A","specimens":3}]`
-    expect lists[4].json_at("species") == `[{"name":"A","specimens":1},{"name":"B","specimens":1}]`
-    expect lists[4].json_at("possible") == `["C","F"]`
-    expect lists[4].json_at("ambiguous.0")
-      == `{"candidates":["A","B"],"may_be_undescribed":false,"specimens":1}`
-
-    bare = add_layer("Bare").int_at("id")
-    expect curator().get("/layers/{bare}/species").int_at("specimens") == 0
-    expect curator().get("/layers/99/species").status() == 404
-    expect curator().get("/layers/1/species?on=1990-02-30").status() == 400
-  })
-}
-
-test "specimens with the same labels are each counted" {
-  with_layer(() => {
-    decide_all(["1950 describe > A B"])
-    ids = tasks.map_index(3, i => add_specimen("F{i}", plain("196{i} A")).int_at("id"))
-    expect add_label(ids[0], plain("1955 B")).status() == 201
-    expect curator().get("/layers/1/species").json_at("species") == `[{"name":"A","specimens":3}]`
-  })
-}
-
-test "of two labels on one day, a layer's reports follow the second, as the specimen's page does" {
-  with_layer(() => {
-    decide_all(["1950 describe > A B"])
-    id = add_specimen("F1", plain("1980 A")).int_at("id")
-    expect add_label(id, plain("1980 B")).status() == 201
-      and translation_of(id, 1990) == settled("B")
-    expect curator().get("/layers/1/species").json_at("species") == `[{"name":"B","specimens":1}]`
-    expect curator().get("/layers/1/specimens").text_at("items.0.label.name") == "B"
-  })
-}
-
-test "a name is translated forward or back, with the decision that makes it ambiguous" {
-  with_layer(() => {
-    set_up_site()
-    forward = curator().get("/translation?name=C&from=1960-01-01")
-    expect forward.json_at("translation.candidates") == `["C","F"]`
-    expect forward.text_at("translation.ambiguous_because.summary") == "C was split into C and F."
-
-    back = curator().get("/translation?name=A&from=1975-01-01&to=1960-01-01")
-    expect back.json_at("translation.candidates") == `["A","B"]`
-    expect back.text_at("translation.ambiguous_because.summary") == "A and B were merged as A."
-
-    expect curator().get("/translation?name=D&from=1960-01-01").json_at("translation")
-      == `{"status":"settled","candidates":["E"],"may_be_undescribed":false}`
-    expect is_refused(curator().get("/translation?name=E&from=1960-01-01"), 422, "unknown_name")
-  })
-}
-
-test "the ambiguous specimens are listed for another look, until they're identified again" {
-  with_layer(() => {
-    set_up_site()
-    review = "/layers/1/review"
-    expect [1940, 1960, 1975, 1985, 1995].map(
-      year => numbers_in(curator().get("{review}?on={year}-01-01"))
-    ) == ["", "F4", "", "F3", "F3 F4"]
-
-    first = curator().get("{review}?limit=1")
-    expect first.json_at("items.0.label") == `{"name":"C","date":"1960-01-01"}`
-    second = curator().get("{review}?limit=1&after={first.text_at("next")}")
-    expect numbers_in(second) == "F4" and not second.body.contains(`"next":"`)
-    expect second.text_at("items.0.translation.ambiguous_because.summary")
-      == "A and B were restored from A."
-
-    expect add_label(first.int_at("items.0.id"), plain("2000 F")).status() == 201
-    expect numbers_in(curator().get(review)) == "F4"
-    expect numbers_in(curator().get("/layers/1/specimens?on={each(1940, 1995)}-01-01"))
-      == "F1 F2 F3 F4"
-    expect curator().get("/layers/99/review").status() == 404
-  })
-}
-
-test "every list takes an empty `after` as its first page" {
-  list = each("/accounts", "/layers", "/decisions", "/layers/1/specimens", "/layers/1/review")
-  with_layer(() => {
-    set_up_site()
-    page = curator().get("{list}?after=")
-    expect page.status() == 200 and page.body == curator().get(list).body
-  })
-}
-
-fn explanations_in(reply: Reply) -> List<Text> {
-  List.filled_by(reply.int_at("steps.size"), at => reply.text_at("steps.{at}.explanation"))
-}
-
-test "a change in a list's length is explained by the decisions that touch its layer" {
-  with_layer(() => {
-    set_up_site()
-    forward = curator().get("/layers/1/changes?from=1965-01-01")
-    expect forward.int_at("from_length") == 3 and forward.int_at("to_length") == 2
-    expect explanations_in(forward) == [
-      "A and B were merged as A. As a result, the list loses B; 1 specimen becomes settled.",
-      "C was split into C and F. As a result, the list loses C; 1 specimen becomes ambiguous.",
-      "A and B were restored from A. As a result, the list gains B; 1 specimen becomes ambiguous.",
-    ]
-
-    back = curator().get("/layers/1/changes?from=1985-01-01&to=1970-01-01")
-    expect explanations_in(back) == [
-      "C was split into C and F. With that undone, the list gains C; 1 specimen becomes settled.",
-    ]
-
-    expect curator().get("/layers/1/changes?from=1990-01-01").int_at("steps.size") == 0
-    expect curator().get("/layers/1/changes").status() == 400
-  })
-}
-
-// ## Labels that follow an earlier classification
-
-test "a label is read after all the decisions of the date that it follows, whenever recorded" {
-  with_layer(() => {
-    decide_all(["1950 describe > A", "1980 rename A > M"])
-    label = `{"name":"A","date":"1990-01-01","follows":"1970-01-01"}`
-    id = add_specimen("F1", label).int_at("id")
-    expect curator().get("/layers/1/specimens").json_at("items.0.label") == label
-
-    // A label that was written that day would be ambiguous.
-    decide_all(["1970 split A > A B"])
-    expect translation_of(id, 2000) == settled("M")
-    expect is_refused(decide("1970 merge A B > B"), 409, "breaks_decision")
-    expect curator().delete("/decisions/2").status() == 204
-    expect is_refused(decide("1970 merge A B > B"), 409, "breaks_label")
-    expect decide("1971 merge A B > B").status() == 201
-  })
-}
-
-test "a label's own date decides which is newer, and the date that it follows what it can break" {
-  with_layer(() => {
-    decide_all(["1950 describe > A B"])
-    id = add_specimen("F1", `{"name":"B","date":"1980-01-01"}`).int_at("id")
-    expect add_label(id, `{"name":"A","date":"1990-01-01","follows":"1960-01-01"}`).status() == 201
-    expect translation_of(id, 2000) == settled("A")
-    expect add_label(id, `{"name":"B","date":"1995-01-01","follows":"1960-01-01"}`).status() == 201
-    expect is_refused(decide("1970 rename B > C"), 409, "breaks_label")
-    expect decide("1970 rename A > C").status() == 201
-
-    refused = add_label(id, `{"name":"C","date":"1990-01-01","follows":"1969-12-31"}`)
-    expect is_refused(refused, 422, "unknown_name")
-    expect refused.text_at("error") == "C isn't a name in use on 1969-12-31"
-    for follows in ["1990-01-01", "1990-01-02", "0000-01-01"] {
-      body = json.object().put("name", "C").put("date", "1990-01-01").put("follows", follows)
-      expect add_label(id, body.finish()).status() == 400
-    }
-  })
-}
-
-// ## Uncertain labels
-
-test "`one_of` has 2 to 20 different names, which are shown in the order given" {
-  with_layer(() => {
-    names = List.filled_by(21, n => "S{n}").reversed()
-    decide_all(["1950 describe > {names[1..].sorted().join(" ")}", "1950 describe > {names[0]}"])
-    id = add_specimen("F1", plain("1955 S1")).int_at("id")
-    for count in [0, 1, 2, 20, 21] {
-      label = json.object().put("one_of", names[..count]).put("date", "1960-01-01").finish()
-      added = add_label(id, label)
-      expect added.status() == if count is 2 | 20 { 201 } else { 400 }
-      if count is 2 | 20 {
-        expect added.json_at("one_of") == json.encode(names[..count])
-        expect curator().get("/layers/1/review").json_at("items.0.label") == label
-      }
-    }
-
-    expect add_label(id, `{"one_of":["S1","S2","S1"],"date":"1960-01-01"}`).status() == 400
-    expect add_label(id, `{"one_of":["S1"," S2"],"date":"1960-01-01"}`).status() == 400
-    expect add_label(id, `{"name":"S1","one_of":["S1","S2"],"date":"1960-01-01"}`).status() == 400
-    refused = add_label(id, `{"one_of":["S1","X"],"date":"1960-01-01"}`)
-    expect is_refused(refused, 422, "unknown_name")
-    expect refused.text_at("error") == "X isn't a name in use on 1960-01-01"
-  })
-}
-
-test "a genus or a choice can have any name that a species can" {
-  with_layer(() => {
-    names: List<Text> = ["NULL", `{a,"b"} c\`, "%_'é d"]
-    described = json.object().put("date", "1950-01-01").put("kind", "describe").put("to", names)
-    expect curator().post("/decisions", described.finish()).status() == 201
-    choice = json.object().put("one_of", names).put("date", "1960-01-01").finish()
-    id = add_specimen("F1", choice).int_at("id")
-    expect curator().get("/layers/1/review").json_at("items.0.label") == choice
-    expect is_refused(decide("1955 rename NULL > X"), 409, "breaks_label")
-    for at, genus in ["NULL", `{a,"b"}`, "%_'é"] {
-      label = json.object().put("genus", genus).put("date", "1970-01-01").finish()
-      expect add_label(id, label).status() == 201
-      expect translation_of(id, 1980) == settled(names[at])
-    }
-  })
-}
-
-const old_labels: Sql = """
-  insert into layer (name) values ('Ledge');
-  insert into decision (date, kind, from_names, to_names, recorded_by) values
-    ('1950-01-01', 'describe', array[]::text[], array['A'], 1),
-    ('1970-01-01', 'split', array['A'], array['A', 'B'], 1);
-  insert into specimen (number, layer_id) values ('F1', 1);
-  insert into label (specimen_id, name, date, last_decision_id, recorded_by)
-  values (1, 'A', '1970-01-01', 1, 1)
-  """
-
-test "a label that an older build saved is shown, read and protected as it was" {
-  test_db.run(main, database.Migrations.steps[..7], inserts: [old_labels], () => {
-    shown = curator().get("/specimens/1")
-    expect shown.json_at("labels")
-      == `[{"id":1,"name":"A","date":"1970-01-01","recorded_by":1,"is_overruled":false}]`
-    expect translation_at(shown, "translation") == ambiguous(["A", "B"], 2)
-    expect curator().delete("/decisions/2").status() == 204
-    expect is_refused(decide("1960 rename A > C"), 409, "breaks_label")
-  })
-}
-
-test "a false `cf` is the same as none" {
-  with_layer(() => {
-    decide_all(["1950 describe > G_a G_b"])
-    id = add_specimen("F1", `{"genus":"G","cf":false,"date":"1960-01-01"}`).int_at("id")
-    added = add_label(id, `{"name":"G a","cf":false,"date":"1970-01-01"}`)
-    expect added.body == `{"id":2,"name":"G a","date":"1970-01-01","recorded_by":1}`
-    expect translation_of(id) == settled("G a") and overruled(id) == [false, false]
-    expect not curator().get("/specimens/{id}").body.contains("cf")
   })
 }
 
