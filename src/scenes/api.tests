@@ -163,6 +163,16 @@ pub fn translation_of(specimen_id: Int, year: Int? = none) -> Translated {
   translation_at(curator().get("/specimens/{specimen_id}{query}"), "translation")
 }
 
+// ## The log
+
+// The end of the one audit line since then, such as "DELETE /decisions/:id caller ADMIN_TOKEN on
+// 7". Any other caller appears as "sum:" and a hex number.
+pub fn audited(since: scenarios.Checkpoint) -> Text {
+  attempts = since.log_lines().filter_map(line => copy line.cut_text("audit: attempt ").1)
+  expect attempts.size == 1
+  attempts[0].words().list()[1..].join(" ")
+}
+
 // ## Rows, for showing that a request left them alone
 
 pub const every_account: Sql = "select account::text from account order by id"
