@@ -165,8 +165,9 @@ pub fn translation_of(specimen_id: Int, year: Int? = none) -> Translated {
 
 // ## The log
 
-// The end of the one audit line since then, such as "DELETE /decisions/:id caller ADMIN_TOKEN on
-// 7". Any other caller appears as "sum:" and a hex number.
+// The end of the one audit line since then, such as this of a curator's:
+//
+//     DELETE /decisions/:id caller sum:c7d11af78a89fffb on 7
 pub fn audited(since: scenarios.Checkpoint) -> Text {
   attempts = since.log_lines().filter_map(line => copy line.cut_text("audit: attempt ").1)
   expect attempts.size == 1

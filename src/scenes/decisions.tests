@@ -45,6 +45,21 @@ test "a decision that makes no sense on its day is refused, with the reason" {
   })
 }
 
+test "mergers can unite 200 species in one, and no more" {
+  with_server(() => {
+    groups = List.filled_by(10, n => "G{n}")
+    for group in groups {
+      members = List.filled_by(20, n => "{group}_{n}").join(" ")
+      decide_all(["1950 describe > {members}", "1960 merge {members} > {group}"])
+    }
+
+    decide_all(["1970 merge {groups.join(" ")} > M", "1975 describe > X"])
+    expect is_refused(decide("1980 merge M X > M"), 422, "merger_too_large")
+    expect is_refused(batch(adding(["1980 merge M X > M"])), 422, "merger_too_large")
+    expect curator().get("/decisions").int_at("items.size") == 22
+  })
+}
+
 test "today is the site's, which is ahead of UTC" {
   with_server(() => {
     body = `{"date":"2027-03-02","kind":"describe","to":["A"],"citation":"Quill 2027"}`
@@ -172,6 +187,26 @@ test "a batch that's refused changes nothing" {
     expect is_refused(batch(adding([renaming, description])), 422, "unknown_name")
     expect test_db.rows(every_decision) == before
     expect batch(adding([description, renaming])).status() == 200
+  })
+}
+
+test "of a batch's faults, the first is reported: its body, an id, a date, a decision, a label" {
+  with_layer(() => {
+    decide_all(["1950 describe > A B"])
+    expect add_specimen("F1", plain("2000 B")).status() == 201
+    lines = ["1970 rename B > C", "1990 rename X > Y", "2999 describe > Z"]
+    expect batch(adding(lines, withdraw: [999, 999])).status() == 400
+    expect batch(adding(lines, withdraw: [999])).status() == 404
+    expect is_refused(batch(adding(lines)), 422, "future_date")
+
+    senseless = batch(adding(lines[..2]))
+    expect is_refused(senseless, 422, "unknown_name")
+    expect senseless.text_at("error") == "X isn't a name in use on 1990-01-01"
+
+    breaking = batch(adding(lines[..1]))
+    expect is_refused(breaking, 409, "breaks_label")
+    expect breaking.text_at("error")
+      == "a label of 2000-01-01 says B, which would no longer be a name in use then"
   })
 }
 

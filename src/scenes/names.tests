@@ -4,13 +4,24 @@ import sql
 import server/db { Schema }
 import server/scenarios { Reply }
 import ./api {
-  add_label, add_layer, add_specimen, adding, admin, batch, correct, curator, decide, decision_json,
-  move, plain, set_up_two_species, settled, translation_at, translation_of, with_layer,
+  add_label, add_layer, add_specimen, adding, admin, batch, correct, curator, decide, decide_all,
+  decision_json, is_refused, move, plain, set_up_two_species, settled, translation_at,
+  translation_of, with_layer,
 }
 import ../database
 import ../main { with_old_database }
 
 with main
+
+test "a name's case matters, and so does how its accents are encoded" {
+  with_layer(() => {
+    decide_all(["1950 describe > C\u{f4}te"])
+    expect add_specimen("F1", plain("1960 C\u{f4}te")).status() == 201
+    for name in ["Co\u{302}te", "c\u{f4}te"] {
+      expect is_refused(add_specimen("F2", plain("1960 {name}")), 422, "unknown_name")
+    }
+  })
+}
 
 test "pasted characters can't make a new name or number that looks like another" {
   with_layer(() => {

@@ -107,8 +107,23 @@ test "the ambiguous specimens are listed for another look, until they're identif
   })
 }
 
+fn each_list() -> Str {
+  each("/accounts", "/layers", "/decisions", "/layers/1/specimens", "/layers/1/review")
+}
+
+test "every list takes a `limit` of 1 to 100, and refuses a malformed `after`" {
+  list = each_list()
+  with_layer(() => {
+    for query in ["limit=1", "limit=100"] { expect curator().get("{list}?{query}").status() == 200 }
+
+    for query in ["limit=0", "limit=101", "limit=", "after=x"] {
+      expect curator().get("{list}?{query}").status() == 400
+    }
+  })
+}
+
 test "every list takes an empty `after` as its first page" {
-  list = each("/accounts", "/layers", "/decisions", "/layers/1/specimens", "/layers/1/review")
+  list = each_list()
   with_layer(() => {
     set_up_site()
     page = curator().get("{list}?after=")
@@ -138,5 +153,28 @@ test "a change in a list's length is explained by the decisions that touch its l
 
     expect curator().get("/layers/1/changes?from=1990-01-01").int_at("steps.size") == 0
     expect curator().get("/layers/1/changes").status() == 400
+  })
+}
+
+test "an explanation says what each decision did, even one that leaves the list as it was" {
+  with_layer(() => {
+    decide_all([
+      "1950 describe > A B",
+      "1970 split A > A C",
+      "1980 rename C > D",
+      "1990 rename B > E",
+    ])
+    for at, label in ["1960 A", "1960 A", "1960 B"] {
+      expect add_specimen("F{at + 1}", plain(label)).status() == 201
+    }
+
+    explained = curator().get("/layers/1/changes?from=1940-01-01")
+    expect [0, 1, 2, 3].map(at => explained.int_at("steps.{at}.length")) == [2, 1, 1, 1]
+    expect explanations_in(explained) == [
+      "A and B were described. As a result, the list gains A and B; 3 specimens become settled.",
+      "A was split into A and C. As a result, the list loses A; 2 specimens become ambiguous.",
+      "C was renamed D. As a result, the list stays the same.",
+      "B was renamed E. As a result, the list loses B; the list gains E.",
+    ]
   })
 }

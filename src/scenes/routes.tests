@@ -1,8 +1,11 @@
 // What every route does: its body's limit, its audit line and its query (rule 12).
+import codec
+import sha256
 import server/scenarios { Reply, anonymous }
 import server/test_db
 import ./api {
-  admin, audited, curator, every_decision, every_other_record, set_up_two_species, with_layer,
+  add_account, admin, audited, curator, every_decision, every_other_record, is_refused,
+  set_up_two_species, with_layer, with_token,
 }
 import ../main { with_server }
 
@@ -34,6 +37,19 @@ test "every write's audit line gives the ids in its path" {
       _ = admin().call(method, path_for(pattern), "")
       ids = ["", " on 1", " on 1 2"][pattern.count(":")]
       expect audited(since) == "{method} {pattern} caller ADMIN_TOKEN{ids}"
+    }
+  })
+}
+
+test "an audit line gives any other caller as the start of their token's SHA-256" {
+  with_server(() => {
+    _ = add_account("bo", "curator")
+    for name in ["bo", "bo again"] {
+      token = admin().post("/accounts/2/token", "").text_at("token")
+      since = scenarios.checkpoint()
+      _ = with_token(name, token).delete("/decisions/7")
+      sum = codec.hex(sha256.sha256(token.bytes))
+      expect audited(since) == "DELETE /decisions/:id caller sum:{sum[..16]} on 7"
     }
   })
 }
@@ -79,6 +95,14 @@ test "a mistyped query is refused, and doesn't answer another question" {
 
     expect curator().get("/species?&%6fn=2000-01-01&").text_at("on") == "2000-01-01"
     expect anonymous().get("/species?date=2000-01-01").status() == 401
+  })
+}
+
+test "a repeated parameter is refused, and an unknown parameter or field has its own code" {
+  with_server(() => {
+    expect curator().get("/species?on=1960-01-01&on=2000-01-01").status() == 400
+    expect is_refused(curator().get("/species?date=2000-01-01"), 400, "unknown_parameter")
+    expect is_refused(curator().post("/layers", `{"name":"Q","depth":1}`), 400, "unknown_name")
   })
 }
 

@@ -2,8 +2,8 @@
 import tasks
 import server/scenarios
 import ./api {
-  add_label, add_layer, add_researcher, add_specimen, admin, audited, curator, decide_all,
-  is_refused, plain, set_up_two_species, settled, translation_of, with_layer,
+  add_label, add_layer, add_researcher, add_specimen, admin, ambiguous, audited, curator, decide,
+  decide_all, is_refused, plain, set_up_two_species, settled, translation_of, with_layer,
 }
 import ../main { with_server }
 
@@ -69,6 +69,23 @@ test "only curators withdraw labels and specimens, and a specimen always keeps a
     expect curator().delete("/specimens/{id}").status() == 200
     expect ann.get("/specimens/{id}").status() == 404
       and translation_of(other, 2000) == settled("A")
+  })
+}
+
+test "a label that's typed back in is read after its day's decisions, unless it has `follows`" {
+  with_layer(() => {
+    decide_all(["1950 describe > A"])
+    first = add_specimen("F1", plain("1970 A")).int_at("id")
+    split = decide("1970 split A > A B").int_at("id")
+    expect translation_of(first) == ambiguous(["A", "B"], split)
+
+    expect curator().delete("/specimens/{first}").status() == 200
+    second = add_specimen("F1", plain("1970 A")).int_at("id")
+    expect translation_of(second) == settled("A")
+
+    expect curator().delete("/specimens/{second}").status() == 200
+    label = `{"name":"A","date":"1970-01-01","follows":"1969-12-31"}`
+    expect translation_of(add_specimen("F1", label).int_at("id")) == ambiguous(["A", "B"], split)
   })
 }
 
