@@ -11,16 +11,15 @@ import server/row_ids { Id }
 import server/verbs { Verbs }
 import ./access { Bearer, Curator, Decisions, Labels }
 import ./catalog
-import ./fields { AsOf, Citation, Name, Paging, RecordDate }
+import ./fields { Citation, Name, Paging, RecordDate }
 import ./refusals
-import ./taxonomy { History, Kind, Refused, Stage, Usage }
+import ./taxonomy { History, Kind, Stage, Usage }
 
 pub fn add_routes(edit router: http.Router<Bearer>) {
   router.read("GET /decisions", list_decisions)
   router.change("POST /decisions", add_decision)
   router.change("PATCH /decisions/:id", correct_decision)
   router.change("DELETE /decisions/:id", withdraw_decision)
-  router.query("GET /species", show_classification)
 
   // Each entry gets as much room as a single change's body.
   router.with(http.Options { max_body: max_batch_entries * fields.max_body }, group => {
@@ -161,15 +160,11 @@ fn check_history(edit tx: Tx, gone: [Recorded], saved: [Recorded]) {
 
   decisions = catalog.decisions(edit tx)
   history = taxonomy.replay(decisions) catch refused {
-    (refusal, why) = explain(refused)
     if saved.any(each => each.id.value == refused.decision.id) {
-      fail refusals.explained(refusal, why)
+      fail refusals.makes_no_sense(refused)
     }
 
-    fail refusals.explained(
-      error.conflict(code: "breaks_decision"),
-      "that would break decision {refused.decision.id}: {why}",
-    )
+    fail refusals.breaks_decision(refused)
   }
 
   dropped = gone.map(each => AtRisk { names: each.to, since: each.place() })
@@ -256,49 +251,5 @@ fn check_genus(edit tx: Tx, history: History, genus: Str, since: Place) {
 }
 
 fn check_meaning(history: History, label: Usage) {
-  _ = history.interpret(label) catch lost {
-    when = label.wording.follows.map(day => "on {day}") else "then"
-    why = "which would no longer be a {lost.rank.noun} in use {when}"
-    fail refusals.explained(
-      error.conflict(code: "breaks_label"),
-      "a label of {label.wording.date} says {lost.name}, {why}",
-    )
-  }
-}
-
-fn explain(refused: Refused) -> (error.Error, Text) {
-  date = refused.decision.date
-  match refused.problem {
-    :wrong_shape => (error.new(422, code: "wrong_shape"), copy shape_of(refused.decision.kind))
-    :unknown_name(name) =>
-      (error.new(422, code: "unknown_name"), "{name} isn't a name in use on {date}")
-    :name_in_use(name) =>
-      (error.new(422, code: "name_in_use"), "{name} is already in use on {date}")
-    :not_a_merger(name) =>
-      (error.new(422, code: "not_a_merger"), "on {date}, {name} has no merger to reverse")
-    :other_parts(names) => (
-      error.new(422, code: "other_parts"),
-      "the latest merger by {date} united exactly these: {names.join(", ")}",
-    )
-    :too_many_lineages => (
-      error.new(422, code: "merger_too_large"),
-      "one species can't unite more than {taxonomy.max_lineages_per_species} others",
-    )
-  }
-}
-
-table shape_of(kind: Kind) -> Str {
-  :describe => "a description goes from no names to one or more different ones"
-  :rename   => "a renaming goes from one name to another"
-  :merge    => "a merger goes from two or more different names to one"
-  :split    => "a split goes from one name to two or more different ones"
-  :restore  => "a restoration goes from one name to the names that were merged into it"
-}
-
-data Classification is Json { on: Date, species: List<Text> }
-
-fn show_classification(_: SignedIn<Bearer>, edit tx: Tx, as_of: AsOf) -> Classification {
-  history = catalog.history(edit tx)
-  on = as_of.date()
-  Classification { on, species: history.names_at(history.stage_on(on)) }
+  _ = history.interpret(label) catch lost { fail refusals.breaks_label(label.wording, lost) }
 }

@@ -20,6 +20,7 @@ import ./taxonomy { History, Meaning, OutOfUse, Wording }
 import ./translation { Translation, translate }
 
 pub fn add_routes(edit router: http.Router<Bearer>) {
+  router.query("GET /species", show_classification)
   router.query("GET /translation", translate_name)
 
   // These go through every label in a layer.
@@ -36,6 +37,14 @@ pub fn add_routes(edit router: http.Router<Bearer>) {
 inline fn in_turn<R>(report: fn() -> R fails error.Error) -> R {
   slots.run_when_free("reports", () => 4, 20s, max_per_tenant: 3, report)
     else fail error.new(429, "too many reports are waiting", code: "busy")
+}
+
+data Classification is Json { on: Date, species: List<Text> }
+
+fn show_classification(_: SignedIn<Bearer>, edit tx: Tx, as_of: AsOf) -> Classification {
+  history = catalog.history(edit tx)
+  on = as_of.date()
+  Classification { on, species: history.names_at(history.stage_on(on)) }
 }
 
 data Question { name: Name, from: Date, to: Date? = none }
