@@ -67,6 +67,8 @@ pub Migrations is db.Schema {
 
     // An older build would read such a label under the classification of its own date.
     db.step("add_label_follows", "alter table label add column follows date").block_rollback(),
+
+    // This index and label_by_genus are in the order of `label_place` in consistency.stet.
     db.step(
       "index_label_by_name_as_read",
       """

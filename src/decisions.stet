@@ -1,4 +1,4 @@
-// Curators' dated decisions, and the classification that they make.
+// Recording, correcting and withdrawing curators' dated decisions.
 import error
 import format { Flat }
 import json { Json }
@@ -9,11 +9,10 @@ import server/http { Created, SignedIn }
 import server/row
 import server/row_ids { Id }
 import server/verbs { Verbs }
-import ./access { Bearer, Curator, Decisions, Labels }
-import ./catalog
+import ./access { Bearer, Curator, Decisions }
+import ./consistency
 import ./fields { Citation, Name, Paging, RecordDate }
-import ./refusals
-import ./taxonomy { History, Kind, Stage, Usage }
+import ./taxonomy { Decision, Kind }
 
 pub fn add_routes(edit router: http.Router<Bearer>) {
   router.read("GET /decisions", list_decisions)
@@ -45,6 +44,10 @@ data Recorded is Json {
 Recorded is Row {
   from as "from_names"
   to as "to_names"
+}
+
+fn Recorded.decision(self) -> Decision {
+  Decision { id: @id.value, date: @date, kind: @kind, from: @from, to: @to }
 }
 
 fn list_decisions(_: SignedIn<Bearer>, paging: Paging) -> Page<Recorded> {
@@ -99,7 +102,7 @@ fn withdraw_decision(curator: Curator, edit tx: Tx, id: Int) {
 // that no other entry can reach one by guessing its id.
 fn save_batch(curator: Curator, edit tx: Tx, batch: Batch) -> Saved {
   claim if succeeds {
-    after access.decisions_to_change(_) returned _ { check_history returned _ }
+    after access.decisions_to_change(_) returned _ { consistency.check_history returned _ }
   }
 
   originals = batch.correct.map(each => error.found(tx.find<Recorded>(access.decisions(), each.id)))
@@ -108,7 +111,12 @@ fn save_batch(curator: Curator, edit tx: Tx, batch: Batch) -> Saved {
   for new in batch.add { fields.refuse_future(new.date) }
   if not batch.add.is_empty() { check_room(edit tx, batch.add.size) }
   added = batch.add.map(new => insert(curator, edit tx, new))
-  check_history(edit tx, gone: originals + withdrawn, saved: corrected + added)
+  consistency.check_history(
+    edit tx,
+    gone: (originals + withdrawn).map(each => each.decision()),
+    saved: (corrected + added).map(each => each.decision()),
+  )
+
   Saved { added, corrected }
 }
 
@@ -146,110 +154,4 @@ fn delete(curator: Curator, edit tx: Tx, id: Int) -> Recorded {
       "delete from {access.decisions_to_change(curator)} where id = {id} returning *"
     )
   )
-}
-
-// Fails, which undoes the change, unless all that's on file still makes sense. A corrected decision
-// is in `gone` as it was, and in `saved` as it is.
-fn check_history(edit tx: Tx, gone: [Recorded], saved: [Recorded]) {
-  claim if succeeds { taxonomy.replay returned _ and check_labels returned _ }
-
-  // The labels are checked against all of the decisions that are on file.
-  claim before check_labels(_, checked, _) {
-    any catalog.decisions(_) returned on_file { is_permutation(checked.decisions, on_file) }
-  }
-
-  decisions = catalog.decisions(edit tx)
-  history = taxonomy.replay(decisions) catch refused {
-    if saved.any(each => each.id.value == refused.decision.id) {
-      fail refusals.makes_no_sense(refused)
-    }
-
-    fail refusals.breaks_decision(refused)
-  }
-
-  dropped = gone.map(each => AtRisk { names: each.to, since: each.place() })
-  retired = saved.map(each => AtRisk { names: each.from, since: each.place() })
-  check_labels(edit tx, history, dropped + retired)
-}
-
-// Where a decision comes among the others, and among the labels.
-data Place { date: Date, id: Int }
-
-fn Recorded.place(self) -> Place { Place { date: @date, id: @id.value } }
-
-// Names that a change may have put out of use, because a decision now retires them at this place,
-// or no longer brings them in there. Nothing else can do that.
-data AtRisk { names: List<Text>, since: Place }
-
-// A name that's lost stays so until a decision brings it back. If any label falls into that gap, so
-// does the last with that name before the gap's end.
-fn check_labels(edit tx: Tx, history: History, take risks: List<AtRisk>) {
-  risks.sort_by(risk => (risk.since.date, risk.since.id))
-  var genera = Map<Text, Place>()  // Where each first loses a name.
-  for risk in risks {
-    stage = history.stage_after(risk.since.date, risk.since.id)
-    lost = risk.names.filter(name => history.meaning(name, stage) is none)
-    for end, names in lost.group_by(name => history.next_brought_in(name, stage)) {
-      labels = read_before(history, end)
-      for name in names { check_latest(edit tx, history, labels, "name = {name}") }
-      check_latest(edit tx, history, labels, "one_of && {names}::text[]")
-    }
-
-    for name in lost {
-      _ = genera.get_or_insert(taxonomy.genus_of(name), risk.since)
-    }
-  }
-
-  for genus, since in genera { check_genus(edit tx, history, genus, since) }
-}
-
-// The labels that are read before the stage `end`, or all of them if there's no end.
-fn read_before(history: History, end: Stage?) -> sql.Rows<Labels> {
-  decision = history.decision_into(end else return access.labels())
-  access.labels().where("""
-    (coalesce(follows, date), follows is not null, last_decision_id)
-      < ({decision.date}, false, {decision.id})
-    """)
-}
-
-fn check_latest(
-  edit tx: Tx,
-  history: History,
-  labels: sql.Rows<Labels>,
-  among: sql.Fragment<Usage>,
-) {
-  latest = tx.one<Usage>("""
-    select * from {labels} where {among}
-    order by coalesce(follows, date) desc, follows is not null desc, last_decision_id desc limit 1
-    """)
-    else return
-
-  check_meaning(history, latest)
-}
-
-// Losing one species can open many gaps in a genus. If a label has fallen into one, so has the
-// first from that gap's start. For the first gap, `since` stands in.
-fn check_genus(edit tx: Tx, history: History, genus: Str, since: Place) {
-  gaps = history.gaps_in(genus)
-  lapses = gaps[1..].map(gap => copy history.decision_into(gap.since))
-  dates = [since.date] + lapses.map(decision => decision.date)
-  ids = [since.id] + lapses.map(decision => decision.id)
-  firsts = tx.all<Usage>("""
-    select first.* from unnest({dates}::date[], {ids}::bigint[]) as start (date, id), lateral (
-      select * from {access.labels()} where genus = {genus}
-        and (coalesce(follows, label.date), follows is not null, last_decision_id)
-          >= (start.date, false, start.id)
-      order by coalesce(follows, label.date), follows is not null, last_decision_id limit 1
-    ) first
-    """)
-
-  // Interpreting every one would take too long, in a large genus with thousands of gaps.
-  for label in firsts {
-    stage = history.stage_of(label)
-    if gaps.any(gap => gap.since <= stage < gap.until) { check_meaning(history, label) }
-  }
-}
-
-fn check_meaning(history: History, label: Usage) {
-  _ = history.interpret(label) catch lost { fail refusals.breaks_label(label.wording, lost) }
 }

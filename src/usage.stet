@@ -19,6 +19,7 @@ pub fn Wording.day(self) -> Date { @follows else @date }
 // places it among the decisions of its own date.
 pub data Usage is Row { wording: Wording, last_decision_id: Int }
 
+// `label_place` in consistency.stet says the same in SQL, so change the two together.
 pub fn History.stage_of(self, usage: Usage) -> Stage {
   claim 0 <= result <= @decisions.size
 
