@@ -22,7 +22,7 @@ pub fn add_routes(edit router: http.Router<Bearer>) {
 
   // Each entry gets as much room as a single change's body.
   router.with(http.Options { max_body: max_batch_entries * fields.max_body }, group => {
-    group.change("POST /decisions/batch", save_batch)
+    group.change("POST /decisions/batch", change_decisions)
   })
 }
 
@@ -85,32 +85,42 @@ data Batch is Json {
 data Saved is Json { added: List<Recorded>, corrected: List<Recorded> }
 
 fn add_decision(curator: Curator, edit tx: Tx, new: NewDecision) -> Created<Recorded> {
-  Created(save_batch(curator, edit tx, Batch { add: [new] }).added[0])
+  Created(save_batch(curator, edit tx, add: [new]).added[0])
 }
 
 fn correct_decision(curator: Curator, edit tx: Tx, id: Int, correction: Correction) -> Recorded {
   entry = CorrectionOf { id, correction: Flat(correction) }
-  save_batch(curator, edit tx, Batch { correct: [entry] }).corrected[0]
+  save_batch(curator, edit tx, correct: [entry]).corrected[0]
 }
 
 // This is for a decision that was recorded by mistake. A change of mind is another decision.
 fn withdraw_decision(curator: Curator, edit tx: Tx, id: Int) {
-  _ = save_batch(curator, edit tx, Batch { withdraw: [id] })
+  _ = save_batch(curator, edit tx, withdraw: [id])
+}
+
+fn change_decisions(curator: Curator, edit tx: Tx, batch: Batch) -> Saved {
+  save_batch(curator, edit tx, batch.add, batch.correct, batch.withdraw)
 }
 
 // The quota and the meanings are judged only on the catalog that results. Additions come last, so
 // that no other entry can reach one by guessing its id.
-fn save_batch(curator: Curator, edit tx: Tx, batch: Batch) -> Saved {
+fn save_batch(
+  curator: Curator,
+  edit tx: Tx,
+  add: [NewDecision] = [],
+  correct: [CorrectionOf] = [],
+  withdraw: [Int] = [],
+) -> Saved {
   claim if succeeds {
     after access.decisions_to_change(_) returned _ { consistency.check_history returned _ }
   }
 
-  originals = batch.correct.map(each => error.found(tx.find<Recorded>(access.decisions(), each.id)))
-  withdrawn = batch.withdraw.map(id => delete(curator, edit tx, id))
-  corrected = batch.correct.map(each => update(curator, edit tx, each.id, each.correction.value))
-  for new in batch.add { fields.refuse_future(new.date) }
-  if not batch.add.is_empty() { check_room(edit tx, batch.add.size) }
-  added = batch.add.map(new => insert(curator, edit tx, new))
+  originals = correct.map(each => error.found(tx.find<Recorded>(access.decisions(), each.id)))
+  withdrawn = withdraw.map(id => delete(curator, edit tx, id))
+  corrected = correct.map(each => update(curator, edit tx, each.id, each.correction.value))
+  for new in add { fields.refuse_future(new.date) }
+  if not add.is_empty() { check_room(edit tx, add.size) }
+  added = add.map(new => insert(curator, edit tx, new))
   consistency.check_history(
     edit tx,
     gone: (originals + withdrawn).map(each => each.decision()),
