@@ -100,7 +100,11 @@ pub Researcher is verbs.Caller<Bearer> {
 // A token may have been ended since its request signed in. That takes the lock too, so one that's
 // still good here stays so until the commit.
 fn begin_write(edit tx: Tx, by: SignedIn<Bearer>) {
-  lock_catalog(edit tx)
+  claim if succeeds { is_locked_or_read_only() }
+
+  // Before it reads or refuses a large body, the library also admits the caller in a read-only
+  // transaction. That can't take the lock, and doesn't need it.
+  if not is_read_only(edit tx) { lock_catalog(edit tx) }
   hash = by.id.token_hash else return
   owner = tx.one<Int>("select id from {Accounts.rows()} where token_hash = {hash}")
   if owner != by.id.account_id { fail error.new(401, "this token has been ended or replaced") }
@@ -109,11 +113,24 @@ fn begin_write(edit tx: Tx, by: SignedIn<Bearer>) {
 type CatalogLock {}
 CatalogLock is tables.Shared { name = "catalog_lock" }
 
-// Before it reads or refuses a large body, the library also admits the caller in a read-only
-// transaction. That can't take the lock, and doesn't need it.
+// Each of these is read by just one statement below, which is how a claim knows that it was sent.
+data LockRow is Row { id: Int }
+data Mode is Row { is_read_only: Bool }
+
+// The transaction has asked for the catalog's lock and got its row, or else Postgres has said that
+// it can't write. This names the library's calls, so that no function here can meet it by returning
+// early.
+pub spec fn is_locked_or_read_only() -> Bool {
+  Tx.one<LockRow> returned some(_) or Tx.one<Mode> returned some(Mode { is_read_only: true })
+}
+
 fn lock_catalog(edit tx: Tx) {
-  if tx.one<Text>("select current_setting('transaction_read_only')") == "on" { return }
-  _ = row.required(tx.one<Int>("select id from {CatalogLock.rows()} for update"))
+  _ = row.required(tx.one<LockRow>("select id from {CatalogLock.rows()} for update"))
+}
+
+fn is_read_only(edit tx: Tx) -> Bool {
+  mode = tx.one<Mode>("select current_setting('transaction_read_only') = 'on' as is_read_only")
+  row.required(mode).is_read_only
 }
 
 // ## Tables

@@ -27,14 +27,14 @@ claim never uses access.decisions_to_change except [decisions.save_batch]
 claim never uses access.labels_to_add except [specimens.save_label]
 claim never uses access.labels_to_remove except [specimens.withdraw_label]
 
-// Such a check holds until the commit, because its writer has the catalog's lock.
-claim before access.decisions_to_change(_) inside db.change { access.lock_catalog returned _ }
-claim before access.labels_to_add(_) inside db.change { access.lock_catalog returned _ }
+// Such a check holds until the commit, because a transaction that can write has the catalog's lock.
+claim before access.decisions_to_change(_) inside db.change { access.is_locked_or_read_only() }
+claim before access.labels_to_add(_) inside db.change { access.is_locked_or_read_only() }
 
 // Only the admin gives or ends access. They take their turn with the other writers, so a write is
 // either saved before its token is ended, or refused.
 spec fn admin_has_lock() -> Bool {
-  access.lock_catalog returned _ and any access.begin_write(_, by) returned _ { by.id.is_admin() }
+  access.is_locked_or_read_only() and any access.begin_write(_, by) returned _ { by.id.is_admin() }
 }
 
 claim before access.accounts_to_change(_) inside db.change { admin_has_lock() }
