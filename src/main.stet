@@ -79,7 +79,7 @@ fn main() {
     db.open_from_settings(db.all_read_committed(), plain: db.plain_of<database.Migrations>)
   opened.migrate<database.Migrations>()
 
-  // Up to four cores serve requests. They share the database's connections, and the reports' slots.
+  // Up to four cores serve requests. They share the database's connections, and turns.stet's slots.
   with slots.Slots = slots.SlotTable.new() {
     cores.each(config.core_count(port), _ => {
       with Db = opened {

@@ -6,7 +6,6 @@ import tasks
 import time { Date }
 import server/db { Page, Tx }
 import server/http { SignedIn }
-import server/slots
 import server/verbs { Verbs }
 import ./access { Bearer }
 import ./catalog
@@ -18,6 +17,7 @@ import ./layers { Layer }
 import ./refusals
 import ./taxonomy { History, Meaning, OutOfUse, Wording }
 import ./translation { Translation, translate }
+import ./turns { in_turn }
 
 pub fn add_routes(edit router: http.Router<Bearer>) {
   router.query("GET /species", show_classification)
@@ -30,13 +30,6 @@ pub fn add_routes(edit router: http.Router<Bearer>) {
     group.read("GET /layers/:id/specimens", list_specimens)
     group.read("GET /layers/:id/review", list_for_review)
   })
-}
-
-// Reports on layers take turns, so that connections are left for other requests, and a slot for
-// other accounts.
-inline fn in_turn<R>(report: fn() -> R fails error.Error) -> R {
-  slots.run_when_free("reports", () => 4, 20s, max_per_tenant: 3, report)
-    else fail error.new(429, "too many reports are waiting", code: "busy")
 }
 
 data Classification is Json { on: Date, species: List<Text> }
@@ -87,7 +80,7 @@ fn Collection.groups(self) -> List<Group> {
 data LayerList is Json { layer: Layer, on: Date, list: Flat<SpeciesList> }
 
 fn list_species(_: SignedIn<Bearer>, request: http.Request, id: Int, as_of: AsOf) -> LayerList {
-  in_turn(() => {
+  in_turn(:reports, () => {
     (found, on) = (read_collection(id), as_of.date())
     list = request.compute(
       () => fauna.species_list(found.history, found.groups(), found.history.stage_on(on))
@@ -107,7 +100,7 @@ fn explain_changes(
   id: Int,
   period: Period,
 ) -> LayerChanges {
-  in_turn(() => {
+  in_turn(:reports, () => {
     (found, from, to) = (read_collection(id), period.from, period.to else fields.today())
     history = found.history
     explanation = request.compute(() => {
@@ -127,14 +120,14 @@ data Window is http.Query { after: Int? = none, limit: PageSize = 100 }
 data Entry is Json { id: Int, number: Text, label: Wording, translation: Translation }
 
 fn list_specimens(_: SignedIn<Bearer>, id: Int, as_of: AsOf, window: Window) -> Page<Entry> {
-  in_turn(() => db.snapshot(tx => {
+  in_turn(:reports, () => db.snapshot(tx => {
     page_of_specimens(edit tx, id, as_of.date(), window, _ => true)
   }))
 }
 
 // The specimens that need another look.
 fn list_for_review(_: SignedIn<Bearer>, id: Int, as_of: AsOf, window: Window) -> Page<Entry> {
-  in_turn(() => db.snapshot(tx => {
+  in_turn(:reports, () => db.snapshot(tx => {
     page_of_specimens(edit tx, id, as_of.date(), window, status => status is :ambiguous)
   }))
 }

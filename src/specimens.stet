@@ -8,7 +8,6 @@ import server/db { Tx }
 import server/http { Created, SignedIn }
 import server/row
 import server/row_ids { Id }
-import server/slots
 import server/verbs { Verbs }
 import ./access { Bearer, Curator, Labels, Researcher, Specimens }
 import ./catalog
@@ -17,6 +16,7 @@ import ./fields { AsOf, Name, NewName, RecordDate }
 import ./refusals
 import ./taxonomy { History, Usage, Wording }
 import ./translation { Translation, translate }
+import ./turns { in_turn }
 
 pub fn add_routes(edit router: http.Router<Bearer>) {
   router.change("POST /specimens", add_specimen)
@@ -193,10 +193,8 @@ data SpecimenView is Json {
   labels: List<LabelView>,
 }
 
-// These take turns, so that connections and memory are left for other requests, and slots for other
-// accounts. They don't share the reports' slots, since most are quick.
 fn show_specimen(_: SignedIn<Bearer>, request: http.Request, id: Int, as_of: AsOf) -> SpecimenView {
-  shown = slots.run_when_free("specimens", () => 6, 20s, max_per_tenant: 4, () => {
+  in_turn(:specimens, () => {
     (specimen, labels, history) = db.snapshot(tx => {
       found = error.found(tx.find<Specimen>(access.specimens(), id))
       (found, labels_of(edit tx, id), catalog.history(edit tx))
@@ -205,8 +203,6 @@ fn show_specimen(_: SignedIn<Bearer>, request: http.Request, id: Int, as_of: AsO
     on = as_of.date()
     request.compute(() => view_of(specimen, labels, history, on))
   })
-
-  shown else fail error.new(429, "too many specimens are waiting to be shown", code: "busy")
 }
 
 fn view_of(specimen: Specimen, labels: [StoredLabel], history: History, on: Date) -> SpecimenView {
