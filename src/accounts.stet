@@ -8,7 +8,8 @@ import server/http { Created, SignedIn }
 import server/row
 import server/verbs { Verbs }
 import ./access { Account, Admin, Bearer, Role }
-import ./fields { Name, Paging }
+import ./fields { Name }
+import ./queries { Paging }
 
 pub fn add_routes(edit router: http.Router<Bearer>) {
   router.read("GET /accounts", list_accounts)

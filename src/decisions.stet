@@ -11,7 +11,8 @@ import server/row_ids { Id }
 import server/verbs { Verbs }
 import ./access { Bearer, Curator, Decisions }
 import ./consistency
-import ./fields { Citation, Name, Paging, RecordDate }
+import ./fields { Citation, Name, RecordDate }
+import ./queries { Paging }
 import ./taxonomy { Decision, Kind }
 
 pub fn add_routes(edit router: http.Router<Bearer>) {

@@ -2,8 +2,6 @@
 import error
 import time { Date }
 import unicode
-import server/http
-import server/owned
 
 // In bytes. The largest decision fits, even with every character escaped.
 pub const max_body = 65_536
@@ -49,12 +47,3 @@ pub fn refuse_future(date: Date) {
     fail error.new(422, "the date hasn't come yet", code: "future_date")
   }
 }
-
-// The date of the classification that a caller asks for. An empty one is a slip, and isn't today.
-pub data AsOf { on: Date? = none }
-pub AsOf is http.Query { null_is_none = false }
-
-pub fn AsOf.date(self) -> Date { @on else today() }
-
-// Reads a list's `after` and `limit` from the query string.
-pub type Paging = owned.Wanted<100>

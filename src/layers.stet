@@ -7,7 +7,8 @@ import server/http { Created, SignedIn }
 import server/row_ids { Id }
 import server/verbs { Verbs }
 import ./access { Bearer, Curator, Layers }
-import ./fields { NewName, Paging }
+import ./fields { NewName }
+import ./queries { Paging }
 
 pub fn add_routes(edit router: http.Router<Bearer>) {
   router.read("GET /layers", list_layers)

@@ -12,8 +12,9 @@ import ./catalog
 import ./changes { Explanation }
 import ./evidence { Status }
 import ./fauna { Group, SpeciesList }
-import ./fields { AsOf, Name }
+import ./fields
 import ./layers { Layer }
+import ./queries { AsOf, Period, Question, Window }
 import ./refusals
 import ./taxonomy { History, Meaning, OutOfUse, Wording }
 import ./translation { Translation, translate }
@@ -39,9 +40,6 @@ fn show_classification(_: SignedIn<Bearer>, edit tx: Tx, as_of: AsOf) -> Classif
   on = as_of.date()
   Classification { on, species: history.names_at(history.stage_on(on)) }
 }
-
-data Question { name: Name, from: Date, to: Date? = none }
-Question is http.Query { null_is_none = false }
 
 data Answer is Json { name: Text, from: Date, to: Date, translation: Translation }
 
@@ -89,9 +87,6 @@ fn list_species(_: SignedIn<Bearer>, request: http.Request, id: Int, as_of: AsOf
   })
 }
 
-data Period { from: Date, to: Date? = none }
-Period is http.Query { null_is_none = false }
-
 data LayerChanges is Json { layer: Layer, from: Date, to: Date, explanation: Flat<Explanation> }
 
 fn explain_changes(
@@ -110,11 +105,6 @@ fn explain_changes(
     LayerChanges { layer: found.layer, from, to, explanation: Flat(explanation) }
   })
 }
-
-type PageSize = Int where 1 <= it <= 100
-
-// These lists are filtered after they're read, so the database can't page them.
-data Window is http.Query { after: Int? = none, limit: PageSize = 100 }
 
 // `label` is the specimen's newest.
 data Entry is Json { id: Int, number: Text, label: Wording, translation: Translation }

@@ -12,7 +12,8 @@ import server/verbs { Verbs }
 import ./access { Bearer, Curator, Labels, Researcher, Specimens }
 import ./catalog
 import ./evidence
-import ./fields { AsOf, Name, NewName, RecordDate }
+import ./fields { Name, NewName, RecordDate }
+import ./queries { AsOf }
 import ./refusals
 import ./taxonomy { History, Usage, Wording }
 import ./translation { Translation, translate }
