@@ -59,14 +59,21 @@ pub fn scan_layer(
     last_id = (batch.last() else return).id
     var labels_of = read_labels(edit tx, batch.map(specimen => specimen.id))
     for specimen in batch {
-      var rows = labels_of.swap_remove(specimen.id) else panic("every specimen has a label")
-      rows.sort_by(row => (row.usage.wording.date, row.id))
-      var labels = List<Usage>()
-      labels.reserve(rows.size)
-      while rows.pop() is some(row) { labels.push(row.usage) }
+      rows = labels_of.swap_remove(specimen.id) else panic("every specimen has a label")
+      labels = newest_first(rows)
       if not visit(Labeled { id: specimen.id, number: specimen.number, labels }) { return }
     }
   }
+}
+
+// This is the order that `specimens.labels_of` gets from SQL. Having Postgres sort a whole batch
+// made a full layer's reports about 15% slower. Popping moves each label, and doesn't copy it.
+fn newest_first(take rows: List<LabelRow>) -> List<Usage> {
+  rows.sort_by(row => (row.usage.wording.date, row.id))
+  var labels = List<Usage>()
+  labels.reserve(rows.size)
+  while rows.pop() is some(row) { labels.push(row.usage) }
+  labels
 }
 
 // Each specimen's labels, from its newest uncertain one on. Those before it are overruled, and with

@@ -57,7 +57,9 @@ fn list_decisions(_: SignedIn<Bearer>, paging: Paging) -> Page<Recorded> {
 
 type Names = List<Name> where it.size <= 20, "can't have more than 20 names"
 
-// A restoration's names are already on file, so they may be any that an older build took.
+// A restoration's names are already on file, so they may be any that an older build took. That's
+// why `to` can't be a list of `NewName`. A message has to be a literal, so this repeats that
+// type's, and scenes/names.tests keeps the two alike.
 data NewDecision is Json {
   date: RecordDate,
   kind: Kind,

@@ -178,7 +178,7 @@ fn StoredLabel.usage(self) -> Usage {
   Usage { wording: @label.wording.value, last_decision_id: @last_decision_id }
 }
 
-// From the newest.
+// From the newest. Reports get the same order from `catalog.newest_first`.
 fn labels_of(edit tx: Tx, specimen_id: Int) -> List<StoredLabel> {
   tx.all<StoredLabel>(
     "select * from {access.labels()} where specimen_id = {specimen_id} order by date desc, id desc"

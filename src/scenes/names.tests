@@ -9,7 +9,7 @@ import ./api {
   translation_of, with_layer,
 }
 import ../database
-import ../main { with_old_database }
+import ../main { with_old_database, with_server }
 
 with main
 
@@ -43,6 +43,14 @@ test "pasted characters can't make a new name or number that looks like another"
     label = `{"name":"A","date":"1990-01-01","identified_by":"A.\u00a0Quill"}`
     expect add_label(1, label).status() == 201
     expect admin().post("/accounts", `{"name":"A.\u00a0Quill","role":"curator"}`).status() == 201
+  })
+}
+
+test "a look-alike name is refused in the same words, for a layer and for a species" {
+  with_server(() => {
+    why = "can't have invisible characters, or any white space but single plain spaces"
+    expect add_layer("Bat  Ledge").text_at("error").ends_with(why)
+    expect decide("1950 describe > Wamboo__major").text_at("error").ends_with("`to` {why}")
   })
 }
 
