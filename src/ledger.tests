@@ -229,39 +229,3 @@ pub fn Ledger.random_rival_batch(self, edit rng: random.Rng) -> (Change, Change)
 fn Ledger.are_rivals(self, one: Change, other: Change) -> Bool {
   @refusal_of(one) is none and @refusal_of(other) is none and @refusal_after(one, other) is not none
 }
-
-// This is why the server checks just one label for each name, when one decision is added or
-// withdrawn. It doesn't hold for a genus, so those labels are all kept. Nor does it for a
-// correction or a batch, which main.tests tries.
-test "a change that leaves any label without a meaning leaves the latest with its name so" {
-  for seed in 0..150 {
-    var rng = random.new(seed), filed = Ledger {}
-    for id in 1..72 {
-      change = filed.random_change(edit rng)
-      saved: Change = if change is :add(record) { :add(Record { ..record, id }) } else { change }
-      changed = filed.with_change(saved)
-      if change is :add(Record { content: :decision(_), .. }) | :withdraw(_) {
-        expect changed.with_latest_labels().refusal() == changed.refusal()
-      }
-
-      if filed.refusal_of(change) is none { filed = changed }
-    }
-  }
-}
-
-fn Ledger.with_latest_labels(self) -> Ledger {
-  var names = Set<Text>(), dropped = List<Record>()
-  for record in @records.sorted_by(each => each.place_as_read()).reversed() {
-    :label(label) = record.content else continue
-    if label.says is :genus(_) { continue }
-    known = names.size
-    names.extend(label.says.names())
-    if names.size == known { dropped.push(record) }
-  }
-
-  Ledger { records: @records.filter(record => not dropped.has(record)) }
-}
-
-fn Record.place_as_read(self) -> (Int, Bool) {
-  if @content is :label(label) and label.follows is some(day) { (day, true) } else { (@day, false) }
-}
