@@ -6,9 +6,26 @@ import ./model { World }
 // Records are dated from day 1 to this one. There are few, so that most share their day.
 pub const last_day = 5
 
+// The `specimen` of a label that comes with a new one.
+pub const new_specimen = 0
+
 pub data Label { specimen: Int, says: model.Says, follows: Int? }
 pub type Content = decision(model.Decision) | label(Label)
-pub data Record { id: Int, day: Int, content: Content }
+
+pub type Filing =
+  | proposed    // The change that's being judged adds it.
+  | accepted    // An earlier change added it, but the model hasn't been told its id.
+  | saved(Int)  // It's on file, with this id.
+
+pub data Record { filing: Filing = :proposed, day: Int, content: Content }
+
+pub fn Record.id(self) -> Int {
+  :saved(id) = @filing else panic("only a saved record has an id")
+  id
+}
+
+pub fn Record.saved_as(self, id: Int) -> Record { Record { ..self, filing: :saved(id) } }
+
 pub data Ledger { records: List<Record> = [] }
 
 // What the records say. `decisions` is in the order that they take effect.
@@ -58,11 +75,13 @@ fn objection(world: World, decision: model.Decision) -> Text? {
   if parts.sorted() != decision.to.sorted() { "other_parts" } else { none }
 }
 
-// The status and the code that refuse a change which leads to this ledger, if any do. A record
-// that's being added has the id 0.
-pub fn Ledger.refusal(self, corrected: [Record] = []) -> (Int, Text)? {
+// The status and the code that refuse a change which leads to this ledger, if any do.
+fn Ledger.refusal(self, corrected: [Record]) -> (Int, Text)? {
   _ = @reading() catch broken {
-    if broken.record.id == 0 or corrected.has(broken.record) { return (422, broken.code) }
+    if broken.record.filing is :proposed or corrected.has(broken.record) {
+      return (422, broken.code)
+    }
+
     return (
       409,
       if broken.record.content is :label(_) { "breaks_label" } else { "breaks_decision" },
@@ -92,19 +111,18 @@ fn Change.entries(self) -> List<Change> {
   if self is :batch(entries) { entries } else { [copy self] }
 }
 
-// The decisions on file that this corrects or withdraws.
-fn Change.decision_ids(self) -> List<Int> {
+// The decisions that this corrects or withdraws.
+fn Change.targets(self) -> List<Filing> {
   @entries().filter_map(entry => match entry {
-    :correct(record) | :withdraw(record) if record.content is :decision(_) => record.id
+    :correct(record) | :withdraw(record) if record.content is :decision(_) => record.filing
     else => none
   })
 }
 
 fn Change.overlaps(self, other: Change) -> Bool {
-  @decision_ids().any(id => other.decision_ids().has(id))
+  @targets().any(target => other.targets().has(target))
 }
 
-// A label whose specimen is 0 comes with a new specimen.
 pub fn Ledger.random_change(self, edit rng: random.Rng) -> Change {
   loop {
     day = 1 + rng.below(last_day)
@@ -115,15 +133,20 @@ pub fn Ledger.random_change(self, edit rng: random.Rng) -> Change {
     world = Ledger { records: @records.filter(each => each.day <= suited_day) }.reading().world
     match rng.below(24) {
       0..=9 => if world.random_decision(edit rng) is some(decision) {
-        return :add(Record { id: 0, day, content: :decision(decision) })
+        return :add(Record { day, content: :decision(decision) })
       }
       10..=14 => if rng.choice(world.names_at(world.lines.size)) is some(name) {
-        specimen = if rng.below(3) == 0 { 0 } else { rng.choice(specimens) else 0 }
+        specimen = if rng.below(3) == 0 {
+          new_specimen
+        } else {
+          rng.choice(specimens) else new_specimen
+        }
+
         follows: Int? = if day < last_day and rng.below(3) == 0 { day } else { none }
         written = if follows is none { day } else { day + 1 + rng.below(last_day - day) }
         says = model.random_wording(edit rng, name, world.names_at(world.lines.size))
         content: Content = :label(Label { specimen, says, follows })
-        return :add(Record { id: 0, day: written, content })
+        return :add(Record { day: written, content })
       }
       15..=18 => if rng.choice(@records) is some(record) { return :withdraw(record) }
       19..=22 => if rng.choice(@reading().decisions) is some(record) {
@@ -145,7 +168,8 @@ pub fn Ledger.random_batch(self, edit rng: random.Rng) -> Change {
   while entries.size < size {
     entry = draft.random_change(edit rng)
     if entry is :add(Record { content: :label(_), .. }) { continue }
-    if entry.decision_ids().has(0) or entries.any(other => other.overlaps(entry)) { continue }
+    if entry.targets().has(:proposed) { continue }  // A batch can't reach what it adds.
+    if entries.any(other => other.overlaps(entry)) { continue }
     if draft.refusal_of(entry) is none {
       draft = draft.with_change(entry)
     } else if rng.below(5) > 0 {
@@ -167,7 +191,9 @@ pub fn Record.is_label_of(self, specimen: Int) -> Bool {
   @content is :label(label) and label.specimen == specimen
 }
 
-fn Record.is_same_as(self, other: Record) -> Bool { @id == other.id and @content == other.content }
+fn Record.is_same_as(self, other: Record) -> Bool {
+  @filing == other.filing and @content == other.content
+}
 
 // A corrected decision stays where it is in the list, as if it had had its new day from the start.
 pub fn Ledger.with_change(self, change: Change) -> Ledger {
@@ -202,7 +228,7 @@ pub fn Ledger.refusal_of(self, change: Change) -> (Int, Text)? {
 pub fn Ledger.refusal_after(self, first: Change, second: Change) -> (Int, Text)? {
   var saved = @with_change(first)
   for edit record in saved.records {
-    if record.id == 0 { record.id = -1 }
+    if record.filing is :proposed { record.filing = :accepted }
   }
 
   saved.refusal_of(second)

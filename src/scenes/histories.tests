@@ -42,9 +42,10 @@ fn batch_json(entries: [Change]) -> Text {
     match entry {
       :add(Record { day, content: :decision(decision), .. }) =>
         added.push(decision_json(line_of(decision, day)))
-      :correct(record) =>
-        corrected.push(json.object().put("id", record.id).put("date", date_of(record.day)).finish())
-      :withdraw(record) => withdrawn.push(record.id)
+      :correct(record) => corrected.push(
+        json.object().put("id", record.id()).put("date", date_of(record.day)).finish()
+      )
+      :withdraw(record) => withdrawn.push(record.id())
       else => panic("a batch only changes decisions")
     }
   }
@@ -61,12 +62,17 @@ fn send(change: Change, number: Str) -> Reply {
     :add(Record { day, content: :decision(decision), .. }) => decide(line_of(decision, day))
     :add(Record { day, content: :label(label), .. }) => {
       body = wording_json(label, day)
-      if label.specimen == 0 { add_specimen(number, body) } else { add_label(label.specimen, body) }
+      if label.specimen == ledger.new_specimen {
+        add_specimen(number, body)
+      } else {
+        add_label(label.specimen, body)
+      }
     }
-    :correct(record) => move(record.id, date_of(record.day))
-    :withdraw(Record { id, content: :decision(_), .. }) => curator().delete("/decisions/{id}")
-    :withdraw(Record { id, content: :label(label), .. }) =>
-      curator().delete("/specimens/{label.specimen}/labels/{id}")
+    :correct(record) => move(record.id(), date_of(record.day))
+    :withdraw(record) => match record.content {
+      :decision(_) => curator().delete("/decisions/{record.id()}")
+      :label(label) => curator().delete("/specimens/{label.specimen}/labels/{record.id()}")
+    }
     :withdraw_specimen(id) => curator().delete("/specimens/{id}")
     :batch(entries) => batch(batch_json(entries))
   }
@@ -83,21 +89,18 @@ fn as_saved(change: Change, reply: Reply) -> Change {
   if change is :batch(entries) {
     var ids = ids_at(reply, "added")
     return :batch(entries.map(entry => {
-      if entry is :add(record) { :add(Record { ..record, id: ids.remove(0) }) } else { copy entry }
+      if entry is :add(record) { :add(record.saved_as(ids.remove(0))) } else { copy entry }
     }))
   }
 
   :add(record) = change else return change
   id = reply.int_at("id")
-  :label(label) = record.content else return :add(Record { ..record, id })
-  if label.specimen != 0 { return :add(Record { ..record, id }) }
+  :label(label) = record.content else return :add(record.saved_as(id))
+  if label.specimen != ledger.new_specimen { return :add(record.saved_as(id)) }
 
   label_id = curator().get("/specimens/{id}").int_at("labels.0.id")
-  :add(Record {
-    id: label_id,
-    day: record.day,
-    content: :label(ledger.Label { ..label, specimen: id }),
-  })
+  content: ledger.Content = :label(ledger.Label { ..label, specimen: id })
+  :add(Record { day: record.day, content }.saved_as(label_id))
 }
 
 // The server has to accept just the changes that the model does, and refuse the rest with its code.
@@ -130,7 +133,7 @@ fn translated(reading: Reading, labels: [model.Label], day: Int) -> Translated {
     "settled"
   }
 
-  blamed_id = reading.world.blame(labels, stage).map(cause => reading.decisions[cause - 1].id)
+  blamed_id = reading.world.blame(labels, stage).map(cause => reading.decisions[cause - 1].id())
   uncertain_label: Bool? = if names.size > 1 and blamed_id is none { true } else { none }
   Translated { status, names, blamed_id, uncertain_label }
 }
@@ -150,7 +153,7 @@ fn expect_specimens(reading: Reading, day: Int) {
     (newest, _) = newest_first[0]
     :label(label) = newest.content else panic("a specimen's records are labels")
     expect listed.json_at("items.{at}.label") == wording_json(label, newest.day)
-    expect ids_at(shown, "labels") == newest_first.map(((record, _)) => record.id)
+    expect ids_at(shown, "labels") == newest_first.map(((record, _)) => record.id())
     for age in 0..newest_first.size {
       expect shown.json_at("labels.{age}.is_overruled") == "{age >= standing.size}"
     }
@@ -188,7 +191,7 @@ fn expect_between(reading: Reading, from_day: Int, to_day: Int) {
   var causes = List<Int>()
   for stage in min(from, to)..max(from, to) {
     if translations_at(reading, stage) != translations_at(reading, stage + 1) {
-      causes.push(reading.decisions[stage].id)
+      causes.push(reading.decisions[stage].id())
     }
   }
 
@@ -205,7 +208,7 @@ fn expect_between(reading: Reading, from_day: Int, to_day: Int) {
 
 fn expect_decisions(reading: Reading) {
   listed = curator().get("/decisions")
-  expect ids_at(listed, "items") == reading.decisions.map(record => record.id)
+  expect ids_at(listed, "items") == reading.decisions.map(record => record.id())
   for at, record in reading.decisions {
     expect listed.text_at("items.{at}.date") == date_of(record.day)
   }
@@ -289,7 +292,7 @@ test "withdrawing any specimen shows each of its labels as it was entered, from 
         :label(label) = record.content else panic("a specimen's records are labels")
         entered = wording_json(label, record.day)
         expect gone.json_at("labels.{at}")
-          == "\{\"id\":{record.id},{entered[1..entered.size - 1]},\"recorded_by\":1}"
+          == "\{\"id\":{record.id()},{entered[1..entered.size - 1]},\"recorded_by\":1}"
       }
     }
   })
