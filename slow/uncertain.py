@@ -10,7 +10,8 @@ To try just some forms, name them. GENERA=10 makes the genera larger.
 import bisect, os, random, sys
 
 sys.path.append(os.path.join(os.path.dirname(__file__), "../test"))
-from harness import GENERA, LABELS, SPECIMENS, batch, call, day, make_history, move, sql, with_server
+from harness import (GENERA, LABELS, SPECIMENS, batch, call, check_totals, day, decide, load_history, load_specimens,
+                     make_history, move, sql_array, with_server)
 
 NULL = r"\N"
 rng = random.Random(1)
@@ -22,7 +23,7 @@ in_use = {date: [name for genus in periods for name in genus[bisect.bisect(genus
 
 
 def one_of(names, count):
-    return NULL, NULL, "{%s}" % ",".join(rng.sample(names, min(count, len(names)))), NULL
+    return NULL, NULL, sql_array(rng.sample(names, min(count, len(names)))), NULL
 
 
 # Each gives a label's name, cf, one_of and genus.
@@ -35,30 +36,17 @@ FORMS = {
 
 
 def fill(form):
-    sql("truncate specimen, label restart identity")
-    sql("copy specimen (number, layer_id) from stdin", ((f"F{n}", 1) for n in range(SPECIMENS)))
-    sql("copy label (specimen_id, name, cf, one_of, genus, date, last_decision_id, recorded_by) from stdin",
-        ((specimen, *form(date), date, len(decisions), 1)
-         for specimen in range(1, SPECIMENS + 1) for date in rng.choices(days[:rng.randint(1, len(days))], k=LABELS)))
-    sql("analyze decision, specimen, label")
+    labels = ((specimen, date, *form(date))
+              for specimen in range(1, SPECIMENS + 1) for date in rng.choices(days[:rng.randint(1, len(days))], k=LABELS))
+    load_specimens(decisions, SPECIMENS, labels, wording="name, cf, one_of, genus")
 
 
 def check_form():
-    lengths = []
-    for date in ["1955-01-01", "2021-01-01"]:
-        listed = call("GET", f"/layers/1/species?on={date}")
-        counted = sum(each["specimens"] for each in listed["species"] + listed["ambiguous"])
-        assert listed["specimens"] == counted + listed["undescribed"] == SPECIMENS
-        lengths.append(listed["length"])
-
-    steps = call("GET", "/layers/1/changes?from=1955-01-01&to=2021-01-01")["steps"]
-    assert lengths[0] + sum(len(step["gained"]) - len(step["lost"]) for step in steps) == lengths[1]
-    assert call("GET", "/layers/1/review?on=1900-01-01")["items"] == []  # This reads them all.
-    assert len(call("GET", "/layers/1/specimens")["items"]) == 100
+    check_totals()
     assert [label["is_overruled"] for label in call("GET", "/specimens/1")["labels"]] == [False] + [True] * (LABELS - 1)
 
     name = call("GET", "/species")["species"][0]
-    renamed = call("POST", "/decisions", {"date": "2020-01-01", "kind": "rename", "from": [name], "to": ["Other"]}, 201)
+    renamed = decide("2020-01-01", "rename", [name], ["Other"])
     move(renamed["id"], "2010-01-01")
     move(1, day(1))
     move(1, day(0))
@@ -69,7 +57,7 @@ def check_form():
 
 def check():
     call("POST", "/layers", {"name": "Deep"}, 201)
-    sql("copy decision (date, kind, from_names, to_names, recorded_by) from stdin", decisions)
+    load_history(decisions)
     for title in sys.argv[1:] or FORMS:
         print(title, flush=True)
         fill(FORMS[title])

@@ -2,7 +2,7 @@
 """Has one researcher ask for many slow reports or specimens at once, and sees that others are still served."""
 import contextlib, os, subprocess, time
 from concurrent.futures import ThreadPoolExecutor
-from harness import call, with_server
+from harness import call, decide, with_server
 
 CROWD = 40  # The server has 16 connections to the database.
 
@@ -19,7 +19,7 @@ def slow_labels():
 
 def check():
     call("POST", "/layers", {"name": "Deep"}, 201)
-    call("POST", "/decisions", {"date": "1950-01-01", "kind": "describe", "to": ["A"]}, 201)
+    decide("1950-01-01", "describe", [], ["A"])
     call("POST", "/specimens", {"number": "F1", "layer_id": 1, "label": {"name": "A", "date": "1960-01-01"}}, 201)
     account = call("POST", "/accounts", {"name": "ann", "role": "researcher"}, 201)["id"]
     ann = call("POST", f"/accounts/{account}/token", status=201)["token"]

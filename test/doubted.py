@@ -1,16 +1,12 @@
 #!/usr/bin/env python3
 """Has the built server read the uncertain labels that take the most memory or time."""
-from harness import DECISIONS, LABELS, SPECIMENS, batch, call, day, move, refill, sql, with_server
-
-
-def decide(date, kind, old, new, status):
-    return call("POST", "/decisions", {"date": str(date), "kind": kind, "from": old, "to": new}, status)
+from harness import DECISIONS, LABELS, SPECIMENS, batch, call, day, decide, move, refill, sql, with_server
 
 
 def longest_choices():
     """These labels wouldn't all fit in a request's memory."""
     names = [chr(0x1F980 + n) * 200 for n in range(20)]
-    decide("1950-01-01", "describe", [], names, 201)
+    decide("1950-01-01", "describe", [], names)
     sql("insert into specimen (number, layer_id) select n, 1 from generate_series(1, 500) n")
     sql(f"""insert into label (specimen_id, one_of, date, last_decision_id, recorded_by)
             select 1 + n % 500, to_names, date + n, 1, 1 from decision, generate_series(1, {500 * LABELS}) n""")
@@ -21,7 +17,7 @@ def longest_choices():
     assert [each["label"]["one_of"] for each in call("GET", "/layers/1/review")["items"]] == [names] * 100
     assert len(call("GET", "/specimens/1")["labels"]) == LABELS
     assert decide("1951-01-01", "merge", names, ["M"], 409)["code"] == "breaks_label"
-    merger = decide("2001-01-01", "merge", names, ["M"], 201)["id"]
+    merger = decide("2001-01-01", "merge", names, ["M"])["id"]
     assert move(merger, "1951-01-01", 409)["code"] == move(1, "2000-01-01", 409)["code"] == "breaks_label"
     move(merger, "1999-01-01")
     assert call("GET", "/layers/1/species")["species"] == [{"name": "M", "specimens": 501}]
@@ -65,12 +61,12 @@ def lapsing_genus():
     label = {"genus": "G", "date": str(day(len(decisions) - 3))}
     needy = call("POST", "/specimens/1/labels", label, 201)["id"]
     assert decide(day(0), "rename", ["G 0"], ["H"], 409)["code"] == "breaks_label"
-    renamed = decide(day(len(decisions)), "rename", ["G 0"], ["H"], 201)["id"]
+    renamed = decide(day(len(decisions)), "rename", ["G 0"], ["H"])["id"]
     assert move(renamed, day(0), 409)["code"] == "breaks_label"
     call("DELETE", f"/specimens/1/labels/{needy}", status=204)
     move(renamed, day(0))
     call("DELETE", f"/decisions/{renamed}", status=204)
-    decide(day(0), "rename", ["G 0"], ["H"], 201)
+    decide(day(0), "rename", ["G 0"], ["H"])
     assert len(call("GET", "/specimens/1")["translation"]["candidates"]) == DECISIONS // 2 - 1
 
 

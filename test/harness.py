@@ -1,4 +1,7 @@
-"""What the scripts here share."""
+"""What the scripts here and in slow/ share.
+
+A history is a list of decisions, each a (kind, old names, new names). Decision n is dated day(n), and has the id n + 1.
+"""
 import datetime, json, os, subprocess, time, urllib.error, urllib.request
 
 DECISIONS, SPECIMENS, LABELS = 5000, 50000, 20
@@ -21,6 +24,10 @@ def call(method, path, body=None, status=200, token=TOKEN):
     return json.loads(text) if text else None
 
 
+def decide(date, kind, old, new, status=201):
+    return call("POST", "/decisions", {"date": str(date), "kind": kind, "from": old, "to": new}, status)
+
+
 def move(decision_id, date, status=200):
     return call("PATCH", f"/decisions/{decision_id}", {"date": str(date)}, status)
 
@@ -40,7 +47,10 @@ def day(number):
 
 
 def make_history(rng):
-    """Returns the decisions, and for each genus the names that were in use after each of its own."""
+    """Returns a history, and for each genus the names that were in use after each of its own decisions.
+
+    The first GENERA decisions are its only descriptions, one for each genus.
+    """
     decisions, periods = [], [[] for _ in range(GENERA)]
     in_use = [{} for _ in range(GENERA)]  # Each name has the species that were merged into it.
     for number in range(DECISIONS - 1):
@@ -61,20 +71,54 @@ def make_history(rng):
         for name in old:
             del names[name]
         names.update(new)
-        decisions.append((day(number), kind, "{%s}" % ",".join(old), "{%s}" % ",".join(new), 1))
+        decisions.append((kind, old, list(new)))
         periods[genus].append((day(number), list(names)))
     return decisions, periods
 
 
+def sql_array(names):
+    return "{%s}" % ",".join(names)
+
+
+def load_history(decisions):
+    """Replaces the decisions on file."""
+    sql("truncate decision restart identity")
+    sql("copy decision (date, kind, from_names, to_names, recorded_by) from stdin",
+        ((day(n), kind, sql_array(old), sql_array(new), 1) for n, (kind, old, new) in enumerate(decisions)))
+
+
+def load_specimens(decisions, count, labels, wording="name"):
+    """Replaces the specimens with `count` in layer 1, whose labels were recorded after all of `decisions`.
+
+    Each label is its specimen's id, its date, and a value for each column in `wording`.
+    """
+    sql("truncate specimen, label restart identity")
+    sql("copy specimen (number, layer_id) from stdin", ((f"F{n}", 1) for n in range(count)))
+    sql(f"copy label (specimen_id, date, {wording}, last_decision_id, recorded_by) from stdin",
+        ((*label, len(decisions), 1) for label in labels))
+    sql("analyze decision, specimen, label")
+
+
 def refill(decisions, pick_days, specimens=SPECIMENS):
     """Labels each specimen on the days that `pick_days` returns, with a name from that day's decision."""
-    sql("truncate decision, specimen, label restart identity")
-    sql("copy decision (date, kind, from_names, to_names, recorded_by) from stdin",
-        ((day(n), kind, "{%s}" % ",".join(old), "{%s}" % ",".join(new), 1) for n, (kind, old, new) in enumerate(decisions)))
-    sql("copy specimen (number, layer_id) from stdin", ((f"F{n}", 1) for n in range(specimens)))
-    sql("copy label (specimen_id, name, date, last_decision_id, recorded_by) from stdin",
-        ((specimen, decisions[n][2][0], day(n), len(decisions), 1) for specimen in range(1, specimens + 1) for n in pick_days()))
-    sql("analyze decision, specimen, label")
+    load_history(decisions)
+    labels = ((specimen, day(n), decisions[n][2][0]) for specimen in range(1, specimens + 1) for n in pick_days())
+    load_specimens(decisions, specimens, labels)
+
+
+def check_totals():
+    """In any full layer, the lists count every specimen, and the explanation has the whole change in their length."""
+    lengths = []
+    for date in ["1955-01-01", "2021-01-01"]:
+        listed = call("GET", f"/layers/1/species?on={date}")
+        counted = sum(each["specimens"] for each in listed["species"] + listed["ambiguous"])
+        assert listed["specimens"] == counted + listed["undescribed"] == SPECIMENS
+        lengths.append(listed["length"])
+
+    steps = call("GET", "/layers/1/changes?from=1955-01-01&to=2021-01-01")["steps"]
+    assert lengths[0] + sum(len(step["gained"]) - len(step["lost"]) for step in steps) == lengths[1]
+    assert call("GET", "/layers/1/review?on=1900-01-01")["items"] == []  # This reads them all.
+    assert len(call("GET", "/layers/1/specimens")["items"]) == 100
 
 
 def check_reports(decisions):

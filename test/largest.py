@@ -1,46 +1,36 @@
 #!/usr/bin/env python3
 """Fills the built server to its quotas, and calls each route that has to read that much."""
 import random
-from harness import DECISIONS, GENERA, LABELS, SPECIMENS, batch, call, make_history, move, sql, with_server
+from harness import (DECISIONS, GENERA, LABELS, SPECIMENS, batch, call, check_totals, decide, load_history,
+                     load_specimens, make_history, move, with_server)
 
 
-def fill(layer):
+def fill():
+    """Leaves room for one decision and one specimen."""
     rng = random.Random(1)
     decisions, periods = make_history(rng)
-    sql("copy decision (date, kind, from_names, to_names, recorded_by) from stdin", decisions)
-    sql("copy specimen (number, layer_id) from stdin", ((f"F{n}", layer) for n in range(SPECIMENS - 1)))
-    labels = ((specimen, rng.choice(names), date, len(decisions), 1)
+    load_history(decisions)
+    labels = ((specimen, date, rng.choice(names))
               for specimen in range(1, SPECIMENS)
               for date, names in rng.choices(periods[specimen % GENERA][:rng.randint(1, DECISIONS // GENERA)], k=LABELS))
-    sql("copy label (specimen_id, name, date, last_decision_id, recorded_by) from stdin", labels)
-    sql("analyze decision, specimen, label")
+    load_specimens(decisions, SPECIMENS - 1, labels)
 
 
 def check():
-    layer = call("POST", "/layers", {"name": "Deep"}, 201)["id"]
-    fill(layer)
+    call("POST", "/layers", {"name": "Deep"}, 201)
+    fill()
     today = call("GET", "/species")["species"]
-    split = {"date": "2020-01-01", "kind": "split", "from": today[:1], "to": [f"{n:0200}" for n in range(20)]}
-    last = call("POST", "/decisions", split, 201)["id"]
-    assert call("POST", "/decisions", split, 409)["code"] == "over_quota"
-    specimen = {"number": "Last", "layer_id": layer, "label": {"name": today[0], "date": "2019-01-01"}}
+    outcomes = [f"{n:0200}" for n in range(20)]
+    last = decide("2020-01-01", "split", today[:1], outcomes)["id"]
+    assert decide("2020-01-01", "split", today[:1], outcomes, 409)["code"] == "over_quota"
+    specimen = {"number": "Last", "layer_id": 1, "label": {"name": today[0], "date": "2019-01-01"}}
     added = call("POST", "/specimens", specimen, 201)["id"]
     assert call("POST", "/specimens", specimen, 409)["code"] == "over_quota"
-    assert call("GET", f"/specimens/{added}")["translation"]["candidates"] == split["to"]
+    assert call("GET", f"/specimens/{added}")["translation"]["candidates"] == outcomes
     assert len(call("GET", "/specimens/1")["labels"]) == LABELS
 
-    lengths = []
-    for date in ["1955-01-01", "2021-01-01"]:
-        listed = call("GET", f"/layers/{layer}/species?on={date}")
-        counted = sum(each["specimens"] for each in listed["species"] + listed["ambiguous"])
-        assert listed["specimens"] == counted + listed["undescribed"] == SPECIMENS
-        lengths.append(listed["length"])
-
-    steps = call("GET", f"/layers/{layer}/changes?from=1955-01-01&to=2021-01-01")["steps"]
-    assert lengths[0] + sum(len(step["gained"]) - len(step["lost"]) for step in steps) == lengths[1]
-    assert len(call("GET", f"/layers/{layer}/review")["items"]) == 100
-    assert call("GET", f"/layers/{layer}/review?on=1900-01-01")["items"] == []  # This reads them all.
-    assert len(call("GET", f"/layers/{layer}/specimens")["items"]) == 100
+    check_totals()
+    assert len(call("GET", "/layers/1/review")["items"]) == 100
 
     # The catalog is full, and the first decision describes names that have labels of its own day.
     longest = {"date": "0001-01-01", "citation": "\U0001F998" * 1000}

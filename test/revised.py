@@ -1,6 +1,6 @@
 #!/usr/bin/env python3
 """Calls each route that replays the history, when one species has been revised as much as the quotas allow."""
-from harness import LABELS, batch, call, move, refill, with_server
+from harness import LABELS, batch, call, decide, move, refill, with_server
 
 
 def parts_of(genus, count=20, length=0):
@@ -38,7 +38,7 @@ def check_other_routes():
     label = {"genus": "A", "date": "2020-01-01"}
     call("POST", "/specimens", {"number": "New", "layer_id": 1, "label": label}, 201)
     call("POST", "/specimens/2/labels", label, 201)
-    added = call("POST", "/decisions", {"date": "1950-01-01", "kind": "describe", "to": ["B"]}, 201)["id"]
+    added = decide("1950-01-01", "describe", [], ["B"])["id"]
     move(added, "2020-01-01")
     batch(withdraw=[added])
 
