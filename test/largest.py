@@ -1,7 +1,7 @@
 #!/usr/bin/env python3
 """Fills the built server to its quotas, and calls each route that has to read that much."""
 import random
-from harness import (DECISIONS, GENERA, LABELS, SPECIMENS, batch, call, check_totals, decide, load_history,
+from harness import (DECISIONS, GENERA, LABELS, SPECIMENS, batch, call, check_totals, day, decide, load_history,
                      load_specimens, make_history, move, with_server)
 
 
@@ -50,8 +50,11 @@ def check_batches():
     unused = call("POST", "/decisions", spare[0], 201)["id"]
     assert batch(409, withdraw=[unused], add=spare[1:])["code"] == "over_quota"
     batch(withdraw=[unused], add=spare[1:2])
-    batch(correct=[{"id": n, "date": "1900-01-01"} for n in range(1, 21)])
-    assert batch(409, correct=[{"id": n, "date": "1951-01-01"} for n in range(1, 21)])["code"] == "breaks_label"
+
+    # On the day of the first revision, the descriptions still come before it, but after their first labels.
+    descriptions = range(1, min(20, GENERA) + 1)
+    batch(correct=[{"id": n, "date": "1900-01-01"} for n in descriptions])
+    assert batch(409, correct=[{"id": n, "date": str(day(GENERA))} for n in descriptions])["code"] == "breaks_label"
 
 
 with_server(check)
