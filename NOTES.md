@@ -1,7 +1,7 @@
 # Notes
 
 ## Open questions
-None.
+- Does rule 10 cover the log? No reply has a token's hash, but an audit line names its caller by the first 16 of that hash's 64 hex digits. We've taken the rule to be about replies.
 
 ## Rules that must always hold
 1. A label means what its names, or its genus, meant on its day. That's the date that it `follows`, or else the one when it was written.
