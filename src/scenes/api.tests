@@ -81,7 +81,8 @@ pub fn batch(body: Str, client: TestClient = curator()) -> Reply {
 
 // A batch that adds decisions such as "1980 merge A B > M".
 pub fn adding(lines: [Str], withdraw: [Int] = []) -> Text {
-  "\{\"add\":[{lines.map(line => decision_json(line)).join(",")}],\"withdraw\":{json.encode(withdraw)}}"
+  added = lines.map(line => decision_json(line))
+  "\{\"add\":[{added.join(",")}],\"withdraw\":{json.encode(withdraw)}}"
 }
 
 // Makes the JSON for a plain label, such as "1960 A" or "1961-03-02 Wamboo major".
